@@ -1,0 +1,13 @@
+# Notes
+
+## Open questions about the spec
+- Too high compared with what? The spec removes only tilt, so heights are measured from the plane that fits the known glass best. Focus error stays in the map.
+- When cuts split the disc, which side is sealed off? The largest patch is kept, and all the others are unknown.
+
+## Rules that must always hold
+1. Wrapping any height that I'm given returns the angle that was measured there, exactly.
+2. Every route that avoids the cuts gives the same height difference between two pixels.
+3. Every group of residues that the cuts join either balances or reaches the rim.
+4. Glass that the cuts seal off is shown as unknown, and never as a guess.
+5. I'm told to polish where the glass is really high, however the mirror was tilted on its stand.
+6. Four million pixels with thousands of residues take seconds, and only a few image-sized buffers.
