@@ -1,0 +1,47 @@
+// Small pictures of angles for the tests.
+import math { tau }
+import random
+import ./angles { Angles, turn }
+import ./disc { Disc, Side }
+
+pub fn picture(side: Side, height_at: fn(Int, Int) -> Int) -> Angles {
+  var pixels = List<u16>()
+  for y in 0..side {
+    for x in 0..side { pixels.push(u16.wrap(height_at(x, y))) }
+  }
+
+  Angles { disc: Disc { side }, pixels }
+}
+
+// A picture that winds once round each of these corners, given as x, y and charge.
+pub fn whirls(side: Side, centers: [(Int, Int, Int)]) -> Angles {
+  picture(side, (x, y) => {
+    var turns = 0.0
+    for (center_x, center_y, charge) in centers {
+      turns += F64(charge) * (F64(y - center_y) + 0.5).atan2(F64(x - center_x) + 0.5) / tau
+    }
+
+    (turns * F64(turn)).to_int() else panic("the sum is finite")
+  })
+}
+
+pub type SmallSide = Int where 1 <= it <= 24
+pub type Percent = Int where 0 <= it <= 100
+
+// A steep slope in which some pixels are spoiled. If the sample is coarse, all of its angles are
+// quarter turns, so many steps are exactly half a turn.
+pub data Sample { side: SmallSide, spoiled: Percent, is_coarse: Bool, seed: u32 }
+
+pub fn Sample.angles(self) -> Angles {
+  var rng = random.new(@seed)
+  picture(@side, (x, y) => {
+    height = if rng.below(100) < @spoiled { rng.below(turn) } else { 11_000 * x - 7000 * y }
+    if @is_coarse { height.floor_div(turn / 4) * (turn / 4) } else { height }
+  })
+}
+
+// The step between two angles, worked out without wrapping arithmetic.
+pub fn plain_step(from: u16, to: u16) -> Int {
+  rise = Int(to) - Int(from)
+  if rise >= 32_768 { rise - 65_536 } else if rise < -32_768 { rise + 65_536 } else { rise }
+}
