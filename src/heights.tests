@@ -1,0 +1,82 @@
+import ./disc { Point }
+import ./joining
+import ./residues
+import ./samples { Sample, plain_step }
+
+// The plain version goes a pixel at a time, and depth first, so it takes different routes from the
+// real one. It also tries every step that isn't cut, and expects all the routes to agree.
+fn plain_patch(measured: Angles, cuts: Cuts, start: Point) -> Map<Point, Int> {
+  var patch = Map.of_pairs([(start, Int(measured.at(start.x, start.y)))])
+  var waiting: List<Point> = [start]
+  while waiting.pop() is some(here) {
+    for (across, down) in [(1, 0), (0, 1), (-1, 0), (0, -1)] {
+      next = Point { x: here.x + across, y: here.y + down }
+      if not measured.disc.has(next.x, next.y) { continue }
+      is_forward = across + down > 0
+      (first, last) = if is_forward { (here, next) } else { (next, here) }
+      is_cut = if down == 0 {
+        cuts.is_left_of(last.x, last.y)
+      } else {
+        cuts.is_above(last.x, last.y)
+      }
+
+      if is_cut { continue }
+      rise = plain_step(measured.at(first.x, first.y), measured.at(last.x, last.y))
+      height = (patch.get(here) else panic("it was added")) + if is_forward { rise } else { -rise }
+      if not patch.has(next) { waiting.push(next) }
+      expect patch.get_or_insert(next, height) == height
+    }
+  }
+
+  patch
+}
+
+fn plain_unwrap(measured: Angles, cuts: Cuts) -> Map<Point, Int> {
+  var largest = Map<Point, Int>(), seen = Set<Point>()
+  for y in 0..measured.disc.side {
+    for x in 0..measured.disc.side {
+      if not measured.disc.has(x, y) or seen.has(Point { x, y }) { continue }
+      patch = plain_patch(measured, cuts, Point { x, y })
+      seen.extend(patch.keys())
+      if patch.size > largest.size { largest = patch }
+    }
+  }
+
+  largest
+}
+
+test "every route agrees, and only the largest patch is known" (sample: Sample) {
+  measured = sample.angles()
+  cuts = joining.place_cuts(measured.disc, residues.find(measured))
+  expected = plain_unwrap(measured, cuts)
+  unwrapped = unwrap(measured, cuts)
+  for y in 0..sample.side {
+    for x in 0..sample.side { expect unwrapped.at(x, y) == expected.get(Point { x, y }) }
+  }
+}
+
+test "a steep slope comes back exactly" {
+  measured = samples.picture(16, (x, y) => 32_767 * x - 32_768 * y)
+  unwrapped = unwrap(measured, Cuts.new(measured.disc))
+  center = unwrapped.at(8, 8) else panic("nothing is sealed off")
+  expect unwrapped.at(15, 8) == center + 7 * 32_767
+  expect unwrapped.at(8, 0) == center + 8 * 32_768
+  expect unwrapped.at(0, 0) is none
+}
+
+test "a patch in the middle that's sealed off is unknown" {
+  measured = samples.picture(12, (_, _) => 500)
+  var cuts = Cuts.new(measured.disc)
+  corners = [(5, 5), (7, 5), (7, 7), (5, 7)].map(((x, y)) => Point { x, y })
+  for i in 0..4 { cuts.draw(corners[i], corners[(i + 1) % 4]) }
+  unwrapped = unwrap(measured, cuts)
+  expect List.filled_by(4, i => unwrapped.at(4 + i, 6)) == [500, none, none, 500]
+}
+
+test "the smaller side of a cut is unknown, even if it's filled first" {
+  measured = samples.picture(12, (_, _) => 500)
+  var cuts = Cuts.new(measured.disc)
+  cuts.draw(Point { x: 0, y: 3 }, Point { x: 12, y: 3 })
+  unwrapped = unwrap(measured, cuts)
+  expect unwrapped.at(6, 2) is none and unwrapped.at(6, 3) == 500
+}
