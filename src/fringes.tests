@@ -1,0 +1,43 @@
+import ./residues
+
+test "four frames reduce to their phase, whatever the brightness" {
+  expect reduce([2.0, 1.0, 0.0, 1.0]) == 0
+  expect reduce([5.0, 4.5, 5.0, 5.5]) == 16_384
+  expect reduce([0.0, 1.0, 2.0, 1.0]) == 32_768
+  expect reduce([2.0, 2.0, 0.0, 0.0]) == 57_344
+}
+
+test "with no noise, each angle is the true phase" {
+  bench = Bench.new(each(1, 2), 0, 0)
+  measured = bench.measure(Disc { side: 32 })
+  for y in 0..32 {
+    for x in measured.disc.row(y).start..measured.disc.row(y).end {
+      truth = (bench.phase_at(place(32, x), place(32, y)) * 65_536.0).to_int() else panic("finite")
+      expect angles.step(u16.wrap(truth), measured.at(x, y)).abs() <= 2
+    }
+  }
+}
+
+test "the smallest picture has enough pixels for any mirror's fringes" (seed: Int, line: u8) {
+  bench = Bench.new(seed, 0, 0)
+  glass = Disc { side: min_side }.row(Int(line) % min_side)
+  v = place(min_side, Int(line) % min_side)
+  for x in glass.start + 1..glass.end {
+    (before, u) = (place(min_side, x - 1), place(min_side, x))
+    expect (bench.phase_at(u, v) - bench.phase_at(before, v)).abs() < 0.3
+    expect (bench.phase_at(v, u) - bench.phase_at(v, before)).abs() < 0.3
+  }
+}
+
+test "noise makes residues, and so does dust" {
+  (noise, specks) = each((60, 0), (0, 20))
+  expect residues.find(Bench.new(1, u16(noise), u16(specks)).measure(Disc { side: 128 })).all.size
+    > 20
+}
+
+test "a seed gives the same mirror in any light, and the same noise each time" {
+  expect Bench.new(7, 0, 0).mirror == Bench.new(7, 50, 9).mirror
+  expect Bench.new(7, 0, 0).mirror != Bench.new(8, 0, 0).mirror
+  disc = Disc { side: 16 }
+  expect Bench.new(7, 50, 9).measure(disc) == Bench.new(7, 50, 9).measure(disc)
+}
