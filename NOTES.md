@@ -11,3 +11,8 @@
 4. Glass that the cuts seal off is shown as unknown, and never as a guess.
 5. I'm told to polish where the glass is really high, however the mirror was tilted on its stand.
 6. Four million pixels with thousands of residues take seconds, and only a few image-sized buffers.
+
+## Other rules
+- A step of exactly half a turn counts as a fall when it's taken rightward or downward, and as a rise the other way.
+- Residues within four steps of each other are always joined, even if they're balanced, so that a patch of noise gets sealed off. Noise that happens to have no residues round it stays open, so a few pixels at a patch's border can be wrong.
+- Of two patches that are equally large, the first in reading order is kept.

@@ -1,3 +1,4 @@
+import random
 import ./disc { Point }
 import ./joining
 import ./residues
@@ -79,4 +80,20 @@ test "the smaller side of a cut is unknown, even if it's filled first" {
   cuts.draw(Point { x: 0, y: 3 }, Point { x: 12, y: 3 })
   unwrapped = unwrap(measured, cuts)
   expect unwrapped.at(6, 2) is none and unwrapped.at(6, 3) == 500
+}
+
+// The cuts can only enclose residues, and part of the patch's border may have none by chance. Seed
+// 3 leaves a corner open that's five pixels deep.
+test "the inside of a patch of noise is sealed off, and the glass round it is exact" {
+  var rng = random.new(each(1, 2, 3))
+  measured = samples.picture(48, (x, y) => {
+    if 14 <= x < 34 and 14 <= y < 34 { rng.below(turn) } else { 3000 * x }
+  })
+
+  unwrapped = unwrap(measured, joining.place_cuts(measured.disc, residues.find(measured)))
+  left = unwrapped.at(0, 24) else panic("the rim is far from the noise")
+  for y in 17..31 { expect unwrapped.at(40, y) == left + 40 * 3000 }
+  for y in 19..29 {
+    for x in 19..29 { expect unwrapped.at(x, y) is none }
+  }
 }

@@ -6,8 +6,9 @@ import ./disc { Disc, Point }
 import ./residues { Residues }
 
 // Residues this close are joined even if both are balanced. They crowd together where the fringes
-// are only noise, so the cuts form a mesh there, which seals the patch off.
-const crowd_reach = 3
+// are only noise, so the cuts form a mesh there, which seals the patch off. A reach of 2 lets
+// the flood into about half of such a patch, and 4 keeps it out of nearly all.
+const crowd_reach = 4
 
 pub fn place_cuts(disc: Disc, found: Residues) -> Cuts {
   var cuts = Cuts.new(disc), groups = Groups.new(found)
