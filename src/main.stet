@@ -29,7 +29,7 @@ fn run(options: Options) {
   found = residues.find(measured)
   cuts = joining.place_cuts(measured.disc, found)
   glass = Surface.new(heights.unwrap(measured, cuts))
-  io.write_stdout(report.summary(found.all.size, cuts.length(), glass))
+  io.write_stdout(report.text(found.all.size, cuts.length(), glass))
 }
 
 fn main() -> u8 {

@@ -7,8 +7,10 @@ test "clean fringes need no cuts, and leave nothing unknown" with scenarios {
   with_tool(() => {
     result = run_command("--size 128 --noise 0 --dust 0")
     expect result.exit_code == 0 and result.stderr == ""
-    expect result.stdout.lines()[..4]
-      == ["Glass     12,892 pixels", "Residues  0", "Cuts      0 steps", "Unknown   0 pixels"]
+    expect result.stdout.contains(
+      "Glass     12,892 pixels\nResidues  0\nCuts      0 steps\nUnknown   0 pixels\n"
+    )
+    expect not result.stdout.lines()[..32].any(line => line.has('?'))
   })
 }
 

@@ -1,0 +1,29 @@
+import ./cuts { Cuts }
+import ./disc { Point }
+import ./heights
+import ./samples
+
+// A flat mirror with a box cut round these pixels. Each cell is 4 pixels wide and 8 tall.
+fn chart_with_sealed_box(left: Int, top: Int, right: Int, bottom: Int) -> Chart {
+  measured = samples.picture(256, (_, _) => 0)
+  var walls = Cuts.new(measured.disc)
+  corners =
+    [(left, top), (right, top), (right, bottom), (left, bottom)].map(((x, y)) => Point { x, y })
+  for i in 0..4 { walls.draw(corners[i], corners[(i + 1) % 4]) }
+  Chart.new(Surface.new(heights.unwrap(measured, walls)))
+}
+
+test "a hill is drawn where it is" {
+  measured = samples.picture(64, (x, y) => if 40 <= x < 43 and 10 <= y < 12 { 30_000 } else { 0 })
+  lines = Chart.new(Surface.new(heights.unwrap(measured, Cuts.new(measured.disc)))).drawing()
+  expect lines.lines().size == 32 and lines.count("#") == 3
+
+  // The cell at each end of this line is exactly half on the glass, which is enough to be drawn.
+  expect lines.lines()[5] == " ".repeat(7) + ".".repeat(33) + "###" + ".".repeat(14)
+}
+
+test "two sealed pixels of a cell's 32 make it unknown, and one doesn't" {
+  chart = chart_with_sealed_box(103, 80, 106, 81)
+  expect chart.cells[10][25..28] == [:known(0.0), :unknown, :known(0.0)]
+  expect chart.drawing().count("?") == 1
+}
