@@ -1,5 +1,8 @@
 // These tests run the real main on a simulated machine.
 import server/scenarios { CommandResult, run_command }
+import ./advice
+import ./bands { Band }
+import ./fringes { place }
 
 fn with_tool(scene: fn()) { scenarios.run(main, autostart: false, scene) }
 
@@ -21,5 +24,68 @@ test "a number that's out of range is refused" with scenarios {
       expect result.exit_code == 2 and result.stdout == ""
       expect result.stderr.contains(arguments.cut(' ').0)
     }
+  })
+}
+
+// The mirror's own heights at the middle of each cell of the printed map. It was never tilted, but
+// its flaws have a best plane of their own, which is removed here. The cells are symmetric about
+// the center, so each of the plane's terms can be fitted by itself.
+fn true_heights(seed: Int) -> List<(Int, Int, F32)> {
+  glass = Bench.new(seed, 0, 0).mirror
+  var cells = List<(Int, Int, F32, F32)>()
+  for row in 0..32 {
+    for column in 0..64 {
+      (u, v) = (place(64, column), place(32, row))
+      if u.hypot(v) < 1.0 { cells.push((row, column, u, v)) }
+    }
+  }
+
+  var lift = F32(0), uh = F32(0), uu = F32(0), vh = F32(0), vv = F32(0)
+  for (_, _, u, v) in cells {
+    height = glass.height_at(u, v)
+    lift += height / F32(cells.size)
+    (uh, uu, vh, vv) = (uh + u * height, uu + u * u, vh + v * height, vv + v * v)
+  }
+
+  cells.map(((row, column, u, v)) => {
+    (row, column, glass.height_at(u, v) - lift - u * uh / uu - v * vh / vv)
+  })
+}
+
+test "through noise, dust and tilt, the map shows the glass that's really there" with scenarios {
+  seed = each(1, 2, 3)
+  with_tool(() => {
+    lines = run_command("--size 256 --seed {seed}").stdout.lines().map(line => line.pad_end(64))
+    var known = 0
+    for (row, column, height) in true_heights(seed) {
+      symbol = lines[row][column..column + 1]
+      if symbol == "?" or symbol == " " { continue }
+      known += 1
+
+      // A cell is an average of 32 noisy pixels, so one near a boundary may fall on either side.
+      expect [-10.0, 10.0].any(error => Band.of(F64(height) + error).symbol == symbol)
+    }
+
+    expect known > 1500
+  })
+}
+
+test "the first spot to polish is the mirror's highest" with scenarios {
+  (row, column, height) = true_heights(1).max_by(cell => cell.2) else panic("there are cells")
+  with_tool(() => {
+    (_, some(spots)) = run_command("--size 128 --noise 0 --dust 0").stdout.cut_text("first:\n")
+      else panic("there's no advice")
+    (number, _) = spots.trim().cut(' ')
+    expect number.to_f32() is some(said) and said.is_near(height, 3.0)
+    highest = advice.Spot { u: place(64, column), v: place(32, row), nanometers: height }
+    expect spots.lines()[0].ends_with(highest.place())
+  })
+}
+
+test "fringes that are only noise give no advice" with scenarios {
+  with_tool(() => {
+    printed = run_command("--size 128 --noise 10000").stdout
+    expect printed.ends_with("Don't polish until you have cleaner fringes.\n")
+    expect printed.lines()[..32].sum(line => line.count("?")) > 1550
   })
 }

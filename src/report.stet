@@ -1,11 +1,12 @@
 // What the command prints.
+import ./advice
 import ./bands { Band }
 import ./chart { Chart }
 import ./surface { Surface }
 
 pub fn text(residue_count: Int, cut_length: Int, glass: Surface) -> Text {
   map = Chart.new(glass)
-  [map.drawing(), legend(), summary(residue_count, cut_length, glass)].join("\n")
+  [map.drawing(), legend(), summary(residue_count, cut_length, glass), verdict(map)].join("\n")
 }
 
 fn legend() -> Text {
@@ -22,4 +23,18 @@ fn summary(residue_count: Int, cut_length: Int, glass: Surface) -> Text {
     Tilt      {glass.tilt_in_fringes().to_fixed(1)} fringes removed
 
     """
+}
+
+fn verdict(map: Chart) -> Text {
+  // The plane that fits a small part of the mirror says little about the whole of it.
+  known_cells = map.cells.sum(row => row.count(cell => cell is :known(_)))
+  unknown_cells = map.cells.sum(row => row.count(cell => cell is :unknown))
+  if known_cells < unknown_cells {
+    return "Most of the map is unknown. Don't polish until you have cleaner fringes.\n"
+  }
+
+  spots = advice.high_spots(map)
+  if spots.is_empty() { return "None of the known glass is too high.\n" }
+  lines = spots.map(spot => "  {spot.nanometers.to_fixed(0).pad_start(3)} nm high {spot.place()}\n")
+  "Polish here first:\n" + lines.join("")
 }
