@@ -7,6 +7,7 @@ import ./disc { Disc, max_side }
 import ./fringes { Bench, min_side }
 import ./heights
 import ./joining
+import ./pictures
 import ./report
 import ./residues
 import ./surface { Surface }
@@ -19,6 +20,7 @@ data Options {
   size: PictureSide = 2048,  // pixels across the mirror
   noise: u16 = 15,           // the camera's noise, as a percentage of the fringes' strength
   dust: u16 = 12,            // how many specks of dust hide the fringes
+  map: cli.File?,            // save the full-size map here, as a PNG
 }
 
 Options is cli.Cli
@@ -29,6 +31,10 @@ fn run(options: Options) {
   found = residues.find(measured)
   cuts = joining.place_cuts(measured.disc, found)
   glass = Surface.new(heights.unwrap(measured, cuts))
+  if options.map is some(file) {
+    io.save_or_print(file.path(), add => pictures.draw_map(glass, add))
+  }
+
   io.write_stdout(report.text(found.all.size, cuts.length(), glass))
 }
 

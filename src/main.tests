@@ -1,5 +1,5 @@
 // These tests run the real main on a simulated machine.
-import server/scenarios { CommandResult, run_command }
+import server/scenarios { read_file_bytes, run_command }
 import ./advice
 import ./bands { Band }
 import ./fringes { place }
@@ -87,5 +87,14 @@ test "fringes that are only noise give no advice" with scenarios {
     printed = run_command("--size 128 --noise 10000").stdout
     expect printed.ends_with("Don't polish until you have cleaner fringes.\n")
     expect printed.lines()[..32].sum(line => line.count("?")) > 1550
+  })
+}
+
+test "a picture that can't be saved is an error" with scenarios {
+  with_tool(() => {
+    expect run_command("--size 128 --map map.png").exit_code == 0
+    expect read_file_bytes("map.png") is some(file) and file[1..4] == "PNG".bytes
+    result = run_command("--size 128 --map missing/map.png")
+    expect result.exit_code == 1 and result.stderr.contains("no such file or folder")
   })
 }

@@ -10,7 +10,7 @@ pub fn text(residue_count: Int, cut_length: Int, glass: Surface) -> Text {
 }
 
 fn legend() -> Text {
-  Band.all.map(band => "{band.symbol}  {band.meaning}\n").join("")
+  Band.all.map(band => "{band.symbol}  {band.color_name.pad_end(10)}  {band.meaning}\n").join("")
 }
 
 fn summary(residue_count: Int, cut_length: Int, glass: Surface) -> Text {

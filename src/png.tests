@@ -1,0 +1,19 @@
+// test/pictures.py also reads whole pictures back, with Python's zlib.
+
+test "Adler-32 gives its published example, in any number of pieces" {
+  var checksum = Adler {}
+  at = each(0..9)
+  checksum.add("Wikipedia"[..at])
+  checksum.add("Wikipedia"[at..])
+  expect checksum.value() == 0x11e6_0398
+}
+
+test "a small picture has its size, its palette, its rows and the usual ending" {
+  var file = List<u8>()
+  write(2, [0x102030, 0xffffff], bytes => file.extend(bytes), (y, edit row) => { row[y] = 1 })
+  expect file.be32(16) == 2 and file.be32(20) == 2
+  expect file.contains(concat(["PLTE", [0x10, 0x20, 0x30, 0xff, 0xff, 0xff]]))
+  expect file.contains(concat(["IDAT", [0, 3, 0, 0xfc, 0xff, 0, 1, 0]]))
+  expect file.contains(concat(["IDAT", [1, 3, 0, 0xfc, 0xff, 0, 1, 1]]))
+  expect file.ends_with(concat(["IEND", [0xae, 0x42, 0x60, 0x82]]))
+}
