@@ -2,4 +2,4 @@ stet 55 sha384:26ddffcae810c9e652173bd82c143449b901fbec22662ef3d37be99e9c436ea6b
 
 // The program can only touch the pictures that its command line names.
 limits src/main.stet
-  may edit $--map
+  may edit $--map, $--fringes

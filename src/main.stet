@@ -21,6 +21,7 @@ data Options {
   noise: u16 = 15,           // the camera's noise, as a percentage of the fringes' strength
   dust: u16 = 12,            // how many specks of dust hide the fringes
   map: cli.File?,            // save the full-size map here, as a PNG
+  fringes: cli.File?,        // save the fringes here, as a PNG with the cuts in red
 }
 
 Options is cli.Cli
@@ -30,6 +31,10 @@ fn run(options: Options) {
     Bench.new(options.seed, options.noise, options.dust).measure(Disc { side: options.size })
   found = residues.find(measured)
   cuts = joining.place_cuts(measured.disc, found)
+  if options.fringes is some(file) {
+    io.save_or_print(file.path(), add => pictures.draw_fringes(measured, cuts, add))
+  }
+
   glass = Surface.new(heights.unwrap(measured, cuts))
   if options.map is some(file) {
     io.save_or_print(file.path(), add => pictures.draw_map(glass, add))
@@ -38,8 +43,24 @@ fn run(options: Options) {
   io.write_stdout(report.text(found.all.size, cuts.length(), glass))
 }
 
+// The files may not exist yet, and `is_same_file` would then say that they differ.
+fn do_pictures_collide(options: Options) -> Bool {
+  map = options.map else return false
+  other = options.fringes else return false
+  io.is_within(map.path(), other.path()) and io.is_within(other.path(), map.path())
+}
+
 fn main() -> u8 {
   options = cli.read<Options>("polishmap") catch e { return cli.report(e) }
-  run(options) catch e { return io.report(1, "polishmap: {e}") }
+  {
+    if do_pictures_collide(options) {
+      return cli.report(cli.invalid("polishmap", "--map and --fringes name the same file"))
+    }
+
+    run(options)
+  } catch e {
+    return io.report(1, "polishmap: {e}")
+  }
+
   0
 }

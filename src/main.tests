@@ -98,3 +98,11 @@ test "a picture that can't be saved is an error" with scenarios {
     expect result.exit_code == 1 and result.stderr.contains("no such file or folder")
   })
 }
+
+test "one picture can't overwrite the other" with scenarios {
+  with_tool(() => {
+    result = run_command("--size 128 --map a.png --fringes ./a.png")
+    expect result.exit_code == 2 and result.stderr.contains("the same file")
+    expect read_file_bytes("a.png") is none
+  })
+}

@@ -15,7 +15,7 @@ def run(*options):
     return {name: int(count.replace(",", "")) for name, count in counts}
 
 
-counts = run("--map", "map.png")
+counts = run("--map", "map.png", "--fringes", "fringes.png")
 assert counts["Glass"] > 4_000_000 and counts["Residues"] > 5000, counts
 assert 0 < counts["Unknown"] < counts["Glass"] / 100, counts
 

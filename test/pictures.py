@@ -26,7 +26,7 @@ def read_png(name):
     return [[palette[index] for index in pixels[start : start + SIDE]] for start in starts]
 
 
-command = [os.environ["PROGRAM"], "--size", str(SIDE), "--map", "map.png"]
+command = [os.environ["PROGRAM"], "--size", str(SIDE), "--map", "map.png", "--fringes", "fringes.png"]
 report = subprocess.run(command, check=True, capture_output=True, text=True).stdout
 
 
@@ -49,3 +49,9 @@ under_peaks = [
     if symbol == "#"
 ]
 assert under_peaks.count(RED) > 0.7 * len(under_peaks) > 0
+
+# A pixel shows the cuts on two of its sides, and the rest of the glass is gray.
+counts = collections.Counter(color for row in read_png("fringes.png") for color in row)
+assert printed("Cuts") / 2 < counts.pop("ff2020") < printed("Cuts")
+assert counts.pop(WHITE) == SIDE * SIDE - printed("Glass")
+assert len(counts) > 50 and all(color == color[:2] * 3 for color in counts)
