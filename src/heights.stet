@@ -2,6 +2,7 @@
 import ./angles { Angle, Angles, step, turn }
 import ./cuts { Cuts }
 import ./disc { Disc }
+import ./routes
 
 // These stand in for a count of turns. A real count changes by at most one at each pixel of a
 // route, so it can't get this low.
@@ -32,6 +33,7 @@ inline fn turns_in(height: Int) -> i32 { i32(height >> 16) }
 pub fn unwrap(take measured: Angles, cuts: Cuts) -> Heights {
   require cuts.disc == measured.disc
   claim result.measured == old measured
+  claim routes.every_step_agrees(result, cuts)
 
   side = measured.disc.side
   var turns = List.filled(measured.pixels.size, unreached)
@@ -46,7 +48,12 @@ pub fn unwrap(take measured: Angles, cuts: Cuts) -> Heights {
     }
   }
 
-  Heights { measured, turns }
+  unwrapped = Heights { measured, turns }
+  if not routes.every_step_agrees(unwrapped, cuts) {
+    panic("two routes that avoid the cuts disagree")
+  }
+
+  unwrapped
 }
 
 // Part of a row that has a cut or the rim at each end, and no cut inside it.

@@ -1,4 +1,6 @@
 import random
+import sim
+import tasks
 import ./disc { Point }
 import ./joining
 import ./residues
@@ -96,4 +98,20 @@ test "the inside of a patch of noise is sealed off, and the glass round it is ex
   for y in 19..29 {
     for x in 19..29 { expect unwrapped.at(x, y) is none }
   }
+}
+
+test "the check notices any one pixel that's a turn out, or is wrongly unknown" {
+  measured = samples.picture(5, (x, y) => 20_000 * x + 9000 * y)
+  cuts = Cuts.new(measured.disc)
+  var spoiled = unwrap(measured, cuts)
+  (x, y) = (each(0..5), each(0..5))
+  spoiled.turns[y * 5 + x] = each(i32(9), sealed)
+  expect routes.every_step_agrees(spoiled, cuts) == not measured.disc.has(x, y)
+}
+
+test "a residue that has no cut stops the run, and gives no heights" {
+  measured = samples.whirls(12, [(6, 6, 1)])
+  no_cuts = Cuts.new(measured.disc)
+  sim.allow_panics(1)
+  expect tasks.isolated(() => unwrap(measured, no_cuts)) fails tasks.StopReport { .. }
 }

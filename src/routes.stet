@@ -1,0 +1,99 @@
+// Why every route that avoids the cuts gives the same height difference.
+//
+// Each run checks that every step that isn't cut agrees with the heights at its ends. The proof
+// here shows that this is enough: along any route, those steps add up to the difference between its
+// last height and its first. So the proof doesn't depend on how the cuts or the heights were found.
+import ./angles { Angles, step }
+import ./cuts { Cuts }
+import ./disc { Point }
+import ./heights { Heights }
+
+// Two neighbors are either both known, with the step as their difference, or both unknown.
+inline fn agree(first: Int?, second: Int?, rise: Int) -> Bool {
+  match (first, second) {
+    (some(from), some(to)) => to - from == rise
+    (none, none) => true
+    else => false
+  }
+}
+
+inline fn agrees_leftward(unwrapped: Heights, cuts: Cuts, x: Int, y: Int) -> Bool {
+  measured = unwrapped.measured
+  not measured.disc.has(x - 1, y)
+    or cuts.is_left_of(x, y)
+    or agree(
+      unwrapped.at(x - 1, y),
+      unwrapped.at(x, y),
+      step(measured.at(x - 1, y), measured.at(x, y)),
+    )
+}
+
+inline fn agrees_upward(unwrapped: Heights, cuts: Cuts, x: Int, y: Int) -> Bool {
+  measured = unwrapped.measured
+  not measured.disc.has(x, y - 1)
+    or cuts.is_above(x, y)
+    or agree(
+      unwrapped.at(x, y - 1),
+      unwrapped.at(x, y),
+      step(measured.at(x, y - 1), measured.at(x, y)),
+    )
+}
+
+pub fn every_step_agrees(unwrapped: Heights, cuts: Cuts) -> Bool {
+  disc = unwrapped.disc()
+  cuts.disc == disc and every y in 0..disc.side {
+    every x in 0..disc.side {
+      not disc.has(x, y)
+        or (agrees_leftward(unwrapped, cuts, x, y) and agrees_upward(unwrapped, cuts, x, y))
+    }
+  }
+}
+
+// Whether one can move between two pixels without leaving the glass or crossing a cut.
+spec fn is_open(cuts: Cuts, from: Point, to: Point) -> Bool {
+  if not cuts.disc.has(from.x, from.y) or not cuts.disc.has(to.x, to.y) { return false }
+  match (to.x - from.x, to.y - from.y) {
+    (1, 0) => not cuts.is_left_of(to.x, to.y)
+    (-1, 0) => not cuts.is_left_of(from.x, from.y)
+    (0, 1) => not cuts.is_above(to.x, to.y)
+    (0, -1) => not cuts.is_above(from.x, from.y)
+    else => false
+  }
+}
+
+// What the measured steps add up to, from `start` through each of the `moves`. It's none if the
+// route isn't open.
+spec fn climb(measured: Angles, cuts: Cuts, start: Point, moves: [Point]) -> Int? {
+  if moves.size == 0 { return 0 }
+  earlier = moves[..moves.size - 1]
+  from = end_of(start, earlier)
+  to = moves[moves.size - 1]
+  if cuts.disc != measured.disc or not is_open(cuts, from, to) { return none }
+  so_far = try climb(measured, cuts, start, earlier)
+  (here, there) = (measured.at(from.x, from.y), measured.at(to.x, to.y))
+  if to.x + to.y > from.x + from.y {
+    so_far + step(here, there)
+  } else {
+    so_far - step(there, here)
+  }
+}
+
+spec fn end_of(start: Point, moves: [Point]) -> Point {
+  if moves.size == 0 { start } else { moves[moves.size - 1] }
+}
+
+// An open route from a known pixel ends at a known one, and its steps add up to the difference in
+// their heights. That depends only on its ends, so all such routes give the same.
+pub proof fn every_route_agrees(unwrapped: Heights, cuts: Cuts, start: Point, moves: [Point]) {
+  require every_step_agrees(unwrapped, cuts), cuts.disc.has(start.x, start.y)
+
+  spec end = end_of(start, moves)
+  claim if unwrapped.at(start.x, start.y) is some(first)
+      and climb(unwrapped.measured, cuts, start, moves) is some(total) {
+    unwrapped.at(end.x, end.y) is some(last) and last - first == total
+  }
+
+  if moves.size > 0 {
+    every_route_agrees(unwrapped, cuts, start, moves[..moves.size - 1])
+  }
+}
