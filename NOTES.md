@@ -16,3 +16,7 @@
 - A step of exactly half a turn counts as a fall when it's taken rightward or downward, and as a rise the other way.
 - Residues within four steps of each other are always joined, even if they're balanced, so that a patch of noise gets sealed off. Noise that happens to have no residues round it stays open, so a few pixels at a patch's border can be wrong.
 - Of two patches that are equally large, the first in reading order is kept.
+- A character of the printed map is the mean of its cell's known pixels. It's `?` if more than a twentieth of the cell's glass is sealed off, and blank if less than half of the cell is glass. The PNG shows every sealed pixel.
+- The advice lists at most three spots, which are at least half a radius apart. There's none if most of the printed map is unknown.
+- A mirror has to be at least 128 pixels across, so that its fringes are never too fine for the pixels.
+- `--map` and `--fringes` can't name the same file. Each replaces a file that's already there.
