@@ -1,5 +1,6 @@
 // The measured phase: one sixteen-bit angle for each pixel.
-import ./disc { Disc }
+import parallel
+import ./disc { Disc, Span }
 
 // A whole turn, which is one fringe. Heights are in the same units, but they don't wrap.
 pub const turn = 65_536
@@ -31,9 +32,38 @@ pub inline fn charge(top_left: Angle, top_right: Angle, low_left: Angle, low_rig
   (by_the_top - by_the_bottom) >> 16
 }
 
-// The angles are stored row by row. Those that are off the glass mean nothing.
-pub data Angles { disc: Disc, pixels: List<Angle> } where pixels.size == disc.side * disc.side
+// Only the glass is stored, row after row. Row y runs from `row_starts[y]` to `row_starts[y + 1]`.
+pub type Angles { pub readonly disc: Disc, row_starts: List<Int>, pixels: List<Angle> }
 
-pub inline fn Angles.at(self, x: Int, y: Int) -> Angle { @pixels[y * @disc.side + x] }
+// Calls `fill` on all cores, once for each band of rows. It's given the band's first row, and the
+// glass of all its rows, end to end.
+pub inline fn Angles.by_bands(
+  disc: Disc,
+  band_height: Int,
+  fill: pure fn(Int, edit [Angle]),
+) -> Angles {
+  var row_starts: List<Int> = [0]
+  for y in 0..disc.side { row_starts.push(row_starts[y] + disc.row(y).size()) }
+  band_starts = List.filled_by(disc.side.ceil_div(band_height) + 1, band => {
+    row_starts[min(band * band_height, disc.side)]
+  })
 
-pub inline fn Angles.row(self, y: Int) -> [Angle] { @pixels[y * @disc.side..(y + 1) * @disc.side] }
+  var pixels = List.filled(row_starts[disc.side], Angle(0))
+  parallel.parts(edit pixels, band_starts, (band, edit glass) => {
+    fill(band * band_height, edit glass)
+  })
+
+  Angles { disc, row_starts, pixels }
+}
+
+// The same as `disc.row(y)`, but with no square root to take.
+pub inline fn Angles.span(self, y: Int) -> Span {
+  start = (@disc.side - (@row_starts[y + 1] - @row_starts[y])) / 2
+  Span { start, end: @disc.side - start }
+}
+
+// The angles of a row's glass, so the first is at `span(y).start`.
+pub inline fn Angles.row(self, y: Int) -> [Angle] { @pixels[@row_starts[y]..@row_starts[y + 1]] }
+
+// The pixel has to be on the glass.
+pub inline fn Angles.at(self, x: Int, y: Int) -> Angle { @row(y)[x - @span(y).start] }

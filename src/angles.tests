@@ -1,3 +1,5 @@
+import ./samples
+
 test "a step goes the short way round" {
   expect step(100, 130) == 30 and step(130, 100) == -30
   expect step(65_530, 4) == 10 and step(4, 65_530) == -10
@@ -13,4 +15,13 @@ test "half a turn cancels when a loop crosses it and comes back" {
   expect step(0, 32_768) == -32_768 and step(32_768, 0) == -32_768
   expect charge(0, 32_768, 0, 32_768) == 0
   expect charge(0, 0, 32_768, 32_768) == 0
+}
+
+test "each pixel of glass keeps its own angle" {
+  measured = samples.picture(each(1..20), (x, y) => 100 * y + x)
+  for y in 0..measured.disc.side {
+    glass = measured.disc.row(y)
+    expect measured.span(y) == glass
+    for x in glass.start..glass.end { expect measured.at(x, y) == 100 * y + x }
+  }
 }

@@ -1,10 +1,13 @@
 // The simulated interferometer. It takes four noisy frames of the fringes, a quarter turn apart,
-// and reduces them to one angle for each pixel. It does that a row at a time, and keeps no frame.
+// and reduces them to one angle for each pixel. It does that a tile at a time, and keeps no frame.
+import arrays
 import math { tau }
-import random
+import random { Rng }
 import ./angles { Angle, Angles, turn }
 import ./disc { Disc, Side }
 import ./mirror { Mirror, between, polar }
+import ./streams { Streams, lanes }
+import ./tiles { Strip, tile_width }
 
 // Half the wavelength of a helium-neon laser, since the light crosses each error twice.
 pub const nanometers_per_fringe = 316.4
@@ -48,49 +51,75 @@ pub inline fn Bench.phase_at(self, u: F32, v: F32) -> F32 {
 }
 
 pub fn Bench.measure(self, disc: Disc) -> Angles {
-  var pixels = List.filled(disc.side * disc.side, Angle(0))
-  pixels.parallel_chunks(disc.side, (start, edit row) => {
-    @measure_row(disc, start / disc.side, edit row)
+  Angles.by_bands(disc, lanes, (top, edit glass) => {
+    @measure_strip(disc.side, Strip.new(disc, top), edit glass)
   })
-
-  Angles { disc, pixels }
 }
 
-fn Bench.measure_row(self, disc: Disc, y: Int, edit row: [Angle]) {
-  // Each row has its own generator, so the noise doesn't depend on how the cores share the work.
-  var rng = random.stream(@seed, y)
-  v = place(disc.side, y)
-  glass = disc.row(y)
-  clearness = @clearness(disc.side, v)
-  for x in glass.start..glass.end {
-    u = place(disc.side, x)
-    phase = @phase_at(u, v) * F32(tau)
-    swing = clearness[x] * (1.0 - 0.3 * (u * u + v * v))  // The beam is dimmer toward the rim.
-    noise = @noise + speck_noise * (1.0 - clearness[x])
-    (cosine, sine) = (swing * phase.cos(), swing * phase.sin())
-    (a, b) = rng.normal32_pair()
-    (c, d) = rng.normal32_pair()
-    row[x] = reduce([
-      1.0 + cosine + noise * a,
-      1.0 - sine + noise * b,
-      1.0 - cosine + noise * c,
-      1.0 + sine + noise * d,
-    ])
+simd fn Bench.measure_strip(self, side: Side, strip: Strip, edit glass: [Angle]) {
+  // Each row has its own generator, so the noise doesn't depend on how the cores share the work. A
+  // pixel takes two draws, and a row's first draw is for its first pixel of glass.
+  delays = arrays.map(strip.rows, row => 2 * (row.start - strip.columns.start))
+  var generators = Streams.new(@seed, strip.top, delays)
+  vs: [F32; lanes] = arrays.filled_by(k => place(side, strip.top + k))
+  dust = @dust.filter(speck => vs.any(v => speck.crosses_row(v)))
+  var tile = [[u32(0); lanes]; tile_width], clearness = [[F32(1); lanes]; tile_width]
+  for left in strip.columns.start..strip.columns.end by tile_width {
+    find_clearness(dust, side, left, vs, edit clearness)
+    for i in 0..tile_width {
+      u = place(side, left + i)
+      first = generators.next()
+      second = generators.next()
+      for k in 0..lanes {
+        var rng = streams.replay(first[k], second[k])
+        tile[i][k] = @angle_at(u, vs[k], clearness[i][k], edit rng)
+      }
+    }
+
+    strip.store(left, tile, edit glass)
   }
 }
 
-// The share of the fringes that gets past the dust, at each pixel of a row.
-fn Bench.clearness(self, side: Side, v: F32) -> List<F32> {
-  var shares = List.filled(side, F32(1))
-  for speck in @dust {
-    if (v - speck.v).abs() >= speck.radius { continue }
-    for x in column_at(side, speck.u - speck.radius)..=column_at(side, speck.u + speck.radius) {
-      distance = (place(side, x) - speck.u).hypot(v - speck.v) / speck.radius
-      shares[x] *= (4.0 * distance - 3.0).clamp(0.0, 1.0)  // Its outer quarter is a soft edge.
+// What the camera makes of one pixel.
+inline fn Bench.angle_at(self, u: F32, v: F32, clearness: F32, edit rng: Rng) -> Angle {
+  phase = @phase_at(u, v) * F32(tau)
+  swing = clearness * (1.0 - 0.3 * (u * u + v * v))  // The beam is dimmer toward the rim.
+  noise = @noise + speck_noise * (1.0 - clearness)
+  (cosine, sine) = (swing * phase.cos(), swing * phase.sin())
+  (a, b) = rng.normal32_pair()
+  (c, d) = rng.normal32_pair()
+  reduce([
+    1.0 + cosine + noise * a,
+    1.0 - sine + noise * b,
+    1.0 - cosine + noise * c,
+    1.0 + sine + noise * d,
+  ])
+}
+
+inline fn Speck.crosses_row(self, v: F32) -> Bool { (v - @v).abs() < @radius }
+
+// The share of the fringes that gets past the dust, at each pixel of a tile.
+simd fn find_clearness(
+  dust: [Speck],
+  side: Side,
+  left: Int,
+  vs: [F32; lanes],
+  edit shares: [[F32; lanes]; tile_width],
+) {
+  for i in 0..tile_width { shares[i] = [1.0; lanes] }
+  for speck in dust {
+    first = max(column_at(side, speck.u - speck.radius), left)
+    last = min(column_at(side, speck.u + speck.radius), left + tile_width - 1)
+    for x in first..=last {
+      across = place(side, x) - speck.u
+      edit column = shares[x - left]
+      for k in 0..lanes {
+        distance = across.hypot(vs[k] - speck.v) / speck.radius
+        share = (4.0 * distance - 3.0).clamp(0.0, 1.0)  // Its outer quarter is a soft edge.
+        column[k] *= if speck.crosses_row(vs[k]) { share } else { 1.0 }
+      }
     }
   }
-
-  shares
 }
 
 // A speck may hang over the picture's edge.
@@ -102,5 +131,7 @@ fn column_at(side: Side, u: F32) -> Int {
 // the fringes' strength.
 inline fn reduce(frames: [F32; 4]) -> Angle {
   radians = (frames[3] - frames[1]).atan2(frames[0] - frames[2])
-  Angle.wrap((radians * F32(F64(turn) / tau)).round().to_int() else panic("the frames are finite"))
+  Angle.wrap(
+    (radians * F32(F64(turn) / tau)).round().to_int(-turn, turn) else panic("the frames are finite")
+  )
 }

@@ -41,3 +41,31 @@ test "a seed gives the same mirror in any light, and the same noise each time" {
   disc = Disc { side: 16 }
   expect Bench.new(7, 50, 9).measure(disc) == Bench.new(7, 50, 9).measure(disc)
 }
+
+// The plain version, which goes a pixel at a time and draws from each row's own generator.
+fn plain_row(bench: Bench, disc: Disc, y: Int) -> List<Angle> {
+  var rng = random.stream(bench.seed, y), row = List<Angle>()
+  v = place(disc.side, y)
+  for x in disc.row(y).start..disc.row(y).end {
+    u = place(disc.side, x)
+    var clearness = F32(1)
+    for speck in bench.dust {
+      first = column_at(disc.side, speck.u - speck.radius)
+      last = column_at(disc.side, speck.u + speck.radius)
+      if (v - speck.v).abs() >= speck.radius or not (first <= x <= last) { continue }
+      distance = (u - speck.u).hypot(v - speck.v) / speck.radius
+      clearness *= (4.0 * distance - 3.0).clamp(0.0, 1.0)
+    }
+
+    row.push(bench.angle_at(u, v, clearness, edit rng))
+  }
+
+  row
+}
+
+test "every angle is the plain version's" (seed: Int, size: u8, noise: u16, specks: u8) {
+  disc = Disc { side: 1 + Int(size) % 100 }
+  bench = Bench.new(seed, noise, specks)
+  measured = bench.measure(disc)
+  for y in 0..disc.side { expect measured.row(y) == plain_row(bench, disc, y) }
+}

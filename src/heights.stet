@@ -12,13 +12,13 @@ const sealed = unreached + 1
 // A height is kept as its measured angle and a count of whole turns, so it can't drift from what
 // was measured, and the longest route can't overflow it.
 pub type Heights { pub readonly measured: Angles, turns: List<i32> }
-  where turns.size == measured.pixels.size
+  where turns.size == measured.disc.side * measured.disc.side
 
 pub inline fn Heights.disc(self) -> Disc { @measured.disc }
 
 // The height at a pixel, or none if it's sealed off or isn't on the glass.
 pub inline fn Heights.at(self, x: Int, y: Int) -> Int? {
-  claim if result is some(height) { u16.wrap(height) == @measured.at(x, y) }
+  tested claim if result is some(height) { u16.wrap(height) == @measured.at(x, y) }
 
   turns = @turns[y * @measured.disc.side + x]
   if turns > sealed { height_of(turns, @measured.at(x, y)) } else { none }
@@ -33,10 +33,10 @@ inline fn turns_in(height: Int) -> i32 { i32(height >> 16) }
 pub fn unwrap(take measured: Angles, cuts: Cuts) -> Heights {
   require cuts.disc == measured.disc
   claim result.measured == old measured
-  claim routes.every_step_agrees(result, cuts)
+  tested claim routes.every_step_agrees(result, cuts)
 
   side = measured.disc.side
-  var turns = List.filled(measured.pixels.size, unreached)
+  var turns = List.filled(side * side, unreached)
   var largest = Patch {}, patch = Patch {}
   for y in 0..side {
     glass = measured.disc.row(y)
@@ -123,14 +123,14 @@ fn fill_run(edit turns: [i32], measured: Angles, cuts: Cuts, x: Int, y: Int, hei
 
   var start = x, left = height
   while start > glass.start and not cuts.is_left_of(start, y) {
-    left -= step(row[start - 1], row[start])
+    left -= step(row[start - 1 - glass.start], row[start - glass.start])
     start -= 1
     row_turns[start] = turns_in(left)
   }
 
   var end = x + 1, right = height
   while end < glass.end and not cuts.is_left_of(end, y) {
-    right += step(row[end - 1], row[end])
+    right += step(row[end - 1 - glass.start], row[end - glass.start])
     row_turns[end] = turns_in(right)
     end += 1
   }

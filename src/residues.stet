@@ -26,13 +26,13 @@ pub fn find(measured: Angles) -> Residues {
 fn find_in_row(measured: Angles, y: Int) -> List<Residue> {
   var found = List<Residue>()
   if y == 0 { return found }
-  above = measured.row(y - 1)
-  below = measured.row(y)
   inner = measured.disc.inner_corners(y)
-  for x in inner.start..inner.end {
-    charge = angles.charge(above[x - 1], above[x], below[x - 1], below[x])
+  above = measured.row(y - 1)[inner.start - 1 - measured.span(y - 1).start..]
+  below = measured.row(y)[inner.start - 1 - measured.span(y).start..]
+  for i in 0..inner.size() {
+    charge = angles.charge(above[i], above[i + 1], below[i], below[i + 1])
     if charge != 0 {
-      found.push(Residue { x: u16(x), y: u16(y), charge: i8(charge) })
+      found.push(Residue { x: u16(inner.start + i), y: u16(y), charge: i8(charge) })
     }
   }
 

@@ -5,12 +5,12 @@ import ./angles { Angles, turn }
 import ./disc { Disc, Side }
 
 pub fn picture(side: Side, height_at: fn(Int, Int) -> Int) -> Angles {
-  var pixels = List<u16>()
-  for y in 0..side {
-    for x in 0..side { pixels.push(u16.wrap(height_at(x, y))) }
-  }
+  disc = Disc { side }
+  rows = List.filled_by(side, y => { List.filled_by(side, x => u16.wrap(height_at(x, y))) })
 
-  Angles { disc: Disc { side }, pixels }
+  Angles.by_bands(disc, 1, (y, edit row) => {
+    row.copy_from(rows[y][disc.row(y).start..disc.row(y).end])
+  })
 }
 
 // A picture that winds once round each of these corners, given as x, y and charge.
