@@ -1,13 +1,15 @@
-// The simulated interferometer. It takes four noisy frames of the fringes, a quarter turn apart,
-// and reduces them to one angle for each pixel. It does that a tile at a time, and keeps no frame.
+// The simulated interferometer. It lights a flawed mirror through specks of dust, and has the
+// camera measure each pixel. It does that a tile at a time, and keeps no frame.
 import arrays
 import math { tau }
 import random { Rng }
 import ./angles { Angle, Angles, turn }
 import ./disc { Disc, Side }
-import ./mirror { Mirror, between, polar }
+import ./mirror { Area, Mirror, between, polar }
 import ./streams { Streams, lanes }
-import ./tiles { Strip, tile_width }
+import ./estimates { Estimator }
+import ./frames { Doubts, Exposures }
+import ./tiles { Strip, block, tile_area, tile_width }
 
 // Half the wavelength of a helium-neon laser, since the light crosses each error twice.
 pub const nanometers_per_fringe = 316.4
@@ -43,12 +45,23 @@ pub fn Bench.new(seed: Int, noise_percent: u16, specks: u16) -> Bench {
 }
 
 // The u or v of a pixel's center.
-pub inline fn place(side: Side, pixel: Int) -> F32 { F32(2 * pixel + 1 - side) / F32(side) }
+pub inline fn place(side: Side, pixel: Int) -> F32 { F32(i32(2 * pixel + 1 - side)) / F32(side) }
 
 // The true phase, in fringes.
 pub inline fn Bench.phase_at(self, u: F32, v: F32) -> F32 {
-  @mirror.height_at(u, v) / F32(nanometers_per_fringe) + @tilt.0 * u + @tilt.1 * v
+  @phase_over(@mirror.height_at(u, v), u, v)
 }
+
+inline fn Bench.phase_over(self, height: F32, u: F32, v: F32) -> F32 {
+  height / F32(nanometers_per_fringe) + @tilt.0 * u + @tilt.1 * v
+}
+
+// The beam is dimmer toward the rim.
+inline fn swing_at(u: F32, v: F32, clearness: F32) -> F32 {
+  clearness * (1.0 - 0.3 * (u * u + v * v))
+}
+
+inline fn Bench.noise_at(self, clearness: F32) -> F32 { @noise + speck_noise * (1.0 - clearness) }
 
 pub fn Bench.measure(self, disc: Disc) -> Angles {
   Angles.by_bands(disc, lanes, (top, edit glass) => {
@@ -56,44 +69,65 @@ pub fn Bench.measure(self, disc: Disc) -> Angles {
   })
 }
 
-simd fn Bench.measure_strip(self, side: Side, strip: Strip, edit glass: [Angle]) {
+// A tile's angles are estimated, and the few that are in doubt are then worked out in full.
+fn Bench.measure_strip(self, side: Side, strip: Strip, edit glass: [Angle]) {
   // Each row has its own generator, so the noise doesn't depend on how the cores share the work. A
   // pixel takes two draws, and a row's first draw is for its first pixel of glass.
   delays = arrays.map(strip.rows, row => 2 * (row.start - strip.columns.start))
   var generators = Streams.new(@seed, strip.top, delays)
   vs: [F32; lanes] = arrays.filled_by(k => place(side, strip.top + k))
   dust = @dust.filter(speck => vs.any(v => speck.crosses_row(v)))
-  var tile = [[u32(0); lanes]; tile_width], clearness = [[F32(1); lanes]; tile_width]
+  var clearness = [F32(1); tile_area], tile = Exposures {}, estimator = Estimator.new()
+  var doubts = Doubts.new()
   for left in strip.columns.start..strip.columns.end by tile_width {
     find_clearness(dust, side, left, vs, edit clearness)
-    for i in 0..tile_width {
-      u = place(side, left + i)
-      first = generators.next()
-      second = generators.next()
-      for k in 0..lanes {
-        var rng = streams.replay(first[k], second[k])
-        tile[i][k] = @angle_at(u, vs[k], clearness[i][k], edit rng)
-      }
+    generators.draw_pairs(edit tile.first, edit tile.second)
+    @expose(side, left, vs, clearness, edit tile)
+    estimator.estimate(tile)
+    strip.store(left, estimator.angles, edit glass)
+    for pixel in estimator.doubtful() {
+      at = strip.index_of(left + pixel / lanes, pixel % lanes) else continue
+      doubts.add(tile, pixel, at, edit glass)
     }
-
-    strip.store(left, tile, edit glass)
   }
+
+  doubts.settle(edit glass)
 }
 
-// What the camera makes of one pixel.
-inline fn Bench.angle_at(self, u: F32, v: F32, clearness: F32, edit rng: Rng) -> Angle {
-  phase = @phase_at(u, v) * F32(tau)
-  swing = clearness * (1.0 - 0.3 * (u * u + v * v))  // The beam is dimmer toward the rim.
-  noise = @noise + speck_noise * (1.0 - clearness)
-  (cosine, sine) = (swing * phase.cos(), swing * phase.sin())
-  (a, b) = rng.normal32_pair()
-  (c, d) = rng.normal32_pair()
-  reduce([
-    1.0 + cosine + noise * a,
-    1.0 - sine + noise * b,
-    1.0 - cosine + noise * c,
-    1.0 + sine + noise * d,
-  ])
+// Finds the light that falls on a tile.
+simd fn Bench.expose(
+  self,
+  side: Side,
+  left: Int,
+  rows: [F32; lanes],
+  clearness: [F32; tile_area],
+  edit tile: Exposures,
+) {
+  require 0 <= left < side
+
+  var columns = [F32(0); tile_width], vs = [F32(0); block]
+  for i in 0..tile_width { columns[i] = place(side, left + i) }
+  for k in 0..block { vs[k] = rows[k % lanes] }
+  flaws = @mirror.flaws_in(Area {
+    left: columns[0],
+    right: columns[tile_width - 1],
+    top: rows[0],
+    bottom: rows[lanes - 1],
+  })
+
+  for at in 0..tile_area by block {
+    var us = [F32(0); block]
+    for i in 0..block / lanes {
+      for k in 0..lanes { us[i * lanes + k] = columns[at / lanes + i] }
+    }
+
+    heights = @mirror.heights_at(flaws, us, vs)
+    for k in 0..block {
+      tile.fringes[at + k] = @phase_over(heights[k], us[k], vs[k])
+      tile.swing[at + k] = swing_at(us[k], vs[k], clearness[at + k])
+      tile.noise[at + k] = @noise_at(clearness[at + k])
+    }
+  }
 }
 
 inline fn Speck.crosses_row(self, v: F32) -> Bool { (v - @v).abs() < @radius }
@@ -104,15 +138,15 @@ simd fn find_clearness(
   side: Side,
   left: Int,
   vs: [F32; lanes],
-  edit shares: [[F32; lanes]; tile_width],
+  edit shares: [F32; tile_area],
 ) {
-  for i in 0..tile_width { shares[i] = [1.0; lanes] }
+  shares.fill(1.0)
   for speck in dust {
     first = max(column_at(side, speck.u - speck.radius), left)
     last = min(column_at(side, speck.u + speck.radius), left + tile_width - 1)
     for x in first..=last {
       across = place(side, x) - speck.u
-      edit column = shares[x - left]
+      edit column = shares[(x - left) * lanes..][..lanes]
       for k in 0..lanes {
         distance = across.hypot(vs[k] - speck.v) / speck.radius
         share = (4.0 * distance - 3.0).clamp(0.0, 1.0)  // Its outer quarter is a soft edge.
@@ -125,13 +159,4 @@ simd fn find_clearness(
 // A speck may hang over the picture's edge.
 fn column_at(side: Side, u: F32) -> Int {
   ((u + 1.0) * F32(side) / 2.0).to_int_clamped(0, side - 1)
-}
-
-// The four-step formula. Taking differences cancels the background light, and their ratio cancels
-// the fringes' strength.
-inline fn reduce(frames: [F32; 4]) -> Angle {
-  radians = (frames[3] - frames[1]).atan2(frames[0] - frames[2])
-  Angle.wrap(
-    (radians * F32(F64(turn) / tau)).round().to_int(-turn, turn) else panic("the frames are finite")
-  )
 }

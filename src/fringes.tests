@@ -1,11 +1,5 @@
+import math { tau }
 import ./residues
-
-test "four frames reduce to their phase, whatever the brightness" {
-  expect reduce([2.0, 1.0, 0.0, 1.0]) == 0
-  expect reduce([5.0, 4.5, 5.0, 5.5]) == 16_384
-  expect reduce([0.0, 1.0, 2.0, 1.0]) == 32_768
-  expect reduce([2.0, 2.0, 0.0, 0.0]) == 57_344
-}
 
 test "with no noise, each angle is the true phase" {
   bench = Bench.new(each(1, 2), 0, 0)
@@ -57,7 +51,16 @@ fn plain_row(bench: Bench, disc: Disc, y: Int) -> List<Angle> {
       clearness *= (4.0 * distance - 3.0).clamp(0.0, 1.0)
     }
 
-    row.push(bench.angle_at(u, v, clearness, edit rng))
+    phase = bench.phase_at(u, v) * F32(tau)
+    swing = clearness * (1.0 - 0.3 * (u * u + v * v))
+    noise = bench.noise + speck_noise * (1.0 - clearness)
+    (cosine, sine) = (swing * phase.cos(), swing * phase.sin())
+    (a, b) = rng.normal32_pair()
+    (c, d) = rng.normal32_pair()
+    across = (1.0 + cosine + noise * a) - (1.0 - cosine + noise * c)
+    up = (1.0 + sine + noise * d) - (1.0 - sine + noise * b)
+    units = (up.atan2(across) * F32(65_536.0 / tau)).round()
+    row.push(Angle.wrap(units.to_int() else panic("the frames are finite")))
   }
 
   row
@@ -65,7 +68,7 @@ fn plain_row(bench: Bench, disc: Disc, y: Int) -> List<Angle> {
 
 test "every angle is the plain version's" (seed: Int, size: u8, noise: u16, specks: u8) {
   disc = Disc { side: 1 + Int(size) % 100 }
-  bench = Bench.new(seed, noise, specks)
+  bench = Bench.new(seed, noise % each(u16(100), 65_535), specks)
   measured = bench.measure(disc)
   for y in 0..disc.side { expect measured.row(y) == plain_row(bench, disc, y) }
 }

@@ -1,5 +1,6 @@
 // The simulated glass. A place on it is given as u and v, which run from -1 to 1, rightward and
 // downward. A height is in nanometers above the figure that the grinder wants.
+import arrays
 import math { tau }
 import random { Rng }
 
@@ -40,17 +41,81 @@ fn bump(edit rng: Rng, sign: F32) -> Bump {
 
 pub inline fn Mirror.height_at(self, u: F32, v: F32) -> F32 {
   radius = (u * u + v * v).sqrt()
-  off_zone = (radius - @zone.radius) / @zone.half_width
-  into_edge = max(radius - (1.0 - turned_edge_width), 0.0) / turned_edge_width
-  var height = @zone.height * hump(off_zone * off_zone) - @edge_drop * into_edge * into_edge
-  height += @astigmatism.0 * (u * u - v * v) + @astigmatism.1 * 2.0 * u * v
-  for i in 0..4 {
-    Bump { u: center_u, v: center_v, radius: width, height: peak } = @bumps[i]
-    squared = (u - center_u) * (u - center_u) + (v - center_v) * (v - center_v)
-    height += peak * hump(squared / (width * width))
+  var height = @zone.height_at(radius) - @edge_drop_at(radius) + @saddle_at(u, v)
+  for i in 0..4 { height += @bumps[i].height_at(u, v) }
+  height
+}
+
+pub data Area { left: F32, right: F32, top: F32, bottom: F32 }
+
+// Which flaws reach into an area. Most tiles are clear of most flaws, which add exactly nothing.
+pub type Flaws { has_zone: Bool, has_edge: Bool, has_bump: [Bool; 4] }
+
+pub inline fn Mirror.flaws_in(self, area: Area) -> Flaws {
+  (inner, outer) = (area.nearest_to(0.0, 0.0), area.farthest_from_center())
+  Flaws {
+    has_zone: inner < @zone.radius + @zone.half_width and outer > @zone.radius - @zone.half_width,
+    has_edge: outer > 1.0 - turned_edge_width,
+    has_bump: arrays.map(@bumps, flaw => area.nearest_to(flaw.u, flaw.v) < flaw.radius),
+  }
+}
+
+// What `height_at` gives for many places, in an area that has these flaws.
+pub inline fn Mirror.heights_at<n>(self, flaws: Flaws, us: [F32; n], vs: [F32; n]) -> [F32; n] {
+  var heights = [F32(0); n], radii = [F32(0); n]
+  if flaws.has_zone or flaws.has_edge {
+    for k in 0..n { radii[k] = (us[k] * us[k] + vs[k] * vs[k]).sqrt() }
   }
 
-  height
+  if flaws.has_zone {
+    for k in 0..n { heights[k] = @zone.height_at(radii[k]) }
+  }
+
+  if flaws.has_edge {
+    for k in 0..n { heights[k] -= @edge_drop_at(radii[k]) }
+  }
+
+  for k in 0..n { heights[k] += @saddle_at(us[k], vs[k]) }
+  for i in 0..4 {
+    if flaws.has_bump[i] {
+      for k in 0..n { heights[k] += @bumps[i].height_at(us[k], vs[k]) }
+    }
+  }
+
+  heights
+}
+
+// An area's distances err on the safe side by this much, which is far more than any rounding.
+const leeway: F32 = 0.0001
+
+inline fn Area.nearest_to(self, u: F32, v: F32) -> F32 {
+  across = max(max(@left - u, u - @right), 0.0)
+  down = max(max(@top - v, v - @bottom), 0.0)
+  (across * across + down * down).sqrt() - leeway
+}
+
+inline fn Area.farthest_from_center(self) -> F32 {
+  (across, down) = (max(-@left, @right), max(-@top, @bottom))
+  (across * across + down * down).sqrt() + leeway
+}
+
+inline fn Zone.height_at(self, radius: F32) -> F32 {
+  off_zone = (radius - @radius) / @half_width
+  @height * hump(off_zone * off_zone)
+}
+
+inline fn Mirror.edge_drop_at(self, radius: F32) -> F32 {
+  into_edge = max(radius - (1.0 - turned_edge_width), 0.0) / turned_edge_width
+  @edge_drop * into_edge * into_edge
+}
+
+inline fn Mirror.saddle_at(self, u: F32, v: F32) -> F32 {
+  @astigmatism.0 * (u * u - v * v) + @astigmatism.1 * 2.0 * u * v
+}
+
+inline fn Bump.height_at(self, u: F32, v: F32) -> F32 {
+  squared = (u - @u) * (u - @u) + (v - @v) * (v - @v)
+  @height * hump(squared / (@radius * @radius))
 }
 
 // Falls smoothly from 1 to 0 as a distance goes from 0 to 1. It takes the distance's square.

@@ -13,3 +13,14 @@ test "each flaw is where it says, and as high" {
   expect glass.height_at(-1.0, 0.0).is_near(-100.0, 0.01)
   expect Mirror { ..glass, astigmatism: (16.0, 0.0) }.height_at(0.0, 0.25) == -1.0
 }
+
+test "leaving out the flaws that miss an area changes no height" (seed: Int, ends: [i8; 4]) {
+  var rng = random.new(seed)
+  glass = Mirror.random(edit rng)
+  (left, top) = (F32(ends[0]) / 128.0, F32(ends[1]) / 128.0)
+  (width, height) = (F32(ends[2]).abs() / 512.0, F32(ends[3]).abs() / 512.0)
+  flaws = glass.flaws_in(Area { left, right: left + width, top, bottom: top + height })
+  us: [F32; 25] = arrays.filled_by(k => left + width * F32(k % 5) / 4.0)
+  vs: [F32; 25] = arrays.filled_by(k => top + height * F32(k / 5) / 4.0)
+  for k, found in glass.heights_at(flaws, us, vs) { expect found == glass.height_at(us[k], vs[k]) }
+}

@@ -2,13 +2,19 @@ import arrays
 
 test "each lane repeats its own stream, after its delay" (seed: Int, first: u16, waits: [u8; 16]) {
   var streams = Streams.new(seed, first, arrays.map(waits, wait => Int(wait)))
-  words = List.filled_by(260, _ => streams.next())
+  var firsts = List.filled(130 * lanes, u64(0)), seconds = List.filled(130 * lanes, u64(0))
+  streams.draw_pairs(edit firsts[..lanes], edit seconds[..lanes])
+  streams.draw_pairs(edit firsts[lanes..], edit seconds[lanes..])
   for k in 0..lanes {
     var expected = random.stream(seed, first + k)
-    for at in Int(waits[k])..Int(waits[k]) + 4 by 2 {
-      var replayed = replay(words[at][k], words[at + 1][k])
-      expect replayed.next() == expected.next()
-      expect replayed.next() == expected.next()
+    for at in Int(waits[k])..260 {
+      expect (if at % 2 == 0 { firsts[..] } else { seconds[..] })[at / 2 * lanes + k]
+        == expected.next()
     }
   }
+}
+
+test "a draw gives the noise that its generator would have" (seed: Int) {
+  var rng = random.new(seed), twin = random.new(seed)
+  expect normals_from(rng.next()) == twin.normal32_pair()
 }

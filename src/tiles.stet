@@ -6,6 +6,13 @@ import ./streams { lanes }
 
 pub const tile_width = 32
 
+// A tile's pixels are numbered down each column in turn.
+pub const tile_area = tile_width * lanes
+
+// The work on a pixel is a long chain of steps that wait for each other. Taking this many pixels at
+// once gives the processor several vectors to work on.
+pub const block = 64
+
 // Sixteen rows of the picture, whose glass is stored end to end. Rows that are below the picture
 // have no glass.
 pub type Strip {
@@ -36,7 +43,7 @@ pub inline fn Strip.index_of(self, x: Int, lane: Int) -> Int? {
 }
 
 // Stores the part of a tile that's on the glass. Each angle is in the low half of a word.
-pub simd fn Strip.store(self, left: Int, tile: [[u32; lanes]; tile_width], edit glass: [Angle]) {
+pub simd fn Strip.store(self, left: Int, tile: [u32; tile_area], edit glass: [Angle]) {
   rows = transpose(tile)
   if @narrowest.start <= left and left + tile_width <= @narrowest.end {
     for k in 0..lanes {
@@ -58,11 +65,11 @@ pub simd fn Strip.store(self, left: Int, tile: [[u32; lanes]; tile_width], edit 
 
 // Neighbors are paired up, so that there's a square of words to turn over. Interleaving its upper
 // half with its lower half four times does that.
-inline fn transpose(tile: [[u32; lanes]; tile_width]) -> [[Angle; tile_width]; lanes] {
+inline fn transpose(tile: [u32; tile_area]) -> [[Angle; tile_width]; lanes] {
   var pairs = [[u32(0); lanes]; lanes], rows = [[Angle(0); tile_width]; lanes]
   for i in 0..lanes {
     for k in 0..lanes {
-      pairs[i][k] = (tile[2 * i][k] & 0xffff) | (tile[2 * i + 1][k] <<% 16)
+      pairs[i][k] = (tile[2 * i * lanes + k] & 0xffff) | (tile[(2 * i + 1) * lanes + k] <<% 16)
     }
   }
 

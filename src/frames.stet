@@ -1,0 +1,78 @@
+// The camera. It takes four noisy frames of the fringes, a quarter turn apart, and reduces them to
+// one angle for each pixel. This is what defines the angles, which estimates.stet has to match.
+import math { tau }
+import ./angles { Angle, turn }
+import ./streams { lanes, normals_from }
+import ./tiles { tile_area }
+
+// All that the angles of a tile's worth of pixels depend on.
+pub data Exposures {
+  first: [u64; tile_area] = [0; tile_area],  // the draws that make the noise
+  second: [u64; tile_area] = [0; tile_area],
+  fringes: [F32; tile_area] = [0.0; tile_area],  // the true phase
+  swing: [F32; tile_area] = [0.0; tile_area],    // the fringes' strength, which is at most 1
+  noise: [F32; tile_area] = [0.0; tile_area],    // each frame's standard deviation
+}
+
+// Pixels that are waiting to be worked out in full, and where to store their angles. They're
+// gathered up so that they fill whole vectors.
+pub type Doubts {
+  waiting: Exposures = Exposures {},
+  places: [u32; batch] = [0; batch],
+  count: Int = 0,
+}
+
+const batch = 128
+
+pub fn Doubts.new() -> Doubts { Doubts {} }
+
+pub inline fn Doubts.add(edit self, from: Exposures, pixel: Int, place: Int, edit glass: [Angle]) {
+  at = @count
+  @waiting.first[at] = from.first[pixel]
+  @waiting.second[at] = from.second[pixel]
+  @waiting.fringes[at] = from.fringes[pixel]
+  @waiting.swing[at] = from.swing[pixel]
+  @waiting.noise[at] = from.noise[pixel]
+  @places[at] = u32(place)
+  @count = at + 1
+  if @count == batch { @settle(edit glass) }
+}
+
+pub simd fn Doubts.settle(edit self, edit glass: [Angle]) {
+  for at in 0..@count by 32 {
+    var a = [F32(0); 32], b = [F32(0); 32], c = [F32(0); 32], d = [F32(0); 32]
+    var cosine = [F32(0); 32], sine = [F32(0); 32], units = [F32(0); 32]
+    for k in 0..32 { (a[k], b[k]) = normals_from(@waiting.first[at + k]) }
+    for k in 0..32 { (c[k], d[k]) = normals_from(@waiting.second[at + k]) }
+    for k in 0..32 {
+      phase = @waiting.fringes[at + k] * F32(tau)
+      swing = @waiting.swing[at + k]
+      (cosine[k], sine[k]) = (swing * phase.cos(), swing * phase.sin())
+    }
+
+    for k in 0..32 {
+      noise = @waiting.noise[at + k]
+      units[k] = reduce([
+        1.0 + cosine[k] + noise * a[k],
+        1.0 - sine[k] + noise * b[k],
+        1.0 - cosine[k] + noise * c[k],
+        1.0 + sine[k] + noise * d[k],
+      ])
+    }
+
+    for k, place in @places[at..min(at + 32, @count)] { glass[place] = wrap(units[k]) }
+  }
+
+  @count = 0
+}
+
+// The four-step formula. Taking differences cancels the background light, and their ratio cancels
+// the fringes' strength. It returns a whole number of an angle's units, up to half a turn each way.
+inline fn reduce(frames: [F32; 4]) -> F32 {
+  radians = (frames[3] - frames[1]).atan2(frames[0] - frames[2])
+  (radians * F32(F64(turn) / tau)).round()
+}
+
+inline fn wrap(units: F32) -> Angle {
+  Angle.wrap(units.to_int() else panic("the frames are finite"))
+}
