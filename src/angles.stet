@@ -67,3 +67,13 @@ pub inline fn Angles.row(self, y: Int) -> [Angle] { @pixels[@row_starts[y]..@row
 
 // The pixel has to be on the glass.
 pub inline fn Angles.at(self, x: Int, y: Int) -> Angle { @row(y)[x - @span(y).start] }
+
+// The columns that have glass both in a row and in the one above it.
+pub inline fn Angles.shared_span(self, y: Int) -> Span {
+  start = max(@span(y - 1).start, @span(y).start)
+  Span { start, end: @disc.side - start }
+}
+
+pub inline fn Angles.part_of_row(self, y: Int, columns: Span) -> [Angle] {
+  @row(y)[columns.start - @span(y).start..][..columns.size()]
+}

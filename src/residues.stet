@@ -1,7 +1,8 @@
 // Finds the loops of four pixels whose steps fail to cancel.
+import masks
 import parallel
-import ./angles { Angles }
-import ./disc { Point }
+import ./angles { Angle, Angles }
+import ./disc { Point, Span }
 
 // The fields are narrow, since a third of all loops are residues in a picture of pure noise.
 pub data Residue { x: u16, y: u16, charge: i8 }
@@ -11,32 +12,71 @@ pub fn Residue.corner(self) -> Point { Point { x: @x, y: @y } }
 // The residues in reading order. Row y has those from `row_starts[y]` up to `row_starts[y + 1]`.
 pub type Residues { pub readonly all: List<Residue>, row_starts: List<Int> }
 
-pub fn find(measured: Angles) -> Residues {
-  rows = parallel.filled_by(measured.disc.side, y => find_in_row(measured, y))
-  var all = List<Residue>(), row_starts: List<Int> = [0]
-  all.reserve(rows.sum(row => row.size))
-  for row in take rows {
-    all.extend(row)
-    row_starts.push(all.size)
-  }
+const band_height = 32
 
+pub fn find(measured: Angles) -> Residues {
+  side = measured.disc.side
+  bands = parallel.filled_by(side.ceil_div(band_height), band => {
+    var found = List<Residue>()
+    for y in max(band * band_height, 1)..min((band + 1) * band_height, side) {
+      find_in_row(measured, y, edit found)
+    }
+
+    found
+  })
+
+  var all = List<Residue>()
+  all.reserve(bands.sum(band => band.size))
+  for band in take bands { all.extend(band) }
+  row_starts = List.filled_by(side + 1, y => all.partition_point(residue => residue.y < y))
   Residues { all, row_starts }
 }
 
-fn find_in_row(measured: Angles, y: Int) -> List<Residue> {
-  var found = List<Residue>()
-  if y == 0 { return found }
-  inner = measured.disc.inner_corners(y)
-  above = measured.row(y - 1)[inner.start - 1 - measured.span(y - 1).start..]
-  below = measured.row(y)[inner.start - 1 - measured.span(y).start..]
-  for i in 0..inner.size() {
-    charge = angles.charge(above[i], above[i + 1], below[i], below[i + 1])
-    if charge != 0 {
-      found.push(Residue { x: u16(inner.start + i), y: u16(y), charge: i8(charge) })
+simd fn find_in_row(measured: Angles, y: Int, edit found: List<Residue>) {
+  shared = measured.shared_span(y)
+  above = measured.part_of_row(y - 1, shared)
+  below = measured.part_of_row(y, shared)
+  loops = shared.size() - 1
+  for at in 0..loops by 64 {
+    // The last block overlaps the one before it, and a row that's shorter than one has no shortcut.
+    left = min(at, loops - 64)
+    var suspects = if left >= 0 {
+      charged_loops(above[left..left + 65], below[left..left + 65]) >> (at - left)
+    } else {
+      (u64(1) << loops) - 1
+    }
+
+    while suspects != 0 {
+      i = at + masks.first_set_bit(suspects)
+      suspects = masks.clear_first_set_bit(suspects)
+      charge = angles.charge(above[i], above[i + 1], below[i], below[i + 1])
+      if charge != 0 {
+        found.push(Residue { x: u16(shared.start + i + 1), y: u16(y), charge: i8(charge) })
+      }
     }
   }
+}
 
-  found
+// A bit for each of 64 loops. Quarters of the four steps can be added up in 16 bits. Their total is
+// within 2 of nothing, or else of a quarter turn.
+inline fn charged_loops(above: [Angle], below: [Angle]) -> u64 {
+  require above.size == 65, below.size == 65
+
+  var totals = [i16(0); 64]
+  for k in 0..64 {
+    by_the_top = quarter_step(above[k], above[k + 1]) + quarter_step(above[k + 1], below[k + 1])
+    by_the_bottom = quarter_step(above[k], below[k]) + quarter_step(below[k], below[k + 1])
+    totals[k] = by_the_top - by_the_bottom
+  }
+
+  masks.bitmask_x64(k => u16.wrap(totals[k]) +% 2 > 4)
+}
+
+inline fn quarter_step(from: Angle, to: Angle) -> i16 { i16.wrap(to -% from) >> 2 }
+
+// The indexes of a row's residues.
+pub inline fn Residues.in_row(self, y: Int) -> Span {
+  Span { start: @row_starts[y], end: @row_starts[y + 1] }
 }
 
 // Visits each residue that's at most `reach` from a corner, with its index and its distance. A

@@ -1,4 +1,4 @@
-import ./samples { Sample, plain_step }
+import ./samples { Sample, WideSample, plain_step }
 
 test "a smooth slope has no residues, however often it wraps" {
   expect find(samples.picture(20, (x, y) => 30_000 * x - 25_000 * y)).all.is_empty()
@@ -13,11 +13,10 @@ test "a whirl that's off the glass is ignored" {
   expect find(samples.whirls(20, [(2, 2, 1)])).all.is_empty()
 }
 
-test "it finds the loops that a plain search does" (sample: Sample) {
-  measured = sample.angles()
+fn plain_find(measured: Angles) -> List<Residue> {
   var expected = List<Residue>()
-  for y in 1..sample.side {
-    for x in 1..sample.side {
+  for y in 1..measured.disc.side {
+    for x in 1..measured.disc.side {
       pixels = [(x - 1, y - 1), (x, y - 1), (x, y), (x - 1, y)]
       if not pixels.all(((column, row)) => measured.disc.has(column, row)) { continue }
       ring = pixels.map(((column, row)) => measured.at(column, row))
@@ -31,7 +30,15 @@ test "it finds the loops that a plain search does" (sample: Sample) {
     }
   }
 
-  expect find(measured).all == expected
+  expected
+}
+
+test "it finds the loops that a plain search does" (sample: Sample) {
+  expect find(sample.angles()).all == plain_find(sample.angles())
+}
+
+test "and so it does in rows that are long enough for vectors" (wide: WideSample) {
+  expect find(wide.angles()).all == plain_find(wide.angles())
 }
 
 test "the search for nearby residues misses none" (sample: Sample, x: u8, y: u8, far: u8) {

@@ -32,11 +32,33 @@ pub type Percent = Int where 0 <= it <= 100
 // quarter turns, so many steps are exactly half a turn.
 pub data Sample { side: SmallSide, spoiled: Percent, is_coarse: Bool, seed: u32 }
 
-pub fn Sample.angles(self) -> Angles {
+pub fn Sample.angles(self) -> Angles { spoiled_slope(@side, 10 * @spoiled, @is_coarse, @seed) }
+
+pub type WideSide = Int where 60 <= it <= 150
+
+// The same, but large enough for several vectors and bands. Few pixels are spoiled in most of them,
+// except in a round patch, and a few whirls have to be joined from far apart.
+pub data WideSample { side: WideSide, spoiled: Percent, is_coarse: Bool, seed: u32 }
+
+pub fn WideSample.angles(self) -> Angles {
   var rng = random.new(@seed)
+  slope = spoiled_slope(@side, @spoiled * @spoiled / 30, @is_coarse, @seed)
+  (patch_x, patch_y, radius) = (rng.below(@side), rng.below(@side), rng.below(30))
+  centers =
+    List.filled_by(rng.below(5), _ => (rng.below(@side), rng.below(@side), 2 * rng.below(2) - 1))
+  winding = whirls(@side, centers)
   picture(@side, (x, y) => {
-    height = if rng.below(100) < @spoiled { rng.below(turn) } else { 11_000 * x - 7000 * y }
-    if @is_coarse { height.floor_div(turn / 4) * (turn / 4) } else { height }
+    if not slope.disc.has(x, y) { return 0 }
+    if (x - patch_x).pow(2) + (y - patch_y).pow(2) < radius * radius { return rng.below(turn) }
+    Int(slope.at(x, y)) + winding.at(x, y)
+  })
+}
+
+fn spoiled_slope(side: Side, per_thousand: Int, is_coarse: Bool, seed: u32) -> Angles {
+  var rng = random.new(seed)
+  picture(side, (x, y) => {
+    height = if rng.below(1000) < per_thousand { rng.below(turn) } else { 11_000 * x - 7000 * y }
+    if is_coarse { height.floor_div(turn / 4) * (turn / 4) } else { height }
   })
 }
 
