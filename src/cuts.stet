@@ -1,29 +1,56 @@
 // The steps that a route may not take. A cut runs between pixels, so it uses up no glass itself.
 import ./disc { Disc, Point }
 
-const left_bit: u8 = 1
-const top_bit: u8 = 2
+pub const word_width = 32
 
-// Each pixel has a byte that says whether a cut runs down its left side, and along its top.
-pub type Cuts { pub readonly disc: Disc, edges: List<u8> } where edges.size == disc.side * disc.side
+// Part of a row, from a column that's a multiple of the width. Each pixel has a bit that says
+// whether a cut runs down its left side, and one that says whether a cut runs along its top.
+pub data Word { start: u16, left: u32, top: u32 }
 
-pub fn Cuts.new(disc: Disc) -> Cuts {
-  Cuts { disc, edges: List.filled(disc.side * disc.side, u8(0)) }
+// Each row has its words in order, and leaves out those that have no cuts.
+pub type Cuts { pub readonly disc: Disc, rows: List<List<Word>> } where rows.size == disc.side
+
+pub fn Cuts.new(disc: Disc) -> Cuts { Cuts.of_rows(disc, List.filled(disc.side, List<Word>())) }
+
+pub fn Cuts.of_rows(disc: Disc, take rows: List<List<Word>>) -> Cuts { Cuts { disc, rows } }
+
+pub inline fn Cuts.row(self, y: Int) -> [Word] { @rows[y] }
+
+pub fn Cuts.is_left_of(self, x: Int, y: Int) -> Bool { @word_at(x, y).left & bit_for(x) != 0 }
+
+pub fn Cuts.is_above(self, x: Int, y: Int) -> Bool { @word_at(x, y).top & bit_for(x) != 0 }
+
+fn Cuts.word_at(self, x: Int, y: Int) -> Word {
+  start = u16(x - x % word_width)
+  at = @rows[y].partition_point(word => word.start < start)
+  if @rows[y].get(at) is some(word) and word.start == start {
+    word
+  } else {
+    Word { start, left: 0, top: 0 }
+  }
 }
 
-pub inline fn Cuts.is_left_of(self, x: Int, y: Int) -> Bool {
-  @edges[y * @disc.side + x] & left_bit != 0
-}
-
-pub inline fn Cuts.is_above(self, x: Int, y: Int) -> Bool {
-  @edges[y * @disc.side + x] & top_bit != 0
-}
+fn bit_for(x: Int) -> u32 { u32(1) << (x % word_width) }
 
 // How many steps are cut.
-pub fn Cuts.length(self) -> Int { @edges.sum(edge => edge.count_ones()) }
+pub simd fn Cuts.length(self) -> Int {
+  @rows.sum(row => row.sum(word => word.left.count_ones() + word.top.count_ones()))
+}
 
-// Cuts from one corner to another, by the staircase that stays closest to a straight line.
 pub fn Cuts.draw(edit self, from: Point, to: Point) {
+  each_edge(from, to, (pixel, is_top) => {
+    edit row = @rows[pixel.y]
+    start = u16(pixel.x - pixel.x % word_width)
+    at = row.partition_point(word => word.start < start)
+    if at == row.size or row[at].start != start { row.insert(at, Word { start, left: 0, top: 0 }) }
+    if is_top { row[at].top |= bit_for(pixel.x) } else { row[at].left |= bit_for(pixel.x) }
+  })
+}
+
+// A cut goes from one corner to another by the staircase that stays closest to a straight line.
+// This visits each pixel that it runs along, and says whether that's along the top or down the left
+// side.
+pub fn each_edge(from: Point, to: Point, visit: fn(Point, Bool)) {
   width = (to.x - from.x).abs()
   height = (to.y - from.y).abs()
   var x = from.x, y = from.y
@@ -32,11 +59,11 @@ pub fn Cuts.draw(edit self, from: Point, to: Point) {
     is_across_next = (2 * (x - from.x).abs() + 1) * height < (2 * (y - from.y).abs() + 1) * width
     if is_across_next {
       next = x + (to.x - x).sign()
-      @edges[y * @disc.side + min(x, next)] |= top_bit
+      visit(Point { x: min(x, next), y }, true)
       x = next
     } else {
       next = y + (to.y - y).sign()
-      @edges[min(y, next) * @disc.side + x] |= left_bit
+      visit(Point { x, y: min(y, next) }, false)
       y = next
     }
   }

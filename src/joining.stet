@@ -1,25 +1,14 @@
 // Chooses the branch cuts. Residues are joined into groups until each group's charges cancel or it
 // reaches the rim. After that, no route can circle a net charge without crossing a cut.
-import graph { UnionFind }
+import ./crowds { crowd_reach }
 import ./cuts { Cuts }
 import ./disc { Disc, Point }
+import ./groups { Groups }
 import ./residues { Residues }
 
-// Residues this close are joined even if both are balanced. They crowd together where the fringes
-// are only noise, so the cuts form a mesh there, which seals the patch off. A reach of 2 lets
-// the flood into about half of such a patch, and 4 keeps it out of nearly all.
-const crowd_reach = 4
-
 pub fn place_cuts(disc: Disc, found: Residues) -> Cuts {
-  var cuts = Cuts.new(disc), groups = Groups.new(found)
-  for index, residue in found.all {
-    found.each_near(residue.corner(), crowd_reach, (other, _) => {
-      if other > index {
-        cuts.draw(residue.corner(), found.all[other].corner())
-        groups.join(index, other)
-      }
-    })
-  }
+  joined = crowds.join_crowds(disc, found)
+  var cuts = take joined.0, groups = take joined.1
 
   // All groups search together, and look further only when none of them has anything in reach. So
   // no group takes a long cut to a partner that has a short one to somebody else.
@@ -85,32 +74,4 @@ fn nearest_rim(disc: Disc, from: Point) -> (Point, Int) {
 fn nearest_end(span: disc.Span, at: Int) -> (Int, Int) {
   before = span.start - 1
   if at - before <= span.end - at { (before, at - before) } else { (span.end, span.end - at) }
-}
-
-// The members are the residues, by their indexes, and then the rim. A group's net charge is kept at
-// its root.
-type Groups { members: UnionFind, charges: List<i32> }
-
-fn Groups.new(found: Residues) -> Groups {
-  charges = List.filled_by(found.all.size + 1, index => {
-    if found.all.get(index) is some(residue) { i32(residue.charge) } else { i32(0) }
-  })
-
-  Groups { members: UnionFind.new(), charges }
-}
-
-fn Groups.rim(self) -> Int { @charges.size - 1 }
-
-fn Groups.are_joined(edit self, a: Int, b: Int) -> Bool { @members.find(a) == @members.find(b) }
-
-fn Groups.is_settled(edit self, member: Int) -> Bool {
-  @charges[@members.find(member)] == 0 or @are_joined(member, @rim())
-}
-
-fn Groups.join(edit self, a: Int, b: Int) {
-  root_a = @members.find(a)
-  root_b = @members.find(b)
-  if @members.union(root_a, root_b) {
-    @charges[@members.find(root_a)] = @charges[root_a] + @charges[root_b]
-  }
 }

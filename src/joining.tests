@@ -1,5 +1,6 @@
+import graph { UnionFind }
 import ./angles { Angles }
-import ./samples { Sample }
+import ./samples { Sample, WideSample }
 
 fn cuts_for(measured: Angles) -> Cuts { place_cuts(measured.disc, residues.find(measured)) }
 
@@ -75,4 +76,59 @@ test "like residues are joined, and go on to the rim together" {
 test "the first residue doesn't take a partner that has a closer one" {
   cuts = cuts_for(samples.whirls(60, [(30, 12, 1), (30, 22, -1), (30, 27, 1), (41, 12, -1)]))
   expect cuts.is_left_of(30, 24) and cuts.is_above(35, 12)
+}
+
+// The plain version draws each cut by itself, and has every unsettled residue search every time.
+fn plain_cuts(disc: Disc, found: Residues) -> Cuts {
+  var cuts = Cuts.new(disc), members = UnionFind.new()
+  var charges = found.all.map(residue => Int(residue.charge)) + [0]
+  rim = found.all.size
+  for index, residue in found.all {
+    found.each_near(residue.corner(), 4, (other, _) => {
+      if other > index {
+        cuts.draw(residue.corner(), found.all[other].corner())
+        plain_join(edit members, edit charges, index, other)
+      }
+    })
+  }
+
+  var reach = 4
+  loop {
+    var is_settled = true, has_grown = false
+    for index, residue in found.all {
+      root = members.find(index)
+      if charges[root] == 0 or root == members.find(rim) { continue }
+      is_settled = false
+      (corner, rim_distance) = nearest_rim(disc, residue.corner())
+      var nearest = Target { member: rim, corner, distance: rim_distance }
+      found.each_near(residue.corner(), reach, (other, distance) => {
+        if distance <= nearest.distance and members.find(other) != root {
+          nearest = Target { member: other, corner: found.all[other].corner(), distance }
+        }
+      })
+
+      if nearest.distance > reach { continue }
+      cuts.draw(residue.corner(), nearest.corner)
+      plain_join(edit members, edit charges, index, nearest.member)
+      has_grown = true
+    }
+
+    if is_settled { return cuts }
+    if not has_grown { reach += 1 + reach / 4 }
+  }
+}
+
+fn plain_join(edit members: UnionFind, edit charges: [Int], a: Int, b: Int) {
+  (root_a, root_b) = (members.find(a), members.find(b))
+  if members.union(root_a, root_b) { charges[members.find(a)] = charges[root_a] + charges[root_b] }
+}
+
+test "the cuts are the plain version's" (sample: Sample) {
+  measured = sample.angles()
+  expect cuts_for(measured) == plain_cuts(measured.disc, residues.find(measured))
+}
+
+test "and so they are across several bands" (wide: WideSample) {
+  measured = wide.angles()
+  expect cuts_for(measured) == plain_cuts(measured.disc, residues.find(measured))
 }
