@@ -1,7 +1,8 @@
 // Picks out the highest spots, and says where they are in a grinder's terms.
 import math { tau }
 import ./bands { tolerance }
-import ./chart { Chart, columns, rows }
+import ./chart { Chart }
+import ./tallies { columns, rows }
 
 const max_spots = 3
 

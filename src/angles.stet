@@ -32,6 +32,41 @@ pub inline fn charge(top_left: Angle, top_right: Angle, low_left: Angle, low_rig
   (by_the_top - by_the_bottom) >> 16
 }
 
+// What the steps along a row add up to, from its first pixel to the one at `index`.
+pub fn rise_to(row: [Angle], index: Int) -> Int {
+  var rise = 0
+  for i in 0..index { rise += step(row[i], row[i + 1]) }
+  rise
+}
+
+// The same for every pixel. A row has under 2^15 steps of at most 2^15, so no sum can wrap.
+pub simd fn add_up(row: [Angle], edit rises: [i32]) {
+  require rises.size == row.size, 0 < row.size <= disc.max_side
+
+  rises[0] = 0
+  var at = 1, before = [i32(0); 16]
+  while at + 16 <= row.size {
+    var steps = [i32(0); 16]
+    for k in 0..16 { steps[k] = i32(step(row[at + k - 1], row[at + k])) }
+    sums = add_earlier(add_earlier(add_earlier(add_earlier(steps, 1), 2), 4), 8)
+    for k in 0..16 { rises[at + k] = before[k] +% sums[k] }
+    for k in 0..16 { before[k] = before[k] +% sums[15] }
+    at += 16
+  }
+
+  for i in at..row.size { rises[i] = rises[i - 1] + i32(step(row[i - 1], row[i])) }
+}
+
+inline fn add_earlier(sums: [i32; 16], distance: Int) -> [i32; 16] {
+  var earlier = [i32(0); 16], added = [i32(0); 16]
+  for k in 0..16 {
+    earlier[k] = if k >= distance { sums[k - distance] } else { 0 }
+  }
+
+  for k in 0..16 { added[k] = sums[k] +% earlier[k] }
+  added
+}
+
 // Only the glass is stored, row after row. Row y runs from `row_starts[y]` to `row_starts[y + 1]`.
 pub type Angles { pub readonly disc: Disc, row_starts: List<Int>, pixels: List<Angle> }
 

@@ -25,3 +25,10 @@ test "each pixel of glass keeps its own angle" {
     for x in glass.start..glass.end { expect measured.at(x, y) == 100 * y + x }
   }
 }
+
+test "a row's sums are its steps, added one at a time" (first: u16, rest: List<u16>) {
+  row = [first] + rest + rest + rest
+  var rises = List.filled(row.size, i32(9))
+  add_up(row, edit rises)
+  for index, rise in rises { expect rise == rise_to(row, index) }
+}

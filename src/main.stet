@@ -35,7 +35,7 @@ fn run(options: Options) {
     io.save_or_print(file.path(), add => pictures.draw_fringes(measured, cuts, add))
   }
 
-  glass = Surface.new(heights.unwrap(measured, cuts))
+  glass = Surface.new(heights.unwrap(measured, found, cuts))
   if options.map is some(file) {
     io.save_or_print(file.path(), add => pictures.draw_map(glass, add))
   }

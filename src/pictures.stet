@@ -17,10 +17,18 @@ pub fn draw_map<E>(glass: Surface, add: fn([u8]) fails E) {
   var palette = Band.all.map(band => band.color)
   off_glass = u8(palette.size)
   palette.push(background)
+  var rises = List.filled(glass.disc().side, i32(0))
   png.write(glass.disc().side, palette, add, (y, edit row) => {
     row.fill(off_glass)
     span = glass.disc().row(y)
-    for x in span.start..span.end { row[x] = u8(Int(Band.of(glass.at(x, y)))) }
+    row[span.start..span.end].fill(u8(Int(Band.unknown)))
+    angles.add_up(glass.unwrapped.measured.row(y), edit rises[span.start..span.end])
+    for stretch in glass.unwrapped.known.row(y) {
+      lift = glass.unwrapped.lift(stretch, y)
+      for x in Int(stretch.start)..Int(stretch.end) {
+        row[x] = u8(Int(Band.of(glass.above_plane(F64(lift + rises[x]), F64(x), F64(y)))))
+      }
+    }
   })
 }
 

@@ -2,7 +2,10 @@
 import math { tau }
 import random
 import ./angles { Angles, turn }
+import ./cuts { Cuts }
 import ./disc { Disc, Side }
+import ./heights { Heights }
+import ./residues
 
 pub fn picture(side: Side, height_at: fn(Int, Int) -> Int) -> Angles {
   disc = Disc { side }
@@ -34,7 +37,7 @@ pub data Sample { side: SmallSide, spoiled: Percent, is_coarse: Bool, seed: u32 
 
 pub fn Sample.angles(self) -> Angles { spoiled_slope(@side, 10 * @spoiled, @is_coarse, @seed) }
 
-pub type WideSide = Int where 60 <= it <= 150
+pub type WideSide = Int where 64 <= it <= 150
 
 // The same, but large enough for several vectors and bands. Few pixels are spoiled in most of them,
 // except in a round patch, and a few whirls have to be joined from far apart.
@@ -66,4 +69,8 @@ fn spoiled_slope(side: Side, per_thousand: Int, is_coarse: Bool, seed: u32) -> A
 pub fn plain_step(from: u16, to: u16) -> Int {
   rise = Int(to) - Int(from)
   if rise >= 32_768 { rise - 65_536 } else if rise < -32_768 { rise + 65_536 } else { rise }
+}
+
+pub fn unwrap(measured: Angles, cuts: Cuts) -> Heights {
+  heights.unwrap(measured, residues.find(measured), cuts)
 }

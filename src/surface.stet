@@ -1,26 +1,24 @@
 // The glass's errors in nanometers, with the tilt of its stand removed.
-import parallel
 import ./angles { turn }
 import ./disc { Disc }
 import ./fringes { nanometers_per_fringe }
 import ./heights { Heights }
+import ./tallies { Sums, Tally }
 
 // In the units of a height, with slopes for each pixel.
 data Plane { at_origin: F64, across: F64, down: F64 }
 
-pub type Surface { unwrapped: Heights, tilt: Plane, pub readonly known_area: Int }
+pub type Surface {
+  pub readonly unwrapped: Heights,
+  tilt: Plane,
+  pub readonly known_area: Int,
+  pub readonly grid: List<List<Tally>>,
+}
 
 // Fits a plane to the known pixels by least squares, so that unknown ones have no say in it.
 pub fn Surface.new(take unwrapped: Heights) -> Surface {
-  sums = parallel.fold(
-    unwrapped.disc().side,
-    64,
-    Sums {},
-    (edit total, y) => total.add(row_sums(unwrapped, y)),
-    (edit total, take part) => total.add(part),
-  )
-
-  Surface { unwrapped, tilt: sums.best_plane(), known_area: Int(sums.count) }
+  (sums, grid) = tallies.add_all(unwrapped)
+  Surface { unwrapped, tilt: best_plane(sums), known_area: Int(sums.count), grid }
 }
 
 pub inline fn Surface.disc(self) -> Disc { @unwrapped.disc() }
@@ -29,9 +27,21 @@ pub inline fn Surface.disc(self) -> Disc { @unwrapped.disc() }
 pub inline fn Surface.at(self, x: Int, y: Int) -> F64? {
   claim (result is none) == (@unwrapped.at(x, y) is none)
 
-  height = try @unwrapped.at(x, y)
-  plane = @tilt.at_origin + @tilt.across * F64(x) + @tilt.down * F64(y)
-  (F64(height) - plane) * (nanometers_per_fringe / F64(turn))
+  @above_plane(F64(try @unwrapped.at(x, y)), F64(x), F64(y))
+}
+
+// In nanometers.
+pub inline fn Surface.above_plane(self, height: F64, x: F64, y: F64) -> F64 {
+  plane = @tilt.at_origin + @tilt.across * x + @tilt.down * y
+  (height - plane) * (nanometers_per_fringe / F64(turn))
+}
+
+// The mean of a cell's known pixels, which is how far their mean height is above their center.
+pub fn Surface.mean_of(self, cell: Tally) -> F64 {
+  require cell.count > 0
+
+  count = F64(cell.count)
+  @above_plane(F64(cell.h) / count, F64(cell.x) / count, F64(cell.y) / count)
 }
 
 // The tilt that was removed, in fringes across the whole disc.
@@ -39,66 +49,15 @@ pub fn Surface.tilt_in_fringes(self) -> F64 {
   @tilt.across.hypot(@tilt.down) * F64(@disc().side) / F64(turn)
 }
 
-// Sums over the known pixels, where h is the height. They're exact, so a large tilt can't round a
-// small flaw away.
-data Sums {
-  count: i128 = 0,
-  x: i128 = 0,
-  y: i128 = 0,
-  h: i128 = 0,
-  xx: i128 = 0,
-  xy: i128 = 0,
-  yy: i128 = 0,
-  xh: i128 = 0,
-  yh: i128 = 0,
-}
-
-fn row_sums(unwrapped: Heights, y: Int) -> Sums {
-  var count = 0, sum_x = 0, sum_xx = 0, h: i128 = 0, xh: i128 = 0
-  glass = unwrapped.disc().row(y)
-  for x in glass.start..glass.end {
-    height = unwrapped.at(x, y) else continue
-    count += 1
-    sum_x += x
-    sum_xx += x * x
-    h += height
-    xh += x * height
-  }
-
-  Sums {
-    count,
-    x: sum_x,
-    y: count * y,
-    h,
-    xx: sum_xx,
-    xy: sum_x * y,
-    yy: count * y * y,
-    xh,
-    yh: h * y,
-  }
-}
-
-fn Sums.add(edit self, other: Sums) {
-  @count += other.count
-  @x += other.x
-  @y += other.y
-  @h += other.h
-  @xx += other.xx
-  @xy += other.xy
-  @yy += other.yy
-  @xh += other.xh
-  @yh += other.yh
-}
-
-fn Sums.best_plane(self) -> Plane {
-  require @count > 0  // Every disc has a largest patch.
+fn best_plane(sums: Sums) -> Plane {
+  require sums.count > 0  // Every disc has a largest patch.
 
   // These are the variances and covariances, times the count squared.
-  xx = F64(@count * @xx - @x * @x)
-  xy = F64(@count * @xy - @x * @y)
-  yy = F64(@count * @yy - @y * @y)
-  xh = F64(@count * @xh - @x * @h)
-  yh = F64(@count * @yh - @y * @h)
+  xx = F64(sums.count * sums.xx - sums.x * sums.x)
+  xy = F64(sums.count * sums.xy - sums.x * sums.y)
+  yy = F64(sums.count * sums.yy - sums.y * sums.y)
+  xh = F64(sums.count * sums.xh - sums.x * sums.h)
+  yh = F64(sums.count * sums.yh - sums.y * sums.h)
 
   // A patch that lies in one row or one column shows no slope in the other direction.
   (across, down) = if xx == 0.0 or yy == 0.0 {
@@ -108,5 +67,9 @@ fn Sums.best_plane(self) -> Plane {
     ((xh * yy - yh * xy) / determinant, (yh * xx - xh * xy) / determinant)
   }
 
-  Plane { at_origin: (F64(@h) - across * F64(@x) - down * F64(@y)) / F64(@count), across, down }
+  Plane {
+    at_origin: (F64(sums.h) - across * F64(sums.x) - down * F64(sums.y)) / F64(sums.count),
+    across,
+    down,
+  }
 }

@@ -8,7 +8,7 @@ import ./samples { Sample }
 type Slope = Int where -25_000 <= it <= 25_000
 
 fn surface_of(measured: Angles) -> Surface {
-  Surface.new(heights.unwrap(measured, joining.place_cuts(measured.disc, residues.find(measured))))
+  Surface.new(samples.unwrap(measured, joining.place_cuts(measured.disc, residues.find(measured))))
 }
 
 test "a bump is as high however the mirror is tilted" (across: Slope, down: Slope, lift: u16) {
@@ -52,7 +52,7 @@ test "a patch that's only one row or one column can be leveled" {
     }
   }
 
-  glass = Surface.new(heights.unwrap(measured, walls))
+  glass = Surface.new(samples.unwrap(measured, walls))
   expect glass.known_area == 5
   expect (if is_row { glass.at(4, 1) } else { glass.at(1, 4) }) is some(end) and end.abs() < 1e-9
 }
