@@ -20,9 +20,11 @@ pub fn Band.of(nanometers: F64?) -> Band {
   claim (result is :bit_high | :high | :very_high) == (nanometers is some(known) and known > 35.0)
 
   height = nanometers else return :unknown
-  if height > 3.0 * tolerance { return :very_high }
-  if height > 2.0 * tolerance { return :high }
-  if height > tolerance { return :bit_high }
-  if height >= -tolerance { return :good }
-  if height >= -2.0 * tolerance { :low } else { :very_low }
+  Band.all[position_of(height)]
+}
+
+// The position of a known height's band in the table. It has no branches, so that it suits vectors.
+pub inline fn position_of(height: F64) -> Int {
+  above = Int(height > 3.0 * tolerance) + Int(height > 2.0 * tolerance) + Int(height > tolerance)
+  5 - above - Int(height >= -tolerance) - Int(height >= -2.0 * tolerance)
 }

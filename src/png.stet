@@ -1,13 +1,27 @@
-// Writes a square PNG with a palette. It goes a row at a time, so it needs no image-sized buffer.
-// The pixels aren't compressed.
+// Writes a square PNG with a palette. It goes a batch of rows at a time, which all cores paint, so
+// it needs no image-sized buffer. The pixels aren't compressed.
 import crc
+import parallel
 import ./disc { Side }
 
 // As 0xRRGGBB.
 pub type Color = Int where 0 <= it <= 0xff_ffff
 
-// `paint` is given each row in turn, from the top, and fills it with indexes into the palette.
-pub fn write<E>(side: Side, palette: [Color], add: fn([u8]) fails E, paint: fn(Int, edit [u8])) {
+// About this many bytes are painted between writes.
+const batch_size = 1 << 20
+
+// A row's chunk has 4 bytes for its size, 4 for its kind, 5 that start a stored block and a 0,
+// which means that the row isn't filtered. Then come the pixels, and 4 bytes of CRC.
+const pixels_at = 14
+const row_overhead = pixels_at + 4
+
+// `paint` is given a row's number, and fills the row with indexes into the palette.
+pub inline fn write<E>(
+  side: Side,
+  palette: [Color],
+  add: fn([u8]) fails E,
+  paint: pure fn(Int, edit [u8]),
+) {
   require 1 <= palette.size <= 256
 
   add([0x89, 'P', 'N', 'G', '\r', '\n', 0x1a, '\n'])
@@ -15,16 +29,22 @@ pub fn write<E>(side: Side, palette: [Color], add: fn([u8]) fails E, paint: fn(I
   add(chunk("IHDR", concat([size, size, [8, 3, 0, 0, 0]])))  // 8 bits, a palette, no interlacing
   add(chunk("PLTE", palette.flat_map(color => copy u32(color).be_bytes()[1..])))
 
-  // The IDAT chunks together hold one zlib stream, which has a stored block for each row. A row's
-  // first byte stays 0, which means that it isn't filtered.
+  // The IDAT chunks together hold one zlib stream, which has a stored block for each row.
   add(chunk("IDAT", [0x78, 0x01]))
-  var row = List.filled(side + 1, u8(0)), checksum = Adler {}
-  length = u16(row.size)
-  for y in 0..side {
-    paint(y, edit row[1..])
-    checksum.add(row)
-    is_last = u8(Int(y == side - 1))
-    add(chunk("IDAT", concat([[is_last], length.le_bytes(), (~length).le_bytes(), row])))
+  stride = side + row_overhead
+  batch_rows = min(batch_size / stride, side)
+  var batch = List.filled(batch_rows * stride, u8(0)), checksum = Adler {}
+  var row_sums = List.filled(batch_rows, RowSums { plain: 0, weighted: 0 })
+  for top in 0..side by batch_rows {
+    count = min(batch_rows, side - top)
+    parallel.each_index(count, i => {
+      edit row = batch.chunk(i, stride)
+      paint(top + i, edit row[pixels_at..pixels_at + side])
+      row_sums[i] = seal_row(edit row, top + i == side - 1)
+    })
+
+    for sums in row_sums[..count] { checksum.add(sums, side + 1) }
+    add(batch[..count * stride])
   }
 
   add(chunk("IDAT", checksum.value().be_bytes()))
@@ -36,19 +56,58 @@ fn chunk(kind: Str, contents: [u8]) -> List<u8> {
   concat([u32(contents.size).be_bytes(), kind, contents, checksum.be_bytes()])
 }
 
+// Makes a chunk round a row's pixels, and returns the sums of the bytes in its block.
+fn seal_row(edit row: [u8], is_last: Bool) -> RowSums {
+  end = row.size - 4
+  length = u16(end - pixels_at + 1)
+  row.store_be32(0, u32(end - 8))
+  row[4..8].copy_from("IDAT")
+  row[8] = u8(Int(is_last))
+  row.store_le16(9, length)
+  row.store_le16(11, ~length)
+  row.store_be32(end, crc.crc32(0, row[4..end]))
+  RowSums.of(row[pixels_at - 1..end])
+}
+
+// The total of some bytes, and their total if the last is counted once, the one before it twice,
+// and so on. That's all that Adler-32 needs to know of them.
+data RowSums { plain: Int, weighted: Int }
+
+// Each lane has Adler-32's two sums for its own bytes. They can't wrap, since a row has at most
+// 2^10 bytes for each lane.
+simd fn RowSums.of(bytes: [u8]) -> RowSums {
+  require bytes.size <= disc.max_side + 1
+
+  var lows = [u32(0); 32], highs = [u32(0); 32], at = 0
+  while at + 32 <= bytes.size {
+    for k in 0..32 {
+      lows[k] = lows[k] +% u32(bytes[at + k])
+      highs[k] = highs[k] +% lows[k]
+    }
+
+    at += 32
+  }
+
+  var plain = 0, weighted = 0
+  for k in 0..32 {
+    plain += lows[k]
+    weighted += 32 * Int(highs[k]) - k * Int(lows[k])
+  }
+
+  for byte in bytes[at..] {
+    plain += byte
+    weighted += plain
+  }
+
+  RowSums { plain, weighted }
+}
+
 // zlib's checksum, Adler-32.
 type Adler { low: Int = 1, high: Int = 0 }
 
-// A row is too short to overflow an Int, so the sums are only reduced at its end.
-fn Adler.add(edit self, row: [u8]) {
-  var low = @low, high = @high
-  for byte in row {
-    low += byte
-    high += low
-  }
-
-  @low = low % 65_521
-  @high = high % 65_521
+fn Adler.add(edit self, sums: RowSums, count: Int) {
+  @high = (@high + count * @low + sums.weighted) % 65_521
+  @low = (@low + sums.plain) % 65_521
 }
 
 fn Adler.value(self) -> u32 { u32(@high << 16 | @low) }

@@ -3,14 +3,39 @@
 test "Adler-32 gives its published example, in any number of pieces" {
   var checksum = Adler {}
   at = each(0..9)
-  checksum.add("Wikipedia"[..at])
-  checksum.add("Wikipedia"[at..])
+  checksum.add(RowSums.of("Wikipedia"[..at]), at)
+  checksum.add(RowSums.of("Wikipedia"[at..]), 9 - at)
   expect checksum.value() == 0x11e6_0398
+}
+
+fn plain_sums(bytes: [u8]) -> RowSums {
+  var plain = 0, weighted = 0
+  for byte in bytes {
+    plain += byte
+    weighted += plain
+  }
+
+  RowSums { plain, weighted }
+}
+
+test "a row's sums are what a byte at a time gives" (bytes: List<u8>) {
+  row = bytes + bytes + bytes
+  expect RowSums.of(row) == plain_sums(row)
+}
+
+test "and so are those of the longest and brightest row" {
+  row = List.filled(disc.max_side + 1, u8(255))
+  expect RowSums.of(row) == plain_sums(row)
 }
 
 test "a small picture has its size, its palette, its rows and the usual ending" {
   var file = List<u8>()
-  write(2, [0x102030, 0xffffff], bytes => file.extend(bytes), (y, edit row) => { row[y] = 1 })
+  write(
+    2,
+    [0x102030, 0xffffff],
+    bytes => file.extend(bytes),
+    (y, edit row) => row.copy_from([1, u8(y)]),
+  )
   expect file.be32(16) == 2 and file.be32(20) == 2
   expect file.contains(concat(["PLTE", [0x10, 0x20, 0x30, 0xff, 0xff, 0xff]]))
   expect file.contains(concat(["IDAT", [0, 3, 0, 0xfc, 0xff, 0, 1, 0]]))
