@@ -32,8 +32,13 @@ pub inline fn charge(top_left: Angle, top_right: Angle, low_left: Angle, low_rig
   (by_the_top - by_the_bottom) >> 16
 }
 
+// A pass over the angles asks for the memory this many pixels before it needs it.
+pub const read_ahead = 1024
+
 // What the steps along a row add up to, from its first pixel to the one at `index`.
-pub fn rise_to(row: [Angle], index: Int) -> Int {
+pub simd fn rise_to(row: [Angle], index: Int) -> Int {
+  require 0 <= index < row.size
+
   var rise = 0
   for i in 0..index { rise += step(row[i], row[i + 1]) }
   rise
@@ -46,15 +51,25 @@ pub simd fn add_up(row: [Angle], edit rises: [i32]) {
   rises[0] = 0
   var at = 1, before = [i32(0); 16]
   while at + 16 <= row.size {
-    var steps = [i32(0); 16]
-    for k in 0..16 { steps[k] = i32(step(row[at + k - 1], row[at + k])) }
-    sums = add_earlier(add_earlier(add_earlier(add_earlier(steps, 1), 2), 4), 8)
-    for k in 0..16 { rises[at + k] = before[k] +% sums[k] }
-    for k in 0..16 { before[k] = before[k] +% sums[15] }
+    row.prefetch(at + read_ahead)
+    sums = add_sixteen(row[at - 1..at + 16], edit before)
+    for k in 0..16 { rises[at + k] = sums[k] }
     at += 16
   }
 
   for i in at..row.size { rises[i] = rises[i - 1] + i32(step(row[i - 1], row[i])) }
+}
+
+// The sums after each of the next sixteen steps. Every lane of `before` has the sum so far.
+pub inline fn add_sixteen(row: [Angle], edit before: [i32; 16]) -> [i32; 16] {
+  require row.size == 17
+
+  var steps = [i32(0); 16], sums = [i32(0); 16]
+  for k in 0..16 { steps[k] = i32(step(row[k], row[k + 1])) }
+  added = add_earlier(add_earlier(add_earlier(add_earlier(steps, 1), 2), 4), 8)
+  for k in 0..16 { sums[k] = before[k] +% added[k] }
+  for k in 0..16 { before[k] = sums[k | 15] }
+  sums
 }
 
 inline fn add_earlier(sums: [i32; 16], distance: Int) -> [i32; 16] {

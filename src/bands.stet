@@ -15,7 +15,7 @@ pub table Band | symbol: Str | color: Color | color_name: Str | meaning: Str {
   unknown      | "?"         | 0x000000     | "black"         | "unknown: measure again"
 }
 
-pub fn Band.of(nanometers: F64?) -> Band {
+pub inline fn Band.of(nanometers: F64?) -> Band {
   claim (result is :unknown) == (nanometers is none)
   claim (result is :bit_high | :high | :very_high) == (nanometers is some(known) and known > 35.0)
 
@@ -23,8 +23,9 @@ pub fn Band.of(nanometers: F64?) -> Band {
   Band.all[position_of(height)]
 }
 
-// The position of a known height's band in the table. It has no branches, so that it suits vectors.
-pub inline fn position_of(height: F64) -> Int {
+// The position of a known height's band in the table. It has no branches, which noise would make
+// hard to guess.
+inline fn position_of(height: F64) -> Int {
   above = Int(height > 3.0 * tolerance) + Int(height > 2.0 * tolerance) + Int(height > tolerance)
   5 - above - Int(height >= -tolerance) - Int(height >= -2.0 * tolerance)
 }

@@ -10,6 +10,7 @@ import math { tau }
 import ./angles { turn }
 import ./frames { Exposures }
 import ./tiles { block, tile_area }
+import ./vectors { bitmask_of_floats, integer_rounder }
 
 // The stages' results for a tile.
 pub type Estimator {
@@ -82,7 +83,7 @@ simd fn Estimator.round_angles(edit self) {
 
     // A vector of no length has a margin that's NaN. Few blocks have more than six doubts, so
     // listing six at a time, wanted or not, leaves no branch to guess.
-    var doubts = masks.bitmask_x64(k => not (margins[k] > 0.0))
+    var doubts = bitmask_of_floats(k => not (margins[k] > 0.0))
     end = count + doubts.count_ones()
     loop {
       edit listed = @doubts[count..count + 6]
@@ -101,10 +102,7 @@ simd fn Estimator.round_angles(edit self) {
   @doubt_count = count
 }
 
-// Adding this rounds an F32 to an integer, and leaves that in its low bits.
-const integer_rounder: F32 = 12_582_912.0
-
-// And this rounds it to a multiple of 1 / 65,536.
+// Adding this rounds an F32 to a multiple of 1 / 65,536.
 const unit_rounder: F32 = 192.0
 
 // The bits of the F32 that's nearest to the root of a half, and of 2^24 times that.

@@ -1,12 +1,15 @@
 // The full-size pictures, which have one pixel for each of the camera's.
+import arrays
 import masks
 import math { tau }
-import ./angles { Angles, turn }
-import ./bands { Band }
+import ./angles { Angle, Angles, add_sixteen, read_ahead, rise_to, step, turn }
+import ./bands { Band, tolerance }
 import ./cuts { Cuts }
-import ./disc { Span }
+import ./disc { Point, Span }
+import ./fringes { nanometers_per_fringe }
 import ./png { Color }
 import ./surface { Surface }
+import ./vectors { bitmask_of_floats, integer_rounder }
 
 const background: Color = 0xffffff
 const cut_color: Color = 0xff2020
@@ -30,51 +33,116 @@ fn paint_map(glass: Surface, y: Int, edit row: [u8]) {
   unwrapped = glass.unwrapped
   span = unwrapped.measured.span(y)
   fill_outside(span, map_background, edit row)
-  var rises = List.filled(span.end, i32(0)), done = span.start
-  angles.add_up(unwrapped.measured.row(y), edit rises[span.start..])
+  angles = unwrapped.measured.row(y)
+  edit pixels = row[span.start..span.end]
+
+  // The steps have been added up as far as `last`, and the pixels are painted up to `done`.
+  var last = 0, rise = 0, done = 0
   for stretch in unwrapped.known.row(y) {
-    (start, end) = (Int(stretch.start), Int(stretch.end))
-    row[done..start].fill(index_of(:unknown))
-    paint_bands(
-      glass,
-      start,
-      y,
-      unwrapped.lift(stretch, y),
-      rises[start..end],
-      edit row[start..end],
-    )
-    done = end
+    (start, end) = (stretch.start - span.start, stretch.end - span.start)
+    pixels[done..start].fill(index_of(:unknown))
+    rise += rise_to(angles[last..], start - last)
+    from = Point { x: stretch.start, y }
+    height = unwrapped.lift(stretch, y) + rise
+    rise += paint_bands(glass, from, height, angles[start..end], edit pixels[start..end])
+    (last, done) = (end - 1, end)
   }
 
-  row[done..span.end].fill(index_of(:unknown))
+  pixels[done..].fill(index_of(:unknown))
 }
 
-// Paints known glass from (x, y) on. A lift and a rise are whole numbers that are far below 2^53,
-// so they add up exactly.
-simd fn paint_bands(glass: Surface, x: Int, y: Int, lift: Int, rises: [i32], edit pixels: [u8]) {
-  require pixels.size == rises.size
+// Paints known glass, given where its first pixel is and how high, and returns the rise to its
+// last.
+//
+// Every band begins at a multiple of the tolerance, so this estimates the pixels' levels in those
+// units. It only works a pixel out in full if its level is too near a whole number to be sure.
+simd fn paint_bands(
+  glass: Surface,
+  from: Point,
+  height: Int,
+  angles: [Angle],
+  edit pixels: [u8],
+) -> Int {
+  require pixels.size == angles.size, 0 < angles.size <= disc.max_side
 
-  if pixels.size < 32 {
-    for i, rise in rises {
-      pixels[i] = index_of(Band.of(glass.above_plane(F64(lift) + F64(rise), F64(x + i), F64(y))))
-    }
+  first_level = glass.above_plane(F64(height), F64(from.x), F64(from.y)) / tolerance
+  slope = -glass.tilt_across() / tolerance
 
-    return
+  // The estimate has six roundings, of numbers that are no larger than this near any boundary.
+  largest = first_level.abs() + slope.abs() * F64(angles.size) + 4.0
+  room = F32(0.5 - largest / 1_000_000.0)
+  if angles.size <= 64 {
+    return paint_exactly(glass, from, height, angles, edit pixels)
   }
 
-  var offsets = [0.0; 32]
-  for k in 0..32 { offsets[k] = F64(k) }
-  for next in 0..pixels.size by 32 {
-    at = min(next, pixels.size - 32)  // The last block overlaps the one before it.
-    var heights = [0.0; 32], positions = [0; 32]
-    left = F64(x + at)
-    for k in 0..32 {
-      heights[k] = glass.above_plane(F64(lift) + F64(rises[at + k]), left + offsets[k], F64(y))
+  var at = 1, before = [i32(0); 16], offsets = [F32(0); 64]
+  for k in 0..64 { offsets[k] = F32(k) }
+  pixels[0] = exact_band(glass, from, height, 0)
+  while at < angles.size {
+    if at + 64 > angles.size {
+      // The last block overlaps the one before it.
+      last = angles.size - 64
+      before = [before[0] - i32(rise_to(angles[last - 1..], at - last)); 16]
+      at = last
     }
 
-    for k in 0..32 { positions[k] = bands.position_of(heights[k]) }
-    for k in 0..32 { pixels[at + k] = u8(positions[k]) }
+    angles.prefetch(at + read_ahead)
+    angles.prefetch(at + read_ahead + 32)
+    first_rise = before[0]
+    var rises = [i32(0); 64], floors = [i32(0); 64], misses = [F32(0); 64]
+    for i in 0..4 {
+      sums = add_sixteen(angles[at + 16 * i - 1..at + 16 * i + 16], edit before)
+      for k in 0..16 { rises[16 * i + k] = sums[k] }
+    }
+
+    // Rounding what's half a level lower gives the floor.
+    ramp_start = F32(first_level - 0.5 + slope * F64(at))
+    for k in 0..64 {
+      ramp = offsets[k].mul_add(F32(slope), ramp_start)
+      lowered = F32(rises[k]).mul_add(F32(levels_per_unit), ramp)
+      rounded = lowered + integer_rounder
+      misses[k] = (lowered - (rounded - integer_rounder)).abs()
+      floors[k] = i32.wrap(rounded.bits() -% (integer_rounder - 3.0).bits()).clamp(0, 6)
+    }
+
+    for k in 0..64 { pixels[at + k] = bands_by_level[u8(floors[k])] }
+    var doubts = bitmask_of_floats(k => not (misses[k] < room))
+    while doubts != 0 {
+      k = masks.first_set_bit(doubts)
+      doubts = masks.clear_first_set_bit(doubts)
+      rise = first_rise + rise_to(angles[at - 1..], k + 1)
+      pixels[at + k] = exact_band(glass, from, height + rise, at + k)
+    }
+
+    at += 64
   }
+
+  before[0]
+}
+
+fn paint_exactly(
+  glass: Surface,
+  from: Point,
+  height: Int,
+  angles: [Angle],
+  edit pixels: [u8],
+) -> Int {
+  var rise = 0
+  for i in 0..angles.size {
+    if i > 0 { rise += step(angles[i - 1], angles[i]) }
+    pixels[i] = exact_band(glass, from, height + rise, i)
+  }
+
+  rise
+}
+
+const levels_per_unit = nanometers_per_fringe / F64(turn) / tolerance
+
+// The bands from level -3 up.
+const bands_by_level: [u8; 8] = arrays.filled_by(i => index_of(Band.of((F64(i) - 2.5) * tolerance)))
+
+inline fn exact_band(glass: Surface, from: Point, height: Int, offset: Int) -> u8 {
+  index_of(Band.of(glass.above_plane(F64(height), F64(from.x + offset), F64(from.y))))
 }
 
 inline fn index_of(band: Band) -> u8 { u8(Int(band)) }
@@ -91,7 +159,18 @@ pub fn draw_fringes<E>(measured: Angles, cuts: Cuts, add: fn([u8]) fails E) {
 simd fn paint_fringes(measured: Angles, cuts: Cuts, y: Int, edit row: [u8]) {
   span = measured.span(y)
   edit pixels = row[span.start..span.end]
-  for i, angle in measured.row(y)[..pixels.size] { pixels[i] = u8(angle / angles_per_shade) }
+  angles = measured.row(y)[..pixels.size]
+  var at = 0
+  while at + 64 <= angles.size {
+    angles.prefetch(at + read_ahead)
+    angles.prefetch(at + read_ahead + 32)
+    var block = [u8(0); 64]
+    for k in 0..64 { block[k] = u8(angles[at + k] / angles_per_shade) }
+    for k in 0..64 { pixels[at + k] = block[k] }
+    at += 64
+  }
+
+  for i in at..angles.size { pixels[i] = u8(angles[i] / angles_per_shade) }
   for word in cuts.row(y) {
     var marks = u64(word.left | word.top)
     while marks != 0 {

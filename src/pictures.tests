@@ -21,3 +21,19 @@ test "each pixel of both pictures is what the plain version paints" (wide: WideS
     }
   }
 }
+
+// The stripes leave the plane alone, so each is within a unit of a boundary. The slope is steep
+// enough to put that in doubt.
+test "a height that's next to a boundary is in the right band" {
+  lift = each(7249, 7250, 14_499, 14_500, 21_748, 21_749)
+  measured = samples.picture(200, (x, y) => {
+    9000 * x + if 50 <= x < 150 and 97 <= y < 103 { lift * [1, 0, -1, -1, 0, 1][y - 97] } else { 0 }
+  })
+
+  glass = Surface.new(samples.unwrap(measured, Cuts.new(measured.disc)))
+  var map = List.filled(200, u8(99))
+  for y in 97..103 {
+    paint_map(glass, y, edit map)
+    for x in 0..200 { expect Int(map[x]) == Int(Band.of(glass.at(x, y))) }
+  }
+}

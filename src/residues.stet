@@ -38,6 +38,9 @@ simd fn find_in_row(measured: Angles, y: Int, edit found: List<Residue>) {
   below = measured.part_of_row(y, shared)
   loops = shared.size() - 1
   for at in 0..loops by 64 {
+    below.prefetch(at + angles.read_ahead)
+    below.prefetch(at + angles.read_ahead + 32)
+
     // The last block overlaps the one before it, and a row that's shorter than one has no shortcut.
     left = min(at, loops - 64)
     var suspects = if left >= 0 {

@@ -44,6 +44,9 @@ pub fn Surface.mean_of(self, cell: Tally) -> F64 {
   @above_plane(F64(cell.h) / count, F64(cell.x) / count, F64(cell.y) / count)
 }
 
+// How much the plane rises from each pixel to the next in a row, in nanometers.
+pub fn Surface.tilt_across(self) -> F64 { @tilt.across * (nanometers_per_fringe / F64(turn)) }
+
 // The tilt that was removed, in fringes across the whole disc.
 pub fn Surface.tilt_in_fringes(self) -> F64 {
   @tilt.across.hypot(@tilt.down) * F64(@disc().side) / F64(turn)
