@@ -22,7 +22,7 @@ pub inline fn join_roots(edit parents: [u32], first: Int, a: Int, b: Int) -> Int
 
 // The members are the residues, by their indexes, and then the rim. A group's net charge is kept at
 // its root.
-pub type Groups { parents: List<u32>, charges: List<i32> }
+pub type Groups { parents: List<u32>, charges: List<i32>, rim_root: Int }
 
 // `parents` has one for each member, even the rim.
 pub fn Groups.new(found: Residues, take parents: List<u32>) -> Groups {
@@ -35,7 +35,7 @@ pub fn Groups.new(found: Residues, take parents: List<u32>) -> Groups {
     charges[root] += residue.charge
   }
 
-  Groups { parents, charges }
+  Groups { parents, charges, rim_root: found.all.size }
 }
 
 pub inline fn Groups.rim(self) -> Int { @charges.size - 1 }
@@ -46,7 +46,7 @@ pub inline fn Groups.are_joined(edit self, a: Int, b: Int) -> Bool { @root(a) ==
 
 pub inline fn Groups.is_settled(edit self, member: Int) -> Bool {
   root = @root(member)
-  @charges[root] == 0 or root == @root(@rim())
+  @charges[root] == 0 or root == @rim_root
 }
 
 pub fn Groups.join(edit self, a: Int, b: Int) {
@@ -54,4 +54,5 @@ pub fn Groups.join(edit self, a: Int, b: Int) {
   if root_a == root_b { return }
   root = join_roots(edit @parents, 0, root_a, root_b)
   @charges[root] = @charges[root_a] + @charges[root_b]
+  if @rim_root == root_a or @rim_root == root_b { @rim_root = root }
 }

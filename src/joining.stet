@@ -26,19 +26,59 @@ type Progress = all_settled | some_grew | nothing_in_reach
 
 // Gives each member of an unsettled group one cut, if there's anything within its reach.
 fn extend_groups(edit groups: Groups, edit cuts: Cuts, found: Residues, reach: Int) -> Progress {
-  var progress = Progress.all_settled
+  var progress = Progress.all_settled, streak = Streak { end: 0, is_alone: false }
   for index, residue in found.all {
     if groups.is_settled(index) { continue }
+    if progress is :all_settled { progress = :nothing_in_reach }
+    if index >= streak.end {
+      streak = streak_from(edit groups, cuts.disc, found, index, reach)
+    }
+
+    if streak.is_alone { continue }
     if nearest_outsider(edit groups, cuts.disc, found, index, reach) is some(target) {
       cuts.draw(residue.corner(), target.corner)
       groups.join(index, target.member)
       progress = :some_grew
-    } else if progress is :all_settled {
-      progress = :nothing_in_reach
     }
   }
 
   progress
+}
+
+// Members of one group that follow each other in a row, up to the index `end`. Most of a large
+// group has nothing else in reach, and one look round a streak shows that for all of its members.
+// It stays so, since groups only grow.
+data Streak { end: Int, is_alone: Bool }
+
+const streak_width = 32
+
+fn streak_from(edit groups: Groups, disc: Disc, found: Residues, index: Int, reach: Int) -> Streak {
+  first = found.all[index].corner()
+  root = groups.root(index)
+  var end = index + 1
+  while end < found.in_row(first.y).end
+      and found.all[end].x < first.x + streak_width
+      and groups.root(end) == root {
+    end += 1
+  }
+
+  // The disc is convex, so the rim is nearest to one of the streak's ends.
+  last = found.all[end - 1].corner()
+  if end == index + 1 or min(nearest_rim(disc, first).1, nearest_rim(disc, last).1) <= reach {
+    return Streak { end, is_alone: false }
+  }
+
+  // Any residues that are as close as a crowd's have been joined already.
+  if reach <= crowd_reach { return Streak { end, is_alone: true } }
+  rows = found.rows_near(first.y, reach)
+  for y in rows.start..rows.end {
+    near = found.in_columns(y, first.x - reach, last.x + reach)
+    for other in near.start..near.end {
+      if groups.root(other) != root { return Streak { end, is_alone: false } }
+    }
+  }
+
+  Streak { end, is_alone: true }
 }
 
 data Target { member: Int, corner: Point, distance: Int }

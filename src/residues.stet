@@ -82,18 +82,27 @@ pub inline fn Residues.in_row(self, y: Int) -> Span {
   Span { start: @row_starts[y], end: @row_starts[y + 1] }
 }
 
+// The indexes of a row's residues from column `left` to `right`, including both.
+pub inline fn Residues.in_columns(self, y: Int, left: Int, right: Int) -> Span {
+  row = @in_row(y)
+  start = row.start + @all[row.start..row.end].partition_point(residue => residue.x < left)
+  var end = start
+  while end < row.end and @all[end].x <= right { end += 1 }
+  Span { start, end }
+}
+
+// The rows that are at most `reach` from row y.
+pub inline fn Residues.rows_near(self, y: Int, reach: Int) -> Span {
+  Span { start: max(y - reach, 0), end: min(y + reach + 1, @row_starts.size - 1) }
+}
+
 // Visits each residue that's at most `reach` from a corner, with its index and its distance. A
 // distance is counted along rows and columns, so it's the number of steps that a cut would sever.
 pub inline fn Residues.each_near(self, from: Point, reach: Int, visit: fn(Int, Int)) {
-  row_count = @row_starts.size - 1
-  for y in max(from.y - reach, 0)..min(from.y + reach + 1, row_count) {
+  rows = @rows_near(from.y, reach)
+  for y in rows.start..rows.end {
     rise = (y - from.y).abs()
-    row_start = @row_starts[y]
-    row = @all[row_start..@row_starts[y + 1]]
-    var at = row.partition_point(residue => residue.x < from.x - (reach - rise))
-    while at < row.size and row[at].x <= from.x + (reach - rise) {
-      visit(row_start + at, rise + (row[at].x - from.x).abs())
-      at += 1
-    }
+    near = @in_columns(y, from.x - (reach - rise), from.x + (reach - rise))
+    for index in near.start..near.end { visit(index, rise + (@all[index].x - from.x).abs()) }
   }
 }
