@@ -31,14 +31,10 @@ fn run(options: Options) {
     Bench.new(options.seed, options.noise, options.dust).measure(Disc { side: options.size })
   found = residues.find(measured)
   cuts = joining.place_cuts(measured.disc, found)
-  if options.fringes is some(file) {
-    io.save_or_print(file.path(), add => pictures.draw_fringes(measured, cuts, add))
-  }
+  if options.fringes is some(file) { pictures.save_fringes(measured, cuts, file.path()) }
 
   glass = Surface.new(heights.unwrap(measured, found, cuts))
-  if options.map is some(file) {
-    io.save_or_print(file.path(), add => pictures.draw_map(glass, add))
-  }
+  if options.map is some(file) { pictures.save_map(glass, file.path()) }
 
   io.write_stdout(report.text(found.all.size, cuts.length(), glass))
 }

@@ -7,7 +7,8 @@ import ./bands { Band, tolerance }
 import ./cuts { Cuts }
 import ./disc { Point, Span }
 import ./fringes { nanometers_per_fringe }
-import ./png { Color }
+import ./png { Color, Encoder }
+import ./saving
 import ./surface { Surface }
 import ./vectors { bitmask_of_floats, integer_rounder }
 
@@ -24,9 +25,11 @@ const on_cut = u8(shades)
 const fringes_background = on_cut + 1
 
 // Each pixel has the color of its band.
-pub fn draw_map<E>(glass: Surface, add: fn([u8]) fails E) {
+pub fn save_map(glass: Surface, path: Path) {
   palette = Band.all.map(band => band.color) + [background]
-  png.write(glass.disc().side, palette, add, (y, edit row) => paint_map(glass, y, edit row))
+  saving.save(path, Encoder.new(glass.disc().side, palette), (y, edit row) => {
+    paint_map(glass, y, edit row)
+  })
 }
 
 fn paint_map(glass: Surface, y: Int, edit row: [u8]) {
@@ -149,9 +152,10 @@ inline fn index_of(band: Band) -> u8 { u8(Int(band)) }
 
 // The fringes as the measured angles give them. A cut has no width, so the pixel that's below it or
 // to its right shows it.
-pub fn draw_fringes<E>(measured: Angles, cuts: Cuts, add: fn([u8]) fails E) {
-  grays = List.filled_by(shades, shade => gray(shade * angles_per_shade))
-  png.write(measured.disc.side, grays + [cut_color, background], add, (y, edit row) => {
+pub fn save_fringes(measured: Angles, cuts: Cuts, path: Path) {
+  palette =
+    List.filled_by(shades, shade => gray(shade * angles_per_shade)) + [cut_color, background]
+  saving.save(path, Encoder.new(measured.disc.side, palette), (y, edit row) => {
     paint_fringes(measured, cuts, y, edit row)
   })
 }

@@ -1,4 +1,4 @@
-// Writes a square PNG with a palette. It goes a batch of rows at a time, which all cores paint, so
+// Encodes a square PNG with a palette. It goes a batch of rows at a time, which all cores paint, so
 // it needs no image-sized buffer. The pixels aren't compressed.
 import crc
 import parallel
@@ -7,48 +7,60 @@ import ./disc { Side }
 // As 0xRRGGBB.
 pub type Color = Int where 0 <= it <= 0xff_ffff
 
-// About this many bytes are painted between writes.
-const batch_size = 1 << 20
+// A file is quickest to write in pieces of a round size.
+const batch_size = 1 << 19
 
 // A row's chunk has 4 bytes for its size, 4 for its kind, 5 that start a stored block and a 0,
 // which means that the row isn't filtered. Then come the pixels, and 4 bytes of CRC.
 const pixels_at = 14
 const row_overhead = pixels_at + 4
 
-// `paint` is given a row's number, and fills the row with indexes into the palette.
-pub inline fn write<E>(
-  side: Side,
-  palette: [Color],
-  add: fn([u8]) fails E,
-  paint: pure fn(Int, edit [u8]),
-) {
+// `top` is the next row to paint, and `carried` is what didn't fit in the last batch.
+pub type Encoder { side: Side, top: Int, checksum: Adler, carried: List<u8> }
+
+pub fn Encoder.new(side: Side, palette: [Color]) -> Encoder {
   require 1 <= palette.size <= 256
 
-  add([0x89, 'P', 'N', 'G', '\r', '\n', 0x1a, '\n'])
   size = u32(side).be_bytes()
-  add(chunk("IHDR", concat([size, size, [8, 3, 0, 0, 0]])))  // 8 bits, a palette, no interlacing
-  add(chunk("PLTE", palette.flat_map(color => copy u32(color).be_bytes()[1..])))
+  carried = concat([
+    [0x89, 'P', 'N', 'G', '\r', '\n', 0x1a, '\n'],
+    chunk("IHDR", concat([size, size, [8, 3, 0, 0, 0]])),  // 8 bits, a palette, no interlacing
+    chunk("PLTE", palette.flat_map(color => copy u32(color).be_bytes()[1..])),
+    // The IDAT chunks together hold one zlib stream, which has a stored block for each row.
+    chunk("IDAT", [0x78, 0x01]),
+  ])
 
-  // The IDAT chunks together hold one zlib stream, which has a stored block for each row.
-  add(chunk("IDAT", [0x78, 0x01]))
+  Encoder { side, top: 0, checksum: Adler {}, carried }
+}
+
+pub fn Encoder.is_done(self) -> Bool { @top == @side }
+
+// Replaces `batch` with the file's next bytes. `paint` is given a row's number, and fills the row
+// with indexes into the palette.
+pub inline fn Encoder.fill(edit self, edit batch: List<u8>, paint: pure fn(Int, edit [u8])) {
+  (side, top, start) = (@side, @top, @carried.size)
   stride = side + row_overhead
-  batch_rows = min(batch_size / stride, side)
-  var batch = List.filled(batch_rows * stride, u8(0)), checksum = Adler {}
-  var row_sums = List.filled(batch_rows, RowSums { plain: 0, weighted: 0 })
-  for top in 0..side by batch_rows {
-    count = min(batch_rows, side - top)
-    parallel.each_index(count, i => {
-      edit row = batch.chunk(i, stride)
-      paint(top + i, edit row[pixels_at..pixels_at + side])
-      row_sums[i] = seal_row(edit row, top + i == side - 1)
-    })
+  count = min((batch_size - start).ceil_div(stride), side - top)
+  end = start + count * stride
+  batch.reserve(max(min(batch_size, end) + stride + 64 - batch.size, 0))
+  batch.grow_to(end, 0)
+  batch.truncate(end)
+  batch[..start].copy_from(@carried)
+  var row_sums = List.filled(count, RowSums { plain: 0, weighted: 0 })
+  edit rows = batch[start..]
+  parallel.each_index(count, i => {
+    edit row = rows.chunk(i, stride)
+    paint(top + i, edit row[pixels_at..pixels_at + side])
+    row_sums[i] = seal_row(edit row, top + i == side - 1)
+  })
 
-    for sums in row_sums[..count] { checksum.add(sums, side + 1) }
-    add(batch[..count * stride])
+  for sums in row_sums { @checksum.add(sums, side + 1) }
+  @top += count
+  if @is_done() {
+    batch.append(chunk("IDAT", @checksum.value().be_bytes()) + chunk("IEND", []))
+  } else {
+    @carried = batch.split_off(batch_size)
   }
-
-  add(chunk("IDAT", checksum.value().be_bytes()))
-  add(chunk("IEND", []))
 }
 
 fn chunk(kind: Str, contents: [u8]) -> List<u8> {
@@ -65,6 +77,7 @@ fn seal_row(edit row: [u8], is_last: Bool) -> RowSums {
   row[8] = u8(Int(is_last))
   row.store_le16(9, length)
   row.store_le16(11, ~length)
+  row[pixels_at - 1] = 0
   row.store_be32(end, crc.crc32(0, row[4..end]))
   RowSums.of(row[pixels_at - 1..end])
 }

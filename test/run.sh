@@ -10,3 +10,15 @@ set -eu
 cmp first second
 "$PROGRAM" --size 512 --seed 2 > other
 if cmp -s first other; then echo "the seed made no difference"; exit 1; fi
+
+# A picture is the same in a file, through a link and down a pipe.
+"$PROGRAM" --size 1100 --map map.png --fringes fringes.png > report
+ln -s linked.png link
+mkfifo pipe
+cat pipe > piped.png &
+"$PROGRAM" --size 1100 --map link --fringes pipe > /dev/null 2> errors
+wait
+cmp map.png linked.png
+cmp fringes.png piped.png
+test -L link
+test ! -s errors
