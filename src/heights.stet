@@ -8,7 +8,7 @@ import ./residues { Residues }
 import ./routes
 
 // No height is stored. It's the sum of the steps along its row, plus its stretch's whole turns.
-pub type Heights { pub readonly measured: Angles, pub readonly known: Patch }
+pub type Heights { pub readonly measured: read Angles, pub readonly known: Patch }
 
 pub inline fn Heights.disc(self) -> Disc { @measured.disc }
 
@@ -28,9 +28,10 @@ pub inline fn Heights.lift(self, stretch: Stretch, y: Int) -> Int {
 
 // Only the largest patch gets heights, since nothing says how high the others are beside it. Its
 // first pixel, in reading order, is in turn 0.
-pub fn unwrap(take measured: Angles, found: Residues, cuts: Cuts) -> Heights {
+pub fn unwrap(measured: Angles, found: Residues, cuts: Cuts) -> Heights {
+  from measured
   require cuts.disc == measured.disc
-  claim result.measured == old measured
+  claim result.measured == measured
   tested claim routes.every_step_agrees(result, cuts)
 
   known = patches.largest(measured, found, cuts)

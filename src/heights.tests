@@ -186,5 +186,5 @@ test "a residue that has no cut stops the run, and gives no heights" {
   measured = samples.whirls(12, [(6, 6, 1)])
   no_cuts = Cuts.new(measured.disc)
   sim.allow_panics(1)
-  expect tasks.isolated(() => samples.unwrap(measured, no_cuts)) fails tasks.StopReport { .. }
+  expect tasks.isolated(() => samples.unwrap(measured, no_cuts).known) fails tasks.StopReport { .. }
 }

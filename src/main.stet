@@ -3,13 +3,17 @@
 // Simulates a mirror's fringes, unwraps them, and says where the glass is too high.
 import cli
 import io
+import queue
+import tasks
+import ./angles { Angles }
+import ./cuts { Cuts }
 import ./disc { Disc, max_side }
 import ./fringes { Bench, min_side }
 import ./heights
 import ./joining
 import ./pictures
 import ./report
-import ./residues
+import ./residues { Residues }
 import ./surface { Surface }
 
 type PictureSide = Int where min_side <= it <= max_side, "must be from 128 to 32768"
@@ -31,12 +35,54 @@ fn run(options: Options) {
     Bench.new(options.seed, options.noise, options.dust).measure(Disc { side: options.size })
   found = residues.find(measured)
   cuts = joining.place_cuts(measured.disc, found)
-  if options.fringes is some(file) { pictures.save_fringes(measured, cuts, file.path()) }
+  map = options.map?.path()
+  path = options.fringes?.path()
+    else return io.write_stdout(map_glass(measured, found, cuts, map, () => {}))
 
+  // The glass is mapped while the disk takes the fringes, but the map only appears after they have.
+  // Its failure is held back until then, so that it doesn't cancel them.
+  (outcome, _) = queue.Queue<Bool>.new(1).with_handle(
+    saved => tasks.all(
+      () => Outcome.mapped(map_glass(measured, found, cuts, map, () => {
+        if not queue.wait_for_item(saved) { fail io.error(path, :canceled) }
+      })) catch e {
+        Outcome.failed(e)
+      },
+      () => {
+        pictures.save_fringes(measured, cuts, path)
+        queue.put(saved, true)
+      },
+    )
+  )
+
+  match take outcome {
+    :mapped(text) => io.write_stdout(text)
+    :failed(e) => fail e
+  }
+}
+
+type Outcome = mapped(Text) | failed(io.Error)
+
+// A save that has the program to itself sends its bytes to the disk as it goes. From about this
+// size, that gains more than an early start does.
+const large_side = 4096
+
+// Saves the map if there's a path for it, and returns the report.
+fn map_glass(
+  measured: Angles,
+  found: Residues,
+  cuts: Cuts,
+  map: Path?,
+  wait_for_turn: fn() fails io.Error,
+) -> Text {
   glass = Surface.new(heights.unwrap(measured, found, cuts))
-  if options.map is some(file) { pictures.save_map(glass, file.path()) }
+  text = report.text(found.all.size, cuts.length(), glass)
+  if map is some(path) {
+    if measured.disc.side >= large_side { wait_for_turn() }
+    pictures.save_map(glass, path, wait_for_turn)
+  }
 
-  io.write_stdout(report.text(found.all.size, cuts.length(), glass))
+  text
 }
 
 // The files may not exist yet, and `is_same_file` would then say that they differ.

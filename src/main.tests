@@ -1,5 +1,5 @@
 // These tests run the real main on a simulated machine.
-import server/scenarios { read_file_bytes, run_command }
+import server/scenarios { read_file_bytes, run_command, write_file }
 import ./advice
 import ./bands { Band }
 import ./fringes { place }
@@ -96,6 +96,24 @@ test "a picture that can't be saved is an error" with scenarios {
     expect read_file_bytes("map.png") is some(file) and file[1..4] == "PNG".bytes
     result = run_command("--size 128 --map missing/map.png")
     expect result.exit_code == 1 and result.stderr.contains("no such file or folder")
+  })
+}
+
+test "the map isn't replaced if the fringes can't be saved" with scenarios {
+  with_tool(() => {
+    write_file("map.png", "old")
+    result = run_command("--size 128 --map map.png --fringes missing/fringes.png")
+    expect result.exit_code == 1 and result.stdout == "" and result.stderr.contains("fringes.png")
+    expect read_file_bytes("map.png") is some(file) and file == "old".bytes
+  })
+}
+
+test "the fringes are saved even if the map can't be" with scenarios {
+  with_tool(() => {
+    expect run_command("--size 128 --fringes alone.png").exit_code == 0
+    result = run_command("--size 128 --map missing/map.png --fringes fringes.png")
+    expect result.exit_code == 1 and result.stdout == "" and result.stderr.contains("map.png")
+    expect read_file_bytes("fringes.png") == read_file_bytes("alone.png")
   })
 }
 

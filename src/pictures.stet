@@ -1,5 +1,6 @@
 // The full-size pictures, which have one pixel for each of the camera's.
 import arrays
+import io
 import masks
 import math { tau }
 import ./angles { Angle, Angles, add_sixteen, read_ahead, rise_to, step, turn }
@@ -25,9 +26,9 @@ const on_cut = u8(shades)
 const fringes_background = on_cut + 1
 
 // Each pixel has the color of its band.
-pub fn save_map(glass: Surface, path: Path) {
+pub fn save_map(glass: Surface, path: Path, wait_for_turn: fn() fails io.Error) {
   palette = Band.all.map(band => band.color) + [background]
-  saving.save(path, Encoder.new(glass.disc().side, palette), (y, edit row) => {
+  saving.save(path, Encoder.new(glass.disc().side, palette), wait_for_turn, (y, edit row) => {
     paint_map(glass, y, edit row)
   })
 }
@@ -155,9 +156,12 @@ inline fn index_of(band: Band) -> u8 { u8(Int(band)) }
 pub fn save_fringes(measured: Angles, cuts: Cuts, path: Path) {
   palette =
     List.filled_by(shades, shade => gray(shade * angles_per_shade)) + [cut_color, background]
-  saving.save(path, Encoder.new(measured.disc.side, palette), (y, edit row) => {
-    paint_fringes(measured, cuts, y, edit row)
-  })
+  saving.save(
+    path,
+    Encoder.new(measured.disc.side, palette),
+    () => {},
+    (y, edit row) => { paint_fringes(measured, cuts, y, edit row) },
+  )
 }
 
 simd fn paint_fringes(measured: Angles, cuts: Cuts, y: Int, edit row: [u8]) {

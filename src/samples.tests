@@ -72,5 +72,7 @@ pub fn plain_step(from: u16, to: u16) -> Int {
 }
 
 pub fn unwrap(measured: Angles, cuts: Cuts) -> Heights {
+  from measured
+
   heights.unwrap(measured, residues.find(measured), cuts)
 }

@@ -6,8 +6,14 @@ import io
 import parallel
 import ./png { Encoder }
 
-// `paint` is given a row's number, and fills the row with indexes into the palette.
-pub inline fn save(path: Path, take encoder: Encoder, paint: pure fn(Int, edit [u8])) {
+// `paint` is given a row's number, and fills the row with indexes into the palette. Nothing shows
+// at the path until `wait_for_turn` has returned, and nothing ever does if that fails.
+pub inline fn save(
+  path: Path,
+  take encoder: Encoder,
+  wait_for_turn: fn() fails io.Error,
+  paint: pure fn(Int, edit [u8]),
+) {
   var batch = List<u8>(), has_begun = false
   if is_plain_file(path) {
     file_changes.save_by_writer(path, out => {
@@ -20,6 +26,7 @@ pub inline fn save(path: Path, take encoder: Encoder, paint: pure fn(Int, edit [
       }
 
       out.add(batch)
+      wait_for_turn()
     }) catch e {
       if has_begun { fail e }
     }
@@ -28,6 +35,7 @@ pub inline fn save(path: Path, take encoder: Encoder, paint: pure fn(Int, edit [
   if has_begun { return }
 
   // This takes links, pipes and devices too. If there's anything wrong with the path, it says what.
+  wait_for_turn()
   io.save_or_print(path, add => {
     while not encoder.is_done() {
       encoder.fill(edit batch, paint)
