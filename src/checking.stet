@@ -40,12 +40,20 @@ fn does_band_agree(unwrapped: Heights, cuts: Cuts, top: Int, bottom: Int) -> Boo
 simd fn are_sums_right(row: [Angle], rises: [i32]) -> Bool {
   require rises.size == row.size, row.size > 0
 
-  var wrong = rises[0]
-  for i in 1..row.size {
-    wrong |= (rises[i] -% rises[i - 1]) ^ i32(step(row[i - 1], row[i]))
+  var wrong = [rises[0]; 16], at = 1
+  while at + 16 <= row.size {
+    for k in 0..16 { wrong[k] |= misstep(row, rises, at + k) }
+    at += 16
   }
 
-  wrong == 0
+  var any_wrong = i32(0)
+  for k in 0..16 { any_wrong |= wrong[k] }
+  for i in at..row.size { any_wrong |= misstep(row, rises, i) }
+  any_wrong == 0
+}
+
+inline fn misstep(row: [Angle], rises: [i32], i: Int) -> i32 {
+  (rises[i] -% rises[i - 1]) ^ i32(step(row[i - 1], row[i]))
 }
 
 // Whether a row's stretches are in order on its glass, with a cut or the rim at each end.

@@ -41,18 +41,18 @@ simd fn find_lengths(
   noise: [F32; tile_area],
   edit lengths: [F32; tile_area],
 ) {
-  for at in 0..tile_area by block {
+  tiles.each_part(block, at => {
     var found = [F32(0); block]
     for k in 0..block {
       found[k] = noise[at + k] * noise_length(u32(draws[at + k] >> 32))
     }
 
     for k in 0..block { lengths[at + k] = found[k] }
-  }
+  })
 }
 
 simd fn Estimator.find_vectors(edit self, tile: Exposures) {
-  for at in 0..tile_area by 32 {
+  tiles.each_part(32, at => {
     var xs = [F32(0); 32], ys = [F32(0); 32], wholes = [u32(0); 32], fractions = [F32(0); 32]
     for k in 0..32 {
       phase = Phase.of(tile.fringes[at + k])
@@ -66,12 +66,12 @@ simd fn Estimator.find_vectors(edit self, tile: Exposures) {
       (@xs[at + k], @ys[at + k]) = (xs[k], ys[k])
       (@angles[at + k], @fractions[at + k]) = (wholes[k], fractions[k])
     }
-  }
+  })
 }
 
 simd fn Estimator.round_angles(edit self) {
   var count = 0
-  for at in 0..tile_area by block {
+  tiles.each_part(block, at => {
     var found = [u32(0); block], margins = [F32(0); block]
     for k in 0..block {
       noise = @first_lengths[at + k] + @second_lengths[at + k]
@@ -97,7 +97,7 @@ simd fn Estimator.round_angles(edit self) {
     }
 
     count = end
-  }
+  })
 
   @doubt_count = count
 }

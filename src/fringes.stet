@@ -53,7 +53,15 @@ pub inline fn Bench.phase_at(self, u: F32, v: F32) -> F32 {
 }
 
 inline fn Bench.phase_over(self, height: F32, u: F32, v: F32) -> F32 {
-  height / F32(nanometers_per_fringe) + @tilt.0 * u + @tilt.1 * v
+  in_fringes(height) + @tilt.0 * u + @tilt.1 * v
+}
+
+// The same as dividing, to the last bit, but it leaves the processor's divider free. It multiplies
+// by the reciprocal, and then corrects that by the remainder.
+pub inline fn in_fringes(nanometers: F32) -> F32 {
+  divisor = F32(nanometers_per_fringe)
+  rough = nanometers * (1.0 / divisor)
+  rough.mul_add(-divisor, nanometers).mul_add(1.0 / divisor, rough)
 }
 
 // The beam is dimmer toward the rim.
@@ -76,11 +84,20 @@ fn Bench.measure_strip(self, side: Side, strip: Strip, edit glass: [Angle]) {
   delays = arrays.map(strip.rows, row => 2 * (row.start - strip.columns.start))
   var generators = Streams.new(@seed, strip.top, delays)
   vs: [F32; lanes] = arrays.filled_by(k => place(side, strip.top + k))
-  dust = @dust.filter(speck => vs.any(v => speck.crosses_row(v)))
-  var clearness = [F32(1); tile_area], tile = Exposures {}, estimator = Estimator.new()
-  var doubts = Doubts.new()
+  dust =
+    @dust.filter(speck => vs.any(v => speck.crosses_row(v))).map(speck => Shadow.of(speck, side))
+  var tile = Exposures {}, estimator = Estimator.new(), doubts = Doubts.new()
+  var clearness = [F32(1); tile_area], is_clear = true
   for left in strip.columns.start..strip.columns.end by tile_width {
-    find_clearness(dust, side, left, vs, edit clearness)
+    if not is_clear { clearness.fill(1.0) }
+    is_clear = true
+    for shadow in dust {
+      if shadow.last >= left and shadow.first < left + tile_width {
+        shadow.dim(side, left, vs, edit clearness)
+        is_clear = false
+      }
+    }
+
     generators.draw_pairs(edit tile.first, edit tile.second)
     @expose(side, left, vs, clearness, edit tile)
     estimator.estimate(tile)
@@ -115,7 +132,7 @@ simd fn Bench.expose(
     bottom: rows[lanes - 1],
   })
 
-  for at in 0..tile_area by block {
+  tiles.each_part(block, at => {
     var us = [F32(0); block]
     for i in 0..block / lanes {
       for k in 0..lanes { us[i * lanes + k] = columns[at / lanes + i] }
@@ -127,32 +144,33 @@ simd fn Bench.expose(
       tile.swing[at + k] = swing_at(us[k], vs[k], clearness[at + k])
       tile.noise[at + k] = @noise_at(clearness[at + k])
     }
-  }
+  })
 }
 
 inline fn Speck.crosses_row(self, v: F32) -> Bool { (v - @v).abs() < @radius }
 
-// The share of the fringes that gets past the dust, at each pixel of a tile.
-simd fn find_clearness(
-  dust: [Speck],
-  side: Side,
-  left: Int,
-  vs: [F32; lanes],
-  edit shares: [F32; tile_area],
-) {
-  shares.fill(1.0)
-  for speck in dust {
-    first = max(column_at(side, speck.u - speck.radius), left)
-    last = min(column_at(side, speck.u + speck.radius), left + tile_width - 1)
-    for x in first..=last {
-      across = place(side, x) - speck.u
-      edit column = shares[(x - left) * lanes..][..lanes]
-      for k in 0..lanes {
-        distance = across.hypot(vs[k] - speck.v) / speck.radius
-        share = (4.0 * distance - 3.0).clamp(0.0, 1.0)  // Its outer quarter is a soft edge.
-        column[k] *= if speck.crosses_row(vs[k]) { share } else { 1.0 }
-      }
+// A speck, and the first and last columns that it covers.
+data Shadow { speck: Speck, first: Int, last: Int }
+
+fn Shadow.of(speck: Speck, side: Side) -> Shadow {
+  first = column_at(side, speck.u - speck.radius)
+  Shadow { speck, first, last: column_at(side, speck.u + speck.radius) }
+}
+
+// Lowers the share of the fringes that gets past the dust, at each pixel of a tile.
+simd fn Shadow.dim(self, side: Side, left: Int, vs: [F32; lanes], edit shares: [F32; tile_area]) {
+  speck = @speck
+  for x in max(@first, left)..=min(@last, left + tile_width - 1) {
+    across = place(side, x) - speck.u
+    var passed = [F32(0); lanes]
+    for k in 0..lanes {
+      distance = across.hypot(vs[k] - speck.v) / speck.radius
+      share = (4.0 * distance - 3.0).clamp(0.0, 1.0)  // Its outer quarter is a soft edge.
+      passed[k] = if speck.crosses_row(vs[k]) { share } else { 1.0 }
     }
+
+    edit column = shares[(x - left) * lanes..][..lanes]
+    for k in 0..lanes { column[k] *= passed[k] }
   }
 }
 

@@ -89,9 +89,13 @@ pub inline fn Mirror.heights_at<n>(self, flaws: Flaws, us: [F32; n], vs: [F32; n
 const leeway: F32 = 0.0001
 
 inline fn Area.nearest_to(self, u: F32, v: F32) -> F32 {
-  across = max(max(@left - u, u - @right), 0.0)
-  down = max(max(@top - v, v - @bottom), 0.0)
+  across = gap(u, @left, @right)
+  down = gap(v, @top, @bottom)
   (across * across + down * down).sqrt() - leeway
+}
+
+inline fn gap(at: F32, low: F32, high: F32) -> F32 {
+  if at < low { low - at } else if at > high { at - high } else { 0.0 }
 }
 
 inline fn Area.farthest_from_center(self) -> F32 {

@@ -13,6 +13,16 @@ pub const tile_area = tile_width * lanes
 // once gives the processor several vectors to work on.
 pub const block = 64
 
+// Visits the start of each part of a tile. A `for` would be unrolled, and the simulation's loops
+// would then no longer fit in the processor's cache of decoded instructions.
+pub inline fn each_part(size: Int, visit: fn(Int)) {
+  var at = 0
+  while at + size <= tile_area {
+    visit(at)
+    at += size
+  }
+}
+
 // Sixteen rows of the picture, whose glass is stored end to end. Rows that are below the picture
 // have no glass.
 pub type Strip {

@@ -6,6 +6,7 @@ import random
 import /src/angles { Angle }
 import /src/estimates { Estimator, Phase }
 import /src/frames { Doubts, Exposures }
+import /src/fringes
 import /src/streams
 import /src/tiles { tile_area }
 
@@ -50,9 +51,9 @@ fn length_error(i: Int) -> F64 {
 
 fn turning_error(i: Int) -> F64 {
   var rng = random.stream(1, i)
-  fringes = F32(16.0 * rng.float() - 8.0)
-  turned = estimates.turned_noise(1.0, u32(i) << 8, Phase.of(fringes))
-  miss(turned, 1.0, F64(i) * rounding + F64(fringes * F32(tau)) / tau)
+  phase = F32(16.0 * rng.float() - 8.0)
+  turned = estimates.turned_noise(1.0, u32(i) << 8, Phase.of(phase))
+  miss(turned, 1.0, F64(i) * rounding + F64(phase * F32(tau)) / tau)
 }
 
 // This one is in the units of an angle.
@@ -61,6 +62,13 @@ fn direction_error(i: Int) -> F64 {
   (length, radians) = (0.1 + rng.float(), (F64(i) * rounding - 0.5) * tau)
   (x, y) = (F32(length * radians.cos()), F32(length * radians.sin()))
   (F64(estimates.direction_of(x, y)) - F64(y).atan2(F64(x)) / tau * 65_536.0).abs()
+}
+
+// This covers every F32 from 1 up to 4. Any other height is one of those times a power of two,
+// unless it's too small to change a frame.
+fn quotient_error(i: Int) -> F64 {
+  height = F32.from_bits(F32(1).bits() + u32(i))
+  F64(fringes.in_fringes(height) - height / F32(fringes.nanometers_per_fringe)).abs()
 }
 
 // Of a tile's estimates, how many are trusted and right, and how many are trusted and wrong.
@@ -92,6 +100,7 @@ fn main() -> u8 {
     ("the library's direction", worst(i => library_direction_error(i)), 3.5),
     ("the estimate's length", worst(i => length_error(i)), 3.0),
     ("the estimate's turning", worst(i => turning_error(i)), 5.0),
+    ("the quotient", worst(i => quotient_error(i)), 0.0),
     ("the estimate's direction", worst(i => direction_error(i)), 0.003),
   ]
   for (name, error, limit) in errors { Console.print("{name}: {error}, of {limit}") }
