@@ -115,8 +115,17 @@ pub inline fn Angles.span(self, y: Int) -> Span {
 // The angles of a row's glass, so the first is at `span(y).start`.
 pub inline fn Angles.row(self, y: Int) -> [Angle] { @pixels[@row_starts[y]..@row_starts[y + 1]] }
 
-// The pixel has to be on the glass.
-pub inline fn Angles.at(self, x: Int, y: Int) -> Angle { @row(y)[x - @span(y).start] }
+// The angle at a pixel, or none if it isn't on the glass.
+pub fn Angles.get(self, x: Int, y: Int) -> Angle? {
+  first = try @row_starts.get(y)
+  row = try @pixels.slice(first, try @row_starts.get(y + 1))
+  margin = (@disc.side - row.size) / 2
+  row.get(try x.checked_sub(margin))
+}
+
+pub fn Angles.at(self, x: Int, y: Int) -> Angle {
+  @get(x, y) else panic("the pixel is on the glass")
+}
 
 // The columns that have glass both in a row and in the one above it.
 pub inline fn Angles.shared_span(self, y: Int) -> Span {

@@ -22,6 +22,7 @@ test "each pixel of glass keeps its own angle" {
   for y in 0..measured.disc.side {
     glass = measured.disc.row(y)
     expect measured.span(y) == glass
+    expect measured.get(glass.start - 1, y) is none and measured.get(glass.end, y) is none
     for x in glass.start..glass.end { expect measured.at(x, y) == 100 * y + x }
   }
 }

@@ -15,7 +15,7 @@ pub inline fn Heights.disc(self) -> Disc { @measured.disc }
 // The height at a pixel, or none if it's sealed off or isn't on the glass. This is slow, so for a
 // whole row, add each stretch's `lift` to what `angles.add_up` gives.
 pub fn Heights.at(self, x: Int, y: Int) -> Int? {
-  tested claim if result is some(height) { u16.wrap(height) == @measured.at(x, y) }
+  claim if result is some(height) { u16.wrap(height) == @measured.at(x, y) }
 
   stretch = try @known.row(y).first_where(part => part.start <= x < part.end)
   @lift(stretch, y) + rise_to(@measured.row(y), x - @measured.span(y).start)
@@ -32,6 +32,7 @@ pub fn unwrap(measured: Angles, found: Residues, cuts: Cuts) -> Heights {
   from measured
   require cuts.disc == measured.disc
   claim result.measured == measured
+  claim checking.do_all_steps_agree(result, cuts)
   tested claim routes.every_step_agrees(result, cuts)
 
   known = patches.largest(measured, found, cuts)

@@ -70,7 +70,7 @@ spec fn climb(measured: Angles, cuts: Cuts, start: Point, moves: [Point]) -> Int
   to = moves[moves.size - 1]
   if cuts.disc != measured.disc or not is_open(cuts, from, to) { return none }
   so_far = try climb(measured, cuts, start, earlier)
-  (here, there) = (measured.at(from.x, from.y), measured.at(to.x, to.y))
+  (here, there) = (try measured.get(from.x, from.y), try measured.get(to.x, to.y))
   if to.x + to.y > from.x + from.y {
     so_far + step(here, there)
   } else {
@@ -95,5 +95,23 @@ pub proof fn every_route_agrees(unwrapped: Heights, cuts: Cuts, start: Point, mo
 
   if moves.size > 0 {
     every_route_agrees(unwrapped, cuts, start, moves[..moves.size - 1])
+    spec from = end_of(start, moves[..moves.size - 1])
+    if is_open(cuts, from, end) { open_step_agrees(unwrapped, cuts, from, end) }
   }
+}
+
+proof fn open_step_agrees(unwrapped: Heights, cuts: Cuts, from: Point, to: Point) {
+  require every_step_agrees(unwrapped, cuts), is_open(cuts, from, to)
+
+  spec here = unwrapped.measured.at(from.x, from.y)
+  spec there = unwrapped.measured.at(to.x, to.y)
+  claim if unwrapped.at(from.x, from.y) is some(first) {
+    unwrapped.at(to.x, to.y) is some(last)
+      and last - first
+        == if to.x + to.y > from.x + from.y { step(here, there) } else { -step(there, here) }
+  }
+
+  prove agrees_leftward(unwrapped, cuts, from.x, from.y)
+    and agrees_upward(unwrapped, cuts, from.x, from.y)
+  prove agrees_leftward(unwrapped, cuts, to.x, to.y) and agrees_upward(unwrapped, cuts, to.x, to.y)
 }
