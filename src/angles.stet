@@ -99,6 +99,8 @@ pub inline fn Angles.by_bands(
   })
 
   var pixels = List.filled(row_starts[disc.side], Angle(0))
+
+  // allow(slow-guard): there's only one bound for each band.
   parallel.parts(edit pixels, band_starts, (band, edit glass) => {
     fill(band * band_height, edit glass)
   })

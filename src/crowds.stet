@@ -1,6 +1,5 @@
 // Joins every pair of residues that are close together. The order makes no difference, so each core
 // takes a band of rows, and looks up all of a residue's cuts at once by where its neighbors are.
-import arrays
 import masks
 import parallel
 import ./cuts { Cuts, Word, each_edge }
@@ -64,6 +63,8 @@ pub fn join_crowds(disc: Disc, found: Residues) -> (Cuts, Groups) {
   })
 
   var parents = List.filled_by(found.all.size + 1, member => u32(member))
+
+  // allow(slow-guard): there's only one bound for each band.
   bands = parallel.map_parts(edit parents, bounds, (band, edit members) => {
     join_band(disc.side, found, band * band_height, edit members)
   })
@@ -177,14 +178,19 @@ simd fn join_band(side: Int, found: Residues, top: Int, edit parents: [u32]) -> 
 }
 
 // For each place in a window, the places that are out of its reach.
-const out_of_reach: [u64; 64] = arrays.filled_by(from => {
-  var bits: u64 = 0
-  for to in 0..64 {
-    if (from % 8 - to % 8).abs() + (from / 8 - to / 8).abs() > crowd_reach { bits |= u64(1) << to }
+const out_of_reach = places_out_of_reach()
+
+fn places_out_of_reach() -> [u64; 64] {
+  var places = [u64(0); 64]
+  for from in 0..64 {
+    for to in 0..64 {
+      distance = (from % 8 - to % 8).abs() + (from / 8 - to / 8).abs()
+      if distance > crowd_reach { places[from] |= u64(1) << to }
+    }
   }
 
-  bits
-})
+  places
+}
 
 inline fn pack(lefts: [u8], tops: [u8], edit words: List<Word>) {
   words.clear()

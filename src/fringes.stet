@@ -1,6 +1,5 @@
 // The simulated interferometer. It lights a flawed mirror through specks of dust, and has the
 // camera measure each pixel. It does that a tile at a time, and keeps no frame.
-import arrays
 import math { tau }
 import random { Rng }
 import ./angles { Angle, Angles, turn }
@@ -81,9 +80,10 @@ pub fn Bench.measure(self, disc: Disc) -> Angles {
 fn Bench.measure_strip(self, side: Side, strip: Strip, edit glass: [Angle]) {
   // Each row has its own generator, so the noise doesn't depend on how the cores share the work. A
   // pixel takes two draws, and a row's first draw is for its first pixel of glass.
-  delays = arrays.map(strip.rows, row => 2 * (row.start - strip.columns.start))
+  delays = strip.rows.map(row => 2 * (row.start - strip.columns.start))
   var generators = Streams.new(@seed, strip.top, delays)
-  vs: [F32; lanes] = arrays.filled_by(k => place(side, strip.top + k))
+  var vs = [F32(0); lanes]
+  for k in 0..lanes { vs[k] = place(side, strip.top + k) }
   dust =
     @dust.filter(speck => vs.any(v => speck.crosses_row(v))).map(speck => Shadow.of(speck, side))
   var tile = Exposures {}, estimator = Estimator.new(), doubts = Doubts.new()

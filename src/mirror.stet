@@ -1,6 +1,5 @@
 // The simulated glass. A place on it is given as u and v, which run from -1 to 1, rightward and
 // downward. A height is in nanometers above the figure that the grinder wants.
-import arrays
 import math { tau }
 import random { Rng }
 
@@ -53,10 +52,15 @@ pub type Flaws { has_zone: Bool, has_edge: Bool, has_bump: [Bool; 4] }
 
 pub inline fn Mirror.flaws_in(self, area: Area) -> Flaws {
   (inner, outer) = (area.nearest_to(0.0, 0.0), area.farthest_from_center())
+  var has_bump = [false; 4]
+  for i in 0..4 {
+    has_bump[i] = area.nearest_to(@bumps[i].u, @bumps[i].v) < @bumps[i].radius
+  }
+
   Flaws {
     has_zone: inner < @zone.radius + @zone.half_width and outer > @zone.radius - @zone.half_width,
     has_edge: outer > 1.0 - turned_edge_width,
-    has_bump: arrays.map(@bumps, flaw => area.nearest_to(flaw.u, flaw.v) < flaw.radius),
+    has_bump,
   }
 }
 

@@ -20,7 +20,10 @@ test "leaving out the flaws that miss an area changes no height" (seed: Int, end
   (left, top) = (F32(ends[0]) / 128.0, F32(ends[1]) / 128.0)
   (width, height) = (F32(ends[2]).abs() / 512.0, F32(ends[3]).abs() / 512.0)
   flaws = glass.flaws_in(Area { left, right: left + width, top, bottom: top + height })
-  us: [F32; 25] = arrays.filled_by(k => left + width * F32(k % 5) / 4.0)
-  vs: [F32; 25] = arrays.filled_by(k => top + height * F32(k / 5) / 4.0)
+  var us = [F32(0); 25], vs = [F32(0); 25]
+  for k in 0..25 {
+    (us[k], vs[k]) = (left + width * F32(k % 5) / 4.0, top + height * F32(k / 5) / 4.0)
+  }
+
   for k, found in glass.heights_at(flaws, us, vs) { expect found == glass.height_at(us[k], vs[k]) }
 }

@@ -1,5 +1,4 @@
 // The full-size pictures, which have one pixel for each of the camera's.
-import arrays
 import io
 import masks
 import math { tau }
@@ -143,7 +142,13 @@ fn paint_exactly(
 const levels_per_unit = nanometers_per_fringe / F64(turn) / tolerance
 
 // The bands from level -3 up.
-const bands_by_level: [u8; 8] = arrays.filled_by(i => index_of(Band.of((F64(i) - 2.5) * tolerance)))
+const bands_by_level = find_bands_by_level()
+
+fn find_bands_by_level() -> [u8; 8] {
+  var indexes = [u8(0); 8]
+  for i in 0..8 { indexes[i] = index_of(Band.of((F64(i) - 2.5) * tolerance)) }
+  indexes
+}
 
 inline fn exact_band(glass: Surface, from: Point, height: Int, offset: Int) -> u8 {
   index_of(Band.of(glass.above_plane(F64(height), F64(from.x + offset), F64(from.y))))

@@ -1,6 +1,5 @@
 // Sixteen of `random`'s generators side by side, one in each lane of a vector. They're
 // xoshiro256**, whose state is four words, and whose next draw depends on the second word alone.
-import arrays
 import random { Rng }
 
 pub const lanes = 16
@@ -10,15 +9,15 @@ pub type Words = [u64; lanes]
 pub type Streams { a: Words, b: Words, c: Words, d: Words }
 
 // Lane k is `random.stream(seed, first + k)`, but that stream only begins after `delays[k]` draws.
-pub fn Streams.new(seed: Int, first: Int, delays: [Int; lanes]) -> Streams {
-  states: [(u64, u64, u64, u64); lanes] =
-    arrays.filled_by(k => rewind(random.stream(seed, first + k).stand_in(), delays[k]))
-  Streams {
-    a: arrays.map(states, state => state.0),
-    b: arrays.map(states, state => state.1),
-    c: arrays.map(states, state => state.2),
-    d: arrays.map(states, state => state.3),
+pub fn Streams.new(seed: Int, first: Int, delays: [Int]) -> Streams {
+  require delays.size == lanes
+
+  var a = [u64(0); lanes], b = [u64(0); lanes], c = [u64(0); lanes], d = [u64(0); lanes]
+  for k, delay in delays {
+    (a[k], b[k], c[k], d[k]) = rewind(random.stream(seed, first + k).stand_in(), delay)
   }
+
+  Streams { a, b, c, d }
 }
 
 // Undoes `draws` steps.

@@ -1,7 +1,5 @@
-import arrays
-
 test "each lane repeats its own stream, after its delay" (seed: Int, first: u16, waits: [u8; 16]) {
-  var streams = Streams.new(seed, first, arrays.map(waits, wait => Int(wait)))
+  var streams = Streams.new(seed, first, waits.map(wait => Int(wait)))
   var firsts = List.filled(130 * lanes, u64(0)), seconds = List.filled(130 * lanes, u64(0))
   streams.draw_pairs(edit firsts[..lanes], edit seconds[..lanes])
   streams.draw_pairs(edit firsts[lanes..], edit seconds[lanes..])

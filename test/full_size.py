@@ -5,12 +5,12 @@ import os, re, resource, subprocess, time
 SIDE = 2260
 
 
-def run(*options):
+def run(*options, side=SIDE, seconds_allowed=10):
     start = time.monotonic()
-    command = [os.environ["PROGRAM"], "--size", str(SIDE), *options]
+    command = [os.environ["PROGRAM"], "--size", str(side), *options]
     report = subprocess.run(command, check=True, capture_output=True, text=True).stdout
     seconds = time.monotonic() - start
-    assert seconds < 10, f"{options} took {seconds:.1f} s"
+    assert seconds < seconds_allowed, f"{options} took {seconds:.1f} s"
     counts = re.findall(r"^(Glass|Residues|Unknown) +([\d,]+)", report, re.MULTILINE)
     return {name: int(count.replace(",", "")) for name, count in counts}
 
@@ -19,10 +19,15 @@ counts = run("--map", "map.png", "--fringes", "fringes.png")
 assert counts["Glass"] > 4_000_000 and counts["Residues"] > 5000, counts
 assert 0 < counts["Unknown"] < counts["Glass"] / 100, counts
 
-# The angles, cuts and turns take 7 bytes a pixel. The rest is room for the runtime.
+# The angles take 2 bytes for each pixel of glass. The rest is room for the runtime, and for Python,
+# whose own size counts too.
 peak = resource.getrusage(resource.RUSAGE_CHILDREN).ru_maxrss * 1024
-assert peak < 14 * SIDE * SIDE, f"it took {peak} bytes"
+assert peak < 6 * SIDE * SIDE, f"it took {peak} bytes"
 
 # In pure noise, a third of all loops are residues, and next to nothing can be known.
 counts = run("--noise", "10000")
 assert counts["Residues"] > 1_000_000 and counts["Unknown"] > 0.99 * counts["Glass"], counts
+
+# The largest mirror has the same counts as it had before the program was tuned.
+counts = run(side=32768, seconds_allowed=120)
+assert counts == {"Glass": 843_315_148, "Residues": 1_486_174, "Unknown": 4_427_975}, counts
