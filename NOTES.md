@@ -20,3 +20,4 @@
 - The advice lists at most three spots, which are at least half a radius apart. There's none if most of the printed map is unknown.
 - A mirror has to be at least 128 pixels across, so that its fringes are never too fine for the pixels.
 - `--map` and `--fringes` can't name the same file. Each replaces a file that's already there.
+- If the fringes can't be saved, the map isn't either. If only the map can't be, the fringes still are.
