@@ -36,11 +36,25 @@ pub inline fn charge(top_left: Angle, top_right: Angle, low_left: Angle, low_rig
 pub const read_ahead = 1024
 
 // What the steps along a row add up to, from its first pixel to the one at `index`.
+pub spec fn rise_at(row: [Angle], index: Int) -> Int {
+  require 0 <= index < row.size
+  claim -turn / 2 * index <= result <= (turn / 2 - 1) * index
+  claim (row[0] + result - row[index]) % turn == 0
+
+  if index == 0 { 0 } else { rise_at(row, index - 1) + step(row[index - 1], row[index]) }
+}
+
 pub simd fn rise_to(row: [Angle], index: Int) -> Int {
   require 0 <= index < row.size
+  claim result == rise_at(row, index)
 
   var rise = 0
-  for i in 0..index { rise += step(row[i], row[i + 1]) }
+  for i in 0..index {
+    invariant rise == rise_at(row, i)
+
+    rise += step(row[i], row[i + 1])
+  }
+
   rise
 }
 
@@ -84,6 +98,11 @@ inline fn add_earlier(sums: [i32; 16], distance: Int) -> [i32; 16] {
 
 // Only the glass is stored, row after row. Row y runs from `row_starts[y]` to `row_starts[y + 1]`.
 pub type Angles { pub readonly disc: Disc, row_starts: List<Int>, pixels: List<Angle> }
+  // Each pixel of glass has one entry, and there are no others.
+  claim @row_starts.size == @disc.side + 1
+  claim @row_starts[0] == 0 and @row_starts[@disc.side] == @pixels.size
+  claim every start in @row_starts { 0 <= start <= @pixels.size }
+  claim every y in 0..@disc.side { @row_starts[y + 1] - @row_starts[y] == @disc.row(y).size() }
 
 // Calls `fill` on all cores, once for each band of rows. It's given the band's first row, and the
 // glass of all its rows, end to end.
@@ -93,7 +112,14 @@ pub inline fn Angles.by_bands(
   fill: pure fn(Int, edit [Angle]),
 ) -> Angles {
   var row_starts: List<Int> = [0]
-  for y in 0..disc.side { row_starts.push(row_starts[y] + disc.row(y).size()) }
+  for y in 0..disc.side {
+    invariant row_starts.size == y + 1 and row_starts[0] == 0
+    invariant every start in row_starts { 0 <= start <= row_starts[y] }
+    invariant every i in 0..y { row_starts[i + 1] - row_starts[i] == disc.row(i).size() }
+
+    row_starts.push(row_starts[y] + disc.row(y).size())
+  }
+
   band_starts = List.filled_by(disc.side.ceil_div(band_height) + 1, band => {
     row_starts[min(band * band_height, disc.side)]
   })
@@ -110,15 +136,26 @@ pub inline fn Angles.by_bands(
 
 // The same as `disc.row(y)`, but with no square root to take.
 pub inline fn Angles.span(self, y: Int) -> Span {
+  require 0 <= y < @disc.side
+  claim result == @disc.row(y)
+
   start = (@disc.side - (@row_starts[y + 1] - @row_starts[y])) / 2
   Span { start, end: @disc.side - start }
 }
 
 // The angles of a row's glass, so the first is at `span(y).start`.
-pub inline fn Angles.row(self, y: Int) -> [Angle] { @pixels[@row_starts[y]..@row_starts[y + 1]] }
+pub inline fn Angles.row(self, y: Int) -> [Angle] {
+  require 0 <= y < @disc.side
+  claim result.size == @span(y).size()
+
+  @pixels[@row_starts[y]..@row_starts[y + 1]]
+}
 
 // The angle at a pixel, or none if it isn't on the glass.
 pub fn Angles.get(self, x: Int, y: Int) -> Angle? {
+  claim (result is not none) == @disc.has(x, y)
+  claim if result is some(angle) { angle == @row(y)[x - @span(y).start] }
+
   first = try @row_starts.get(y)
   row = try @pixels.slice(first, try @row_starts.get(y + 1))
   margin = (@disc.side - row.size) / 2

@@ -56,11 +56,10 @@ inline fn misstep(row: [Angle], rises: [i32], i: Int) -> i32 {
   (rises[i] -% rises[i - 1]) ^ i32(step(row[i - 1], row[i]))
 }
 
-// Whether a row's stretches are in order on its glass, with a cut or the rim at each end.
+// Whether each of a row's stretches has a cut or the rim at each end.
 fn are_ends_cut(stretches: [Stretch], glass: Span, cuts: Cuts, y: Int) -> Bool {
   var done = glass.start
   for stretch in stretches {
-    if not (done <= stretch.start < stretch.end <= glass.end) { return false }
     if stretch.start > done and not cuts.is_left_of(stretch.start, y) { return false }
     if stretch.end < glass.end and not cuts.is_left_of(stretch.end, y) { return false }
     done = stretch.end

@@ -28,6 +28,8 @@ pub fn Disc.has(self, x: Int, y: Int) -> Bool {
 // The pixels of a row that are on the glass.
 pub fn Disc.row(self, y: Int) -> Span {
   require 0 <= y < @side
+  claim 0 <= result.start < result.end and result.start + result.end == @side
+  claim every x in 0..@side { @has(x, y) == (result.start <= x < result.end) }
 
   down = 2 * y + 1 - @side
   start = (@side - (@side * @side - down * down).isqrt()) / 2

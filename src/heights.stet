@@ -9,13 +9,23 @@ import ./routes
 
 // No height is stored. It's the sum of the steps along its row, plus its stretch's whole turns.
 pub type Heights { pub readonly measured: read Angles, pub readonly known: Patch }
+  claim @known.is_laid_out(@measured)
+
+fn Heights.new(measured: Angles, take known: Patch) -> Heights {
+  from measured
+
+  if not known.fits(measured) { panic("the known glass isn't laid out in rows") }
+  Heights { measured, known }
+}
 
 pub inline fn Heights.disc(self) -> Disc { @measured.disc }
 
 // The height at a pixel, or none if it's sealed off or isn't on the glass. This is slow, so for a
 // whole row, add each stretch's `lift` to what `angles.add_up` gives.
 pub fn Heights.at(self, x: Int, y: Int) -> Int? {
-  claim if result is some(height) { u16.wrap(height) == @measured.at(x, y) }
+  require 0 <= y < @disc().side
+  claim never panics
+  claim if result is some(height) { @measured.get(x, y) == u16.wrap(height) }
 
   stretch = try @known.row(y).first_where(part => part.start <= x < part.end)
   @lift(stretch, y) + rise_to(@measured.row(y), x - @measured.span(y).start)
@@ -35,8 +45,7 @@ pub fn unwrap(measured: Angles, found: Residues, cuts: Cuts) -> Heights {
   claim checking.do_all_steps_agree(result, cuts)
   tested claim routes.every_step_agrees(result, cuts)
 
-  known = patches.largest(measured, found, cuts)
-  unwrapped = Heights { measured, known }
+  unwrapped = Heights.new(measured, patches.largest(measured, found, cuts))
   if not checking.do_all_steps_agree(unwrapped, cuts) {
     panic("two routes that avoid the cuts disagree")
   }

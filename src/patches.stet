@@ -21,6 +21,49 @@ pub inline fn Patch.row(self, y: Int) -> [Stretch] {
   @stretches[@row_starts[y]..@row_starts[y + 1]]
 }
 
+// Whether there's a list of stretches for each row, which gives no pixel two heights, and gives
+// none to a pixel that's off the glass.
+pub spec fn Patch.is_laid_out(self, measured: Angles) -> Bool {
+  @row_starts.size == measured.disc.side + 1 and every y in 0..measured.disc.side {
+    0 <= @row_starts[y] <= @row_starts[y + 1] <= @stretches.size
+      and are_in_order(@row(y), measured.span(y))
+  }
+}
+
+pub spec fn are_in_order(stretches: [Stretch], glass: Span) -> Bool {
+  every j in 0..stretches.size {
+    glass.start <= stretches[j].start < stretches[j].end <= glass.end
+      and every i in 0..j { stretches[i].end <= stretches[j].start }
+  }
+}
+
+pub fn Patch.fits(self, measured: Angles) -> Bool {
+  claim result == @is_laid_out(measured)
+
+  if @row_starts.size != measured.disc.side + 1 { return false }
+  for y in 0..measured.disc.side {
+    if not (0 <= @row_starts[y] <= @row_starts[y + 1] <= @stretches.size) { return false }
+    if not fit_in(@row(y), measured.span(y)) { return false }
+  }
+
+  true
+}
+
+fn fit_in(stretches: [Stretch], glass: Span) -> Bool {
+  claim result == are_in_order(stretches, glass)
+
+  var done = glass.start
+  for at, stretch in stretches {
+    invariant done == if at == 0 { glass.start } else { stretches[at - 1].end }
+    invariant are_in_order(stretches[..at], glass)
+
+    if not (done <= stretch.start < stretch.end <= glass.end) { return false }
+    done = stretch.end
+  }
+
+  true
+}
+
 // Of two patches that are equally large, it's the first in reading order. Its first pixel is in
 // turn 0.
 pub simd fn largest(measured: Angles, found: Residues, cuts: Cuts) -> Patch {
