@@ -44,6 +44,12 @@ pub spec fn rise_at(row: [Angle], index: Int) -> Int {
   if index == 0 { 0 } else { rise_at(row, index - 1) + step(row[index - 1], row[index]) }
 }
 
+// A part of a row rises as the whole row does there.
+pub proof fn rises_add_up(row: [Angle], start: Int, end: Int, index: Int) {
+  require 0 <= start, end <= row.size, 0 <= index < end - start
+  claim rise_at(row, start) + rise_at(row[start..end], index) == rise_at(row, start + index)
+}
+
 pub simd fn rise_to(row: [Angle], index: Int) -> Int {
   require 0 <= index < row.size
   claim result == rise_at(row, index)
@@ -61,32 +67,68 @@ pub simd fn rise_to(row: [Angle], index: Int) -> Int {
 // The same for every pixel. A row has under 2^15 steps of at most 2^15, so no sum can wrap.
 pub simd fn add_up(row: [Angle], edit rises: [i32]) {
   require rises.size == row.size, 0 < row.size <= disc.max_side
+  claim every i in 0..row.size { rises[i] == rise_at(row, i) }
 
   rises[0] = 0
   var at = 1, before = [i32(0); 16]
   while at + 16 <= row.size {
+    invariant 1 <= at <= row.size
+    invariant every k in 0..16 { before[k] == rise_at(row, at - 1) }
+    invariant every i in 0..at { rises[i] == rise_at(row, i) }
+
     row.prefetch(at + read_ahead)
-    sums = add_sixteen(row[at - 1..at + 16], edit before)
+    sums = add_sixteen(row, at, edit before)
     for k in 0..16 { rises[at + k] = sums[k] }
     at += 16
   }
 
-  for i in at..row.size { rises[i] = rises[i - 1] + i32(step(row[i - 1], row[i])) }
+  for i in at..row.size {
+    invariant every j in 0..i { rises[j] == rise_at(row, j) }
+
+    rises[i] = rises[i - 1] + i32(step(row[i - 1], row[i]))
+  }
 }
 
-// The sums after each of the next sixteen steps. Every lane of `before` has the sum so far.
-pub inline fn add_sixteen(row: [Angle], edit before: [i32; 16]) -> [i32; 16] {
-  require row.size == 17
+// The sums at sixteen pixels, from the one at `at`. Every lane of `before` has the sum so far.
+pub inline fn add_sixteen(row: [Angle], at: Int, edit before: [i32; 16]) -> [i32; 16] {
+  require 1 <= at <= row.size - 16
+  proved require row.size <= disc.max_side
+  proved require every k in 0..16 { before[k] == rise_at(row, at - 1) }
+  claim every k in 0..16 { result[k] == rise_at(row, at + k) }
+  claim every k in 0..16 { before[k] == rise_at(row, at + 15) }
 
   var steps = [i32(0); 16], sums = [i32(0); 16]
-  for k in 0..16 { steps[k] = i32(step(row[k], row[k + 1])) }
-  added = add_earlier(add_earlier(add_earlier(add_earlier(steps, 1), 2), 4), 8)
+  part = row[at - 1..at + 16]
+  for k in 0..16 { steps[k] = i32(step(part[k], part[k + 1])) }
+  prove covers(steps, row, at, 1)
+  by_twos = add_earlier(steps, 1)
+  prove covers(by_twos, row, at, 2)
+  by_fours = add_earlier(by_twos, 2)
+  prove covers(by_fours, row, at, 4)
+  by_eights = add_earlier(by_fours, 4)
+  prove covers(by_eights, row, at, 8)
+  added = add_earlier(by_eights, 8)
+  prove covers(added, row, at, 16)
   for k in 0..16 { sums[k] = before[k] +% added[k] }
   for k in 0..16 { before[k] = sums[k | 15] }
   sums
 }
 
+// Whether each lane has the sum of its last `width` steps, or of as many as there are.
+spec fn covers(sums: [i32; 16], row: [Angle], at: Int, width: Int) -> Bool {
+  require 1 <= at <= row.size - 16, width > 0
+
+  every k in 0..16 {
+    sums[k] == rise_at(row, at + k) - rise_at(row, at + max(k - width, -1))
+  }
+}
+
 inline fn add_earlier(sums: [i32; 16], distance: Int) -> [i32; 16] {
+  require distance > 0
+  claim every k in 0..16 {
+    result[k] == sums[k] +% if k >= distance { sums[k - distance] } else { 0 }
+  }
+
   var earlier = [i32(0); 16], added = [i32(0); 16]
   for k in 0..16 {
     earlier[k] = if k >= distance { sums[k - distance] } else { 0 }

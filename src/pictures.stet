@@ -2,7 +2,9 @@
 import io
 import masks
 import math { tau }
-import ./angles { Angle, Angles, add_sixteen, read_ahead, rise_to, step, turn }
+import ./angles {
+  Angle, Angles, add_sixteen, rises_add_up, read_ahead, rise_at, rise_to, step, turn,
+}
 import ./bands { Band, tolerance }
 import ./cuts { Cuts }
 import ./disc { Point, Span }
@@ -82,9 +84,13 @@ simd fn paint_bands(
   for k in 0..64 { offsets[k] = F32(k) }
   pixels[0] = exact_band(glass, from, height, 0)
   while at < angles.size {
+    invariant 1 <= at <= angles.size
+    invariant every k in 0..16 { before[k] == rise_at(angles, at - 1) }
+
     if at + 64 > angles.size {
       // The last block overlaps the one before it.
       last = angles.size - 64
+      proof rises_add_up(angles, last - 1, angles.size, at - last)
       before = [before[0] - i32(rise_to(angles[last - 1..], at - last)); 16]
       at = last
     }
@@ -94,7 +100,9 @@ simd fn paint_bands(
     first_rise = before[0]
     var rises = [i32(0); 64], floors = [i32(0); 64], misses = [F32(0); 64]
     for i in 0..4 {
-      sums = add_sixteen(angles[at + 16 * i - 1..at + 16 * i + 16], edit before)
+      invariant every k in 0..16 { before[k] == rise_at(angles, at + 16 * i - 1) }
+
+      sums = add_sixteen(angles, at + 16 * i, edit before)
       for k in 0..16 { rises[16 * i + k] = sums[k] }
     }
 
