@@ -1,68 +1,126 @@
-// The check that each run makes of its heights. It asks what `routes.every_step_agrees` does, but a
-// row at a time and on all cores. It goes by the pixels, and so doesn't rely on the residues.
+// The check that each run makes of its heights. It only passes if `routes.every_step_agrees` would,
+// but it goes a row at a time and on all cores. It doesn't rely on the residues.
 import masks
 import parallel
-import ./angles { Angle, add_up, step }
+import ./angles { Angle, Angles, add_up, rise_at, step }
 import ./cuts { Cuts }
-import ./disc { Span }
 import ./heights { Heights }
-import ./patches { Stretch }
+import ./patches { Stretch, turns_at }
+import ./routes { agrees_leftward, agrees_upward }
 
 const band_height = 64
 
 pub fn do_all_steps_agree(unwrapped: Heights, cuts: Cuts) -> Bool {
+  require cuts.disc == unwrapped.disc()
+  claim if result { routes.every_step_agrees(unwrapped, cuts) }
+
   side = unwrapped.disc().side
   bands = parallel.filled_by(side.ceil_div(band_height), band => {
     does_band_agree(unwrapped, cuts, band * band_height, min((band + 1) * band_height, side))
   })
 
+  prove every y in 0..side {
+    if bands[y / band_height] { row_agrees(unwrapped, cuts, y) }
+  }
+
+  prove if bands.all(agrees => agrees) { routes.every_step_agrees(unwrapped, cuts) } by {
+    all_rows_agree(unwrapped, cuts)
+  }
+
   bands.all(agrees => agrees)
 }
 
+proof fn all_rows_agree(unwrapped: Heights, cuts: Cuts) {
+  require cuts.disc == unwrapped.disc()
+  require every y in 0..cuts.disc.side { row_agrees(unwrapped, cuts, y) }
+  claim routes.every_step_agrees(unwrapped, cuts)
+
+  prove every y in 0..cuts.disc.side {
+    every x in 0..cuts.disc.side {
+      if cuts.disc.has(x, y) {
+        agrees_leftward(unwrapped, cuts, x, y) and agrees_upward(unwrapped, cuts, x, y)
+      }
+    }
+  } by {
+    pixel_agrees(unwrapped, cuts, x, y)
+  }
+}
+
+proof fn pixel_agrees(unwrapped: Heights, cuts: Cuts, x: Int, y: Int) {
+  require cuts.disc == unwrapped.disc(), cuts.disc.has(x, y), row_agrees(unwrapped, cuts, y)
+  claim agrees_leftward(unwrapped, cuts, x, y) and agrees_upward(unwrapped, cuts, x, y)
+}
+
+spec fn row_agrees(unwrapped: Heights, cuts: Cuts, y: Int) -> Bool {
+  require 0 <= y < unwrapped.disc().side
+
+  glass = unwrapped.measured.span(y)
+  every x in glass.start..glass.end {
+    agrees_leftward(unwrapped, cuts, x, y) and agrees_upward(unwrapped, cuts, x, y)
+  }
+}
+
+// Whether a list has the sums of row y, by column.
+spec fn has_sums(sums: [i32], measured: Angles, y: Int) -> Bool {
+  require 0 <= y < measured.disc.side
+
+  glass = measured.span(y)
+  sums.size == measured.disc.side
+    and every x in glass.start..glass.end { sums[x] == rise_at(measured.row(y), x - glass.start) }
+}
+
 fn does_band_agree(unwrapped: Heights, cuts: Cuts, top: Int, bottom: Int) -> Bool {
+  require cuts.disc == unwrapped.disc(), 0 <= top, bottom <= cuts.disc.side
+  claim if result {
+    every y in top..bottom { row_agrees(unwrapped, cuts, y) }
+  }
+
   measured = unwrapped.measured
   side = measured.disc.side
   var upper = List.filled(side, i32(0)), lower = List.filled(side, i32(0))
   for y in max(top - 1, 0)..bottom {
+    invariant upper.size == side and lower.size == side
+    invariant if y > max(top - 1, 0) { has_sums(lower, measured, y - 1) }
+    invariant every done in top..y { row_agrees(unwrapped, cuts, done) }
+
     swap(edit upper, edit lower)
     glass = measured.span(y)
     add_up(measured.row(y), edit lower[glass.start..glass.end])
+    prove has_sums(lower, measured, y)
     if y < top { continue }
-    if not are_sums_right(measured.row(y), lower[glass.start..glass.end]) { return false }
-    if not are_ends_cut(unwrapped.known.row(y), glass, cuts, y) { return false }
+    if not are_ends_cut(unwrapped, cuts, y) { return false }
     if y > 0 and not do_rows_agree(unwrapped, cuts, y, edit upper, lower) { return false }
+    prove row_agrees(unwrapped, cuts, y)
   }
 
   true
 }
 
-// Whether every step along a row agrees with its sums, as it has to within a stretch.
-simd fn are_sums_right(row: [Angle], rises: [i32]) -> Bool {
-  require rises.size == row.size, row.size > 0
-
-  var wrong = [rises[0]; 16], at = 1
-  while at + 16 <= row.size {
-    for k in 0..16 { wrong[k] |= misstep(row, rises, at + k) }
-    at += 16
+// Whether each of a row's stretches has a cut or the rim at each end. That's enough for the steps
+// along the row, since the heights within a stretch are just those steps added up.
+fn are_ends_cut(unwrapped: Heights, cuts: Cuts, y: Int) -> Bool {
+  require cuts.disc == unwrapped.disc(), 0 <= y < cuts.disc.side
+  spec span = unwrapped.measured.span(y)
+  claim if result {
+    every x in span.start..span.end { agrees_leftward(unwrapped, cuts, x, y) }
   }
 
-  var any_wrong = i32(0)
-  for k in 0..16 { any_wrong |= wrong[k] }
-  for i in at..row.size { any_wrong |= misstep(row, rises, i) }
-  any_wrong == 0
-}
-
-inline fn misstep(row: [Angle], rises: [i32], i: Int) -> i32 {
-  (rises[i] -% rises[i - 1]) ^ i32(step(row[i - 1], row[i]))
-}
-
-// Whether each of a row's stretches has a cut or the rim at each end.
-fn are_ends_cut(stretches: [Stretch], glass: Span, cuts: Cuts, y: Int) -> Bool {
+  (stretches, glass) = (unwrapped.known.row(y), unwrapped.measured.span(y))
   var done = glass.start
-  for stretch in stretches {
+  for at, stretch in stretches {
+    invariant done == if at == 0 { glass.start } else { stretches[at - 1].end }
+    invariant every earlier in stretches[..at] {
+      (earlier.start == glass.start or cuts.is_left_of(earlier.start, y))
+        and (earlier.end == glass.end or cuts.is_left_of(earlier.end, y))
+    }
+
     if stretch.start > done and not cuts.is_left_of(stretch.start, y) { return false }
     if stretch.end < glass.end and not cuts.is_left_of(stretch.end, y) { return false }
     done = stretch.end
+  }
+
+  prove every x in glass.start + 1..glass.end {
+    cuts.is_left_of(x, y) or turns_at(stretches, x - 1) == turns_at(stretches, x)
   }
 
   true
@@ -77,6 +135,13 @@ simd fn do_rows_agree(
   edit upper: [i32],
   lower: [i32],
 ) -> Bool {
+  require cuts.disc == unwrapped.disc(), 0 < y < cuts.disc.side
+  proved require has_sums(upper, unwrapped.measured, y - 1), has_sums(lower, unwrapped.measured, y)
+  spec span = unwrapped.measured.span(y)
+  claim if result {
+    every x in span.start..span.end { agrees_upward(unwrapped, cuts, x, y) }
+  }
+
   measured = unwrapped.measured
   shared = measured.shared_span(y)
   find_gaps(
@@ -86,13 +151,26 @@ simd fn do_rows_agree(
     lower[shared.start..shared.end],
   )
 
+  prove every x in shared.start..shared.end { upper[x] == gap_at(measured, x, y) }
   var above = unwrapped.known.row(y - 1), below = unwrapped.known.row(y), x = shared.start
   while x < shared.end {
-    while above.size > 0 and above[0].end <= x { above = above[1..] }
-    while below.size > 0 and below[0].end <= x { below = below[1..] }
+    invariant shared.start <= x <= shared.end
+    invariant is_rest_of(above, unwrapped.known.row(y - 1), x)
+    invariant is_rest_of(below, unwrapped.known.row(y), x)
+    invariant every column in shared.start..x { agrees_upward(unwrapped, cuts, column, y) }
+
+    above = from_column(above, x)
+    below = from_column(below, x)
     (is_known_above, end_above) = part_at(above, x, shared.end)
     (is_known_below, end_below) = part_at(below, x, shared.end)
     end = min(end_above, end_below)
+    prove every column in x..end {
+      turns_at(unwrapped.known.row(y - 1), column)
+          == (if is_known_above { some(above[0].turns) } else { none })
+        and turns_at(unwrapped.known.row(y), column)
+          == (if is_known_below { some(below[0].turns) } else { none })
+    }
+
     if not is_known_above and not is_known_below {
       x = end
       continue
@@ -101,6 +179,10 @@ simd fn do_rows_agree(
     if is_known_above and is_known_below {
       // No gap is too large for an i32, so lifts that are further apart than that agree nowhere.
       if i32.of(unwrapped.lift(below[0], y) - unwrapped.lift(above[0], y - 1)) is some(needed) {
+        prove every column in x..end {
+          if upper[column] == needed { agrees_upward(unwrapped, cuts, column, y) }
+        }
+
         x += count_equal(upper[x..end], needed)
         if x == end { continue }
       }
@@ -113,14 +195,47 @@ simd fn do_rows_agree(
   true
 }
 
-// Replaces each upper sum with how much more lift the lower row needs than the upper one, there. A
-// row has under 2^15 steps of at most 2^15, so that fits.
+// How much more lift row y needs than the row above, to be a step from it at column x.
+spec fn gap_at(measured: Angles, x: Int, y: Int) -> Int {
+  require 0 < y < measured.disc.side,
+    measured.shared_span(y).start <= x < measured.shared_span(y).end
+
+  (above, i) = (measured.row(y - 1), x - measured.span(y - 1).start)
+  (below, j) = (measured.row(y), x - measured.span(y).start)
+  rise_at(above, i) + step(above[i], below[j]) - rise_at(below, j)
+}
+
+// Replaces each upper sum with its gap. A row has under 2^15 steps of at most 2^15, so that fits.
 inline fn find_gaps(above: [Angle], below: [Angle], edit upper: [i32], lower: [i32]) {
   require below.size == above.size, upper.size == above.size, lower.size == above.size
+  claim every i in 0..above.size {
+    upper[i] == i32.wrap((old upper)[i] + step(above[i], below[i]) - lower[i])
+  }
 
   for i in 0..above.size {
     upper[i] = upper[i] +% i32(step(above[i], below[i])) -% lower[i]
   }
+}
+
+// Whether `rest` is all of a row's stretches, but for some that end by column x.
+spec fn is_rest_of(rest: [Stretch], all: [Stretch], x: Int) -> Bool {
+  rest.size <= all.size
+    and rest == all[all.size - rest.size..]
+    and every i in 0..all.size - rest.size { all[i].end <= x }
+}
+
+// Leaves out the stretches that end by column x.
+inline fn from_column(stretches: [Stretch], x: Int) -> [Stretch] {
+  claim is_rest_of(result, stretches, x) and (result.size == 0 or result[0].end > x)
+
+  var rest = stretches
+  while rest.size > 0 and rest[0].end <= x {
+    invariant is_rest_of(rest, stretches, x)
+
+    rest = rest[1..]
+  }
+
+  rest
 }
 
 // Whether column x is in the first of the stretches, and where that stops being so.
@@ -131,8 +246,12 @@ inline fn part_at(stretches: [Stretch], x: Int, limit: Int) -> (Bool, Int) {
 
 // How many items at the start are equal to `value`.
 inline fn count_equal(items: [i32], value: i32) -> Int {
+  claim 0 <= result <= items.size and every i in 0..result { items[i] == value }
+
   var at = 0
   while at + 64 <= items.size {
+    invariant 0 <= at <= items.size and every i in 0..at { items[i] == value }
+
     differing = masks.bitmask_x64(k => items[at + k] != value)
     if differing != 0 { return at + masks.first_set_bit(differing) }
     at += 64

@@ -1,9 +1,9 @@
 // Unwraps the angles into heights, by a flood fill that never crosses a cut.
-import ./angles { Angles, rise_to, turn }
+import ./angles { Angles, rise_at, rise_to, turn }
 import ./checking
 import ./cuts { Cuts }
 import ./disc { Disc }
-import ./patches { Patch, Stretch }
+import ./patches { Patch, Stretch, turns_at }
 import ./residues { Residues }
 import ./routes
 
@@ -25,6 +25,15 @@ pub inline fn Heights.disc(self) -> Disc { @measured.disc }
 pub fn Heights.at(self, x: Int, y: Int) -> Int? {
   require 0 <= y < @disc().side
   claim never panics
+  claim terminates
+  claim if turns_at(@known.row(y), x) is some(turns) {
+    spec row = @measured.row(y)
+    result is some(height)
+      and height == turns * turn + row[0] + rise_at(row, x - @measured.span(y).start)
+  } else {
+    result is none
+  }
+
   claim if result is some(height) { @measured.get(x, y) == u16.wrap(height) }
 
   stretch = try @known.row(y).first_where(part => part.start <= x < part.end)
@@ -42,8 +51,7 @@ pub fn unwrap(measured: Angles, found: Residues, cuts: Cuts) -> Heights {
   from measured
   require cuts.disc == measured.disc
   claim result.measured == measured
-  claim checking.do_all_steps_agree(result, cuts)
-  tested claim routes.every_step_agrees(result, cuts)
+  claim routes.every_step_agrees(result, cuts)
 
   unwrapped = Heights.new(measured, patches.largest(measured, found, cuts))
   if not checking.do_all_steps_agree(unwrapped, cuts) {

@@ -37,6 +37,17 @@ pub spec fn are_in_order(stretches: [Stretch], glass: Span) -> Bool {
   }
 }
 
+// The turns at column x, or none if no stretch has it.
+pub spec fn turns_at(stretches: [Stretch], x: Int) -> i32? {
+  claim if result is some(turns) {
+    any stretch in stretches { stretch.start <= x < stretch.end and stretch.turns == turns }
+  } else {
+    every stretch in stretches { not (stretch.start <= x < stretch.end) }
+  }
+
+  stretches.first_where(stretch => stretch.start <= x < stretch.end)?.turns
+}
+
 pub fn Patch.fits(self, measured: Angles) -> Bool {
   claim result == @is_laid_out(measured)
 

@@ -17,7 +17,11 @@ inline fn agree(first: Int?, second: Int?, rise: Int) -> Bool {
   }
 }
 
-inline fn agrees_leftward(unwrapped: Heights, cuts: Cuts, x: Int, y: Int) -> Bool {
+pub fn agrees_leftward(unwrapped: Heights, cuts: Cuts, x: Int, y: Int) -> Bool {
+  require cuts.disc == unwrapped.disc(), cuts.disc.has(x, y)
+  claim never panics
+  claim terminates
+
   measured = unwrapped.measured
   not measured.disc.has(x - 1, y)
     or cuts.is_left_of(x, y)
@@ -28,7 +32,11 @@ inline fn agrees_leftward(unwrapped: Heights, cuts: Cuts, x: Int, y: Int) -> Boo
     )
 }
 
-inline fn agrees_upward(unwrapped: Heights, cuts: Cuts, x: Int, y: Int) -> Bool {
+pub fn agrees_upward(unwrapped: Heights, cuts: Cuts, x: Int, y: Int) -> Bool {
+  require cuts.disc == unwrapped.disc(), cuts.disc.has(x, y)
+  claim never panics
+  claim terminates
+
   measured = unwrapped.measured
   not measured.disc.has(x, y - 1)
     or cuts.is_above(x, y)
@@ -40,6 +48,8 @@ inline fn agrees_upward(unwrapped: Heights, cuts: Cuts, x: Int, y: Int) -> Bool 
 }
 
 pub fn every_step_agrees(unwrapped: Heights, cuts: Cuts) -> Bool {
+  claim never panics
+
   disc = unwrapped.disc()
   cuts.disc == disc and every y in 0..disc.side {
     every x in 0..disc.side {
