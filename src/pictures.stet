@@ -9,6 +9,8 @@ import ./bands { Band, tolerance }
 import ./cuts { Cuts }
 import ./disc { Point, Span }
 import ./fringes { nanometers_per_fringe }
+import ./levels { Ramp, bands_by_floor }
+import ./patches { turns_at }
 import ./png { Color, Encoder }
 import ./saving
 import ./surface { Surface }
@@ -35,32 +37,95 @@ pub fn save_map(glass: Surface, path: Path, wait_for_turn: fn() fails io.Error) 
 }
 
 fn paint_map(glass: Surface, y: Int, edit row: [u8]) {
+  require 0 <= y < glass.disc().side, row.size == glass.disc().side
+  claim every x in 0..row.size {
+    row[x]
+      == if glass.disc().has(x, y) { index_of(Band.of(glass.at(x, y))) } else { map_background }
+  }
+
+  span = glass.unwrapped.measured.span(y)
+  fill_outside(span, map_background, edit row)
+  paint_glass(glass, y, edit row[span.start..span.end])
+}
+
+// Whether the first `count` pixels of a row's glass show the bands that `Surface.at` gives.
+spec fn is_painted(glass: Surface, y: Int, pixels: [u8], count: Int) -> Bool {
+  require 0 <= y < glass.disc().side, count <= pixels.size <= disc.max_side
+
+  every i in 0..count {
+    pixels[i] == shown_at(glass, glass.unwrapped.measured.span(y).start + i, y)
+  }
+}
+
+spec fn shown_at(glass: Surface, x: Int, y: Int) -> u8 {
+  opaque
+
+  require 0 <= y < glass.disc().side, 0 <= x <= 2 * disc.max_side
+
+  index_of(Band.of(glass.at(x, y)))
+}
+
+fn paint_glass(glass: Surface, y: Int, edit pixels: [u8]) {
+  require 0 <= y < glass.disc().side, pixels.size == glass.unwrapped.measured.span(y).size()
+  claim is_painted(glass, y, pixels, pixels.size)
+
   unwrapped = glass.unwrapped
   span = unwrapped.measured.span(y)
-  fill_outside(span, map_background, edit row)
   angles = unwrapped.measured.row(y)
-  edit pixels = row[span.start..span.end]
+  stretches = unwrapped.known.row(y)
 
   // The steps have been added up as far as `last`, and the pixels are painted up to `done`.
   var last = 0, rise = 0, done = 0
-  for stretch in unwrapped.known.row(y) {
+  for at, stretch in stretches {
+    invariant done == if at == 0 { 0 } else { stretches[at - 1].end - span.start }
+    invariant last == max(done - 1, 0) and rise == rise_at(angles, last)
+    invariant is_painted(glass, y, pixels, done)
+
     (start, end) = (stretch.start - span.start, stretch.end - span.start)
     pixels[done..start].fill(index_of(:unknown))
+    prove every i in done..start { shown_at(glass, span.start + i, y) == index_of(:unknown) } by {
+      prove turns_at(stretches, span.start + i) is none
+    }
+
+    proof rises_add_up(angles, last, angles.size, start - last)
     rise += rise_to(angles[last..], start - last)
     from = Point { x: stretch.start, y }
     height = unwrapped.lift(stretch, y) + rise
+    prove every i in 0..end - start {
+      shown_at(glass, from.x + i, y) == band_along(glass, from, height, angles[start..end], i)
+    } by {
+      rises_add_up(angles, start, end, i)
+      prove turns_at(stretches, from.x + i) == stretch.turns
+      prove unwrapped.at(from.x + i, y) is some(found)
+        and found == height + rise_at(angles[start..end], i)
+    }
+
+    proof rises_add_up(angles, start, end, end - start - 1)
     rise += paint_bands(glass, from, height, angles[start..end], edit pixels[start..end])
     (last, done) = (end - 1, end)
+  }
+
+  prove every i in done..pixels.size {
+    shown_at(glass, span.start + i, y) == index_of(:unknown)
+  } by {
+    prove turns_at(stretches, span.start + i) is none
   }
 
   pixels[done..].fill(index_of(:unknown))
 }
 
+// The band of a stretch's pixel, given where its first is and how high.
+spec fn band_along(glass: Surface, from: Point, height: Int, angles: [Angle], i: Int) -> u8 {
+  opaque
+
+  require 0 <= i < angles.size
+
+  rise = rise_at(angles, i)
+  index_of(Band.of(glass.above_plane(F64(height + rise), F64(from.x + i), F64(from.y))))
+}
+
 // Paints known glass, given where its first pixel is and how high, and returns the rise to its
-// last.
-//
-// Every band begins at a multiple of the tolerance, so this estimates the pixels' levels in those
-// units. It only works a pixel out in full if its level is too near a whole number to be sure.
+// last. It only works a pixel out in full if its estimate is in doubt.
 simd fn paint_bands(
   glass: Surface,
   from: Point,
@@ -69,23 +134,22 @@ simd fn paint_bands(
   edit pixels: [u8],
 ) -> Int {
   require pixels.size == angles.size, 0 < angles.size <= disc.max_side
+  proved require 0 <= from.x <= disc.max_side, 0 <= from.y <= disc.max_side
+  claim result == rise_at(angles, angles.size - 1)
+  claim every i in 0..angles.size { pixels[i] == band_along(glass, from, height, angles, i) }
 
-  first_level = glass.above_plane(F64(height), F64(from.x), F64(from.y)) / tolerance
-  slope = -glass.tilt_across() / tolerance
-
-  // The estimate has six roundings, of numbers that are no larger than this near any boundary.
-  largest = first_level.abs() + slope.abs() * F64(angles.size) + 4.0
-  room = F32(0.5 - largest / 1_000_000.0)
-  if angles.size <= 64 {
+  if angles.size <= 64 or not glass.is_modest(height) {
     return paint_exactly(glass, from, height, angles, edit pixels)
   }
 
-  var at = 1, before = [i32(0); 16], offsets = [F32(0); 64]
-  for k in 0..64 { offsets[k] = F32(k) }
+  ramp = Ramp.new(glass, from, height, angles.size)
+  room = ramp.room()
+  var at = 1, before = [i32(0); 16]
   pixels[0] = exact_band(glass, from, height, 0)
   while at < angles.size {
     invariant 1 <= at <= angles.size
     invariant every k in 0..16 { before[k] == rise_at(angles, at - 1) }
+    invariant every i in 0..at { pixels[i] == band_along(glass, from, height, angles, i) }
 
     if at + 64 > angles.size {
       // The last block overlaps the one before it.
@@ -98,29 +162,40 @@ simd fn paint_bands(
     angles.prefetch(at + read_ahead)
     angles.prefetch(at + read_ahead + 32)
     first_rise = before[0]
-    var rises = [i32(0); 64], floors = [i32(0); 64], misses = [F32(0); 64]
-    for i in 0..4 {
-      invariant every k in 0..16 { before[k] == rise_at(angles, at + 16 * i - 1) }
-
-      sums = add_sixteen(angles, at + 16 * i, edit before)
-      for k in 0..16 { rises[16 * i + k] = sums[k] }
-    }
-
-    // Rounding what's half a level lower gives the floor.
-    ramp_start = F32(first_level - 0.5 + slope * F64(at))
+    rises = add_sixty_four(angles, at, edit before)
+    var floors = [i32(0); 64], misses = [F32(0); 64]
     for k in 0..64 {
-      ramp = offsets[k].mul_add(F32(slope), ramp_start)
-      lowered = F32(rises[k]).mul_add(F32(levels_per_unit), ramp)
-      rounded = lowered + integer_rounder
-      misses[k] = (lowered - (rounded - integer_rounder)).abs()
-      floors[k] = i32.wrap(rounded.bits() -% (integer_rounder - 3.0).bits()).clamp(0, 6)
+      invariant every j in 0..k {
+        0 <= floors[j] <= 6 and if misses[j] < room { ramp.has_floor(at + j, rises[j], floors[j]) }
+      }
+
+      (floors[k], misses[k]) = ramp.estimate(at, k, rises[k])
     }
 
-    for k in 0..64 { pixels[at + k] = bands_by_level[u8(floors[k])] }
+    prove every k in 0..64 {
+      if misses[k] < room {
+        bands_by_floor[floors[k]] == band_along(glass, from, height, angles, at + k)
+      }
+    } by {
+      levels.floor_gives_band(ramp, glass, from, height, at + k, rises[k], floors[k])
+    }
+
+    for k in 0..64 {
+      invariant every i in 0..at { pixels[i] == band_along(glass, from, height, angles, i) }
+      invariant every j in 0..k { pixels[at + j] == bands_by_floor[floors[j]] }
+
+      pixels[at + k] = bands_by_floor[u8(floors[k])]
+    }
+
     var doubts = bitmask_of_floats(k => not (misses[k] < room))
     while doubts != 0 {
+      invariant every i in 0..at + 64 {
+        has_bit(doubts, i - at) or pixels[i] == band_along(glass, from, height, angles, i)
+      }
+
       k = masks.first_set_bit(doubts)
       doubts = masks.clear_first_set_bit(doubts)
+      proof rises_add_up(angles, at - 1, angles.size, k + 1)
       rise = first_rise + rise_to(angles[at - 1..], k + 1)
       pixels[at + k] = exact_band(glass, from, height + rise, at + k)
     }
@@ -131,6 +206,25 @@ simd fn paint_bands(
   before[0]
 }
 
+inline fn add_sixty_four(row: [Angle], at: Int, edit before: [i32; 16]) -> [i32; 64] {
+  require 1 <= at <= row.size - 64
+  proved require row.size <= disc.max_side
+  proved require every k in 0..16 { before[k] == rise_at(row, at - 1) }
+  claim every k in 0..64 { result[k] == rise_at(row, at + k) }
+  claim every k in 0..16 { before[k] == rise_at(row, at + 63) }
+
+  var rises = [i32(0); 64]
+  for i in 0..4 {
+    invariant every k in 0..16 { before[k] == rise_at(row, at + 16 * i - 1) }
+    invariant every k in 0..16 * i { rises[k] == rise_at(row, at + k) }
+
+    sums = add_sixteen(row, at + 16 * i, edit before)
+    for k in 0..16 { rises[16 * i + k] = sums[k] }
+  }
+
+  rises
+}
+
 fn paint_exactly(
   glass: Surface,
   from: Point,
@@ -138,24 +232,20 @@ fn paint_exactly(
   angles: [Angle],
   edit pixels: [u8],
 ) -> Int {
+  require pixels.size == angles.size, 0 < angles.size <= disc.max_side
+  claim result == rise_at(angles, angles.size - 1)
+  claim every i in 0..angles.size { pixels[i] == band_along(glass, from, height, angles, i) }
+
   var rise = 0
   for i in 0..angles.size {
+    invariant rise == rise_at(angles, max(i - 1, 0))
+    invariant every j in 0..i { pixels[j] == band_along(glass, from, height, angles, j) }
+
     if i > 0 { rise += step(angles[i - 1], angles[i]) }
     pixels[i] = exact_band(glass, from, height + rise, i)
   }
 
   rise
-}
-
-const levels_per_unit = nanometers_per_fringe / F64(turn) / tolerance
-
-// The bands from level -3 up.
-const bands_by_level = find_bands_by_level()
-
-fn find_bands_by_level() -> [u8; 8] {
-  var indexes = [u8(0); 8]
-  for i in 0..8 { indexes[i] = index_of(Band.of((F64(i) - 2.5) * tolerance)) }
-  indexes
 }
 
 inline fn exact_band(glass: Surface, from: Point, height: Int, offset: Int) -> u8 {

@@ -36,6 +36,15 @@ pub inline fn Surface.above_plane(self, height: F64, x: F64, y: F64) -> F64 {
   (height - plane) * (nanometers_per_fringe / F64(turn))
 }
 
+// Whether a height and the plane are small enough for `above_plane` to lose next to nothing in
+// rounding. That's 150,000 fringes, so any real mirror's are.
+pub inline fn Surface.is_modest(self, height: Int) -> Bool {
+  -10_000_000_000 <= height <= 10_000_000_000
+    and @tilt.at_origin.abs() <= 1e10
+    and @tilt.across.abs() <= 1e5
+    and @tilt.down.abs() <= 1e5
+}
+
 // The mean of a cell's known pixels, which is how far their mean height is above their center.
 pub fn Surface.mean_of(self, cell: Tally) -> F64 {
   require cell.count > 0
