@@ -18,6 +18,8 @@
 - Of two patches that are equally large, the first in reading order is kept.
 - A character of the printed map is the mean of its cell's known pixels. It's `?` if more than a twentieth of the cell's glass is sealed off, and blank if less than half of the cell is glass. The PNG shows every sealed pixel.
 - The advice lists at most three spots, which are at least half a radius apart. There's none if most of the printed map is unknown.
+- A cell that's too high is only listed if at least 8 of the 15 cells in the five columns and three rows round it are known, and at least half as high. Otherwise it's a stray, which the map still shows.
+- The map is too ragged for any advice if it has more than one stray for every 8 pixels across the mirror, or if all of its high cells are strays.
 - A mirror has to be at least 128 pixels across, so that its fringes are never too fine for the pixels.
 - `--map` and `--fringes` can't name the same file. Each replaces a file that's already there.
 - If the fringes can't be saved, the map isn't either. If only the map can't be, the fringes still are.

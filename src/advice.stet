@@ -12,12 +12,42 @@ const spot_spacing = 0.5
 // u and v run from -1 to 1, rightward and downward.
 pub data Spot { u: F64, v: F64, nanometers: F64 }
 
+// Noise can put a few pixels a whole fringe out, and in a small picture that's enough to raise a
+// cell. A real hill is wider than that, so it has most of the five columns and three rows round its
+// top at least half as high.
+fn is_on_hill(map: Chart, row: Int, column: Int, nanometers: F64) -> Bool {
+  var high = 0
+  for y in row - 1..=row + 1 {
+    for x in column - 2..=column + 2 {
+      if map.cells.get(y)?.get(x) is some(:known(other)) and other >= nanometers / 2.0 { high += 1 }
+    }
+  }
+
+  2 * high > 5 * 3
+}
+
+// How many cells are too high, but aren't on a hill.
+pub fn count_strays(map: Chart) -> Int {
+  var count = 0
+  for row, line in map.cells {
+    for column, cell in line {
+      if cell is :known(nanometers) and nanometers > tolerance {
+        count += Int(not is_on_hill(map, row, column, nanometers))
+      }
+    }
+  }
+
+  count
+}
+
 // The highest comes first.
 pub fn high_spots(map: Chart) -> List<Spot> {
   var too_high = List<Spot>(), chosen = List<Spot>()
   for row, line in map.cells {
     for column, cell in line {
-      if cell is :known(nanometers) and nanometers > tolerance {
+      if cell is :known(nanometers)
+          and nanometers > tolerance
+          and is_on_hill(map, row, column, nanometers) {
         too_high.push(Spot { u: middle(column, columns), v: middle(row, rows), nanometers })
       }
     }

@@ -82,6 +82,31 @@ test "the first spot to polish is the mirror's highest" with scenarios {
   })
 }
 
+// Each of these once listed glass that was really low.
+test "a few pixels that are a fringe out don't make a spot to polish" with scenarios {
+  (seed, size) = each((1556, 128), (438, 128), (582, 256))
+  with_tool(() => {
+    (_, some(spots)) = run_command("--seed {seed} --size {size}").stdout.cut_text("first:\n")
+      else panic("there's no advice")
+    for line in spots.lines() {
+      (number, some(place_said)) = line.trim().cut_text(" nm high ") else panic("it's a spot")
+      said = number.to_f32() else panic("it's a number")
+      expect true_heights(seed).any(((row, column, height)) => {
+        spot = advice.Spot { u: place(64, column), v: place(32, row), nanometers: height }
+        spot.place() == place_said and height > 35.0 and height.is_near(said, 10.0)
+      })
+    }
+  })
+}
+
+// This once listed a spot that was 1,177 nm high.
+test "a small and noisy picture gives no advice" with scenarios {
+  with_tool(() => {
+    expect run_command("--seed 426 --size 128 --noise 80").stdout
+      .ends_with("The map is too ragged to trust. Don't polish until you have cleaner fringes.\n")
+  })
+}
+
 test "fringes that are only noise give no advice" with scenarios {
   with_tool(() => {
     printed = run_command("--size 128 --noise 10000").stdout

@@ -6,7 +6,12 @@ import ./surface { Surface }
 
 pub fn text(residue_count: Int, cut_length: Int, glass: Surface) -> Text {
   map = Chart.new(glass)
-  [map.drawing(), legend(), summary(residue_count, cut_length, glass), verdict(map)].join("\n")
+  [
+    map.drawing(),
+    legend(),
+    summary(residue_count, cut_length, glass),
+    verdict(map, glass.disc().side),
+  ].join("\n")
 }
 
 fn legend() -> Text {
@@ -25,7 +30,11 @@ fn summary(residue_count: Int, cut_length: Int, glass: Surface) -> Text {
     """
 }
 
-fn verdict(map: Chart) -> Text {
+// A map that has many stray cells may have a whole false hill too. That takes more of them in a
+// larger picture, since the cuts then seal off more of a patch of noise.
+const pixels_across_per_stray = 8
+
+fn verdict(map: Chart, side: Int) -> Text {
   // The plane that fits a small part of the mirror says little about the whole of it.
   known_cells = map.cells.sum(row => row.count(cell => cell is :known(_)))
   unknown_cells = map.cells.sum(row => row.count(cell => cell is :unknown))
@@ -33,7 +42,11 @@ fn verdict(map: Chart) -> Text {
     return "Most of the map is unknown. Don't polish until you have cleaner fringes.\n"
   }
 
-  spots = advice.high_spots(map)
+  (spots, strays) = (advice.high_spots(map), advice.count_strays(map))
+  if strays > side / pixels_across_per_stray or (strays > 0 and spots.is_empty()) {
+    return "The map is too ragged to trust. Don't polish until you have cleaner fringes.\n"
+  }
+
   if spots.is_empty() { return "None of the known glass is too high.\n" }
   lines = spots.map(spot => "  {spot.nanometers.to_fixed(0).pad_start(3)} nm high {spot.place()}\n")
   "Polish here first:\n" + lines.join("")
