@@ -40,11 +40,29 @@ pub fn count_strays(map: Chart) -> Int {
   count
 }
 
+// Whether a spot is in the middle of a known cell that's over 35 nm high, and has that cell's
+// height.
+spec fn Spot.is_too_high_in(self, map: Chart) -> Bool {
+  any row, line in map.cells {
+    any column, cell in line {
+      cell is :known(height)
+        and height > 35.0
+        and identical(self, Spot { u: middle(column, 64), v: middle(row, 32), nanometers: height })
+    }
+  }
+}
+
 // The highest comes first.
 pub fn high_spots(map: Chart) -> List<Spot> {
+  claim result.size <= 3 and every spot in result { spot.is_too_high_in(map) }
+
   var too_high = List<Spot>(), chosen = List<Spot>()
   for row, line in map.cells {
+    invariant every spot in too_high { spot.is_too_high_in(map) }
+
     for column, cell in line {
+      invariant every spot in too_high { spot.is_too_high_in(map) }
+
       if cell is :known(nanometers)
           and nanometers > tolerance
           and is_on_hill(map, row, column, nanometers) {

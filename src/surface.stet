@@ -3,7 +3,8 @@ import ./angles { turn }
 import ./disc { Disc }
 import ./fringes { nanometers_per_fringe }
 import ./heights { Heights }
-import ./tallies { Sums, Tally }
+import ./tallies { Sums, Tally, is_grid_of }
+import ./totals { total }
 
 // In the units of a height, with slopes for each pixel.
 data Plane { at_origin: F64, across: F64, down: F64 }
@@ -14,9 +15,19 @@ pub type Surface {
   pub readonly known_area: Int,
   pub readonly grid: List<List<Tally>>,
 }
+  claim @known_area
+    == total(@unwrapped, :count, 0, @unwrapped.disc().side, 0, @unwrapped.disc().side)
+  claim is_grid_of(@grid, @unwrapped)
 
 // Fits a plane to the known pixels by least squares, so that unknown ones have no say in it.
 pub fn Surface.new(take unwrapped: Heights) -> Surface {
+  claim identical(result.unwrapped, unwrapped)
+  claim any sums: Sums {
+    sums.are_of(unwrapped, 0, unwrapped.disc().side)
+      and sums.count > 0
+      and identical(result.tilt, best_plane(sums))
+  }
+
   (sums, grid) = tallies.add_all(unwrapped)
   Surface { unwrapped, tilt: best_plane(sums), known_area: Int(sums.count), grid }
 }
