@@ -9,18 +9,67 @@ pub data Word { start: u16, left: u32, top: u32 }
 
 // Each row has its words in order, and leaves out those that have no cuts.
 pub type Cuts { pub readonly disc: Disc, rows: List<List<Word>> } where rows.size == disc.side
+  claim every row in @rows { are_words_in_order(row) }
+
+pub spec fn are_words_in_order(row: [Word]) -> Bool {
+  every j in 0..row.size {
+    row[j].start % word_width == 0 and every i in 0..j { row[i].start < row[j].start }
+  }
+}
 
 pub fn Cuts.new(disc: Disc) -> Cuts { Cuts.of_rows(disc, List.filled(disc.side, List<Word>())) }
 
-pub fn Cuts.of_rows(disc: Disc, take rows: List<List<Word>>) -> Cuts { Cuts { disc, rows } }
+pub fn Cuts.of_rows(disc: Disc, take rows: List<List<Word>>) -> Cuts {
+  claim result.disc == disc
 
-pub inline fn Cuts.row(self, y: Int) -> [Word] { @rows[y] }
+  if not rows.all(row => is_sorted(row)) { panic("a row's words are out of order") }
+  Cuts { disc, rows }
+}
 
-pub fn Cuts.is_left_of(self, x: Int, y: Int) -> Bool { @word_at(x, y).left & bit_for(x) != 0 }
+fn is_sorted(row: [Word]) -> Bool {
+  claim result == are_words_in_order(row)
 
-pub fn Cuts.is_above(self, x: Int, y: Int) -> Bool { @word_at(x, y).top & bit_for(x) != 0 }
+  for at, word in row {
+    invariant are_words_in_order(row[..at])
 
-fn Cuts.word_at(self, x: Int, y: Int) -> Word {
+    if word.start % word_width != 0 or (at > 0 and row[at - 1].start >= word.start) { return false }
+  }
+
+  true
+}
+
+pub inline fn Cuts.row(self, y: Int) -> [Word] {
+  require 0 <= y < @disc.side
+  claim are_words_in_order(result)
+
+  @rows[y]
+}
+
+pub fn Cuts.is_left_of(self, x: Int, y: Int) -> Bool {
+  require 0 <= x <= u16.max_value(), 0 <= y < @disc.side
+  claim never panics
+  claim result == has_bit(@word_at(x, y).left, x % word_width)
+
+  @word_at(x, y).left & bit_for(x) != 0
+}
+
+pub fn Cuts.is_above(self, x: Int, y: Int) -> Bool {
+  require 0 <= x <= u16.max_value(), 0 <= y < @disc.side
+  claim never panics
+  claim result == has_bit(@word_at(x, y).top, x % word_width)
+
+  @word_at(x, y).top & bit_for(x) != 0
+}
+
+pub fn Cuts.word_at(self, x: Int, y: Int) -> Word {
+  require 0 <= x <= u16.max_value(), 0 <= y < @disc.side
+  claim result.start == x - x % word_width
+  claim every word in @row(y) {
+    if word.start == result.start { word == result }
+  }
+
+  claim @row(y).has(result) or (result.left == 0 and result.top == 0)
+
   start = u16(x - x % word_width)
   at = @rows[y].partition_point(word => word.start < start)
   if @rows[y].get(at) is some(word) and word.start == start {
@@ -38,13 +87,17 @@ pub simd fn Cuts.length(self) -> Int {
 }
 
 pub fn Cuts.draw(edit self, from: Point, to: Point) {
-  each_edge(from, to, (pixel, is_top) => {
-    edit row = @rows[pixel.y]
-    start = u16(pixel.x - pixel.x % word_width)
-    at = row.partition_point(word => word.start < start)
-    if at == row.size or row[at].start != start { row.insert(at, Word { start, left: 0, top: 0 }) }
-    if is_top { row[at].top |= bit_for(pixel.x) } else { row[at].left |= bit_for(pixel.x) }
-  })
+  claim @disc == old @disc
+
+  each_edge(from, to, (pixel, is_top) => @add_edge(pixel, is_top))
+}
+
+inline fn Cuts.add_edge(edit self, pixel: Point, is_top: Bool) {
+  edit row = @rows[pixel.y]
+  start = u16(pixel.x - pixel.x % word_width)
+  at = row.partition_point(word => word.start < start)
+  if at == row.size or row[at].start != start { row.insert(at, Word { start, left: 0, top: 0 }) }
+  if is_top { row[at].top |= bit_for(pixel.x) } else { row[at].left |= bit_for(pixel.x) }
 }
 
 // A cut goes from one corner to another by the staircase that stays closest to a straight line.

@@ -29,3 +29,10 @@ test "a cut is as short as it can be, and has no gaps" (ends: [Coordinate; 4]) {
     }
   }
 }
+
+test "a row's words have to be in order, and each at a multiple of the width" {
+  expect is_sorted(words_at([0, 32, 96]))
+  expect not is_sorted(words_at(each([0, 96, 32], [0, 32, 32], [0, 33, 96])))
+}
+
+fn words_at(starts: [u16]) -> List<Word> { starts.map(start => Word { start, left: 1, top: 0 }) }
