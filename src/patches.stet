@@ -1,5 +1,4 @@
-// The flood fill. It spreads a whole run at a time, where a run is part of a row that has a cut or
-// the rim at each end, and no cut inside it.
+// The flood fill. It spreads a whole run at a time.
 //
 // The steps along each row are added up from its first pixel, straight through any cuts. That's
 // right within a run, but may be some whole turns out, so the flood only has to find each run's
@@ -10,6 +9,7 @@ import ./angles { Angles, rise_to, step }
 import ./cuts { Cuts, Word, word_width }
 import ./disc { Span }
 import ./residues { Residues }
+import ./runs { find_bounds, first_runs, run_starts, within }
 
 // Known glass in one row, and the turns to add to that row's sums there.
 pub data Stretch { start: u16, end: u16, turns: i32 }
@@ -79,19 +79,16 @@ fn fit_in(stretches: [Stretch], glass: Span) -> Bool {
 // turn 0.
 pub simd fn largest(measured: Angles, found: Residues, cuts: Cuts) -> Patch {
   side = measured.disc.side
-  var firsts: List<Int> = [0]
-  for y in 0..side {
-    glass = measured.span(y)
-    firsts.push(firsts[y] + 1 + cuts.row(y).sum(word => run_starts(word, glass).count_ones()))
-  }
-
+  firsts = first_runs(measured, cuts)
   var runs = List.filled_by(firsts[side], index => Run { parent: u32(index), turns: 0 })
   for y in 1..side { link_rows(edit runs, firsts, measured, found, cuts, y) }
 
   // Each run is pointed straight at its patch's first run, whose own turns give way to the area.
-  var best = 0, best_area = 0
+  var best = 0, best_area = 0, bounds = List<u16>()
   for y in 0..side {
-    each_run(measured, cuts, firsts, y, (index, start, end) => {
+    find_bounds(measured, cuts, y, edit bounds)
+    for i in 0..bounds.size - 1 {
+      (index, start, end) = (firsts[y] + i, Int(bounds[i]), Int(bounds[i + 1]))
       Run { parent, turns } = runs[index]
       root = Int(runs[parent].parent)
       if root != parent {
@@ -103,15 +100,17 @@ pub simd fn largest(measured: Angles, found: Residues, cuts: Cuts) -> Patch {
       if area > best_area or (area == best_area and root < best) {
         (best, best_area) = (root, area)
       }
-    })
+    }
   }
 
   runs[best].turns = 0
   var offset = i32(0)
   var stretches = List<Stretch>(), row_starts: List<Int> = [0]
   for y in 0..side {
-    each_run(measured, cuts, firsts, y, (index, start, end) => {
-      if runs[index].parent != best { return }
+    find_bounds(measured, cuts, y, edit bounds)
+    for i in 0..bounds.size - 1 {
+      (index, start, end) = (firsts[y] + i, Int(bounds[i]), Int(bounds[i + 1]))
+      if runs[index].parent != best { continue }
       if index == best { offset = turns_before(measured, start, y) }
       turns = runs[index].turns - offset
       last = stretches.size - 1
@@ -120,7 +119,7 @@ pub simd fn largest(measured: Angles, found: Residues, cuts: Cuts) -> Patch {
       } else {
         stretches.push(Stretch { start: u16(start), end: u16(end), turns })
       }
-    })
+    }
 
     row_starts.push(stretches.size)
   }
@@ -132,35 +131,6 @@ pub simd fn largest(measured: Angles, found: Residues, cuts: Cuts) -> Patch {
 // its patch. A count changes by at most one at each pixel of a route, so it fits. The first run of
 // a patch is its own parent.
 data Run { parent: u32, turns: i32 }
-
-// A bit for each of the word's pixels that's in a span.
-inline fn within(word_start: Int, columns: Span) -> u32 {
-  below_start = (u64(1) << (columns.start - word_start).clamp(0, word_width)) - 1
-  below_end = (u64(1) << (columns.end - word_start).clamp(0, word_width)) - 1
-  u32.wrap(below_end & ~below_start)
-}
-
-// Where the runs start, apart from a row's first.
-inline fn run_starts(word: Word, glass: Span) -> u32 {
-  word.left & within(word.start, Span { start: glass.start + 1, end: glass.end })
-}
-
-// Visits a row's runs, with the number, the start and the end of each.
-inline fn each_run(measured: Angles, cuts: Cuts, firsts: [Int], y: Int, visit: fn(Int, Int, Int)) {
-  glass = measured.span(y)
-  var index = firsts[y], start = glass.start
-  for word in cuts.row(y) {
-    var starts = u64(run_starts(word, glass))
-    while starts != 0 {
-      end = word.start + masks.first_set_bit(starts)
-      starts = masks.clear_first_set_bit(starts)
-      visit(index, start, end)
-      (index, start) = (index + 1, end)
-    }
-  }
-
-  visit(index, start, glass.end)
-}
 
 // Joins each run of row y to every run above that it can be entered from.
 inline fn link_rows(
