@@ -206,3 +206,11 @@ test "stretches that overlap, leave the glass or miss out a row are refused" {
   sim.allow_panics(1)
   expect tasks.isolated(() => Heights.new(measured, spoiled).known) fails tasks.StopReport { .. }
 }
+
+// The flood once lost its place after such a cut, and never entered the row.
+test "a cut that's off the glass, at the end of a word, seals nothing off" {
+  measured = samples.picture(200, (_, _) => 500)
+  var cuts = Cuts.new(measured.disc)
+  cuts.draw(Point { x: 31, y: 1 }, Point { x: 32, y: 1 })
+  expect samples.unwrap(measured, cuts).at(100, 0) == 500
+}

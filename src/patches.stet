@@ -1,13 +1,8 @@
-// The flood fill. It spreads a whole run at a time.
-//
-// The steps along each row are added up from its first pixel, straight through any cuts. That's
-// right within a run, but may be some whole turns out, so the flood only has to find each run's
-// turns. It needs no pixels for that: two rows' sums stay the same number of turns apart until a
-// residue.
-import masks
+// Chooses the largest patch, and lists its glass row by row.
 import ./angles { Angles, rise_to, step }
 import ./cuts { Cuts, Word, word_width }
 import ./disc { Span }
+import ./flood { Run, link_runs, turns_before }
 import ./residues { Residues }
 import ./runs { find_bounds, first_runs, run_starts, within }
 
@@ -78,10 +73,11 @@ fn fit_in(stretches: [Stretch], glass: Span) -> Bool {
 // Of two patches that are equally large, it's the first in reading order. Its first pixel is in
 // turn 0.
 pub simd fn largest(measured: Angles, found: Residues, cuts: Cuts) -> Patch {
+  require cuts.disc == measured.disc
+
   side = measured.disc.side
   firsts = first_runs(measured, cuts)
-  var runs = List.filled_by(firsts[side], index => Run { parent: u32(index), turns: 0 })
-  for y in 1..side { link_rows(edit runs, firsts, measured, found, cuts, y) }
+  var runs = link_runs(measured, found, cuts, firsts)
 
   // Each run is pointed straight at its patch's first run, whose own turns give way to the area.
   var best = 0, best_area = 0, bounds = List<u16>()
@@ -125,110 +121,4 @@ pub simd fn largest(measured: Angles, found: Residues, cuts: Cuts) -> Patch {
   }
 
   Patch { stretches, row_starts }
-}
-
-// The runs are numbered in reading order, and each has so many turns more than an earlier one of
-// its patch. A count changes by at most one at each pixel of a route, so it fits. The first run of
-// a patch is its own parent.
-data Run { parent: u32, turns: i32 }
-
-// Joins each run of row y to every run above that it can be entered from.
-inline fn link_rows(
-  edit runs: [Run],
-  firsts: [Int],
-  measured: Angles,
-  found: Residues,
-  cuts: Cuts,
-  y: Int,
-) {
-  shared = measured.shared_span(y)
-  var upper_words = Words { rest: cuts.row(y - 1) }, lower_words = Words { rest: cuts.row(y) }
-  var upper_run = firsts[y - 1], lower_run = firsts[y]
-  var turns = turns_between(measured, shared.start, y)
-  var ahead = found.all[found.in_row(y).start..found.in_row(y).end]
-
-  // A word in which neither row has a cut can be skipped, unless the rows first meet there, or a
-  // cut has just ended.
-  var opening = shared.start - shared.start % word_width
-  loop {
-    start = min(opening, min(upper_words.next_start(), lower_words.next_start()))
-    if start >= shared.end { return }
-    upper_starts = run_starts(upper_words.take_word(start), measured.span(y - 1))
-    lower = lower_words.take_word(start)
-    lower_starts = run_starts(lower, measured.span(y))
-    open = ~lower.top & within(start, shared)
-    var entries = u64(open & (upper_starts | lower_starts | ~(open <<% 1)))
-    while entries != 0 {
-      bit = masks.first_set_bit(entries)
-      entries = masks.clear_first_set_bit(entries)
-      while ahead.size > 0 and ahead[0].x <= start + bit {
-        turns += ahead[0].charge
-        ahead = ahead[1..]
-      }
-
-      passed = (u64(2) <<% bit) - 1
-      upper_index = upper_run + (upper_starts & passed).count_ones()
-      link(edit runs, upper_index, lower_run + (lower_starts & passed).count_ones(), turns)
-    }
-
-    upper_run += upper_starts.count_ones()
-    lower_run += lower_starts.count_ones()
-    if opening == start { opening = past_any_row }
-
-    if lower.top >> (word_width - 1) == 1 { opening = min(opening, start + word_width) }
-  }
-}
-
-const past_any_row = 2 * disc.max_side
-
-// What's left of a row's cuts.
-type Words { rest: [Word] }
-
-inline fn Words.next_start(self) -> Int {
-  if @rest.size > 0 { @rest[0].start } else { past_any_row }
-}
-
-// The word at a column, which can't be past the next one that has cuts.
-inline fn Words.take_word(edit self, start: Int) -> Word {
-  if @next_start() != start { return Word { start: u16(start), left: 0, top: 0 } }
-  word = @rest[0]
-  @rest = @rest[1..]
-  word
-}
-
-// The whole turns that a row's sum has reached at column x.
-fn turns_before(measured: Angles, x: Int, y: Int) -> i32 {
-  i32((measured.row(y)[0] + rise_to(measured.row(y), x - measured.span(y).start)) >> 16)
-}
-
-// The turns that row y needs more than the row above, to be a step from it at column x.
-fn turns_between(measured: Angles, x: Int, y: Int) -> Int {
-  (above, below) = (measured.at(x, y - 1), measured.at(x, y))
-  wraps = (above + step(above, below)) >> 16
-  turns_before(measured, x, y - 1) + wraps - turns_before(measured, x, y)
-}
-
-// Records that `lower` has this many turns more than `upper`, unless they're already in one patch.
-inline fn link(edit runs: [Run], upper: Int, lower: Int, turns: Int) {
-  (upper_root, upper_turns) = root_of(edit runs, upper)
-  (lower_root, lower_turns) = root_of(edit runs, lower)
-  apart = upper_turns + turns - lower_turns
-  if upper_root < lower_root {
-    runs[lower_root] = Run { parent: u32(upper_root), turns: i32(apart) }
-  } else if lower_root < upper_root {
-    runs[upper_root] = Run { parent: u32(lower_root), turns: i32(-apart) }
-  }
-}
-
-// A patch's first run, and how many turns this one has more than that. It shortens the way there.
-inline fn root_of(edit runs: [Run], index: Int) -> (Int, Int) {
-  var at = index, turns = 0
-  while runs[at].parent != at {
-    parent = runs[runs[at].parent]
-    runs[at] = Run { parent: parent.parent, turns: runs[at].turns + parent.turns }
-    turns += runs[at].turns
-    at = parent.parent
-  }
-
-  (at, turns)
 }

@@ -3,6 +3,8 @@
 // Each run checks that every step that isn't cut agrees with the heights at its ends. The proof
 // here shows that this is enough: along any route, those steps add up to the difference between its
 // last height and its first. So the proof doesn't depend on how the cuts or the heights were found.
+part proofs/routes
+
 import ./angles { Angles, step }
 import ./cuts { Cuts }
 import ./disc { Point }
@@ -60,7 +62,7 @@ pub fn every_step_agrees(unwrapped: Heights, cuts: Cuts) -> Bool {
 }
 
 // Whether one can move between two pixels without leaving the glass or crossing a cut.
-spec fn is_open(cuts: Cuts, from: Point, to: Point) -> Bool {
+pub spec fn is_open(cuts: Cuts, from: Point, to: Point) -> Bool {
   if not cuts.disc.has(from.x, from.y) or not cuts.disc.has(to.x, to.y) { return false }
   match (to.x - from.x, to.y - from.y) {
     (1, 0) => not cuts.is_left_of(to.x, to.y)
@@ -69,6 +71,22 @@ spec fn is_open(cuts: Cuts, from: Point, to: Point) -> Bool {
     (0, -1) => not cuts.is_above(from.x, from.y)
     else => false
   }
+}
+
+pub spec data Route { pixels: List<Point> }
+
+pub spec fn Route.joins(self, cuts: Cuts, from: Point, to: Point) -> Bool {
+  @pixels.size > 0
+    and @pixels[0] == from
+    and @pixels[@pixels.size - 1] == to
+    and every i in 1..@pixels.size { is_open(cuts, @pixels[i - 1], @pixels[i]) }
+}
+
+// Whether two pixels are in one patch, because some route between them avoids the cuts.
+pub spec fn are_joined(cuts: Cuts, from: Point, to: Point) -> Bool {
+  opaque
+
+  any route: Route { route.joins(cuts, from, to) }
 }
 
 // What the measured steps add up to, from `start` through each of the `moves`. It's none if the
