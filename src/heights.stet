@@ -2,7 +2,7 @@
 import ./angles { Angles, rise_at, rise_to, turn }
 import ./checking
 import ./cuts { Cuts }
-import ./disc { Disc }
+import ./disc { Disc, Point }
 import ./patches { Patch, Stretch, turns_at }
 import ./residues { Residues }
 import ./routes
@@ -10,13 +10,6 @@ import ./routes
 // No height is stored. It's the sum of the steps along its row, plus its stretch's whole turns.
 pub type Heights { pub readonly measured: read Angles, pub readonly known: Patch }
   claim @known.is_laid_out(@measured)
-
-fn Heights.new(measured: Angles, take known: Patch) -> Heights {
-  from measured
-
-  if not known.fits(measured) { panic("the known glass isn't laid out in rows") }
-  Heights { measured, known }
-}
 
 pub inline fn Heights.disc(self) -> Disc { @measured.disc }
 
@@ -52,11 +45,28 @@ pub fn unwrap(measured: Angles, found: Residues, cuts: Cuts) -> Heights {
   require cuts.disc == measured.disc
   claim result.measured == measured
   claim routes.every_step_agrees(result, cuts)
+  claim any pixel: Point {
+    routes.is_in_largest(cuts, pixel) and result.are_just_for(cuts, pixel)
+  }
 
-  unwrapped = Heights.new(measured, patches.largest(measured, found, cuts))
+  unwrapped = Heights { measured, known: patches.largest(measured, found, cuts) }
+  prove every pixel: Point {
+    if unwrapped.known.is_patch_of(cuts, pixel) { unwrapped.are_just_for(cuts, pixel) }
+  }
+
   if not checking.do_all_steps_agree(unwrapped, cuts) {
     panic("two routes that avoid the cuts disagree")
   }
 
   unwrapped
+}
+
+// Whether the glass that has heights is just what routes from one pixel can reach.
+pub spec fn Heights.are_just_for(self, cuts: Cuts, pixel: Point) -> Bool {
+  every y in 0..@disc().side {
+    every x in 0..@disc().side {
+      (@at(x, y) is not none)
+        == (@disc().has(x, y) and routes.are_joined(cuts, pixel, Point { x, y }))
+    }
+  }
 }

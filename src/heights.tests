@@ -189,24 +189,6 @@ test "a residue that has no cut stops the run, and gives no heights" {
   expect tasks.isolated(() => samples.unwrap(measured, no_cuts).known) fails tasks.StopReport { .. }
 }
 
-test "stretches that overlap, leave the glass or miss out a row are refused" {
-  measured = samples.picture(4, (_, _) => 0)
-  whole = samples.unwrap(measured, Cuts.new(measured.disc)).known
-  var spoiled = copy whole
-  match each(0..6) {
-    0 => spoiled.stretches[0].start = 0
-    1 => spoiled.stretches[3].end = 4
-    2 => spoiled.stretches[1].end = 0
-    3 => spoiled.row_starts = [0, 1, 3, 3, 4]
-    4 => spoiled.row_starts = [0, 1, 2, 3, 5]
-    else => spoiled.row_starts = [0, 1, 2, 3]
-  }
-
-  expect whole.fits(measured) and not spoiled.fits(measured)
-  sim.allow_panics(1)
-  expect tasks.isolated(() => Heights.new(measured, spoiled).known) fails tasks.StopReport { .. }
-}
-
 // The flood once lost its place after such a cut, and never entered the row.
 test "a cut that's off the glass, at the end of a word, seals nothing off" {
   measured = samples.picture(200, (_, _) => 500)

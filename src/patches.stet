@@ -1,10 +1,13 @@
 // Chooses the largest patch, and lists its glass row by row.
-import ./angles { Angles, rise_to, step }
-import ./cuts { Cuts, Word, word_width }
-import ./disc { Span }
-import ./flood { Run, link_runs, turns_before }
+part proofs/patches
+
+import ./angles { Angles }
+import ./cuts { Cuts }
+import ./disc { Point, Span }
+import ./flood { Run, are_patches, is_forest, link_runs, root, root_at, turns_before }
 import ./residues { Residues }
-import ./runs { find_bounds, first_runs, run_starts, within }
+import ./routes { are_joined, is_in_largest, patch_area }
+import ./runs { are_firsts, find_bounds, first_run, first_runs, is_run, run_is_in_row }
 
 // Known glass in one row, and the turns to add to that row's sums there.
 pub data Stretch { start: u16, end: u16, turns: i32 }
@@ -43,82 +46,145 @@ pub spec fn turns_at(stretches: [Stretch], x: Int) -> i32? {
   stretches.first_where(stretch => stretch.start <= x < stretch.end)?.turns
 }
 
-pub fn Patch.fits(self, measured: Angles) -> Bool {
-  claim result == @is_laid_out(measured)
-
-  if @row_starts.size != measured.disc.side + 1 { return false }
-  for y in 0..measured.disc.side {
-    if not (0 <= @row_starts[y] <= @row_starts[y + 1] <= @stretches.size) { return false }
-    if not fit_in(@row(y), measured.span(y)) { return false }
-  }
-
-  true
-}
-
-fn fit_in(stretches: [Stretch], glass: Span) -> Bool {
-  claim result == are_in_order(stretches, glass)
-
-  var done = glass.start
-  for at, stretch in stretches {
-    invariant done == if at == 0 { glass.start } else { stretches[at - 1].end }
-    invariant are_in_order(stretches[..at], glass)
-
-    if not (done <= stretch.start < stretch.end <= glass.end) { return false }
-    done = stretch.end
-  }
-
-  true
-}
-
 // Of two patches that are equally large, it's the first in reading order. Its first pixel is in
 // turn 0.
 pub simd fn largest(measured: Angles, found: Residues, cuts: Cuts) -> Patch {
   require cuts.disc == measured.disc
+  claim result.is_laid_out(measured)
+  claim any pixel: Point {
+    is_in_largest(cuts, pixel) and result.is_patch_of(cuts, pixel)
+  }
 
   side = measured.disc.side
   firsts = first_runs(measured, cuts)
   var runs = link_runs(measured, found, cuts, firsts)
-
-  // Each run is pointed straight at its patch's first run, whose own turns give way to the area.
-  var best = 0, best_area = 0, bounds = List<u16>()
-  for y in 0..side {
-    find_bounds(measured, cuts, y, edit bounds)
-    for i in 0..bounds.size - 1 {
-      (index, start, end) = (firsts[y] + i, Int(bounds[i]), Int(bounds[i + 1]))
-      Run { parent, turns } = runs[index]
-      root = Int(runs[parent].parent)
-      if root != parent {
-        runs[index] = Run { parent: u32(root), turns: turns + runs[parent].turns }
-      }
-
-      area = Int(runs[root].turns) + end - start
-      runs[root].turns = i32(area)
-      if area > best_area or (area == best_area and root < best) {
-        (best, best_area) = (root, area)
-      }
-    }
-  }
-
+  spec linked = runs
+  (best, pixel) = find_largest(edit runs, firsts, measured, cuts)
+  proof most_is_largest(linked, cuts, pixel)
   runs[best].turns = 0
-  var offset = i32(0)
-  var stretches = List<Stretch>(), row_starts: List<Int> = [0]
+  var patch = Patch { stretches: [], row_starts: [0] }, offset = i32(0)
+  var bounds = List<u16>(), row = List<Stretch>()
   for y in 0..side {
+    invariant patch.has_rows(linked, cuts, best, y)
+
     find_bounds(measured, cuts, y, edit bounds)
+    row.clear()
     for i in 0..bounds.size - 1 {
+      invariant lists_root(row, linked, cuts, best, y, bounds[i])
+
+      (index, start, end) = (firsts[y] + i, bounds[i], bounds[i + 1])
+      proof run_has_root(linked, cuts, y, i, start, end)
+      prove runs[index].parent == root(linked, index)
+      spec before = row
+      if runs[index].parent == best {
+        if index == best { offset = turns_before(measured, start, y) }
+        add_stretch(
+          edit row,
+          Stretch { start, end, turns: runs[index].turns - offset },
+          proof_only(measured.span(y)),
+        )
+      }
+
+      proof lists_run(before, row, linked, cuts, best, y, start, end, root(linked, index))
+    }
+
+    spec earlier = patch
+    patch.stretches.extend(row)
+    patch.row_starts.push(patch.stretches.size)
+    proof adds_row(earlier, patch, row, linked, cuts, best, y)
+  }
+
+  proof lists_patch(patch, linked, measured, cuts, pixel)
+  patch
+}
+
+// Whether this has just the glass that routes from a pixel can reach.
+pub spec fn Patch.is_patch_of(self, cuts: Cuts, pixel: Point) -> Bool {
+  @row_starts.size == cuts.disc.side + 1 and every y in 0..cuts.disc.side {
+    0 <= @row_starts[y] <= @row_starts[y + 1] <= @stretches.size and every x in 0..cuts.disc.side {
+      has_column(@row(y), x) == (cuts.disc.has(x, y) and are_joined(cuts, pixel, Point { x, y }))
+    }
+  }
+}
+
+pub spec fn has_column(stretches: [Stretch], x: Int) -> Bool {
+  any stretch in stretches { stretch.start <= x < stretch.end }
+}
+
+// Returns the root of the largest patch, and for proofs, one of its pixels. Each run is pointed
+// straight at its root, whose own turns give way to the area.
+inline fn find_largest(
+  edit runs: [Run],
+  firsts: [Int],
+  measured: Angles,
+  cuts: Cuts,
+) -> (Int, ProofOnly<Point>) {
+  spec linked = old runs
+  spec side = cuts.disc.side
+  proved require cuts.disc == measured.disc, are_firsts(firsts, cuts)
+  proved require runs.size == first_run(cuts, side), is_forest(runs)
+  claim every i, run in runs { run.parent == root(linked, i) }
+  claim cuts.disc.has(result.1.x, result.1.y) and root_at(linked, cuts, result.1) == result.0
+  claim every i in 0..runs.size {
+    if linked[i].parent == i {
+      area_above(linked, cuts, i, side) <= area_above(linked, cuts, result.0, side)
+    }
+  }
+
+  var best = 0, best_area = 0, bounds = List<u16>()
+  var pixel: ProofOnly<Point> = proof_only(Point { x: 0, y: 0 })
+  for y in 0..measured.disc.side {
+    invariant is_counted(runs, linked, cuts, first_run(cuts, y), 0, y)
+    invariant leads(runs, linked, best, best_area) and (y == 0 or best_area > 0)
+    invariant best_area == 0
+      or (cuts.disc.has(pixel.x, pixel.y) and root_at(linked, cuts, pixel) == best)
+
+    find_bounds(measured, cuts, y, edit bounds)
+    proof skips_margin(runs, linked, cuts, first_run(cuts, y), y, 0, bounds[0])
+    for i in 0..bounds.size - 1 {
+      invariant is_counted(runs, linked, cuts, first_run(cuts, y) + i, bounds[i], y)
+      invariant leads(runs, linked, best, best_area) and (i == 0 or best_area > 0)
+      invariant best_area == 0
+        or (cuts.disc.has(pixel.x, pixel.y) and root_at(linked, cuts, pixel) == best)
+
       (index, start, end) = (firsts[y] + i, Int(bounds[i]), Int(bounds[i + 1]))
-      if runs[index].parent != best { continue }
-      if index == best { offset = turns_before(measured, start, y) }
-      turns = runs[index].turns - offset
-      last = stretches.size - 1
-      if last >= row_starts[y] and stretches[last].end == start and stretches[last].turns == turns {
-        stretches[last].end = u16(end)
-      } else {
-        stretches.push(Stretch { start: u16(start), end: u16(end), turns })
+      proof run_has_root(linked, cuts, y, i, start, end)
+      spec before = runs
+      Run { parent, turns } = runs[index]
+      first = Int(runs[parent].parent)
+      prove first == root(linked, index) and linked[first].parent == first
+      if first != parent {
+        runs[index] = Run { parent: u32(first), turns: turns + runs[parent].turns }
+      }
+
+      area = Int(runs[first].turns) + end - start
+      runs[first].turns = i32(area)
+      proof counts_run(before, runs, linked, cuts, index, y, start, end)
+      if area > best_area or (area == best_area and first < best) {
+        (best, best_area, pixel) = (first, area, proof_only(Point { x: start, y }))
       }
     }
 
-    row_starts.push(stretches.size)
+    proof skips_margin(runs, linked, cuts, first_run(cuts, y + 1), y, bounds[bounds.size - 1], side)
+    proof counts_row(runs, linked, cuts, y)
   }
 
-  Patch { stretches, row_starts }
+  (best, pixel)
+}
+
+// A stretch that carries on from the last one is joined to it.
+inline fn add_stretch(edit row: List<Stretch>, stretch: Stretch, glass: ProofOnly<Span>) {
+  proved require glass.start <= stretch.start < stretch.end
+  proved require are_in_order(row, Span { start: glass.start, end: stretch.start })
+  claim are_in_order(row, Span { start: glass.start, end: stretch.end })
+  claim every x in 0..disc.max_side {
+    has_column(row, x) == (has_column(old row, x) or stretch.start <= x < stretch.end)
+  }
+
+  last = row.size - 1
+  if last >= 0 and row[last].end == stretch.start and row[last].turns == stretch.turns {
+    row[last].end = stretch.end
+  } else {
+    row.push(stretch)
+  }
 }

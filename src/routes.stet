@@ -89,6 +89,21 @@ pub spec fn are_joined(cuts: Cuts, from: Point, to: Point) -> Bool {
   any route: Route { route.joins(cuts, from, to) }
 }
 
+// How many pixels of glass are in a pixel's patch.
+pub spec fn patch_area(cuts: Cuts, pixel: Point) -> Int {
+  range_list(0, cuts.disc.side).sum(y => {
+    range_list(0, cuts.disc.side)
+      .count(x => cuts.disc.has(x, y) and are_joined(cuts, pixel, Point { x, y }))
+  })
+}
+
+// Whether a pixel is on the glass, and no patch is larger than its own.
+pub spec fn is_in_largest(cuts: Cuts, pixel: Point) -> Bool {
+  cuts.disc.has(pixel.x, pixel.y) and every other: Point {
+    if cuts.disc.has(other.x, other.y) { patch_area(cuts, other) <= patch_area(cuts, pixel) }
+  }
+}
+
 // What the measured steps add up to, from `start` through each of the `moves`. It's none if the
 // route isn't open.
 spec fn climb(measured: Angles, cuts: Cuts, start: Point, moves: [Point]) -> Int? {
