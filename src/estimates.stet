@@ -9,6 +9,7 @@ import masks
 import math { tau }
 import ./angles { turn }
 import ./frames { Exposures }
+import ./limits { direction_error, fringe_error, noise_error, rounding, vector_roundings }
 import ./tiles { block, tile_area }
 import ./vectors { bitmask_of_floats, integer_rounder }
 
@@ -58,7 +59,7 @@ simd fn Estimator.find_vectors(edit self, tile: Exposures) {
       phase = Phase.of(tile.fringes[at + k])
       (a, b) = turned_noise(@first_lengths[at + k], u32.wrap(tile.first[at + k]), phase)
       (c, d) = turned_noise(@second_lengths[at + k], u32.wrap(tile.second[at + k]), phase)
-      (xs[k], ys[k]) = (tile.swing[at + k].mul_add(2.0, a - c), d - b)
+      (xs[k], ys[k]) = vector_of(tile.swing[at + k], a, b, c, d)
       (wholes[k], fractions[k]) = (phase.whole, phase.fraction)
     }
 
@@ -113,7 +114,7 @@ const scaled_root_half: u32 = root_half + (24 << 23)
 pub data Phase { whole: u32, fraction: F32 }
 
 // The frames see the phase as `fringes * F32(tau)` radians, so this follows that product's
-// rounding. There have to be fewer than 64 fringes either way.
+// rounding. There have to be fewer than `limits.max_fringes` either way.
 pub inline fn Phase.of(fringes: F32) -> Phase {
   rounded = fringes + unit_rounder
   lost_radians = fringes.mul_add(F32(tau), -(fringes * F32(tau)))
@@ -152,6 +153,23 @@ pub inline fn turned_noise(length: F32, low_half: u32, phase: Phase) -> (F32, F3
   (signed * cosine, signed * half_turns * sine)
 }
 
+// The fringes, plus the noise (-c, d), plus the noise (a, -b).
+pub inline fn vector_of(swing: F32, a: F32, b: F32, c: F32, d: F32) -> (F32, F32) {
+  spec is_in_range =
+    swing.abs() <= 1.0 and a.abs() <= 1e4 and b.abs() <= 1e4 and c.abs() <= 1e4 and d.abs() <= 1e4
+  spec share = 1.001 * vector_roundings * rounding
+  claim if is_in_range {
+    (F64(result.0) - (2.0 * F64(swing) + (F64(a) - F64(c)))).abs()
+      <= share * (F64(a).abs() + F64(c).abs() + F64(result.0).abs()) + 1e-12
+  }
+
+  claim if is_in_range {
+    (F64(result.1) - (F64(d) - F64(b))).abs() <= share * (F64(d).abs() + F64(b).abs()) + 1e-12
+  }
+
+  (swing.mul_add(2.0, a - c), d - b)
+}
+
 // A vector's direction, in the units of an angle.
 pub inline fn direction_of(x: F32, y: F32) -> F32 {
   tangent = (y.abs() - x.abs()) / (y.abs() + x.abs())  // This is measured from the diagonal.
@@ -163,22 +181,6 @@ pub inline fn direction_of(x: F32, y: F32) -> F32 {
   in_half = if x < 0.0 { F32(turn / 2) - in_quarter } else { in_quarter }
   if y < 0.0 { -in_half } else { in_half }
 }
-
-// How far the estimate and the frames can be apart, in the units of an angle. A rounding changes an
-// F32 by at most 1 part in 2^24, which turns a vector of length 1 by 0.00063. The parts that are
-// marked * are measured by test/estimate_errors.stet.
-//
-// For the frames, 0.0025 in atan2, 0.0023 in scaling its result and 0.0006 in taking differences.
-// For the estimate, 0.003* in `direction_of`, and 0.0026 in the sums before and after it.
-const direction_error: F32 = 0.011
-
-// The other two are divided by the vector's length. Each of its coordinates gets 3 roundings from
-// the fringes' sine or cosine, and 3.5 from adding up two frames.
-const fringe_error: F32 = 0.006
-
-// This is for each unit of noise. The frames have 4* roundings in its length, 3.5* in its direction
-// and 3 in scaling and adding it. The estimate has 3*, 5* and 4.
-const noise_error: F32 = 0.0142
 
 // The angle, in the low 16 bits, and a margin that's positive only if that angle is certain. The
 // vector (x, y) has been turned back by the phase, and its two draws of noise total `noise` long.

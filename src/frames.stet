@@ -2,6 +2,7 @@
 // one angle for each pixel. This is what defines the angles, which estimates.stet has to match.
 import math { tau }
 import ./angles { Angle, turn }
+import ./limits { frame_roundings, rounding }
 import ./streams { lanes, normals_from }
 import ./tiles { tile_area }
 
@@ -45,18 +46,16 @@ pub simd fn Doubts.settle(edit self, edit glass: [Angle]) {
     for k in 0..32 { (a[k], b[k]) = normals_from(@waiting.first[at + k]) }
     for k in 0..32 { (c[k], d[k]) = normals_from(@waiting.second[at + k]) }
     for k in 0..32 {
-      phase = @waiting.fringes[at + k] * F32(tau)
-      swing = @waiting.swing[at + k]
-      (cosine[k], sine[k]) = (swing * phase.cos(), swing * phase.sin())
+      (cosine[k], sine[k]) = light_of(@waiting.fringes[at + k], @waiting.swing[at + k])
     }
 
     for k in 0..32 {
       noise = @waiting.noise[at + k]
       units[k] = reduce([
-        1.0 + cosine[k] + noise * a[k],
-        1.0 - sine[k] + noise * b[k],
-        1.0 - cosine[k] + noise * c[k],
-        1.0 + sine[k] + noise * d[k],
+        frame(cosine[k], noise, a[k]),
+        frame(-sine[k], noise, b[k]),
+        frame(-cosine[k], noise, c[k]),
+        frame(sine[k], noise, d[k]),
       ])
     }
 
@@ -66,12 +65,53 @@ pub simd fn Doubts.settle(edit self, edit glass: [Angle]) {
   @count = 0
 }
 
+// What the fringes add to the first frame, and to the last.
+pub inline fn light_of(fringes: F32, swing: F32) -> (F32, F32) {
+  phase = fringes * F32(tau)
+  (swing * phase.cos(), swing * phase.sin())
+}
+
+inline fn frame(light: F32, noise: F32, draw: F32) -> F32 {
+  spec lit = 1.0 + F64(light)
+  spec noisy = F64(noise) * F64(draw)
+  claim if light.abs() <= 1.0 and 0.0 <= noise <= 1000.0 and draw.abs() <= 10.0 {
+    (F64(result) - (lit + noisy)).abs()
+      <= 1.002 * frame_roundings * rounding * (lit + noisy.abs()) + 1e-12
+  }
+
+  (bright, stray) = (1.0 + light, noise * draw)
+  proof if light.abs() <= 1.0 and 0.0 <= noise <= 1000.0 and draw.abs() <= 10.0 {
+    prove (F64(bright) - lit).abs() <= 1.0001 * rounding * lit + 1e-14
+    prove (F64(stray) - noisy).abs() <= 1.0001 * rounding * noisy.abs() + 1e-14 by {
+      cases draw >= 0.0
+    }
+
+    roundings_add_up(bright, stray, lit, noisy)
+  }
+
+  bright + stray
+}
+
+proof fn roundings_add_up(a: F32, b: F32, exact_a: F64, exact_b: F64) {
+  require 0.0 <= exact_a <= 2.001, exact_b.abs() <= 2e4, 0.0 <= a <= 3.0, b.abs() <= 3e4
+  require (F64(a) - exact_a).abs() <= 1.0001 * rounding * exact_a + 1e-14
+  require (F64(b) - exact_b).abs() <= 1.0001 * rounding * exact_b.abs() + 1e-14
+  claim (F64(a + b) - (exact_a + exact_b)).abs()
+    <= 2.002 * rounding * (exact_a + exact_b.abs()) + 5e-13
+
+  prove (F64(a + b) - (F64(a) + F64(b))).abs()
+    <= 1.0001 * rounding * (F64(a) + F64(b).abs()) + 1e-14
+
+  cases exact_b >= 0.0
+}
+
 // The four-step formula. Taking differences cancels the background light, and their ratio cancels
 // the fringes' strength. It returns a whole number of an angle's units, up to half a turn each way.
 inline fn reduce(frames: [F32; 4]) -> F32 {
-  radians = (frames[3] - frames[1]).atan2(frames[0] - frames[2])
-  (radians * F32(F64(turn) / tau)).round()
+  direction_of(frames[0] - frames[2], frames[3] - frames[1]).round()
 }
+
+pub inline fn direction_of(x: F32, y: F32) -> F32 { y.atan2(x) * F32(F64(turn) / tau) }
 
 inline fn wrap(units: F32) -> Angle {
   Angle.wrap(units.to_int() else panic("the frames are finite"))

@@ -1,4 +1,5 @@
 import math { tau }
+import ./limits
 import ./residues
 
 test "with no noise, each angle is the true phase" {
@@ -21,6 +22,16 @@ test "the smallest picture has enough pixels for any mirror's fringes" (seed: In
     expect (bench.phase_at(u, v) - bench.phase_at(before, v)).abs() < 0.3
     expect (bench.phase_at(v, u) - bench.phase_at(v, before)).abs() < 0.3
   }
+}
+
+test "the phase and the swing stay in the range that the estimates' limits are for" (
+  seed: Int,
+  x: u8,
+  y: u8,
+) {
+  (u, v) = (place(256, x), place(256, y))
+  expect Bench.new(seed, 0, 0).phase_at(u, v).abs() < F32(limits.max_fringes / 2.0)
+  expect 0.0 < swing_at(u, v, 1.0) <= 1.0
 }
 
 test "noise makes residues, and so does dust" {
