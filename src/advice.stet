@@ -61,8 +61,6 @@ pub fn high_spots(map: Chart) -> List<Spot> {
     invariant every spot in too_high { spot.is_too_high_in(map) }
 
     for column, cell in line {
-      invariant every spot in too_high { spot.is_too_high_in(map) }
-
       if cell is :known(nanometers)
           and nanometers > tolerance
           and is_on_hill(map, row, column, nanometers) {

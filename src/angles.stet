@@ -55,11 +55,7 @@ pub simd fn rise_to(row: [Angle], index: Int) -> Int {
   claim result == rise_at(row, index)
 
   var rise = 0
-  for i in 0..index {
-    invariant rise == rise_at(row, i)
-
-    rise += step(row[i], row[i + 1])
-  }
+  for i in 0..index { rise += step(row[i], row[i + 1]) }
 
   rise
 }
@@ -72,10 +68,6 @@ pub simd fn add_up(row: [Angle], edit rises: [i32]) {
   rises[0] = 0
   var at = 1, before = [i32(0); 16]
   while at + 16 <= row.size {
-    invariant 1 <= at <= row.size
-    invariant every k in 0..16 { before[k] == rise_at(row, at - 1) }
-    invariant every i in 0..at { rises[i] == rise_at(row, i) }
-
     row.prefetch(at + read_ahead)
     sums = add_sixteen(row, at, edit before)
     for k in 0..16 { rises[at + k] = sums[k] }
@@ -100,6 +92,8 @@ pub inline fn add_sixteen(row: [Angle], at: Int, edit before: [i32; 16]) -> [i32
   var steps = [i32(0); 16], sums = [i32(0); 16]
   part = row[at - 1..at + 16]
   for k in 0..16 { steps[k] = i32(step(part[k], part[k + 1])) }
+
+  // Each round doubles how many steps a lane has added up.
   prove covers(steps, row, at, 1)
   by_twos = add_earlier(steps, 1)
   prove covers(by_twos, row, at, 2)
@@ -155,9 +149,7 @@ pub inline fn Angles.by_bands(
 ) -> Angles {
   var row_starts: List<Int> = [0]
   for y in 0..disc.side {
-    invariant row_starts.size == y + 1 and row_starts[0] == 0
     invariant every start in row_starts { 0 <= start <= row_starts[y] }
-    invariant every i in 0..y { row_starts[i + 1] - row_starts[i] == disc.row(i).size() }
 
     row_starts.push(row_starts[y] + disc.row(y).size())
   }

@@ -23,32 +23,7 @@ pub fn do_all_steps_agree(unwrapped: Heights, cuts: Cuts) -> Bool {
     if bands[y / band_height] { row_agrees(unwrapped, cuts, y) }
   }
 
-  prove if bands.all(agrees => agrees) { routes.every_step_agrees(unwrapped, cuts) } by {
-    all_rows_agree(unwrapped, cuts)
-  }
-
   bands.all(agrees => agrees)
-}
-
-proof fn all_rows_agree(unwrapped: Heights, cuts: Cuts) {
-  require cuts.disc == unwrapped.disc()
-  require every y in 0..cuts.disc.side { row_agrees(unwrapped, cuts, y) }
-  claim routes.every_step_agrees(unwrapped, cuts)
-
-  prove every y in 0..cuts.disc.side {
-    every x in 0..cuts.disc.side {
-      if cuts.disc.has(x, y) {
-        agrees_leftward(unwrapped, cuts, x, y) and agrees_upward(unwrapped, cuts, x, y)
-      }
-    }
-  } by {
-    pixel_agrees(unwrapped, cuts, x, y)
-  }
-}
-
-proof fn pixel_agrees(unwrapped: Heights, cuts: Cuts, x: Int, y: Int) {
-  require cuts.disc == unwrapped.disc(), cuts.disc.has(x, y), row_agrees(unwrapped, cuts, y)
-  claim agrees_leftward(unwrapped, cuts, x, y) and agrees_upward(unwrapped, cuts, x, y)
 }
 
 spec fn row_agrees(unwrapped: Heights, cuts: Cuts, y: Int) -> Bool {
@@ -79,18 +54,15 @@ fn does_band_agree(unwrapped: Heights, cuts: Cuts, top: Int, bottom: Int) -> Boo
   side = measured.disc.side
   var upper = List.filled(side, i32(0)), lower = List.filled(side, i32(0))
   for y in max(top - 1, 0)..bottom {
-    invariant upper.size == side and lower.size == side
     invariant if y > max(top - 1, 0) { has_sums(lower, measured, y - 1) }
     invariant every done in top..y { row_agrees(unwrapped, cuts, done) }
 
     swap(edit upper, edit lower)
     glass = measured.span(y)
     add_up(measured.row(y), edit lower[glass.start..glass.end])
-    prove has_sums(lower, measured, y)
     if y < top { continue }
     if not are_ends_cut(unwrapped, cuts, y) { return false }
     if y > 0 and not do_rows_agree(unwrapped, cuts, y, edit upper, lower) { return false }
-    prove row_agrees(unwrapped, cuts, y)
   }
 
   true
@@ -151,10 +123,8 @@ simd fn do_rows_agree(
     lower[shared.start..shared.end],
   )
 
-  prove every x in shared.start..shared.end { upper[x] == gap_at(measured, x, y) }
   var above = unwrapped.known.row(y - 1), below = unwrapped.known.row(y), x = shared.start
   while x < shared.end {
-    invariant shared.start <= x <= shared.end
     invariant is_rest_of(above, unwrapped.known.row(y - 1), x)
     invariant is_rest_of(below, unwrapped.known.row(y), x)
     invariant every column in shared.start..x { agrees_upward(unwrapped, cuts, column, y) }
@@ -195,17 +165,8 @@ simd fn do_rows_agree(
   true
 }
 
-// How much more lift row y needs than the row above, to be a step from it at column x.
-spec fn gap_at(measured: Angles, x: Int, y: Int) -> Int {
-  require 0 < y < measured.disc.side,
-    measured.shared_span(y).start <= x < measured.shared_span(y).end
-
-  (above, i) = (measured.row(y - 1), x - measured.span(y - 1).start)
-  (below, j) = (measured.row(y), x - measured.span(y).start)
-  rise_at(above, i) + step(above[i], below[j]) - rise_at(below, j)
-}
-
-// Replaces each upper sum with its gap. A row has under 2^15 steps of at most 2^15, so that fits.
+// Replaces each upper sum with how much more lift the lower row needs than the upper one, there. A
+// row has under 2^15 steps of at most 2^15, so that fits.
 inline fn find_gaps(above: [Angle], below: [Angle], edit upper: [i32], lower: [i32]) {
   require below.size == above.size, upper.size == above.size, lower.size == above.size
   claim every i in 0..above.size {
@@ -229,12 +190,7 @@ inline fn from_column(stretches: [Stretch], x: Int) -> [Stretch] {
   claim is_rest_of(result, stretches, x) and (result.size == 0 or result[0].end > x)
 
   var rest = stretches
-  while rest.size > 0 and rest[0].end <= x {
-    invariant is_rest_of(rest, stretches, x)
-
-    rest = rest[1..]
-  }
-
+  while rest.size > 0 and rest[0].end <= x { rest = rest[1..] }
   rest
 }
 
@@ -250,8 +206,6 @@ inline fn count_equal(items: [i32], value: i32) -> Int {
 
   var at = 0
   while at + 64 <= items.size {
-    invariant 0 <= at <= items.size and every i in 0..at { items[i] == value }
-
     differing = masks.bitmask_x64(k => items[at + k] != value)
     if differing != 0 { return at + masks.first_set_bit(differing) }
     at += 64

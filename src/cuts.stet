@@ -30,8 +30,6 @@ fn is_sorted(row: [Word]) -> Bool {
   claim result == are_words_in_order(row)
 
   for at, word in row {
-    invariant are_words_in_order(row[..at])
-
     if word.start % word_width != 0 or (at > 0 and row[at - 1].start >= word.start) { return false }
   }
 

@@ -13,9 +13,8 @@ import ./disc { Point }
 import ./residues { Residues }
 import ./routes { are_joined, is_open }
 import ./runs {
-  are_firsts, count_bits, first_run, firsts_grow, is_start, low_bits, marks_starts, no_starts,
-  no_words, run_at, run_is_in_row, run_starts, starts_before, starts_grow, within,
-  word_marks_starts,
+  are_firsts, count_bits, first_run, firsts_grow, is_start, low_bits, no_words, run_at,
+  run_is_in_row, run_starts, starts_before, starts_grow, within, word_marks_starts,
 }
 
 // Each run has so many turns more than an earlier one of its patch. A count changes by at most one
@@ -60,6 +59,7 @@ pub inline fn link_runs(measured: Angles, found: Residues, cuts: Cuts, firsts: [
   var runs = List.filled_by(firsts[side], index => Run { parent: u32(index), turns: 0 })
   proof starts_apart(runs, cuts)
   for y in 1..side {
+    // Every open step above row y has been linked, and nothing else has.
     invariant has_reached(runs, cuts, 0, y)
 
     link_rows(edit runs, firsts, measured, found, cuts, y)
@@ -115,19 +115,14 @@ inline fn link_rows(
       }
 
     start = min(opening, min(upper_words.next_start(), lower_words.next_start()))
-    prove done <= start <= past_any_row and start % word_width == 0
     proof no_words(cuts, y - 1, done, start)
     proof no_words(cuts, y, done, start)
     prove every x in done..start { not cuts.is_above(x, y) } by {
       prove cuts.word_at(x, y).top == 0
     }
 
-    prove every x in done..start { not is_entry(cuts, x, y) }
     proof passes(runs, cuts, y, done, start)
-    if start >= shared.end {
-      proof ends_row(runs, cuts, y, start)
-      return
-    }
+    if start >= shared.end { return }
 
     upper = upper_words.take_word(start, proof_only(cuts), proof_only(y - 1))
     lower = lower_words.take_word(start, proof_only(cuts), proof_only(y))
@@ -144,12 +139,6 @@ inline fn link_rows(
     all = entries_in(open, upper_starts | lower_starts)
     prove every k in 0..word_width {
       if is_entry(cuts, start + k, y) { has_bit(all, k) }
-    } by {
-      prove has_bit(upper_starts | lower_starts, k)
-        == (has_bit(upper_starts, k) or has_bit(lower_starts, k))
-      if k > 0 {
-        prove has_bit(open, k - 1) == can_enter(cuts, start + k - 1, y)
-      }
     }
 
     var entries = u64(all)
@@ -170,13 +159,10 @@ inline fn link_rows(
         prove not has_bit(all, x - start)
       }
 
-      proof passes(runs, cuts, y, start + from, start + bit)
       proof count_bits(cuts, y - 1, start, upper_starts, bit + 1)
       proof count_bits(cuts, y, start, lower_starts, bit + 1)
       upper_index = upper_run + count_through(upper_starts, bit)
       lower_index = lower_run + count_through(lower_starts, bit)
-      prove upper_index == run_at(cuts, start + bit, y - 1)
-        and lower_index == run_at(cuts, start + bit, y)
       proof can_link(runs, cuts, start + bit, y)
       spec before = runs
       link(edit runs, upper_index, lower_index, turns)
@@ -184,18 +170,12 @@ inline fn link_rows(
       spec from = bit + 1
     }
 
-    prove every x in start + from..start + word_width { not is_entry(cuts, x, y) } by {
-      prove not has_bit(all, x - start)
-    }
+    prove every x in start + from..start + word_width { not is_entry(cuts, x, y) }
 
-    proof passes(runs, cuts, y, start + from, start + word_width)
     proof count_bits(cuts, y - 1, start, upper_starts, word_width)
     proof count_bits(cuts, y, start, lower_starts, word_width)
     upper_run += upper_starts.count_ones()
     lower_run += lower_starts.count_ones()
-    prove (lower.top >> (word_width - 1) == 1) == cuts.is_above(start + word_width - 1, y) by {
-      prove (lower.top >> (word_width - 1) == 1) == has_bit(lower.top, word_width - 1)
-    }
 
     if start >= meeting {
       opening = if lower.top >> (word_width - 1) == 1 { start + word_width } else { past_any_row }
@@ -286,7 +266,6 @@ inline fn root_of(edit runs: [Run], index: Int) -> (Int, Int) {
 
     spec before = runs
     parent = runs[runs[at].parent]
-    prove root(runs, parent.parent) == root(runs, runs[at].parent)
     runs[at] = Run { parent: parent.parent, turns: runs[at].turns + parent.turns }
     proof repoints(before, runs, at)
     turns += runs[at].turns

@@ -81,28 +81,12 @@ inline fn frame(light: F32, noise: F32, draw: F32) -> F32 {
 
   (bright, stray) = (1.0 + light, noise * draw)
   proof if light.abs() <= 1.0 and 0.0 <= noise <= 1000.0 and draw.abs() <= 10.0 {
-    prove (F64(bright) - lit).abs() <= 1.0001 * rounding * lit + 1e-14
     prove (F64(stray) - noisy).abs() <= 1.0001 * rounding * noisy.abs() + 1e-14 by {
       cases draw >= 0.0
     }
-
-    roundings_add_up(bright, stray, lit, noisy)
   }
 
   bright + stray
-}
-
-proof fn roundings_add_up(a: F32, b: F32, exact_a: F64, exact_b: F64) {
-  require 0.0 <= exact_a <= 2.001, exact_b.abs() <= 2e4, 0.0 <= a <= 3.0, b.abs() <= 3e4
-  require (F64(a) - exact_a).abs() <= 1.0001 * rounding * exact_a + 1e-14
-  require (F64(b) - exact_b).abs() <= 1.0001 * rounding * exact_b.abs() + 1e-14
-  claim (F64(a + b) - (exact_a + exact_b)).abs()
-    <= 2.002 * rounding * (exact_a + exact_b.abs()) + 5e-13
-
-  prove (F64(a + b) - (F64(a) + F64(b))).abs()
-    <= 1.0001 * rounding * (F64(a) + F64(b).abs()) + 1e-14
-
-  cases exact_b >= 0.0
 }
 
 // The four-step formula. Taking differences cancels the background light, and their ratio cancels

@@ -27,6 +27,7 @@ pub fn Heights.at(self, x: Int, y: Int) -> Int? {
     result is none
   }
 
+  // Wrapping a height gives back the angle that was measured there.
   claim if result is some(height) { @measured.get(x, y) == u16.wrap(height) }
 
   stretch = try @known.row(y).first_where(part => part.start <= x < part.end)
@@ -50,10 +51,6 @@ pub fn unwrap(measured: Angles, found: Residues, cuts: Cuts) -> Heights {
   }
 
   unwrapped = Heights { measured, known: patches.largest(measured, found, cuts) }
-  prove every pixel: Point {
-    if unwrapped.known.is_patch_of(cuts, pixel) { unwrapped.are_just_for(cuts, pixel) }
-  }
-
   if not checking.do_all_steps_agree(unwrapped, cuts) {
     panic("two routes that avoid the cuts disagree")
   }

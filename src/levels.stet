@@ -126,17 +126,15 @@ inline fn nearest(value: F32) -> (i32, F32) {
   }
 
   rounded = value + integer_rounder
-  prove 4e6 <= rounded <= 3e7
   floor = floor_of(rounded)
   whole = rounded - integer_rounder
-  prove if floor > 0 { F64(whole) >= F64(floor - 3) - 1.9e-7 } by { cases floor }
-  prove if floor < 6 { F64(whole) <= F64(floor - 3) + 1.9e-7 } by { cases floor }
   miss = (value - whole).abs()
   proof if floor > 0 { is_above(value, whole, floor - 3) }
   proof if floor < 6 { is_below(value, whole, floor - 3) }
   (floor, miss)
 }
 
+// An F32 near the rounder is a whole number, so each step in its bits is one floor.
 inline fn floor_of(rounded: F32) -> i32 {
   proved require 4e6 <= rounded <= 3e7
   claim 0 <= result <= 6
@@ -145,19 +143,9 @@ inline fn floor_of(rounded: F32) -> i32 {
 
   spec bits = rounded.bits()
   prove 0x4a00_0000 <= bits <= 0x4c00_0000
-  prove if bits >= 0x4b3f_fffe { rounded >= 12_582_910.0 }
   prove if bits >= 0x4b3f_ffff { rounded >= 12_582_911.0 }
-  prove if bits >= 0x4b40_0000 { rounded >= 12_582_912.0 }
-  prove if bits >= 0x4b40_0001 { rounded >= 12_582_913.0 }
-  prove if bits >= 0x4b40_0002 { rounded >= 12_582_914.0 }
   prove if bits >= 0x4b40_0003 { rounded >= 12_582_915.0 }
   prove if bits <= 0x4b3f_fffd { rounded <= 12_582_909.0 }
-  prove if bits <= 0x4b3f_fffe { rounded <= 12_582_910.0 }
-  prove if bits <= 0x4b3f_ffff { rounded <= 12_582_911.0 }
-  prove if bits <= 0x4b40_0000 { rounded <= 12_582_912.0 }
-  prove if bits <= 0x4b40_0001 { rounded <= 12_582_913.0 }
-  prove if bits <= 0x4b40_0002 { rounded <= 12_582_914.0 }
-  prove (integer_rounder - 3.0).bits() == 0x4b3f_fffd
   i32.wrap(rounded.bits() -% (integer_rounder - 3.0).bits()).clamp(0, 6)
 }
 

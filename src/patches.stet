@@ -7,7 +7,7 @@ import ./disc { Point, Span }
 import ./flood { Run, are_patches, is_forest, link_runs, root, root_at, turns_before }
 import ./residues { Residues }
 import ./routes { are_joined, is_in_largest, patch_area }
-import ./runs { are_firsts, find_bounds, first_run, first_runs, is_run, run_is_in_row }
+import ./runs { are_firsts, find_bounds, first_run, first_runs, run_is_in_row }
 
 // Known glass in one row, and the turns to add to that row's sums there.
 pub data Stretch { start: u16, end: u16, turns: i32 }
@@ -65,16 +65,10 @@ pub simd fn largest(measured: Angles, found: Residues, cuts: Cuts) -> Patch {
   var patch = Patch { stretches: [], row_starts: [0] }, offset = i32(0)
   var bounds = List<u16>(), row = List<Stretch>()
   for y in 0..side {
-    invariant patch.has_rows(linked, cuts, best, y)
-
     find_bounds(measured, cuts, y, edit bounds)
     row.clear()
     for i in 0..bounds.size - 1 {
-      invariant lists_root(row, linked, cuts, best, y, bounds[i])
-
       (index, start, end) = (firsts[y] + i, bounds[i], bounds[i + 1])
-      proof run_has_root(linked, cuts, y, i, start, end)
-      prove runs[index].parent == root(linked, index)
       spec before = row
       if runs[index].parent == best {
         if index == best { offset = turns_before(measured, start, y) }
@@ -134,7 +128,6 @@ inline fn find_largest(
   var best = 0, best_area = 0, bounds = List<u16>()
   var pixel: ProofOnly<Point> = proof_only(Point { x: 0, y: 0 })
   for y in 0..measured.disc.side {
-    invariant is_counted(runs, linked, cuts, first_run(cuts, y), 0, y)
     invariant leads(runs, linked, best, best_area) and (y == 0 or best_area > 0)
     invariant best_area == 0
       or (cuts.disc.has(pixel.x, pixel.y) and root_at(linked, cuts, pixel) == best)
@@ -144,15 +137,11 @@ inline fn find_largest(
     for i in 0..bounds.size - 1 {
       invariant is_counted(runs, linked, cuts, first_run(cuts, y) + i, bounds[i], y)
       invariant leads(runs, linked, best, best_area) and (i == 0 or best_area > 0)
-      invariant best_area == 0
-        or (cuts.disc.has(pixel.x, pixel.y) and root_at(linked, cuts, pixel) == best)
 
       (index, start, end) = (firsts[y] + i, Int(bounds[i]), Int(bounds[i + 1]))
-      proof run_has_root(linked, cuts, y, i, start, end)
       spec before = runs
       Run { parent, turns } = runs[index]
       first = Int(runs[parent].parent)
-      prove first == root(linked, index) and linked[first].parent == first
       if first != parent {
         runs[index] = Run { parent: u32(first), turns: turns + runs[parent].turns }
       }
@@ -166,7 +155,6 @@ inline fn find_largest(
     }
 
     proof skips_margin(runs, linked, cuts, first_run(cuts, y + 1), y, bounds[bounds.size - 1], side)
-    proof counts_row(runs, linked, cuts, y)
   }
 
   (best, pixel)

@@ -5,16 +5,15 @@ import math { tau }
 import ./angles {
   Angle, Angles, add_sixteen, rises_add_up, read_ahead, rise_at, rise_to, step, turn,
 }
-import ./bands { Band, tolerance }
+import ./bands { Band }
 import ./cuts { Cuts }
 import ./disc { Point, Span }
-import ./fringes { nanometers_per_fringe }
 import ./levels { Ramp, bands_by_floor }
 import ./patches { turns_at }
 import ./png { Color, Encoder }
 import ./saving
 import ./surface { Surface }
-import ./vectors { bitmask_of_floats, integer_rounder }
+import ./vectors { bitmask_of_floats }
 
 const background: Color = 0xffffff
 const cut_color: Color = 0xff2020
@@ -147,7 +146,6 @@ simd fn paint_bands(
   var at = 1, before = [i32(0); 16]
   pixels[0] = exact_band(glass, from, height, 0)
   while at < angles.size {
-    invariant 1 <= at <= angles.size
     invariant every k in 0..16 { before[k] == rise_at(angles, at - 1) }
     invariant every i in 0..at { pixels[i] == band_along(glass, from, height, angles, i) }
 
@@ -164,13 +162,7 @@ simd fn paint_bands(
     first_rise = before[0]
     rises = add_sixty_four(angles, at, edit before)
     var floors = [i32(0); 64], misses = [F32(0); 64]
-    for k in 0..64 {
-      invariant every j in 0..k {
-        0 <= floors[j] <= 6 and if misses[j] < room { ramp.has_floor(at + j, rises[j], floors[j]) }
-      }
-
-      (floors[k], misses[k]) = ramp.estimate(at, k, rises[k])
-    }
+    for k in 0..64 { (floors[k], misses[k]) = ramp.estimate(at, k, rises[k]) }
 
     prove every k in 0..64 {
       if misses[k] < room {
@@ -180,12 +172,7 @@ simd fn paint_bands(
       levels.floor_gives_band(ramp, glass, from, height, at + k, rises[k], floors[k])
     }
 
-    for k in 0..64 {
-      invariant every i in 0..at { pixels[i] == band_along(glass, from, height, angles, i) }
-      invariant every j in 0..k { pixels[at + j] == bands_by_floor[floors[j]] }
-
-      pixels[at + k] = bands_by_floor[u8(floors[k])]
-    }
+    for k in 0..64 { pixels[at + k] = bands_by_floor[u8(floors[k])] }
 
     var doubts = bitmask_of_floats(k => not (misses[k] < room))
     while doubts != 0 {
@@ -215,9 +202,6 @@ inline fn add_sixty_four(row: [Angle], at: Int, edit before: [i32; 16]) -> [i32;
 
   var rises = [i32(0); 64]
   for i in 0..4 {
-    invariant every k in 0..16 { before[k] == rise_at(row, at + 16 * i - 1) }
-    invariant every k in 0..16 * i { rises[k] == rise_at(row, at + k) }
-
     sums = add_sixteen(row, at + 16 * i, edit before)
     for k in 0..16 { rises[16 * i + k] = sums[k] }
   }

@@ -49,8 +49,6 @@ pub inline fn first_runs(measured: Angles, cuts: Cuts) -> List<Int> {
 
   var firsts: List<Int> = [0]
   for y in 0..measured.disc.side {
-    invariant firsts.size == y + 1 and every i, first in firsts { first == first_run(cuts, i) }
-
     firsts.push(firsts[y] + 1 + count_starts(cuts, y, measured.span(y)))
   }
 
@@ -68,7 +66,6 @@ inline fn count_starts(cuts: Cuts, y: Int, glass: Span) -> Int {
   var count = 0
   spec var done = 0
   for at, word in cuts.row(y) {
-    invariant done == if at == 0 { 0 } else { cuts.row(y)[at - 1].start + word_width }
     invariant count == starts_before(cuts, done, y)
 
     proof next_word(cuts, y, at, done)
@@ -106,7 +103,6 @@ pub inline fn find_bounds(measured: Angles, cuts: Cuts, y: Int, edit bounds: Lis
       starts = masks.clear_first_set_bit(starts)
       prove from <= bit < word_width and is_start(cuts, word.start + bit, y)
       proof no_starts(cuts, y, word.start + from, word.start + bit)
-      proof one_more_start(bounds, cuts, y, word.start + bit)
       bounds.push(u16(word.start + bit))
       spec from = bit + 1
     }

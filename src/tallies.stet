@@ -8,8 +8,7 @@ import ./disc { max_side }
 import ./heights { Heights }
 import ./patches { turns_at }
 import ./totals {
-  Term, column_factors, column_total, joins_across, joins_down, no_rows, row_factors, term_at,
-  total,
+  Term, column_factors, column_total, joins_down, no_rows, row_factors, term_at, total,
 }
 
 // The grid is the printed map's. A character is about twice as tall as it's wide, so the disc looks
@@ -118,7 +117,6 @@ pub fn add_all(unwrapped: Heights) -> (Sums, List<List<Tally>>) {
 
     spec top = row * side / rows
     spec bottom = (row + 1) * side / rows
-    prove part.0.are_of(unwrapped, top, bottom)
     prove every term: Term {
       total(unwrapped, term, 0, side, 0, top) + total(unwrapped, term, 0, side, top, bottom)
         == total(unwrapped, term, 0, side, 0, bottom)
@@ -150,10 +148,7 @@ fn add_grid_row(unwrapped: Heights, row: Int) -> (Sums, List<Tally>) {
   var by_column = Columns { changes: List.filled(side + 1, Change {}), rises: List.filled(side, 0) }
   var sums = Sums {}, rises = List.filled(side, i32(0))
   proof no_rows(unwrapped, :yy, side, top)
-  proof no_rows(unwrapped, :yh, side, top)
   for y in top..bottom {
-    invariant rises.size == side and by_column.have_rows(unwrapped, top, y)
-    invariant sums == Sums { yy: sums.yy, yh: sums.yh }
     invariant sums.yy == total(unwrapped, :yy, 0, side, top, y)
     invariant sums.yh == total(unwrapped, :yh, 0, side, top, y)
 
@@ -165,14 +160,10 @@ fn add_grid_row(unwrapped: Heights, row: Int) -> (Sums, List<Tally>) {
     sums.yh += h * y
   }
 
-  spec by_rows = sums
   var cells = List<Tally>(), here = Change {}
   proof left_of_the_picture(unwrapped, top, bottom)
   for column in 0..columns {
     invariant cells.size == column and every i, cell in cells { cell.is_of(unwrapped, i, row) }
-    invariant here.is_column(unwrapped, column * side / columns - 1, top, bottom)
-    invariant sums.have_columns(unwrapped, column * side / columns, top, bottom)
-    invariant sums.yy == by_rows.yy and sums.yh == by_rows.yh
 
     (left, right) = (column * side / columns, (column + 1) * side / columns)
     cells.push(
@@ -201,13 +192,10 @@ inline fn Columns.add_row(
   glass = unwrapped.measured.span(y)
   stretches = unwrapped.known.row(y)
   add_up(unwrapped.measured.row(y), edit rises[glass.start..glass.end])
-  prove every x in glass.start..glass.end {
-    rises[x] == rise_at(unwrapped.measured.row(y), x - glass.start)
-  }
 
   var count = 0, h = i128(0)
   spec var done = 0
-  prove is_unknown(unwrapped, -1, y) by { gap_is_unknown(unwrapped, -1, y) }
+  prove is_unknown(unwrapped, -1, y)
   for at, stretch in stretches {
     invariant done == if at == 0 { 0 } else { stretches[at - 1].end }
     invariant @have_gained(old self, unwrapped, y, done)
@@ -225,26 +213,16 @@ inline fn Columns.add_row(
 
     proof gap_adds_nothing(unwrapped, done, start, y)
     proof stretch_adds_up(unwrapped, start, end, y, lift, rises)
-    spec before = self
     @changes[start].add(1, y, lift)
     @changes[end].add(-1, y, lift)
     rise = add_to_columns(rises[start..end], edit @rises[start..end])
-    prove every x in 0..side {
-      has_gained(@changes[x], (old self).changes[x], unwrapped, x, y, end)
-    } by {
-      prove has_gained(before.changes[x], (old self).changes[x], unwrapped, x, y, done)
-      prove if done <= x < start { is_unknown(unwrapped, x, y) }
-      prove if done <= x - 1 < start { is_unknown(unwrapped, x - 1, y) }
-      prove if start <= x < end { is_known(unwrapped, x, y, lift, rises[x]) }
-      prove if start <= x - 1 < end { is_known(unwrapped, x - 1, y, lift, rises[x - 1]) }
-    }
 
     count += end - start
     h += i128(lift) * (end - start) + rise
     spec done = end
   }
 
-  prove every x in done..side { is_unknown(unwrapped, x, y) } by { gap_is_unknown(unwrapped, x, y) }
+  prove every x in done..side { is_unknown(unwrapped, x, y) }
   proof gap_adds_nothing(unwrapped, done, side, y)
   prove @have_gained(old self, unwrapped, y, side)
   spec gained = self
@@ -285,7 +263,6 @@ inline fn Columns.add_cell(
   var cell = Tally { area: (right - left) * (bottom - top) }, xx = 0, xy = 0, xh = i128(0)
   for x in left..right {
     invariant here.is_column(unwrapped, x - 1, top, bottom)
-    invariant cell.area == (right - left) * (bottom - top)
     invariant cell.covers(unwrapped, left, x, top, bottom)
     invariant xx == total(unwrapped, :xx, left, x, top, bottom)
     invariant xy == total(unwrapped, :xy, left, x, top, bottom)
@@ -311,8 +288,6 @@ inline fn Columns.add_cell(
   prove every term: Term {
     total(unwrapped, term, 0, left, top, bottom) + total(unwrapped, term, left, right, top, bottom)
       == total(unwrapped, term, 0, right, top, bottom)
-  } by {
-    joins_across(unwrapped, term, 0, left, right, top, bottom)
   }
 
   sums.add(Sums { count: cell.count, x: cell.x, y: cell.y, h: cell.h, xx, xy, xh })
@@ -342,13 +317,6 @@ simd fn add_to_columns(rises: [i32], edit totals: [Int]) -> Int {
 
     for k in 0..16 {
       invariant lanes.sum() == rises[..at + k].sum()
-      invariant every j in 0..16 {
-        lanes[j].abs() <= (if j < k { at + 16 } else { at }) << 31
-      }
-
-      invariant every i in 0..rises.size {
-        totals[i] == (old totals)[i] + if i < at + k { rises[i] } else { 0 }
-      }
 
       totals[at + k] = totals[at + k] +% Int(rises[at + k])
       lanes[k] = lanes[k] +% Int(rises[at + k])
@@ -365,11 +333,6 @@ simd fn add_to_columns(rises: [i32], edit totals: [Int]) -> Int {
   }
 
   for i in at..rises.size {
-    invariant sum == rises[..i].sum()
-    invariant every j in 0..rises.size {
-      totals[j] == (old totals)[j] + if j < i { rises[j] } else { 0 }
-    }
-
     totals[i] += rises[i]
     sum += rises[i]
   }

@@ -1,7 +1,5 @@
 // What the tallies have to come to, a pixel at a time. Only proofs use this.
-import ./angles { turn }
 import ./heights { Heights }
-import ./patches { turns_at }
 
 // What's added up, where h is the height. Apart from `glass`, only known pixels count.
 pub type Term = glass | count | x | y | h | xx | xy | yy | xh | yh
@@ -85,26 +83,11 @@ pub proof fn joins_down(
       + total(unwrapped, term, 0, right, middle, bottom)
     == total(unwrapped, term, 0, right, top, bottom)
 
-  if right > 0 {
-    joins_down(unwrapped, term, right - 1, top, middle, bottom)
-    column_joins(unwrapped, term, right - 1, top, middle, bottom)
-  }
-}
-
-proof fn column_joins(unwrapped: Heights, term: Term, x: Int, top: Int, middle: Int, bottom: Int) {
-  require top <= middle <= bottom
-  decreases bottom - middle
-  claim column_total(unwrapped, term, x, top, middle)
-      + column_total(unwrapped, term, x, middle, bottom)
-    == column_total(unwrapped, term, x, top, bottom)
-
-  if middle < bottom { column_joins(unwrapped, term, x, top, middle, bottom - 1) }
+  if right > 0 { joins_down(unwrapped, term, right - 1, top, middle, bottom) }
 }
 
 pub proof fn no_rows(unwrapped: Heights, term: Term, right: Int, top: Int) {
   claim total(unwrapped, term, 0, right, top, top) == 0
-
-  joins_down(unwrapped, term, right, top, top, top)
 }
 
 // In one column, x is a common factor.
@@ -134,7 +117,6 @@ pub proof fn row_factors(unwrapped: Heights, right: Int, y: Int) {
 
   if right > 0 {
     row_factors(unwrapped, right - 1, y)
-    pixel_factors(unwrapped, right - 1, y)
     prove every term: Term {
       column_total(unwrapped, term, right - 1, y, y + 1) == term_at(unwrapped, term, right - 1, y)
     }

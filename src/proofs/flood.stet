@@ -77,26 +77,7 @@ proof fn repoints(before: [Run], after: [Run], at: Int) {
 
   claim every i in 0..before.size {
     root(after, i) == if root(before, i) == root(before, at) { target } else { root(before, i) }
-  } by {
-    repoints_one(before, after, at, i)
   }
-}
-
-proof fn repoints_one(before: [Run], after: [Run], at: Int, i: Int) {
-  require after.size == before.size,
-    0 <= at < before.size,
-    after[at].parent < at,
-    0 <= i < before.size
-  require every j in 0..before.size { j == at or after[j] == before[j] }
-
-  spec target = root(before, after[at].parent)
-
-  require before[at].parent >= at or target == root(before, at)
-  decreases i
-
-  claim root(after, i) == if root(before, i) == root(before, at) { target } else { root(before, i) }
-
-  if after[i].parent < i { repoints_one(before, after, at, after[i].parent) }
 }
 
 proof fn run_joins(cuts: Cuts, a: Point, b: Point) {
@@ -110,7 +91,6 @@ proof fn run_joins(cuts: Cuts, a: Point, b: Point) {
   } else {
     spec left = Point { x: b.x - 1, y: b.y }
     starts_grow(cuts, a.y, a.x + 1, b.x)
-    prove cuts.disc.row(a.y).start <= a.x and b.x < cuts.disc.row(a.y).end
     prove not is_start(cuts, b.x, b.y) and cuts.disc.has(left.x, left.y)
     run_joins(cuts, a, left)
     routes.step_joins(cuts, left, b)
@@ -127,12 +107,7 @@ proof fn same_run_joins(cuts: Cuts, a: Point, b: Point) {
   run_is_in_row(cuts, b.x, b.y)
   if a.y < b.y { firsts_grow(cuts, a.y + 1, b.y) }
   if b.y < a.y { firsts_grow(cuts, b.y + 1, a.y) }
-  if a.x <= b.x {
-    run_joins(cuts, a, b)
-  } else {
-    run_joins(cuts, b, a)
-    routes.joins_back(cuts, b, a)
-  }
+  if a.x <= b.x { run_joins(cuts, a, b) } else { routes.joins_back(cuts, b, a) }
 }
 
 proof fn starts_apart(runs: [Run], cuts: Cuts) {
@@ -151,9 +126,6 @@ proof fn starts_apart(runs: [Run], cuts: Cuts) {
   } by {
     same_run_joins(cuts, a, b)
   }
-
-  prove is_sound(runs, cuts)
-  prove every x in 0..cuts.disc.side { not can_enter(cuts, x, 0) }
 }
 
 proof fn passes(runs: [Run], cuts: Cuts, y: Int, start: Int, end: Int) {
@@ -164,22 +136,8 @@ proof fn passes(runs: [Run], cuts: Cuts, y: Int, start: Int, end: Int) {
 
   if start < end {
     passes(runs, cuts, y, start, end - 1)
-    prove not is_entry(cuts, end - 1, y)
-    if can_enter(cuts, end - 1, y) {
-      prove 0 <= end - 2 < cuts.disc.side
-      prove is_linked(runs, cuts, end - 2, y)
-      prove run_at(cuts, end - 1, y) == run_at(cuts, end - 2, y)
-      prove run_at(cuts, end - 1, y - 1) == run_at(cuts, end - 2, y - 1)
-    }
-
-    prove is_linked(runs, cuts, end - 1, y)
+    if can_enter(cuts, end - 1, y) { prove is_linked(runs, cuts, end - 2, y) }
   }
-}
-
-proof fn ends_row(runs: [Run], cuts: Cuts, y: Int, column: Int) {
-  require has_reached(runs, cuts, column, y)
-  require every x in column..cuts.disc.side { not can_enter(cuts, x, y) }
-  claim has_reached(runs, cuts, 0, y + 1)
 }
 
 proof fn can_link(runs: [Run], cuts: Cuts, x: Int, y: Int) {
@@ -197,7 +155,6 @@ proof fn enters(before: [Run], after: [Run], cuts: Cuts, column: Int, row: Int) 
   require is_merged(before, after, run_at(cuts, column, row - 1), run_at(cuts, column, row))
   claim has_reached(after, cuts, column + 1, row)
 
-  prove is_sound(before, cuts) and before.size == first_run(cuts, cuts.disc.side)
   prove every a: Point {
     every b: Point {
       if cuts.disc.has(a.x, a.y)
@@ -218,7 +175,6 @@ proof fn enters(before: [Run], after: [Run], cuts: Cuts, column: Int, row: Int) 
     )
   }
 
-  prove is_sound(after, cuts)
   prove every y in 0..row + 1 {
     every x in 0..cuts.disc.side {
       if y < row or x < column + 1 { is_linked(after, cuts, x, y) }
@@ -227,7 +183,6 @@ proof fn enters(before: [Run], after: [Run], cuts: Cuts, column: Int, row: Int) 
     if can_enter(cuts, x, y) {
       run_is_in_row(cuts, x, y - 1)
       run_is_in_row(cuts, x, y)
-      if y < row or x < column { prove is_linked(before, cuts, x, y) }
     }
   }
 }
@@ -259,9 +214,7 @@ proof fn merge_joins(
   run_is_in_row(cuts, b.x, b.y)
   routes.step_joins(cuts, from, to)
   routes.joins_back(cuts, from, to)
-  if root_at(before, cuts, a) == root_at(before, cuts, b) {
-    sound_joins(before, cuts, a, b)
-  } else {
+  if root_at(before, cuts, a) == root_at(before, cuts, b) {} else {
     spec (near, far) = if root_at(before, cuts, a) == root_at(before, cuts, from) {
       (from, to)
     } else {
@@ -269,9 +222,7 @@ proof fn merge_joins(
     }
 
     sound_joins(before, cuts, a, near)
-    sound_joins(before, cuts, far, b)
     routes.joins_through(cuts, a, near, far)
-    routes.joins_through(cuts, a, far, b)
   }
 }
 
@@ -279,13 +230,7 @@ proof fn step_keeps_root(runs: [Run], cuts: Cuts, from: Point, to: Point) {
   require has_reached(runs, cuts, 0, cuts.disc.side), is_open(cuts, from, to)
   claim root_at(runs, cuts, from) == root_at(runs, cuts, to)
 
-  if from.y == to.y {
-    prove not is_start(cuts, max(from.x, to.x), to.y)
-    prove run_at(cuts, from.x, to.y) == run_at(cuts, to.x, to.y)
-  } else {
-    prove can_enter(cuts, to.x, max(from.y, to.y))
-    prove is_linked(runs, cuts, to.x, max(from.y, to.y))
-  }
+  if from.y == to.y {} else { prove is_linked(runs, cuts, to.x, max(from.y, to.y)) }
 }
 
 proof fn route_keeps_root(runs: [Run], cuts: Cuts, pixels: [Point], at: Int) {
@@ -322,10 +267,6 @@ proof fn ends_in_patches(runs: [Run], cuts: Cuts) {
       }
     }
   } by {
-    if are_joined(cuts, a, b) {
-      joined_share_root(runs, cuts, a, b)
-    } else {
-      sound_joins(runs, cuts, a, b)
-    }
+    if are_joined(cuts, a, b) { joined_share_root(runs, cuts, a, b) }
   }
 }

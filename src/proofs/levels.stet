@@ -17,22 +17,16 @@ proof fn clears_boundaries(lowered: F64, level: F64, largest: F64, miss: F64, fl
   require floor == 0 or lowered >= F64(floor - 3) - miss * 1.0000002 - 2e-7
   require floor == 6 or lowered <= F64(floor - 3) + miss * 1.0000002 + 2e-7
   claim is_on_floor(level, floor)
-
-  cases floor
 }
 
 proof fn is_above(value: F32, whole: F32, level: Int) {
   require value.abs() <= 8e6, whole.abs() <= 3e7, -3 <= level <= 3
   require F64(whole) >= F64(level) - 1.9e-7
   claim F64(value) >= F64(level) - F64((value - whole).abs()) * 1.0000002 - 2e-7
-
-  cases value >= whole
 }
 
 proof fn is_below(value: F32, whole: F32, level: Int) {
   require value.abs() <= 8e6, whole.abs() <= 3e7, -3 <= level <= 3
   require F64(whole) <= F64(level) + 1.9e-7
   claim F64(value) <= F64(level) + F64((value - whole).abs()) * 1.0000002 + 2e-7
-
-  cases value >= whole
 }

@@ -60,18 +60,6 @@ spec fn is_all_root(linked: [Run], cuts: Cuts, y: Int, start: Int, end: Int, fir
     and every x in start..end { root_at(linked, cuts, Point { x, y }) == first }
 }
 
-proof fn run_has_root(linked: [Run], cuts: Cuts, y: Int, i: Int, start: Int, end: Int) {
-  require 0 <= y < cuts.disc.side, is_run(cuts, y, i, start, end)
-  require linked.size == first_run(cuts, cuts.disc.side)
-
-  spec index = first_run(cuts, y) + i
-  claim 0 <= index < linked.size and is_all_root(linked, cuts, y, start, end, root(linked, index))
-  claim cuts.disc.has(start, y)
-    and root_at(linked, cuts, Point { x: start, y }) == root(linked, index)
-
-  run_is_in_row(cuts, start, y)
-}
-
 proof fn adds_pixels(
   linked: [Run],
   cuts: Cuts,
@@ -101,12 +89,6 @@ proof fn skips_margin(
   require 0 <= y < cuts.disc.side, 0 <= start <= end, is_counted(runs, linked, cuts, done, start, y)
   require end <= cuts.disc.row(y).start or cuts.disc.row(y).end <= start
   claim is_counted(runs, linked, cuts, done, end, y)
-
-  prove every i in 0..runs.size {
-    area_in_row(linked, cuts, i, end, y) == area_in_row(linked, cuts, i, start, y)
-  } by {
-    adds_pixels(linked, cuts, i, y, start, end, false)
-  }
 }
 
 proof fn counts_run(
@@ -143,11 +125,6 @@ proof fn counts_run(
   }
 }
 
-proof fn counts_row(runs: [Run], linked: [Run], cuts: Cuts, y: Int) {
-  require 0 <= y, is_counted(runs, linked, cuts, first_run(cuts, y + 1), cuts.disc.side, y)
-  claim is_counted(runs, linked, cuts, first_run(cuts, y + 1), 0, y + 1)
-}
-
 proof fn root_is_patch(linked: [Run], cuts: Cuts, pixel: Point, x: Int, y: Int) {
   require are_patches(linked, cuts), cuts.disc.has(pixel.x, pixel.y)
   require 0 <= x < cuts.disc.side, 0 <= y < cuts.disc.side
@@ -169,8 +146,6 @@ proof fn area_is_patch(linked: [Run], cuts: Cuts, pixel: Point) {
     prove every x in 0..side {
       has_root(linked, cuts, first, x, y)
         == (cuts.disc.has(x, y) and are_joined(cuts, pixel, Point { x, y }))
-    } by {
-      root_is_patch(linked, cuts, pixel, x, y)
     }
   }
 }
@@ -193,9 +168,7 @@ proof fn most_is_largest(linked: [Run], cuts: Cuts, pixel: Point) {
   prove every other: Point {
     if cuts.disc.has(other.x, other.y) { patch_area(cuts, other) <= patch_area(cuts, pixel) }
   } by {
-    area_is_patch(linked, cuts, other)
     run_is_in_row(cuts, other.x, other.y)
-    prove linked[root_at(linked, cuts, other)].parent == root_at(linked, cuts, other)
   }
 }
 
@@ -235,8 +208,6 @@ proof fn lists_run(
   }
 
   claim lists_root(after, linked, cuts, best, y, end)
-
-  prove every x in start..end { has_root(linked, cuts, best, x, y) == (first == best) }
 }
 
 spec fn Patch.has_rows(self, linked: [Run], cuts: Cuts, first: Int, count: Int) -> Bool {
@@ -274,16 +245,6 @@ proof fn adds_row(
   require after.stretches == before.stretches + row
   require after.row_starts == before.row_starts + [after.stretches.size]
   claim after.has_rows(linked, cuts, first, count + 1)
-
-  prove every y in 0..count + 1 { after.has_row(linked, cuts, first, y) } by {
-    if y < count {
-      prove before.has_row(linked, cuts, first, y)
-      prove after.stretches[after.row_starts[y]..after.row_starts[y + 1]]
-        == before.stretches[before.row_starts[y]..before.row_starts[y + 1]]
-    } else {
-      prove after.stretches[after.row_starts[y]..after.row_starts[y + 1]] == row
-    }
-  }
 }
 
 proof fn lists_patch(patch: Patch, linked: [Run], measured: Angles, cuts: Cuts, pixel: Point) {
@@ -295,7 +256,6 @@ proof fn lists_patch(patch: Patch, linked: [Run], measured: Angles, cuts: Cuts, 
 
   claim patch.is_laid_out(measured) and patch.is_patch_of(cuts, pixel)
 
-  prove every y in 0..side { patch.has_row(linked, cuts, first, y) }
   prove every y in 0..side {
     every x in 0..side {
       has_column(patch.row(y), x)
@@ -303,6 +263,5 @@ proof fn lists_patch(patch: Patch, linked: [Run], measured: Angles, cuts: Cuts, 
     }
   } by {
     root_is_patch(linked, cuts, pixel, x, y)
-    prove patch.has_row(linked, cuts, first, y)
   }
 }

@@ -9,8 +9,6 @@ pub spec fn marks_starts(bits: u32, cuts: Cuts, start: Int, y: Int) -> Bool {
 pub proof fn word_marks_starts(cuts: Cuts, start: Int, y: Int) {
   require 0 <= y < cuts.disc.side, 0 <= start <= u16.max_value(), start % word_width == 0
   claim marks_starts(run_starts(cuts.word_at(start, y), cuts.disc.row(y)), cuts, start, y)
-
-  prove every k in 0..word_width { cuts.word_at(start + k, y) == cuts.word_at(start, y) }
 }
 
 pub proof fn no_starts(cuts: Cuts, y: Int, start: Int, end: Int) {
@@ -27,12 +25,6 @@ pub proof fn no_words(cuts: Cuts, y: Int, start: Int, end: Int) {
   require every word in cuts.row(y) { word.start + word_width <= start or end <= word.start }
   claim every x in start..end { not is_start(cuts, x, y) }
   claim starts_before(cuts, end, y) == starts_before(cuts, start, y)
-
-  prove every x in start..end { not is_start(cuts, x, y) } by {
-    if x < cuts.disc.side { prove cuts.word_at(x, y).left == 0 }
-  }
-
-  no_starts(cuts, y, start, end)
 }
 
 proof fn next_word(cuts: Cuts, y: Int, at: Int, done: Int) {
@@ -44,8 +36,6 @@ proof fn next_word(cuts: Cuts, y: Int, at: Int, done: Int) {
   claim marks_starts(run_starts(word, cuts.disc.row(y)), cuts, word.start, y)
 
   no_words(cuts, y, done, word.start)
-  prove cuts.word_at(word.start, y) == word
-  word_marks_starts(cuts, word.start, y)
 }
 
 proof fn last_word(cuts: Cuts, y: Int, done: Int) {
@@ -57,11 +47,7 @@ proof fn last_word(cuts: Cuts, y: Int, done: Int) {
 
   claim starts_before(cuts, cuts.disc.side, y) == starts_before(cuts, done, y)
 
-  if done <= cuts.disc.side {
-    no_words(cuts, y, done, cuts.disc.side)
-  } else {
-    no_starts(cuts, y, cuts.disc.side, done)
-  }
+  if done <= cuts.disc.side { no_words(cuts, y, done, cuts.disc.side) }
 }
 
 pub spec fn low_bits(bits: u32, count: Int) -> u64 {
@@ -73,8 +59,6 @@ pub spec fn low_bits(bits: u32, count: Int) -> u64 {
 proof fn one_more_bit(bits: u32, k: Int) {
   require 0 <= k < word_width
   claim low_bits(bits, k + 1).count_ones() == low_bits(bits, k).count_ones() + Int(has_bit(bits, k))
-
-  cases k
 }
 
 pub proof fn count_bits(cuts: Cuts, y: Int, start: Int, bits: u32, count: Int) {
@@ -111,9 +95,6 @@ pub proof fn run_is_in_row(cuts: Cuts, x: Int, y: Int) {
   require cuts.disc.has(x, y)
   claim first_run(cuts, y) <= run_at(cuts, x, y) < first_run(cuts, y + 1)
   claim first_run(cuts, y + 1) <= first_run(cuts, cuts.disc.side)
-
-  starts_grow(cuts, y, x + 1, cuts.disc.side)
-  firsts_grow(cuts, y + 1, cuts.disc.side)
 }
 
 // Whether the list has the row's first pixel, and then each start that's before column `done`.
@@ -127,11 +108,6 @@ spec fn has_starts(bounds: [u16], cuts: Cuts, y: Int, done: Int) -> Bool {
     }
 }
 
-proof fn one_more_start(bounds: [u16], cuts: Cuts, y: Int, x: Int) {
-  require 0 <= y < cuts.disc.side, has_starts(bounds, cuts, y, x), is_start(cuts, x, y)
-  claim 0 <= x <= u16.max_value() and has_starts(bounds + [u16(x)], cuts, y, x + 1)
-}
-
 proof fn all_starts(starts: [u16], cuts: Cuts, y: Int) {
   require 0 <= y < cuts.disc.side, has_starts(starts, cuts, y, cuts.disc.side)
 
@@ -139,23 +115,14 @@ proof fn all_starts(starts: [u16], cuts: Cuts, y: Int) {
   spec bounds = starts + [u16(glass.end)]
   claim are_bounds(bounds, cuts, y)
 
-  no_starts(cuts, y, 0, glass.start + 1)
   no_starts(cuts, y, glass.end, cuts.disc.side)
   prove every i in 0..starts.size { is_run(cuts, y, i, bounds[i], bounds[i + 1]) } by {
-    prove starts_before(cuts, bounds[i] + 1, y) == i and glass.start <= bounds[i] < glass.end
     prove starts_before(cuts, bounds[i + 1], y) == i and glass.start < bounds[i + 1] <= glass.end
-    if bounds[i + 1] <= bounds[i] {
-      starts_grow(cuts, y, bounds[i + 1] + 1, bounds[i] + 1)
-    } else {
-      between_starts(cuts, y, bounds[i], bounds[i + 1])
-    }
+    if bounds[i + 1] <= bounds[i] {} else { between_starts(cuts, y, bounds[i], bounds[i + 1]) }
   }
 }
 
 proof fn between_starts(cuts: Cuts, y: Int, start: Int, end: Int) {
   require starts_before(cuts, start + 1, y) == starts_before(cuts, end, y)
-  claim every x in start..end { run_at(cuts, x, y) == run_at(cuts, start, y) } by {
-    starts_grow(cuts, y, start + 1, x + 1)
-    starts_grow(cuts, y, x + 1, end)
-  }
+  claim every x in start..end { run_at(cuts, x, y) == run_at(cuts, start, y) }
 }

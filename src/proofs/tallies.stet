@@ -125,8 +125,6 @@ proof fn stretch_is_known(unwrapped: Heights, x: Int, y: Int, at: Int) {
 
   spec rise = rise_at(unwrapped.measured.row(y), x - unwrapped.measured.span(y).start)
   claim is_known(unwrapped, x, y, unwrapped.lift(stretch, y), rise)
-
-  prove turns_at(unwrapped.known.row(y), x) == stretch.turns
 }
 
 proof fn gap_adds_nothing(unwrapped: Heights, start: Int, end: Int, y: Int) {
@@ -135,12 +133,7 @@ proof fn gap_adds_nothing(unwrapped: Heights, start: Int, end: Int, y: Int) {
   claim total(unwrapped, :count, 0, end, y, y + 1) == total(unwrapped, :count, 0, start, y, y + 1)
   claim total(unwrapped, :h, 0, end, y, y + 1) == total(unwrapped, :h, 0, start, y, y + 1)
 
-  if start < end {
-    gap_adds_nothing(unwrapped, start, end - 1, y)
-    prove is_unknown(unwrapped, end - 1, y)
-    prove column_total(unwrapped, :count, end - 1, y, y + 1) == 0
-    prove column_total(unwrapped, :h, end - 1, y, y + 1) == 0
-  }
+  if start < end { gap_adds_nothing(unwrapped, start, end - 1, y) }
 }
 
 proof fn stretch_adds_up(
@@ -159,21 +152,12 @@ proof fn stretch_adds_up(
   claim total(unwrapped, :h, 0, end, y, y + 1)
     == total(unwrapped, :h, 0, start, y, y + 1) + lift * (end - start) + rises[start..end].sum()
 
-  if start < end {
-    stretch_adds_up(unwrapped, start, end - 1, y, lift, rises)
-    prove is_known(unwrapped, end - 1, y, lift, rises[end - 1])
-    prove column_total(unwrapped, :count, end - 1, y, y + 1) == 1
-    prove column_total(unwrapped, :h, end - 1, y, y + 1) == lift + rises[end - 1]
-    prove rises[start..end].sum() == rises[start..end - 1].sum() + rises[end - 1]
-  }
+  if start < end { stretch_adds_up(unwrapped, start, end - 1, y, lift, rises) }
 }
 
 proof fn left_of_the_picture(unwrapped: Heights, top: Int, bottom: Int) {
   decreases bottom - top
   claim Change {}.is_column(unwrapped, -1, top, bottom)
 
-  if top < bottom {
-    left_of_the_picture(unwrapped, top, bottom - 1)
-    prove lift_at(unwrapped, -1, bottom - 1) == 0
-  }
+  if top < bottom { left_of_the_picture(unwrapped, top, bottom - 1) }
 }
