@@ -3,6 +3,7 @@
 ## Open questions about the spec
 - Too high compared with what? The spec removes only tilt, so heights are measured from the plane that fits the known glass best. Focus error stays in the map.
 - When cuts split the disc, which side is sealed off? The largest patch is kept, and all the others are unknown.
+- How sure does the advice have to be? The spec leaves it open, and no rule can see through all noise. The rules below on strays and cliffs were chosen by trial, and would rather give no advice than wrong advice. Every false hill that they were made to catch was in a picture under 512 across, so refusing smaller sizes may be the better rule.
 
 ## Rules that must always hold
 1. Wrapping any height that I'm given returns the angle that was measured there, exactly.
@@ -20,6 +21,7 @@
 - The advice lists at most three spots, which are at least half a radius apart. There's none if most of the printed map is unknown.
 - A cell that's too high is only listed if at least 8 of the 15 cells in the five columns and three rows round it are known, and at least half as high. Otherwise it's a stray, which the map still shows.
 - The map is too ragged for any advice if it has more than one stray for every 8 pixels across the mirror, or if all of its high cells are strays.
+- It's also too ragged if a spot is by a cliff: among the nine columns and five rows round the spot, at least three cells are unknown, and two differ by more than three quarters of a fringe. In heavy noise, that can refuse a spot that's real.
 - A mirror has to be at least 128 pixels across, so that its fringes are never too fine for the pixels.
 - `--map` and `--fringes` can't name the same file. Each replaces a file that's already there.
 - If the fringes can't be saved, the map isn't either. If only the map can't be, the fringes still are.

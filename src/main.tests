@@ -82,6 +82,22 @@ test "the first spot to polish is the mirror's highest" with scenarios {
   })
 }
 
+// In each of these, a piece of the rim hangs on by a thin neck, and comes out a whole fringe high.
+test "a false hill at the rim isn't a spot to polish" with scenarios {
+  (seed, size, noise) = each(
+    (2663, 256, 90),
+    (2909, 256, 90),
+    (3609, 256, 90),
+    (6804, 256, 90),
+    (7054, 256, 90),
+    (117087, 160, 75),
+  )
+  with_tool(() => {
+    result = run_command("--seed {seed} --size {size} --noise {noise}")
+    expect result.stdout.contains("too ragged to trust")
+  })
+}
+
 // Each of these once listed glass that was really low.
 test "a few pixels that are a fringe out don't make a spot to polish" with scenarios {
   (seed, size) = each((1556, 128), (438, 128), (582, 256))

@@ -43,7 +43,9 @@ fn verdict(map: Chart, side: Int) -> Text {
   }
 
   (spots, strays) = (advice.high_spots(map), advice.count_strays(map))
-  if strays > side / pixels_across_per_stray or (strays > 0 and spots.is_empty()) {
+  if strays > side / pixels_across_per_stray
+      or (strays > 0 and spots.is_empty())
+      or spots.any(spot => spot.is_by_cliff(map)) {
     return "The map is too ragged to trust. Don't polish until you have cleaner fringes.\n"
   }
 

@@ -19,6 +19,20 @@ test "a small picture gives no advice if it has many stray cells" {
   expect verdict(chart_with(17, true), 136) == verdict(chart_with(0, true), 128)
 }
 
+test "there's no advice if a spot is by a cliff and three unknown cells" {
+  var map = chart_with(0, true)
+  trusted = verdict(map, 128)
+  map.cells[14][8..11].fill(:unknown)
+  map.cells[18][16] = :known(-187.0)
+  map.cells[18][17] = :known(-400.0)
+  map.cells[19][16] = :known(-400.0)
+  expect verdict(map, 128) == trusted
+  map.cells[18][16] = :known(-188.0)
+  expect verdict(map, 128).starts_with("The map is too ragged to trust.")
+  map.cells[14][8] = :off_glass
+  expect verdict(map, 128) == trusted
+}
+
 test "the glass is only called good if no known cell is too high" {
   expect verdict(chart_with(0, false), 128) == "None of the known glass is too high.\n"
   expect verdict(chart_with(1, false), 128).starts_with("The map is too ragged to trust.")
