@@ -98,21 +98,37 @@ test "a false hill at the rim isn't a spot to polish" with scenarios {
   })
 }
 
+// Each spot has to be glass that's really too high, and within `error` of what it's said to be.
+fn expect_true_advice(seed: Int, options: Str, error: F32) {
+  (_, some(spots)) = run_command("--seed {seed} {options}").stdout.cut_text("first:\n")
+    else panic("there's no advice")
+  for line in spots.lines() {
+    (number, some(place_said)) = line.trim().cut_text(" nm high ") else panic("it's a spot")
+    said = number.to_f32() else panic("it's a number")
+    expect true_heights(seed).any(((row, column, height)) => {
+      spot = advice.Spot { u: place(64, column), v: place(32, row), nanometers: height }
+      spot.place() == place_said and height > 35.0 and height.is_near(said, error)
+    })
+  }
+}
+
 // Each of these once listed glass that was really low.
 test "a few pixels that are a fringe out don't make a spot to polish" with scenarios {
   (seed, size) = each((1556, 128), (438, 128), (582, 256))
-  with_tool(() => {
-    (_, some(spots)) = run_command("--seed {seed} --size {size}").stdout.cut_text("first:\n")
-      else panic("there's no advice")
-    for line in spots.lines() {
-      (number, some(place_said)) = line.trim().cut_text(" nm high ") else panic("it's a spot")
-      said = number.to_f32() else panic("it's a number")
-      expect true_heights(seed).any(((row, column, height)) => {
-        spot = advice.Spot { u: place(64, column), v: place(32, row), nanometers: height }
-        spot.place() == place_said and height > 35.0 and height.is_near(said, 10.0)
-      })
-    }
-  })
+  with_tool(() => expect_true_advice(seed, "--size {size}", 10.0))
+}
+
+// In the last of these, a speck of dust raises the top of a real hill. The others have a false
+// hill.
+test "glass that noise has raised isn't a spot to polish" with scenarios {
+  (seed, options) = each(
+    (4204, "--size 128 --noise 0 --dust 100"),
+    (8122, "--size 128 --dust 50"),
+    (21512, "--size 128 --noise 60"),
+    (56094, "--size 256 --noise 70 --dust 100"),
+    (861, "--size 128"),
+  )
+  with_tool(() => expect_true_advice(seed, options, 35.0))
 }
 
 // This once listed a spot that was 1,177 nm high.
