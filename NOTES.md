@@ -3,7 +3,8 @@
 ## Open questions about the spec
 - Too high compared with what? The spec removes only tilt, so heights are measured from the plane that fits the known glass best. Focus error stays in the map.
 - When cuts split the disc, which side is sealed off? The largest patch is kept, and all the others are unknown.
-- How sure does the advice have to be? The spec leaves it open, and no rule can see through all noise. The rules below on strays and cliffs were chosen by trial, and would rather give no advice than wrong advice. Every false hill that they were made to catch was in a picture under 512 across, so refusing smaller sizes may be the better rule.
+- How sure does the advice have to be? The spec leaves it open, and no rule can see through all noise. The limits below on firm cells and strays were chosen by trial, and would rather give no advice than wrong advice. Under 512 across, a speck of dust can fill a cell, and make a real hill's top look up to about 120 nm higher than it is (`--seed 1060828 --size 128 --dust 50`). Refusing smaller sizes may be the better rule.
+- Should the printed map show a cell that isn't firm as `?`? Today `?` only means glass that the cuts seal off, so a small or noisy map can show `#` on low glass that the advice leaves out (`--seed 4204 --size 128 --noise 0 --dust 100`).
 
 ## Rules that must always hold
 1. Wrapping any height that I'm given returns the angle that was measured there, exactly.
@@ -19,9 +20,10 @@
 - Of two patches that are equally large, the first in reading order is kept.
 - A character of the printed map is the mean of its cell's known pixels. It's `?` if more than a twentieth of the cell's glass is sealed off, and blank if less than half of the cell is glass. The PNG shows every sealed pixel.
 - The advice lists at most three spots, which are at least half a radius apart. There's none if most of the printed map is unknown.
-- A cell that's too high is only listed if at least 8 of the 15 cells in the five columns and three rows round it are known, and at least half as high. Otherwise it's a stray, which the map still shows.
-- The map is too ragged for any advice if it has more than one stray for every 8 pixels across the mirror, or if all of its high cells are strays.
-- It's also too ragged if a spot is by a cliff: among the nine columns and five rows round the spot, at least three cells are unknown, and two differ by more than three quarters of a fringe. In heavy noise, that can refuse a spot that's real.
+- A cell that's too high is a stray unless at least 8 of the 15 cells in the five columns and three rows round it are known, and at least half as high. The map still shows strays.
+- A cell fits its angles if at least half of it is known, and its mean height wraps to within 17.5 nm of its mean angle. Such cells are joined to the ones beside, above and below them that are within a quarter of a fringe. The largest body of them is firm, and the others are adrift.
+- The advice treats any cell that isn't firm as unknown, and then lists no stray.
+- The map is too ragged for any advice if it has more than one stray for every 8 pixels across the mirror, if more than 16 cells are adrift, or if it has high cells and none can be listed.
 - A mirror has to be at least 128 pixels across, so that its fringes are never too fine for the pixels.
 - `--map` and `--fringes` can't name the same file. Each replaces a file that's already there.
 - If the fringes can't be saved, the map isn't either. If only the map can't be, the fringes still are.

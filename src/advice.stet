@@ -2,17 +2,12 @@
 import math { tau }
 import ./bands { tolerance }
 import ./chart { Chart }
-import ./fringes { nanometers_per_fringe }
 import ./tallies { columns, rows }
 
 const max_spots = 3
 
 // In radii. Anything closer to a higher spot counts as part of it.
 const spot_spacing = 0.5
-
-// A cliff falls this many nanometers, within this many radii across and down.
-const cliff_height = 0.75 * nanometers_per_fringe
-const cliff_reach = 0.125
 
 // u and v run from -1 to 1, rightward and downward.
 pub data Spot { u: F64, v: F64, nanometers: F64 }
@@ -43,24 +38,6 @@ pub fn count_strays(map: Chart) -> Int {
   }
 
   count
-}
-
-// Glass that hangs on by a thin neck can come out a whole fringe high. That leaves a cliff with
-// sealed glass round it. Real glass can be as steep, so a cliff alone doesn't count.
-pub fn Spot.is_by_cliff(self, map: Chart) -> Bool {
-  var unknown_cells = 0, lowest = @nanometers, highest = @nanometers
-  for row, line in map.cells {
-    for column, cell in line {
-      if (middle(column, columns) - @u).abs() > cliff_reach { continue }
-      if (middle(row, rows) - @v).abs() > cliff_reach { continue }
-      unknown_cells += Int(cell is :unknown)
-      if cell is :known(height) {
-        (lowest, highest) = (lowest.min_ignoring_nan(height), highest.max_ignoring_nan(height))
-      }
-    }
-  }
-
-  highest - lowest > cliff_height and unknown_cells >= 3
 }
 
 // Whether a spot is in the middle of a known cell that's over 35 nm high, and has that cell's

@@ -82,19 +82,11 @@ test "the first spot to polish is the mirror's highest" with scenarios {
   })
 }
 
-// In each of these, a piece of the rim hangs on by a thin neck, and comes out a whole fringe high.
+// In each of these, a large piece of the rim hangs on by a thin neck, and comes out a fringe high.
 test "a false hill at the rim isn't a spot to polish" with scenarios {
-  (seed, size, noise) = each(
-    (2663, 256, 90),
-    (2909, 256, 90),
-    (3609, 256, 90),
-    (6804, 256, 90),
-    (7054, 256, 90),
-    (117087, 160, 75),
-  )
+  seed = each(2909, 3609, 6804)
   with_tool(() => {
-    result = run_command("--seed {seed} --size {size} --noise {noise}")
-    expect result.stdout.contains("too ragged to trust")
+    expect run_command("--seed {seed} --size 256 --noise 90").stdout.contains("too ragged to trust")
   })
 }
 
@@ -125,6 +117,9 @@ test "glass that noise has raised isn't a spot to polish" with scenarios {
     (4204, "--size 128 --noise 0 --dust 100"),
     (8122, "--size 128 --dust 50"),
     (21512, "--size 128 --noise 60"),
+    (2663, "--size 256 --noise 90"),
+    (7054, "--size 256 --noise 90"),
+    (117087, "--size 160 --noise 75"),
     (56094, "--size 256 --noise 70 --dust 100"),
     (861, "--size 128"),
   )

@@ -1,8 +1,9 @@
 // What the command prints.
 import ./advice
-import ./bands { Band }
+import ./bands { Band, tolerance }
 import ./chart { Chart }
 import ./surface { Surface }
+import ./trust { Trust }
 
 pub fn text(residue_count: Int, cut_length: Int, glass: Surface) -> Text {
   map = Chart.new(glass)
@@ -10,7 +11,7 @@ pub fn text(residue_count: Int, cut_length: Int, glass: Surface) -> Text {
     map.drawing(),
     legend(),
     summary(residue_count, cut_length, glass),
-    verdict(map, glass.disc().side),
+    verdict(map, Trust.new(glass, map), glass.disc().side),
   ].join("\n")
 }
 
@@ -34,7 +35,11 @@ fn summary(residue_count: Int, cut_length: Int, glass: Surface) -> Text {
 // larger picture, since the cuts then seal off more of a patch of noise.
 const pixels_across_per_stray = 8
 
-fn verdict(map: Chart, side: Int) -> Text {
+// Glass that's a fringe out pulls the plane with it, and so makes other glass look high. This many
+// cells are a hundredth of the mirror, and can move the plane by about 16 nm.
+const max_adrift = 16
+
+fn verdict(map: Chart, trust: Trust, side: Int) -> Text {
   // The plane that fits a small part of the mirror says little about the whole of it.
   known_cells = map.cells.sum(row => row.count(cell => cell is :known(_)))
   unknown_cells = map.cells.sum(row => row.count(cell => cell is :unknown))
@@ -42,10 +47,12 @@ fn verdict(map: Chart, side: Int) -> Text {
     return "Most of the map is unknown. Don't polish until you have cleaner fringes.\n"
   }
 
-  (spots, strays) = (advice.high_spots(map), advice.count_strays(map))
-  if strays > side / pixels_across_per_stray
-      or (strays > 0 and spots.is_empty())
-      or spots.any(spot => spot.is_by_cliff(map)) {
+  spots = advice.high_spots(trust.firm)
+  has_high_cell =
+    map.cells.any(row => row.any(cell => cell is :known(height) and height > tolerance))
+  if advice.count_strays(map) > side / pixels_across_per_stray
+      or trust.adrift > max_adrift
+      or (has_high_cell and spots.is_empty()) {
     return "The map is too ragged to trust. Don't polish until you have cleaner fringes.\n"
   }
 

@@ -10,6 +10,7 @@ import /src/mirror { Mirror }
 import /src/report
 import /src/residues
 import /src/surface { Surface }
+import /src/trust { Trust }
 
 // `error` is how far a spot's height may be out, in nanometers. If there's a limit, every mirror
 // has to get advice. In worse light than that, the advice only has to keep off low glass.
@@ -61,7 +62,7 @@ fn advise(bench: Bench, side: Int) -> (Chart, List<Spot>)? {
   glass = Surface.new(heights.unwrap(measured, found, joining.place_cuts(measured.disc, found)))
   if not report.text(0, 0, glass).contains("Polish here first:") { return none }
   map = Chart.new(glass)
-  (map, advice.high_spots(map))
+  (map, advice.high_spots(Trust.new(glass, map).firm))
 }
 
 // A known cell that's higher than the last spot has to be near one that's listed.

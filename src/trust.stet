@@ -1,0 +1,100 @@
+// Which cells of the printed map the advice can rely on.
+//
+// Heights whose routes all agree can still be whole fringes out, where the only way in is through
+// noise. Wrapping takes that error away, so the angles show if part of a cell is out. If all of it
+// is, there's a cliff between it and the cells that are right.
+import math { tau }
+import parallel
+import ./bands { tolerance }
+import ./chart { Cell, Chart }
+import ./fringes { nanometers_per_fringe }
+import ./groups { join_roots, root_in }
+import ./surface { Surface }
+import ./tallies { columns, rows }
+
+// In nanometers. A cell's mean is out by this much if an eighteenth of it is a fringe out.
+const max_misfit = tolerance / 2.0
+
+// For a false cell to be this close to its neighbor, the real glass would have to be three times as
+// steep the other way.
+const max_step = nanometers_per_fringe / 4.0
+
+// A cell's angles are sampled in this many columns and rows, or in all if it has fewer.
+const samples_across = 4
+const samples_down = 8
+
+pub data Trust {
+  firm: Chart,  // the map, but with any cell that's in doubt unknown
+  adrift: Int,  // how many cells fit their angles, but aren't joined to the firm ones
+}
+
+// A cell is firm if it fits its angles, and is in the largest body of such cells that gentle steps
+// join. One that's shown as unknown can still join others, so that dust doesn't split the map.
+pub fn Trust.new(glass: Surface, map: Chart) -> Trust {
+  claim every row, line in result.firm.cells {
+    every column, cell in line { cell is :unknown or identical(cell, map.cells[row][column]) }
+  }
+
+  levels = parallel.filled_by(rows * columns, at => fitting_mean(glass, at % columns, at / columns))
+  bodies = join_gentle_steps(levels)
+  var sizes = List.filled(bodies.size, 0)
+  for at, body in bodies { sizes[body] += Int(levels[at] is not none) }
+  largest = sizes.find_max_by(size => size) else panic("there are cells")
+
+  var firm = map
+  for row, edit line in firm.cells {
+    for column, edit cell in line {
+      at = row * columns + column
+      if cell is :known(_) and (levels[at] is none or bodies[at] != largest) { cell = :unknown }
+    }
+  }
+
+  Trust { firm, adrift: sizes.sum() - sizes[largest] }
+}
+
+// The mean of a cell's known pixels, if they're at least half of it, and if that mean wraps back to
+// the mean of its angles.
+fn fitting_mean(glass: Surface, column: Int, row: Int) -> F64? {
+  tally = glass.grid[row][column]
+  if 2 * tally.count < tally.area { return none }
+  mean = glass.mean_of(tally)
+
+  // Angles are averaged as directions, in which whole turns make no difference.
+  side = glass.disc().side
+  var sine = 0.0, cosine = 0.0
+  each_sample(side, row, rows, samples_down, y => {
+    each_sample(side, column, columns, samples_across, x => {
+      angle = glass.unwrapped.measured.get(x, y) else return
+      fringes = (glass.above_plane(F64(angle), F64(x), F64(y)) - mean) / nanometers_per_fringe
+      sine += (tau * fringes).sin()
+      cosine += (tau * fringes).cos()
+    })
+  })
+
+  misfit = sine.atan2(cosine) / tau * nanometers_per_fringe
+  if misfit.abs() <= max_misfit { mean } else { none }
+}
+
+// Visits up to `most` pixels, spread evenly along one of the equal parts of a side.
+fn each_sample(side: Int, part: Int, parts: Int, most: Int, visit: fn(Int)) {
+  start = part * side / parts
+  size = (part + 1) * side / parts - start
+  count = min(most, size)
+  for i in 0..count { visit(start + (2 * i + 1) * size / (2 * count)) }
+}
+
+// For each cell in reading order, the first one that gentle steps join it to.
+fn join_gentle_steps(levels: [F64?]) -> List<Int> {
+  var parents = List.filled_by(levels.size, at => u32(at))
+  for at, level in levels {
+    here = level else continue
+    for (other, exists) in [(at - 1, at % columns > 0), (at - columns, at >= columns)] {
+      if exists and levels[other] is some(there) and (here - there).abs() <= max_step {
+        root = root_in(edit parents, 0, at)
+        _ = join_roots(edit parents, 0, root, root_in(edit parents, 0, other))
+      }
+    }
+  }
+
+  List.filled_by(levels.size, at => root_in(edit parents, 0, at))
+}

@@ -1,0 +1,42 @@
+import ./angles { turn }
+import ./cuts { Cuts }
+import ./samples
+
+// Each cell is 4 pixels wide and 8 tall. The heights are in nanometers, and the mirror is tilted.
+fn trust_in(height_at: fn(Int, Int) -> F64) -> Trust {
+  measured = samples.picture(256, (x, y) => {
+    units = height_at(x, y) / nanometers_per_fringe * F64(turn)
+    500 * x - 300 * y + (units.to_int() else panic("it's finite"))
+  })
+
+  glass = Surface.new(samples.unwrap(measured, Cuts.new(measured.disc)))
+  Trust.new(glass, Chart.new(glass))
+}
+
+fn Trust.doubts(self) -> Int {
+  @firm.cells.sum(line => line.count(cell => cell is :unknown))
+}
+
+test "cells are adrift if they're over a quarter of a fringe from all the rest" {
+  height = each(-80.0, -78.0, 78.0, 80.0)
+  trust = trust_in((x, y) => if 120 <= x < 132 and 120 <= y < 136 { height } else { 0.0 })
+  expected = if height.abs() > 79.1 { 6 } else { 0 }
+  expect trust.adrift == expected and trust.doubts() == expected
+}
+
+test "a cliff casts no doubt if there's a gentle way round it" {
+  trust =
+    trust_in((x, y) => if 100 <= x < 140 and 120 <= y < 136 { 3.0 * F64(x - 100) } else { 0.0 })
+  expect trust.adrift == 0 and trust.doubts() == 0
+}
+
+// In one cell, two pixels are nearly a fringe high, and the six round them are half of that. They
+// hardly turn the mean of its angles, but raise its mean height by 47 nm, which is a gentle step.
+test "a cell is in doubt if its mean doesn't fit its angles" {
+  trust = trust_in((x, y) => {
+    distance = (2 * x - 243).abs() / 2 + (y - 123).abs()
+    if distance <= 1 { 0.48 * nanometers_per_fringe * F64(2 - distance) } else { 0.0 }
+  })
+
+  expect trust.firm.cells[15][30] == :unknown and trust.doubts() == 1 and trust.adrift == 0
+}
