@@ -1,5 +1,5 @@
 // These tests run the real main on a simulated machine.
-import server/scenarios { read_file_bytes, run_command, write_file }
+import server/scenarios { main_host, read_file_bytes, run_command, write_file }
 import ./advice
 import ./bands { Band }
 import ./fringes { place }
@@ -174,5 +174,15 @@ test "one picture can't overwrite the other" with scenarios {
     result = run_command("--size 128 --map a.png --fringes ./a.png")
     expect result.exit_code == 2 and result.stderr.contains("the same file")
     expect read_file_bytes("a.png") is none
+  })
+}
+
+test "nor can it on a disk that ignores case" with scenarios {
+  with_tool(() => {
+    main_host().edit_disk(disk => { disk.ignores_case = true })
+    expect run_command("--size 128 --fringes alone.png").exit_code == 0
+    result = run_command("--size 128 --map A.png --fringes a.png")
+    expect result.exit_code == 2 and result.stderr.contains("the same file")
+    expect read_file_bytes("a.png") == read_file_bytes("alone.png")
   })
 }

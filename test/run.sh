@@ -22,3 +22,10 @@ cmp map.png linked.png
 cmp fringes.png piped.png
 test -L link
 test ! -s errors
+
+# A link to a file that isn't there yet still names that file.
+ln -s new.png early
+status=0
+"$PROGRAM" --size 128 --map early --fringes new.png > /dev/null 2> errors || status=$?
+test $status = 2
+grep -q "the same file" errors
