@@ -25,5 +25,5 @@
 - The advice treats any cell that isn't firm as unknown, and then lists no stray.
 - The map is too ragged for any advice if it has more than one stray for every 8 pixels across the mirror, if more than 16 cells are adrift, or if it has high cells and none can be listed.
 - A mirror has to be at least 128 pixels across, so that its fringes are never too fine for the pixels.
-- `--map` and `--fringes` can't name the same file. Each replaces a file that's already there.
+- `--map` and `--fringes` can't name the same file. If that only shows once the file exists, as with a link to it, the fringes are saved and the map is refused. Each replaces a file that's already there.
 - If the fringes can't be saved, the map isn't either. If only the map can't be, the fringes still are.

@@ -30,7 +30,12 @@ data Options {
 
 Options is cli.Cli
 
+// --map and --fringes lead to one file.
+type Collision {}
+
 fn run(options: Options) {
+  if do_names_collide(options) { fail Collision {} }
+
   measured =
     Bench.new(options.seed, options.noise, options.dust).measure(Disc { side: options.size })
   found = residues.find(measured)
@@ -45,7 +50,10 @@ fn run(options: Options) {
     saved => tasks.all(
       () => Outcome.mapped(map_glass(measured, found, cuts, map, () => {
         if not queue.wait_for_item(saved) { fail io.error(path, :canceled) }
-      })) catch e {
+
+        // Only now can the disk say whether a link, or a name in another case, leads to them.
+        if map is some(other) and io.is_same_file(other, path) { fail Collision {} }
+      })) catch io.Error(e) {
         Outcome.failed(e)
       },
       () => {
@@ -68,12 +76,12 @@ type Outcome = mapped(Text) | failed(io.Error)
 const large_side = 4096
 
 // Saves the map if there's a path for it, and returns the report.
-fn map_glass(
+fn map_glass<E>(
   measured: Angles,
   found: Residues,
   cuts: Cuts,
   map: Path?,
-  wait_for_turn: fn() fails io.Error,
+  wait_for_turn: fn() fails E | io.Error,
 ) -> Text {
   glass = Surface.new(heights.unwrap(measured, found, cuts))
   text = report.text(found.all.size, cuts.length(), glass)
@@ -86,7 +94,7 @@ fn map_glass(
 }
 
 // The files may not exist yet, and `is_same_file` would then say that they differ.
-fn do_pictures_collide(options: Options) -> Bool {
+fn do_names_collide(options: Options) -> Bool {
   map = options.map else return false
   other = options.fringes else return false
   io.is_within(map.path(), other.path()) and io.is_within(other.path(), map.path())
@@ -94,14 +102,11 @@ fn do_pictures_collide(options: Options) -> Bool {
 
 fn main() -> u8 {
   options = cli.read<Options>("polishmap") catch e { return cli.report(e) }
-  {
-    if do_pictures_collide(options) {
-      return cli.report(cli.invalid("polishmap", "--map and --fringes name the same file"))
+  run(options) catch e {
+    return match e {
+      Collision(_) => cli.report(cli.invalid("polishmap", "--map and --fringes name the same file"))
+      io.Error(reason) => io.report(1, "polishmap: {reason}")
     }
-
-    run(options)
-  } catch e {
-    return io.report(1, "polishmap: {e}")
   }
 
   0

@@ -28,7 +28,7 @@ const on_cut = u8(shades)
 const fringes_background = on_cut + 1
 
 // Each pixel has the color of its band.
-pub fn save_map(glass: Surface, path: Path, wait_for_turn: fn() fails io.Error) {
+pub fn save_map<E>(glass: Surface, path: Path, wait_for_turn: fn() fails E | io.Error) {
   palette = Band.all.map(band => band.color) + [background]
   saving.save(path, Encoder.new(glass.disc().side, palette), wait_for_turn, (y, edit row) => {
     paint_map(glass, y, edit row)

@@ -8,10 +8,10 @@ import ./png { Encoder }
 
 // `paint` is given a row's number, and fills the row with indexes into the palette. Nothing shows
 // at the path until `wait_for_turn` has returned, and nothing ever does if that fails.
-pub inline fn save(
+pub inline fn save<E>(
   path: Path,
   take encoder: Encoder,
-  wait_for_turn: fn() fails io.Error,
+  wait_for_turn: fn() fails E | io.Error,
   paint: pure fn(Int, edit [u8]),
 ) {
   var batch = List<u8>(), has_begun = false
