@@ -169,6 +169,16 @@ test "the fringes are saved even if the map can't be" with scenarios {
   })
 }
 
+test "and so they are if the map's folder is really a file" with scenarios {
+  with_tool(() => {
+    write_file("notes", "")
+    expect run_command("--size 128 --fringes alone.png").exit_code == 0
+    result = run_command("--size 128 --map notes/map.png --fringes fringes.png")
+    expect result.exit_code == 1 and result.stdout == "" and result.stderr.contains("map.png")
+    expect read_file_bytes("fringes.png") == read_file_bytes("alone.png")
+  })
+}
+
 test "one picture can't overwrite the other" with scenarios {
   with_tool(() => {
     result = run_command("--size 128 --map a.png --fringes ./a.png")
