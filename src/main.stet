@@ -93,11 +93,14 @@ fn map_glass<E>(
   text
 }
 
-// The files may not exist yet, and `is_same_file` would then say that they differ.
+// The files may not exist yet, and `is_same_file` would then say that they differ. A name that
+// can't be resolved may be a pipe, and if there's anything wrong with it, its own save says what.
 fn do_names_collide(options: Options) -> Bool {
   map = options.map else return false
   other = options.fringes else return false
-  io.is_within(map.path(), other.path()) and io.is_within(other.path(), map.path())
+  (io.is_within(map.path(), other.path()) and io.is_within(other.path(), map.path())) catch _ {
+    false
+  }
 }
 
 fn main() -> u8 {
