@@ -5,6 +5,8 @@
 - When cuts split the disc, which side is sealed off? The largest patch is kept, and all the others are unknown.
 - How sure does the advice have to be? The spec leaves it open, and no rule can see through all noise. The limits below on firm cells and strays were chosen by trial, and would rather give no advice than wrong advice. Under 512 across, a speck of dust can fill a cell, and make a real hill's top look up to about 120 nm higher than it is (`--seed 1060828 --size 128 --dust 50`). Refusing smaller sizes may be the better rule.
 - Should the printed map show a cell that isn't firm as `?`? Today `?` only means glass that the cuts seal off, so a small or noisy map can show `#` on low glass that the advice leaves out (`--seed 4204 --size 128 --noise 0 --dust 100`).
+- Where should the report go when a picture is sent to `/dev/stdout`? Today it follows the PNG in the same stream. It could go to standard error.
+- Should Ctrl-C clean up? Today a picture that's being saved stays as a hidden `.NAME.….saving~` file, which can be a gigabyte. The old picture is unharmed.
 
 ## Rules that must always hold
 1. Wrapping any height that I'm given returns the angle that was measured there, exactly.
