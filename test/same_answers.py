@@ -1,31 +1,35 @@
 #!/usr/bin/env python3
-# The report and both pictures have to stay byte for byte what the plain program wrote, before it
-# was tuned. Each case is its seed, size, noise and dust, and the start of their joint SHA-256.
-# The advice for seeds 2 and 6 has changed since, when it stopped trusting stray cells.
-import hashlib, os, subprocess
+# The report and both pictures have to stay the same, byte for byte. Each case is its seed, size,
+# noise and dust, and the starts of two SHA-256s. The first is of the advice and both pictures, and
+# the second is of the rest of the report, so a change to that can't hide a change to them.
+import hashlib, os, pathlib, subprocess
 
 CASES = [
-    (1, 128, 0, 0, "136bb5f98b3f639f"),
-    (2, 129, 90, 3, "3c9eb1a4241f9969"),
-    (3, 191, 10000, 0, "32e76ba9d772d279"),
-    (-4, 257, 65535, 40, "92300c5c9a2ea265"),
-    (5, 300, 15, 65535, "518a9b00b41c2a13"),
-    (6, 511, 70, 300, "a5670a9b26735c64"),
-    (7, 1000, 0, 30, "9f21e172a90818b2"),
-    (8, 1023, 55, 12, "06dfe68be971d318"),
-    (9, 1025, 100, 12, "5bc9cf10ec8e40e8"),
-    (10, 1500, 140, 0, "078aa807ccdfecae"),
-    (1, 2260, 15, 12, "cac8bfdb9356784c"),
-    (20, 2260, 40, 30, "e46932caeaf3a751"),
-    (11, 2260, 10000, 12, "c6b84b84732a7958"),
-    (21, 8192, 30, 20, "b63ddf62fb3a1b82"),
+    (1, 128, 0, 0, "d045c6336703c719", "0c5a6d0bf5d4ff28"),
+    (2, 129, 90, 3, "1a69158ba223734b", "eef4ccd532fa545b"),
+    (3, 191, 10000, 0, "8df97db8ce46ee9d", "f78b290d388fbc46"),
+    (-4, 257, 65535, 40, "b7f2652f3f5f7e95", "17d8e646899e625d"),
+    (5, 300, 15, 65535, "d1bc9ebd6b9bdba3", "b9cb62fad3ee1780"),
+    (6, 511, 70, 300, "2a7fff1dfacffd99", "3974b7f6a4a4275c"),
+    (7, 1000, 0, 30, "0e55fd3ea245dc39", "9c4c9849524241a4"),
+    (8, 1023, 55, 12, "98211af598becd83", "13dfb0ad68977ed8"),
+    (9, 1025, 100, 12, "7175badc91967e61", "4ac21bfab9ce7502"),
+    (10, 1500, 140, 0, "c560172b7090548a", "d7e8da38cc1449bb"),
+    (1, 2260, 15, 12, "9bf54c388232dd2f", "3c7d26b8e7dcfdd8"),
+    (20, 2260, 40, 30, "c7224d9e233ef2a3", "ba1249a02a9f90bb"),
+    (11, 2260, 10000, 12, "cdbdfecbfd3210d3", "eab7210b278ba3f9"),
+    (21, 8192, 30, 20, "6c187987c6209d81", "3128cb90285830a1"),
 ]
 
-for seed, size, noise, dust, expected in CASES:
+
+def digest(data):
+    return hashlib.sha256(data).hexdigest()[:16]
+
+
+for seed, size, noise, dust, expected, expected_rest in CASES:
     options = f"--seed {seed} --size {size} --noise {noise} --dust {dust}"
     command = [os.environ["PROGRAM"], *options.split(), "--map", "map.png", "--fringes", "fringes.png"]
-    digest = hashlib.sha256(subprocess.run(command, check=True, capture_output=True).stdout)
-    for name in ["map.png", "fringes.png"]:
-        with open(name, "rb") as file:
-            digest.update(file.read())
-    assert digest.hexdigest()[:16] == expected, f"{options} gave other answers"
+    rest, advice = subprocess.run(command, check=True, capture_output=True).stdout.rsplit(b"\n\n", 1)
+    pictures = b"".join(pathlib.Path(name).read_bytes() for name in ["map.png", "fringes.png"])
+    assert digest(advice + pictures) == expected, f"{options} gave other advice or pictures"
+    assert digest(rest) == expected_rest, f"{options} printed another map or summary"
