@@ -70,6 +70,20 @@ test "through noise, dust and tilt, the map shows the glass that's really there"
   })
 }
 
+test "the printed map doesn't say to polish a turned edge" with scenarios {
+  (seed, options) = each(
+    (1, "--size 512 --noise 90"),
+    (54, "--size 1024 --noise 80"),
+    (4204, "--size 128 --noise 0 --dust 100"),
+  )
+  with_tool(() => {
+    lines = run_command("--seed {seed} {options}").stdout.lines().map(line => line.pad_end(64))
+    for (row, column, height) in true_heights(seed) {
+      if lines[row][column] is '#' | '*' { expect height > 0.0 }
+    }
+  })
+}
+
 test "the first spot to polish is the mirror's highest" with scenarios {
   (row, column, height) = true_heights(1).max_by(cell => cell.2) else panic("there are cells")
   with_tool(() => {
