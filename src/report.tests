@@ -1,8 +1,11 @@
+import math { tau }
 import ./angles { Angles, turn }
 import ./chart { Cell }
 import ./cuts { Cuts }
 import ./disc { Disc, Point }
 import ./fringes { Bench, place }
+import ./joining
+import ./residues
 import ./samples
 
 // A flat map with stray cells along one row, and perhaps a hill.
@@ -120,4 +123,89 @@ test "wherever a piece is a fringe out, each spot to polish is really high" (pie
     (number, some(place_said)) = line.trim().cut_text(" nm high ") else panic("it's a spot")
     expect number.to_float() is some(said) and has_spot(truth, place_said, said)
   }
+}
+
+// The mean of a cell that fits its angles, as NOTES.md puts it, a pixel at a time.
+fn plain_level(glass: Surface, row: Int, column: Int) -> F64? {
+  across = glass.disc().side
+  var area = 0, known = List<F64>(), wrapped = List<F64>()
+  for y in row * across / 32..(row + 1) * across / 32 {
+    for x in column * across / 64..(column + 1) * across / 64 {
+      area += 1
+      angle = glass.unwrapped.measured.get(x, y) else continue
+      wrapped.push(glass.above_plane(F64(angle), F64(x), F64(y)) / 316.4 * tau)
+      if glass.at(x, y) is some(height) { known.push(height) }
+    }
+  }
+
+  if 2 * known.size < area { return none }
+  mean = known.sum() / F64(known.size)
+  mean_angle = wrapped.sum(angle => angle.sin()).atan2(wrapped.sum(angle => angle.cos()))
+  turns = mean / 316.4 - mean_angle / tau
+  if (turns - turns.round()).abs() * 316.4 <= 17.5 { mean } else { none }
+}
+
+// The rows and columns of the largest body, found by spreading out from each cell in turn.
+fn plain_firm_cells(glass: Surface) -> Set<(Int, Int)> {
+  var levels =
+    List.filled_by(32, row => List.filled_by(64, column => plain_level(glass, row, column)))
+  var largest = Set<(Int, Int)>()
+  for at in 0..32 * 64 {
+    first = levels[at / 64][at % 64].take() else continue
+    var body = Set<(Int, Int)>(), waiting: List<(Int, Int, F64)> = [(at / 64, at % 64, first)]
+    while waiting.pop() is some((row, column, here)) {
+      body.add((row, column))
+      for (y, x) in [(row - 1, column), (row + 1, column), (row, column - 1), (row, column + 1)] {
+        if not (0 <= y < 32 and 0 <= x < 64) { continue }
+        there = levels[y][x] else continue
+        if (here - there).abs() <= 316.4 / 4.0 {
+          levels[y][x] = none
+          waiting.push((y, x, there))
+        }
+      }
+    }
+
+    if body.size > largest.size { largest = body }
+  }
+
+  largest
+}
+
+fn expect_just_firm_heights(glass: Surface) {
+  lines = text(0, 0, glass).lines().map(line => line.pad_end(64))
+  firm = plain_firm_cells(glass)
+  for row, line in Chart.new(glass).cells {
+    for column, cell in line {
+      expect lines[row][column..column + 1] == match cell {
+        :off_glass => " "
+        :known(height) if firm.has((row, column)) => Band.of(height).symbol
+        else => "?"
+      }
+    }
+  }
+}
+
+// Up to this size, all of a cell's angles are sampled.
+type FullySampledSide = Int where 128 <= it <= 256
+
+// The noise goes from none to where next to nothing is known.
+type Noise = Int where 0 <= it <= 160
+
+data Light { seed: u16, side: FullySampledSide, noise: Noise, dust: u8 }
+
+fn Light.bench(self) -> Bench { Bench.new(@seed, u16(@noise), @dust) }
+
+fn Light.angles(self) -> Angles { @bench().measure(Disc { side: @side }) }
+
+fn surface_of(measured: Angles) -> Surface {
+  Surface.new(samples.unwrap(measured, joining.place_cuts(measured.disc, residues.find(measured))))
+}
+
+test "in any light, the printed map has heights for just the firm cells" (light: Light) {
+  expect_just_firm_heights(surface_of(light.angles()))
+}
+
+test "and so it does wherever a piece is a fringe out" (piece: Piece) {
+  (measured, cuts) = piece.plant_in(Bench.new(piece.seed, 0, 0).measure(Disc { side }))
+  expect_just_firm_heights(Surface.new(samples.unwrap(measured, cuts)))
 }
