@@ -7,11 +7,12 @@ import ./trust { Trust }
 
 pub fn text(residue_count: Int, cut_length: Int, glass: Surface) -> Text {
   map = Chart.new(glass)
+  trust = Trust.new(glass, map)
   [
-    map.drawing(),
+    trust.firm.drawing(),
     legend(),
     summary(residue_count, cut_length, glass),
-    verdict(map, Trust.new(glass, map), glass.disc().side),
+    verdict(map, trust, glass.disc().side),
   ].join("\n")
 }
 
@@ -39,6 +40,8 @@ const pixels_across_per_stray = 8
 // cells are a hundredth of the mirror, and can move the plane by about 16 nm.
 const max_adrift = 16
 
+// Unknown cells, high cells and strays are counted in `map`, which still has the cells that are in
+// doubt. Only the spots come from the firm ones.
 fn verdict(map: Chart, trust: Trust, side: Int) -> Text {
   // The plane that fits a small part of the mirror says little about the whole of it.
   known_cells = map.cells.sum(row => row.count(cell => cell is :known(_)))

@@ -1,4 +1,4 @@
-// Which cells of the printed map the advice can rely on.
+// Which cells the printed map and the advice can rely on.
 //
 // Heights whose routes all agree can still be whole fringes out, where the only way in is through
 // noise. Wrapping takes that error away, so the angles show if part of a cell is out. If all of it

@@ -6,14 +6,14 @@ import hashlib, os, pathlib, subprocess
 
 CASES = [
     (1, 128, 0, 0, "d045c6336703c719", "0c5a6d0bf5d4ff28"),
-    (2, 129, 90, 3, "1a69158ba223734b", "eef4ccd532fa545b"),
-    (3, 191, 10000, 0, "8df97db8ce46ee9d", "f78b290d388fbc46"),
+    (2, 129, 90, 3, "1a69158ba223734b", "ca184e49c2a920c3"),
+    (3, 191, 10000, 0, "8df97db8ce46ee9d", "c59582034e61fb04"),
     (-4, 257, 65535, 40, "b7f2652f3f5f7e95", "17d8e646899e625d"),
     (5, 300, 15, 65535, "d1bc9ebd6b9bdba3", "b9cb62fad3ee1780"),
-    (6, 511, 70, 300, "2a7fff1dfacffd99", "3974b7f6a4a4275c"),
+    (6, 511, 70, 300, "2a7fff1dfacffd99", "52be357b168f14f0"),
     (7, 1000, 0, 30, "0e55fd3ea245dc39", "9c4c9849524241a4"),
-    (8, 1023, 55, 12, "98211af598becd83", "13dfb0ad68977ed8"),
-    (9, 1025, 100, 12, "7175badc91967e61", "4ac21bfab9ce7502"),
+    (8, 1023, 55, 12, "98211af598becd83", "e0b98e61d996854a"),
+    (9, 1025, 100, 12, "7175badc91967e61", "c8d4980102508fd4"),
     (10, 1500, 140, 0, "c560172b7090548a", "d7e8da38cc1449bb"),
     (1, 2260, 15, 12, "9bf54c388232dd2f", "3c7d26b8e7dcfdd8"),
     (20, 2260, 40, 30, "c7224d9e233ef2a3", "ba1249a02a9f90bb"),
