@@ -156,6 +156,13 @@ test "fringes that are only noise give no advice" with scenarios {
   })
 }
 
+test "fringes that are only noise give no tilt" with scenarios {
+  with_tool(() => {
+    lines = run_command("--size 128 --noise 10000").stdout.lines()
+    expect lines.filter(line => line.starts_with("Tilt")) == ["Tilt      unknown"]
+  })
+}
+
 test "a picture that can't be saved is an error" with scenarios {
   with_tool(() => {
     expect run_command("--size 128 --map map.png").exit_code == 0
