@@ -193,9 +193,9 @@ type Noise = Int where 0 <= it <= 160
 
 data Light { seed: u16, side: FullySampledSide, noise: Noise, dust: u8 }
 
-fn Light.bench(self) -> Bench { Bench.new(@seed, u16(@noise), @dust) }
-
-fn Light.angles(self) -> Angles { @bench().measure(Disc { side: @side }) }
+fn Light.angles(self) -> Angles {
+  Bench.new(@seed, u16(@noise), @dust).measure(Disc { side: @side })
+}
 
 fn surface_of(measured: Angles) -> Surface {
   Surface.new(samples.unwrap(measured, joining.place_cuts(measured.disc, residues.find(measured))))
@@ -208,4 +208,48 @@ test "in any light, the printed map has heights for just the firm cells" (light:
 test "and so it does wherever a piece is a fringe out" (piece: Piece) {
   (measured, cuts) = piece.plant_in(Bench.new(piece.seed, 0, 0).measure(Disc { side }))
   expect_just_firm_heights(Surface.new(samples.unwrap(measured, cuts)))
+}
+
+// What a line of the summary says after its name.
+fn entry(printed: Str, name: Str) -> Text {
+  [value] = printed.lines().filter_map(line => line.strip_prefix(name.pad_end(10)))
+    else panic("just one line has that name")
+  value
+}
+
+fn pixels(printed: Str, name: Str) -> Int {
+  entry(printed, name).trim_suffix(" pixels").replace(",", "").to_int() else panic("it's a count")
+}
+
+test "there's a tilt just if half is known, and any advice has a true one" (light: Light) {
+  printed = text(0, 0, surface_of(light.angles()))
+  tilt = entry(printed, "Tilt")
+  if 2 * pixels(printed, "Unknown") > pixels(printed, "Glass") {
+    expect tilt == "unknown"
+    return
+  }
+
+  said = tilt.strip_suffix(" fringes removed")?.to_float() else panic("it's a tilt")
+  if not printed.contains("Don't polish") {
+    clean = Light { ..light, noise: 0, dust: 0 }.angles()
+    expect said.is_near(surface_of(clean).tilt_in_fringes(), 0.5)
+  }
+}
+
+test "the tilt is still given if exactly half of the glass is unknown" {
+  measured = samples.picture(side, (x, _) => x * turn / 16)
+  var cuts = Cuts.new(measured.disc)
+  cuts.draw(Point { x: 0, y: 64 }, Point { x: side, y: 64 })
+  expect text(0, 0, Surface.new(samples.unwrap(measured, cuts)))
+    .contains("Unknown   6,446 pixels\nTilt      8.0 fringes removed\n")
+
+  // One more pixel is sealed off in each half.
+  for top in [30, 90] {
+    corners = [(60, top), (61, top), (61, top + 1), (60, top + 1)].map(((x, y)) => Point { x, y })
+    for i in 0..4 { cuts.draw(corners[i], corners[(i + 1) % 4]) }
+  }
+
+  printed = text(0, 0, Surface.new(samples.unwrap(measured, cuts)))
+  expect pixels(printed, "Glass") == 12_892 and pixels(printed, "Unknown") == 6447
+  expect entry(printed, "Tilt") == "unknown"
 }
