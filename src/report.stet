@@ -22,12 +22,21 @@ fn legend() -> Text {
 
 fn summary(residue_count: Int, cut_length: Int, glass: Surface) -> Text {
   area = glass.disc().area()
+  sealed = area - glass.known_area
+
+  // The slope of a small part of the mirror isn't the tilt of its stand.
+  tilt = if 2 * sealed > area {
+    "unknown"
+  } else {
+    "{glass.tilt_in_fringes().to_fixed(1)} fringes removed"
+  }
+
   """
     Glass     {area.with_commas()} pixels
     Residues  {residue_count.with_commas()}
     Cuts      {cut_length.with_commas()} steps
-    Unknown   {(area - glass.known_area).with_commas()} pixels
-    Tilt      {glass.tilt_in_fringes().to_fixed(1)} fringes removed
+    Unknown   {sealed.with_commas()} pixels
+    Tilt      {tilt}
 
     """
 }
