@@ -29,3 +29,9 @@ status=0
 "$PROGRAM" --size 128 --map early --fringes new.png > /dev/null 2> errors || status=$?
 test $status = 2
 grep -q "the same file" errors
+
+# A picture on standard output has nothing after it, and the report goes to standard error.
+"$PROGRAM" --size 128 --map small.png > report
+"$PROGRAM" --size 128 --map /dev/stdout 2> errors | cat > piped.png
+cmp small.png piped.png
+cmp report errors
