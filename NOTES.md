@@ -5,7 +5,7 @@
 - When cuts split the disc, which side is sealed off? The largest patch is kept, and all the others are unknown.
 - How sure does the advice have to be? The spec leaves it open, and no rule can see through all noise. The limits below on firm cells and strays were chosen by trial, and would rather give no advice than wrong advice. Under 512 across, a speck of dust can fill a cell, and make a real hill's top look up to about 120 nm higher than it is (`--seed 1060828 --size 128 --dust 50`). Refusing smaller sizes may be the better rule.
 - Should a firm cell show its height even if more than a twentieth of its glass is sealed off? The owner asked that the map never hide a firm cell, but also that every other character stay as it was. Such a cell is `?`, as rule 4 and the owner's examples have it.
-- Where should the report go when a picture is sent to `/dev/stdout`? Today it follows the PNG in the same stream. It could go to standard error.
+- Should a picture be refused if it would share a stream with the report? The owner's rule on where the report goes still puts it after the PNG in two cases: when standard output has another name, such as `/proc/self/fd/1` or a link, and when one picture goes to `/dev/stdout` and the other to `/dev/stderr`.
 - Should Ctrl-C clean up? Today a picture that's being saved stays as a hidden `.NAME.….saving~` file, which can be a gigabyte. The old picture is unharmed.
 
 ## Rules that must always hold
@@ -16,6 +16,7 @@
 5. I'm told to polish where the glass is really high, however the mirror was tilted on its stand.
 6. Four million pixels with thousands of residues take seconds, and only a few image-sized buffers.
 7. The printed map never shows a height for a cell that isn't firm. It never hides one that is, unless more than a twentieth of its glass is sealed off.
+8. A picture that I pipe is exactly the picture that I'd have saved. The open question above has the two exceptions.
 
 ## Other rules
 - A step of exactly half a turn counts as a fall when it's taken rightward or downward, and as a rise the other way.
@@ -30,3 +31,4 @@
 - A mirror has to be at least 128 pixels across, so that its fringes are never too fine for the pixels.
 - `--map` and `--fringes` can't name the same file. If that only shows once the file exists, as with a link to it, the fringes are saved and the map is refused. Each replaces a file that's already there.
 - If the fringes can't be saved, the map isn't either. If only the map can't be, the fringes still are.
+- If the report goes to standard error and can't be written there, the exit code is 1, as it is for standard output.

@@ -5,6 +5,7 @@ import cli
 import io
 import queue
 import tasks
+import unix { Stderr }
 import ./angles { Angles }
 import ./cuts { Cuts }
 import ./disc { Disc, max_side }
@@ -42,7 +43,7 @@ fn run(options: Options) {
   cuts = joining.place_cuts(measured.disc, found)
   map = options.map?.path()
   path = options.fringes?.path()
-    else return io.write_stdout(map_glass(measured, found, cuts, map, () => {}))
+    else return print_report(options, map_glass(measured, found, cuts, map, () => {}))
 
   // The glass is mapped while the disk takes the fringes, but the map only appears after they have.
   // Its failure is held back until then, so that it doesn't cancel them.
@@ -64,7 +65,7 @@ fn run(options: Options) {
   )
 
   match take outcome {
-    :mapped(text) => io.write_stdout(text)
+    :mapped(text) => print_report(options, text)
     :failed(e) => fail e
   }
 }
@@ -91,6 +92,16 @@ fn map_glass<E>(
   }
 
   text
+}
+
+// A picture that's sent to standard output has it to itself.
+fn print_report(options: Options, text: Str) {
+  if not (is_stdout(options.map) or is_stdout(options.fringes)) { return io.write_stdout(text) }
+  if Stderr.write(text) is :failed(reason) { fail io.Error { path: "standard error", reason } }
+}
+
+fn is_stdout(picture: cli.File?) -> Bool {
+  picture is some(file) and file.text() is "/dev/stdout" | "/dev/fd/1"
 }
 
 // The files may not exist yet, and `is_same_file` would then say that they differ. A name that
