@@ -25,6 +25,13 @@ pub fn Disc.has(self, x: Int, y: Int) -> Bool {
   across * across + down * down <= @side * @side
 }
 
+// The square of twice a pixel's distance from the center, so it's the side's square at the rim.
+pub inline fn Disc.bowl_at(self, x: Int, y: Int) -> Int {
+  across = 2 * x + 1 - @side
+  down = 2 * y + 1 - @side
+  across * across + down * down
+}
+
 // The pixels of a row that are on the glass.
 pub fn Disc.row(self, y: Int) -> Span {
   require 0 <= y < @side

@@ -24,7 +24,7 @@ pub spec fn Ramp.starts_at(self, glass: Surface, from: Point, height: Int) -> Bo
   glass.is_modest(height)
     and 0 <= from.x <= max_side
     and 0 <= from.y <= max_side
-    and identical(@first, glass.above_plane(F64(height), F64(from.x), F64(from.y)) / tolerance)
+    and identical(@first, glass.above_fit(F64(height), F64(from.x), F64(from.y)) / tolerance)
     and identical(@slope, -glass.tilt_across() / tolerance)
 }
 
@@ -33,7 +33,7 @@ pub inline fn Ramp.new(glass: Surface, from: Point, height: Int, size: Int) -> R
   proved require 0 <= from.x <= max_side, 0 <= from.y <= max_side
   claim result.starts_at(glass, from, height) and result.size == size
 
-  first = glass.above_plane(F64(height), F64(from.x), F64(from.y)) / tolerance
+  first = glass.above_fit(F64(height), F64(from.x), F64(from.y)) / tolerance
   Ramp { first, slope: -glass.tilt_across() / tolerance, size }
 }
 
@@ -171,7 +171,7 @@ pub proof fn floor_gives_band(
   require ramp.starts_at(glass, from, height), 0 <= offset <= max_side
   require 0 <= floor <= 6, ramp.has_floor(offset, rise, floor)
 
-  spec exact = glass.above_plane(F64(height + rise), F64(from.x + offset), F64(from.y))
+  spec exact = glass.above_fit(F64(height + rise), F64(from.x + offset), F64(from.y))
   claim bands_by_floor[floor] == Int(Band.of(exact))
 
   prove (exact / tolerance - ramp.level_at(offset, rise)).abs() <= 1e-7

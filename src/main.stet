@@ -25,6 +25,7 @@ data Options {
   size: PictureSide = 2048,  // pixels across the mirror
   noise: u16 = 15,           // the camera's noise, as a percentage of the fringes' strength
   dust: u16 = 12,            // how many specks of dust hide the fringes
+  refocus: Bool,             // remove focus error, as well as tilt
   map: cli.File?,            // save the full-size map here, as a PNG
   fringes: cli.File?,        // save the fringes here, as a PNG with the cuts in red
 }
@@ -42,14 +43,16 @@ fn run(options: Options) {
   found = residues.find(measured)
   cuts = joining.place_cuts(measured.disc, found)
   map = options.map?.path()
-  path = options.fringes?.path()
-    else return print_report(options, map_glass(measured, found, cuts, map, () => {}))
+  path = options.fringes?.path() else return print_report(
+    options,
+    map_glass(measured, found, cuts, options.refocus, map, () => {}),
+  )
 
   // The glass is mapped while the disk takes the fringes, but the map only appears after they have.
   // Its failure is held back until then, so that it doesn't cancel them.
   (outcome, _) = queue.Queue<Bool>.new(1).with_handle(
     saved => tasks.all(
-      () => Outcome.mapped(map_glass(measured, found, cuts, map, () => {
+      () => Outcome.mapped(map_glass(measured, found, cuts, options.refocus, map, () => {
         if not queue.wait_for_item(saved) { fail io.error(path, :canceled) }
 
         // Only now can the disk say whether a link, or a name in another case, leads to them.
@@ -81,10 +84,11 @@ fn map_glass<E>(
   measured: Angles,
   found: Residues,
   cuts: Cuts,
+  refocus: Bool,
   map: Path?,
   wait_for_turn: fn() fails E | io.Error,
 ) -> Text {
-  glass = Surface.new(heights.unwrap(measured, found, cuts))
+  glass = Surface.new(heights.unwrap(measured, found, cuts), refocus)
   text = report.text(found.all.size, cuts.length(), glass)
   if map is some(path) {
     if measured.disc.side >= large_side { wait_for_turn() }

@@ -163,6 +163,16 @@ test "fringes that are only noise give no tilt" with scenarios {
   })
 }
 
+test "the focus follows the tilt, and is unknown when that is" with scenarios {
+  with_tool(() => {
+    expect not run_command("--size 128").stdout.contains("Focus")
+    expect run_command("--size 128 --refocus").stdout
+      .contains(" fringes removed\nFocus     0.2 fringes removed\n\n")
+    expect run_command("--size 128 --noise 10000 --refocus").stdout
+      .contains("Tilt      unknown\nFocus     unknown\n\n")
+  })
+}
+
 test "a picture that can't be saved is an error" with scenarios {
   with_tool(() => {
     expect run_command("--size 128 --map map.png").exit_code == 0

@@ -120,7 +120,7 @@ spec fn band_along(glass: Surface, from: Point, height: Int, angles: [Angle], i:
   require 0 <= i < angles.size
 
   rise = rise_at(angles, i)
-  index_of(Band.of(glass.above_plane(F64(height + rise), F64(from.x + i), F64(from.y))))
+  index_of(Band.of(glass.above_fit(F64(height + rise), F64(from.x + i), F64(from.y))))
 }
 
 // Paints known glass, given where its first pixel is and how high, and returns the rise to its
@@ -233,7 +233,7 @@ fn paint_exactly(
 }
 
 inline fn exact_band(glass: Surface, from: Point, height: Int, offset: Int) -> u8 {
-  index_of(Band.of(glass.above_plane(F64(height), F64(from.x + offset), F64(from.y))))
+  index_of(Band.of(glass.above_fit(F64(height), F64(from.x + offset), F64(from.y))))
 }
 
 inline fn index_of(band: Band) -> u8 { u8(Int(band)) }

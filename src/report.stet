@@ -24,21 +24,22 @@ fn summary(residue_count: Int, cut_length: Int, glass: Surface) -> Text {
   area = glass.disc().area()
   sealed = area - glass.known_area
 
-  // The slope of a small part of the mirror isn't the tilt of its stand.
-  tilt = if 2 * sealed > area {
-    "unknown"
-  } else {
-    "{glass.tilt_in_fringes().to_fixed(1)} fringes removed"
-  }
-
-  """
+  // The shape of a small part of the mirror doesn't show how it stands.
+  is_known = 2 * sealed <= area
+  var lines = """
     Glass     {area.with_commas()} pixels
     Residues  {residue_count.with_commas()}
     Cuts      {cut_length.with_commas()} steps
     Unknown   {sealed.with_commas()} pixels
-    Tilt      {tilt}
+    Tilt      {removed(glass.tilt_in_fringes(), is_known)}
 
     """
+  if glass.focus_in_fringes() is some(focus) { lines.add("Focus     {removed(focus, is_known)}\n") }
+  lines
+}
+
+fn removed(fringes: F64, is_known: Bool) -> Text {
+  if is_known { "{fringes.to_fixed(1)} fringes removed" } else { "unknown" }
 }
 
 // A map that has many stray cells may have a whole false hill too. That takes more of them in a

@@ -133,7 +133,7 @@ fn plain_level(glass: Surface, row: Int, column: Int) -> F64? {
     for x in column * across / 64..(column + 1) * across / 64 {
       area += 1
       angle = glass.unwrapped.measured.get(x, y) else continue
-      wrapped.push(glass.above_plane(F64(angle), F64(x), F64(y)) / 316.4 * tau)
+      wrapped.push(glass.above_fit(F64(angle), F64(x), F64(y)) / 316.4 * tau)
       if glass.at(x, y) is some(height) { known.push(height) }
     }
   }
@@ -197,12 +197,19 @@ fn Light.angles(self) -> Angles {
   Bench.new(@seed, u16(@noise), @dust).measure(Disc { side: @side })
 }
 
-fn surface_of(measured: Angles) -> Surface {
-  Surface.new(samples.unwrap(measured, joining.place_cuts(measured.disc, residues.find(measured))))
+fn surface_of(measured: Angles, refocus: Bool = false) -> Surface {
+  Surface.new(
+    samples.unwrap(measured, joining.place_cuts(measured.disc, residues.find(measured))),
+    refocus,
+  )
 }
 
 test "in any light, the printed map has heights for just the firm cells" (light: Light) {
   expect_just_firm_heights(surface_of(light.angles()))
+}
+
+test "and so it does once it's refocused" (light: Light) {
+  expect_just_firm_heights(surface_of(light.angles(), refocus: true))
 }
 
 test "and so it does wherever a piece is a fringe out" (piece: Piece) {

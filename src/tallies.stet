@@ -24,6 +24,7 @@ pub data Tally {
   x: Int = 0,
   y: Int = 0,
   h: i128 = 0,
+  bowl: Int = 0,  // the total of `Disc.bowl_at`, which is only added up to refocus
 }
 
 // Whether a tally has the totals of just this cell's pixels.

@@ -65,7 +65,7 @@ fn fitting_mean(glass: Surface, column: Int, row: Int) -> F64? {
   each_sample(side, row, rows, samples_down, y => {
     each_sample(side, column, columns, samples_across, x => {
       angle = glass.unwrapped.measured.get(x, y) else return
-      fringes = (glass.above_plane(F64(angle), F64(x), F64(y)) - mean) / nanometers_per_fringe
+      fringes = (glass.above_fit(F64(angle), F64(x), F64(y)) - mean) / nanometers_per_fringe
       sine += (tau * fringes).sin()
       cosine += (tau * fringes).cos()
     })

@@ -1,0 +1,78 @@
+// A mirror that stands out of focus seems to have a bowl added to it. This finds how deep that is.
+import big { Integer }
+import parallel
+import ./angles { add_up }
+import ./heights { Heights }
+import ./tallies { Sums, Tally, columns, rows }
+
+// Sums over the known pixels, where h is the height and q is `Disc.bowl_at`.
+pub data BowlSums { q: i128 = 0, xq: i128 = 0, yq: i128 = 0, qq: i128 = 0, qh: i128 = 0 }
+
+fn BowlSums.add(edit self, other: BowlSums) {
+  @q += other.q
+  @xq += other.xq
+  @yq += other.yq
+  @qq += other.qq
+  @qh += other.qh
+}
+
+// The best fit has the bowl times `depth`.
+pub data Focus { depth: F64, sums: BowlSums }
+
+// This also gives each cell of the grid its total of the bowl.
+pub fn Focus.fit(unwrapped: Heights, sums: Sums, edit grid: [List<Tally>]) -> Focus {
+  parts = parallel.filled_by(rows, row => add_grid_row(unwrapped, row))
+  var bowl = BowlSums {}
+  for row, edit cells in grid {
+    bowl.add(parts[row].0)
+    for column, edit cell in cells { cell.bowl = parts[row].1[column] }
+  }
+
+  Focus { depth: best_depth(sums, bowl), sums: bowl }
+}
+
+fn add_grid_row(unwrapped: Heights, row: Int) -> (BowlSums, List<Int>) {
+  disc = unwrapped.disc()
+  side = disc.side
+  var sums = BowlSums {}, by_column = List.filled(side, 0), rises = List.filled(side, i32(0))
+  for y in row * side / rows..(row + 1) * side / rows {
+    glass = unwrapped.measured.span(y)
+    add_up(unwrapped.measured.row(y), edit rises[glass.start..glass.end])
+    for stretch in unwrapped.known.row(y) {
+      lift = unwrapped.lift(stretch, y)
+      for x in Int(stretch.start)..Int(stretch.end) {
+        q = disc.bowl_at(x, y)
+        by_column[x] += q
+        sums.add(BowlSums { q, xq: x * q, yq: y * q, qq: q * q, qh: i128(q) * (lift + rises[x]) })
+      }
+    }
+  }
+
+  cells =
+    List.filled_by(columns, at => by_column[at * side / columns..(at + 1) * side / columns].sum())
+  (sums, cells)
+}
+
+// Solves the least-squares equations for the last of a + bx + cy + dq. It uses whole numbers, since
+// rounding would hide whether the pixels settle that. Those that lie on one circle don't.
+fn best_depth(sums: Sums, bowl: BowlSums) -> F64 {
+  var equations = [
+    [sums.count, sums.x, sums.y, bowl.q, sums.h],
+    [sums.x, sums.xx, sums.xy, bowl.xq, sums.xh],
+    [sums.y, sums.xy, sums.yy, bowl.yq, sums.yh],
+    [bowl.q, bowl.xq, bowl.yq, bowl.qq, bowl.qh],
+  ].map(equation => equation.map(term => Integer.from_i128(term)))
+
+  for at in 0..3 {
+    pivot = equations[at]
+
+    // A patch that lies in one row or one column has no equation for the other slope.
+    if pivot[at].is_zero() { continue }
+    for edit equation in equations[at + 1..] {
+      equation = List.filled_by(5, i => equation[i].mul(pivot[at]).sub(equation[at].mul(pivot[i])))
+    }
+  }
+
+  if equations[3][3].is_zero() { return 0.0 }
+  equations[3][4].divide_to_float(equations[3][3]) else panic("the depth is finite")
+}
