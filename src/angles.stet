@@ -1,5 +1,6 @@
 // The measured phase: one sixteen-bit angle for each pixel.
 import parallel
+import ./dead { Dead }
 import ./disc { Disc, Span }
 
 // A whole turn, which is one fringe. Heights are in the same units, but they don't wrap.
@@ -133,12 +134,48 @@ inline fn add_earlier(sums: [i32; 16], distance: Int) -> [i32; 16] {
 }
 
 // Only the glass is stored, row after row. Row y runs from `row_starts[y]` to `row_starts[y + 1]`.
-pub type Angles { pub readonly disc: Disc, row_starts: List<Int>, pixels: List<Angle> }
+pub type Angles {
+  pub readonly disc: Disc,
+  pub readonly dead: Dead,
+  row_starts: List<Int>,
+  pixels: List<Angle>,
+}
   // Each pixel of glass has one entry, and there are no others.
   claim @row_starts.size == @disc.side + 1
   claim @row_starts[0] == 0 and @row_starts[@disc.side] == @pixels.size
   claim every start in @row_starts { 0 <= start <= @pixels.size }
   claim every y in 0..@disc.side { @row_starts[y + 1] - @row_starts[y] == @disc.row(y).size() }
+
+// A dead pixel has no angle. This is stored in its place, so that a row's steps can still be added
+// up straight through it, as they are through a cut.
+const stand_in: Angle = 0
+
+// `pixels` has the glass of all the rows, end to end. What it has for a dead pixel is thrown away.
+pub fn Angles.new(disc: Disc, take pixels: List<Angle>, take dead: Dead) -> Angles {
+  row_starts = find_row_starts(disc)
+  if pixels.size != row_starts[disc.side] { panic("there's an angle for each pixel of glass") }
+  for y in 0..disc.side {
+    origin = row_starts[y] - disc.row(y).start
+    dead.each_in_row(y, x => { pixels[origin + x] = stand_in })
+  }
+
+  Angles { disc, dead, row_starts, pixels }
+}
+
+fn find_row_starts(disc: Disc) -> List<Int> {
+  claim result.size == disc.side + 1 and result[0] == 0
+  claim every start in result { 0 <= start <= result[disc.side] }
+  claim every y in 0..disc.side { result[y + 1] - result[y] == disc.row(y).size() }
+
+  var row_starts: List<Int> = [0]
+  for y in 0..disc.side {
+    invariant every start in row_starts { 0 <= start <= row_starts[y] }
+
+    row_starts.push(row_starts[y] + disc.row(y).size())
+  }
+
+  row_starts
+}
 
 // Calls `fill` on all cores, once for each band of rows. It's given the band's first row, and the
 // glass of all its rows, end to end.
@@ -147,13 +184,7 @@ pub inline fn Angles.by_bands(
   band_height: Int,
   fill: pure fn(Int, edit [Angle]),
 ) -> Angles {
-  var row_starts: List<Int> = [0]
-  for y in 0..disc.side {
-    invariant every start in row_starts { 0 <= start <= row_starts[y] }
-
-    row_starts.push(row_starts[y] + disc.row(y).size())
-  }
-
+  row_starts = find_row_starts(disc)
   band_starts = List.filled_by(disc.side.ceil_div(band_height) + 1, band => {
     row_starts[min(band * band_height, disc.side)]
   })
@@ -165,7 +196,7 @@ pub inline fn Angles.by_bands(
     fill(band * band_height, edit glass)
   })
 
-  Angles { disc, row_starts, pixels }
+  Angles { disc, dead: Dead {}, row_starts, pixels }
 }
 
 // The same as `disc.row(y)`, but with no square root to take.
@@ -185,8 +216,15 @@ pub inline fn Angles.row(self, y: Int) -> [Angle] {
   @pixels[@row_starts[y]..@row_starts[y + 1]]
 }
 
-// The angle at a pixel, or none if it isn't on the glass.
+// The angle at a pixel, or none if it's dead or isn't on the glass.
 pub fn Angles.get(self, x: Int, y: Int) -> Angle? {
+  claim (result is not none) == (@disc.has(x, y) and not @dead.has(x, y))
+  claim if result is some(angle) { angle == @row(y)[x - @span(y).start] }
+
+  if @dead.has(x, y) { none } else { @stored(x, y) }
+}
+
+fn Angles.stored(self, x: Int, y: Int) -> Angle? {
   claim (result is not none) == @disc.has(x, y)
   claim if result is some(angle) { angle == @row(y)[x - @span(y).start] }
 
@@ -196,8 +234,9 @@ pub fn Angles.get(self, x: Int, y: Int) -> Angle? {
   row.get(try x.checked_sub(margin))
 }
 
+// For a dead pixel, this is the stand-in.
 pub fn Angles.at(self, x: Int, y: Int) -> Angle {
-  @get(x, y) else panic("the pixel is on the glass")
+  @stored(x, y) else panic("the pixel is on the glass")
 }
 
 // The columns that have glass both in a row and in the one above it.

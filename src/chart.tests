@@ -52,7 +52,7 @@ fn plain_cell(glass: Surface, column: Int, row: Int) -> Cell {
 test "each cell is the plain version's" (wide: WideSample) {
   measured = wide.angles()
   glass = Surface.new(
-    samples.unwrap(measured, joining.place_cuts(measured.disc, residues.find(measured))),
+    samples.unwrap(measured, joining.place_cuts(measured, residues.find(measured))),
     refocus: each(false, true),
   )
   for row, line in Chart.new(glass).cells {

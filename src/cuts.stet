@@ -1,4 +1,8 @@
 // The steps that a route may not take. A cut runs between pixels, so it uses up no glass itself.
+//
+// A step between a live pixel and a dead one is a wall. It's stored as a cut, since it stops a
+// route in the same way, but it's never counted or shown.
+import ./dead { Dead }
 import ./disc { Disc, Point }
 
 pub const word_width = 32
@@ -79,9 +83,69 @@ pub fn Cuts.word_at(self, x: Int, y: Int) -> Word {
 
 fn bit_for(x: Int) -> u32 { u32(1) << (x % word_width) }
 
-// How many steps are cut.
-pub simd fn Cuts.length(self) -> Int {
-  @rows.sum(row => row.sum(word => word.left.count_ones() + word.top.count_ones()))
+// Just the cuts that are between two live pixels, for a word of row y.
+pub inline fn Word.between_live(self, dead: Dead, y: Int) -> Word {
+  at = Int(@start) / word_width
+  Word {
+    start: @start,
+    left: @left & ~(dead.word(at, y) | dead.left_word(at, y)),
+    top: @top & ~(dead.word(at, y) | dead.word(at, y - 1)),
+  }
+}
+
+// How many steps between two live pixels are cut.
+pub simd fn Cuts.length(self, dead: Dead = Dead {}) -> Int {
+  var length = 0
+  for y, row in @rows {
+    for word in row {
+      live = word.between_live(dead, y)
+      length += live.left.count_ones() + live.top.count_ones()
+    }
+  }
+
+  length
+}
+
+// Whether every step between a live pixel and a dead one is barred.
+pub spec fn Cuts.has_walls(self, dead: Dead) -> Bool {
+  opaque
+
+  every y in 0..@disc.side {
+    every x in 0..@disc.side {
+      (dead.has(x, y) == dead.has(x - 1, y) or @is_left_of(x, y))
+        and (dead.has(x, y) == dead.has(x, y - 1) or @is_above(x, y))
+    }
+  }
+}
+
+pub fn Cuts.add_walls(edit self, dead: Dead) {
+  claim @disc == old @disc and @has_walls(dead)
+
+  // No other step changes.
+  claim every y in 0..@disc.side {
+    every x in 0..@disc.side {
+      @is_left_of(x, y) == ((old self).is_left_of(x, y) or dead.has(x, y) != dead.has(x - 1, y))
+        and @is_above(x, y) == ((old self).is_above(x, y) or dead.has(x, y) != dead.has(x, y - 1))
+    }
+  }
+
+  for y in 0..@disc.side {
+    if dead.word_count(y - 1) > 0 or dead.word_count(y) > 0 { @rows[y] = @walled_row(dead, y) }
+  }
+}
+
+fn Cuts.walled_row(self, dead: Dead, y: Int) -> List<Word> {
+  require 0 <= y < @disc.side
+
+  var words = List<Word>()
+  for at in 0..@disc.side.ceil_div(word_width) {
+    var word = @word_at(at * word_width, y)
+    word.left |= dead.word(at, y) ^ dead.left_word(at, y)
+    word.top |= dead.word(at, y) ^ dead.word(at, y - 1)
+    if word.left != 0 or word.top != 0 { words.push(word) }
+  }
+
+  words
 }
 
 pub fn Cuts.draw(edit self, from: Point, to: Point) {

@@ -3,19 +3,20 @@
 // The steps along each row are added up from its first pixel, straight through any cuts. That's
 // right within a run, but may be some whole turns out, so the flood only has to find each run's
 // turns. It needs no pixels for that: two rows' sums stay the same number of turns apart until a
-// residue.
+// residue, or the shore of a dead patch.
 part proofs/flood
 
 import masks
 import ./angles { Angles, rise_to, step }
 import ./cuts { Cuts, Word, word_width }
 import ./disc { Point }
-import ./residues { Residues }
+import ./residues { Residue, Residues }
 import ./routes { are_joined, is_open }
 import ./runs {
   are_firsts, count_bits, first_run, firsts_grow, is_start, low_bits, no_words, run_at,
   run_is_in_row, run_starts, starts_before, starts_grow, within, word_marks_starts,
 }
+import ./shores
 
 // Each run has so many turns more than an earlier one of its patch. A count changes by at most one
 // at each pixel of a route, so it fits. The first run of a patch is its root, and its own parent.
@@ -86,7 +87,9 @@ inline fn link_rows(
   var upper_words = Words { rest: cuts.row(y - 1) }, lower_words = Words { rest: cuts.row(y) }
   var upper_run = firsts[y - 1], lower_run = firsts[y]
   var turns = turns_between(measured, shared.start, y)
-  var ahead = found.all[found.in_row(y).start..found.in_row(y).end]
+  var ahead = Corners { rest: found.all[found.in_row(y).start..found.in_row(y).end] }
+  shore = shores.in_row(measured, y)
+  var shore_ahead = Corners { rest: shore }
 
   // A word in which neither row has a cut can be skipped, unless the rows first meet there, or a
   // cut has just ended.
@@ -149,10 +152,7 @@ inline fn link_rows(
 
       bit = masks.first_set_bit(entries)
       entries = masks.clear_first_set_bit(entries)
-      while ahead.size > 0 and ahead[0].x <= start + bit {
-        turns += ahead[0].charge
-        ahead = ahead[1..]
-      }
+      turns += ahead.pass(start + bit) + shore_ahead.pass(start + bit)
 
       prove from <= bit < word_width and can_enter(cuts, start + bit, y)
       prove every x in start + from..start + bit { not is_entry(cuts, x, y) } by {
@@ -183,6 +183,20 @@ inline fn link_rows(
 
     spec done = start + word_width
   }
+}
+
+// What's left of a row's residues, or of its shores.
+type Corners { rest: [Residue] }
+
+// Drops the corners as far as column x, and returns their total charge.
+inline fn Corners.pass(edit self, x: Int) -> Int {
+  var total = 0
+  while @rest.size > 0 and @rest[0].x <= x {
+    total += @rest[0].charge
+    @rest = @rest[1..]
+  }
+
+  total
 }
 
 // The open columns where a run starts in either row, or that follow one that isn't open.

@@ -13,8 +13,8 @@ pub type Heights { pub readonly measured: read Angles, pub readonly known: Patch
 
 pub inline fn Heights.disc(self) -> Disc { @measured.disc }
 
-// The height at a pixel, or none if it's sealed off or isn't on the glass. This is slow, so for a
-// whole row, add each stretch's `lift` to what `angles.add_up` gives.
+// The height at a pixel, or none if it's dead, sealed off or not on the glass. This is slow, so for
+// a whole row, add each stretch's `lift` to what `angles.add_up` gives.
 pub fn Heights.at(self, x: Int, y: Int) -> Int? {
   require 0 <= y < @disc().side
   claim never panics
@@ -26,6 +26,8 @@ pub fn Heights.at(self, x: Int, y: Int) -> Int? {
   } else {
     result is none
   }
+
+  claim if @measured.dead.has(x, y) { result is none }
 
   // Wrapping a height gives back the angle that was measured there.
   claim if result is some(height) { @measured.get(x, y) == u16.wrap(height) }
@@ -39,15 +41,16 @@ pub inline fn Heights.lift(self, stretch: Stretch, y: Int) -> Int {
   Int(stretch.turns) * turn + @measured.row(y)[0]
 }
 
-// Only the largest patch gets heights, since nothing says how high the others are beside it. Its
-// first pixel, in reading order, is in turn 0.
+// Only the largest live patch gets heights, since nothing says how high the others are beside it.
+// Its first pixel, in reading order, is in turn 0.
 pub fn unwrap(measured: Angles, found: Residues, cuts: Cuts) -> Heights {
   from measured
   require cuts.disc == measured.disc
+  proved require cuts.has_walls(measured.dead)
   claim result.measured == measured
   claim routes.every_step_agrees(result, cuts)
   claim any pixel: Point {
-    routes.is_in_largest(cuts, pixel) and result.are_just_for(cuts, pixel)
+    routes.is_in_largest(cuts, measured.dead, pixel) and result.are_just_for(cuts, pixel)
   }
 
   unwrapped = Heights { measured, known: patches.largest(measured, found, cuts) }

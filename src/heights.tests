@@ -4,7 +4,7 @@ import tasks
 import ./disc { Point }
 import ./joining
 import ./residues
-import ./samples { Sample, WideSample, plain_step }
+import ./samples { Sample, Shadows, WideSample, plain_step }
 
 // The plain version goes a pixel at a time, and depth first, so it takes different routes from the
 // real one. It also tries every step that isn't cut, and expects all the routes to agree.
@@ -14,7 +14,7 @@ fn plain_patch(measured: Angles, cuts: Cuts, start: Point) -> Map<Point, Int> {
   while waiting.pop() is some(here) {
     for (across, down) in [(1, 0), (0, 1), (-1, 0), (0, -1)] {
       next = Point { x: here.x + across, y: here.y + down }
-      if not measured.disc.has(next.x, next.y) { continue }
+      if measured.get(next.x, next.y) is none { continue }
       is_forward = across + down > 0
       (first, last) = if is_forward { (here, next) } else { (next, here) }
       is_cut = if down == 0 {
@@ -38,7 +38,7 @@ fn plain_unwrap(measured: Angles, cuts: Cuts) -> Map<Point, Int> {
   var largest = Map<Point, Int>(), seen = Set<Point>()
   for y in 0..measured.disc.side {
     for x in 0..measured.disc.side {
-      if not measured.disc.has(x, y) or seen.has(Point { x, y }) { continue }
+      if measured.get(x, y) is none or seen.has(Point { x, y }) { continue }
       patch = plain_patch(measured, cuts, Point { x, y })
       seen.extend(patch.keys())
       if patch.size > largest.size { largest = patch }
@@ -49,7 +49,7 @@ fn plain_unwrap(measured: Angles, cuts: Cuts) -> Map<Point, Int> {
 }
 
 fn compare_with_plain(measured: Angles) {
-  cuts = joining.place_cuts(measured.disc, residues.find(measured))
+  cuts = joining.place_cuts(measured, residues.find(measured))
   expected = plain_unwrap(measured, cuts)
   unwrapped = samples.unwrap(measured, cuts)
   for y in 0..measured.disc.side {
@@ -63,6 +63,19 @@ test "every route agrees, and only the largest patch is known" (sample: Sample) 
 
 test "and so it is across several words and bands" (wide: WideSample) {
   compare_with_plain(wide.angles())
+}
+
+test "clean fringes round dead pixels need no cut" (side: samples.WideSide, shadows: Shadows) {
+  measured = shadows.over(samples.picture(side, (x, y) => 21_000 * x - 13_000 * y))
+  found = residues.find(measured)
+  expect found.all.is_empty() and joining.place_cuts(measured, found).length(measured.dead) == 0
+  compare_with_plain(measured)
+}
+
+test "one live pixel is kept, however much dead glass comes before it" {
+  measured = samples.with_dead(samples.picture(12, (_, _) => 500), (x, y) => (x, y) != (7, 9))
+  unwrapped = samples.unwrap(measured, joining.place_cuts(measured, residues.find(measured)))
+  expect unwrapped.known.stretches.size == 1 and unwrapped.at(7, 9) == 500
 }
 
 test "a steep slope comes back exactly" {
@@ -99,7 +112,7 @@ test "the inside of a patch of noise is sealed off, and the glass round it is ex
     if 14 <= x < 34 and 14 <= y < 34 { rng.below(turn) } else { 3000 * x }
   })
 
-  unwrapped = samples.unwrap(measured, joining.place_cuts(measured.disc, residues.find(measured)))
+  unwrapped = samples.unwrap(measured, joining.place_cuts(measured, residues.find(measured)))
   left = unwrapped.at(0, 24) else panic("the rim is far from the noise")
   for y in 17..31 { expect unwrapped.at(40, y) == left + 40 * 3000 }
   for y in 19..29 {
@@ -145,7 +158,7 @@ test "the check notices any one pixel that's a turn out, or is wrongly unknown" 
 
 test "the quick check says what the plain one does" (sample: Sample, x: u8, y: u8, error: i8?) {
   measured = sample.angles()
-  cuts = joining.place_cuts(measured.disc, residues.find(measured))
+  cuts = joining.place_cuts(measured, residues.find(measured))
   var spoiled = samples.unwrap(measured, cuts)
   spoil(
     edit spoiled,

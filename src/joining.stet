@@ -1,12 +1,21 @@
 // Chooses the branch cuts. Residues are joined into groups until each group's charges cancel or it
 // reaches the rim. After that, no route can circle a net charge without crossing a cut.
+import ./angles { Angles }
 import ./crowds { crowd_reach }
 import ./cuts { Cuts }
 import ./disc { Disc, Point }
 import ./groups { Groups }
 import ./residues { Residues }
 
-pub fn place_cuts(disc: Disc, found: Residues) -> Cuts {
+pub fn place_cuts(measured: Angles, found: Residues) -> Cuts {
+  claim result.has_walls(measured.dead)
+
+  var cuts = join_all(measured.disc, found)
+  cuts.add_walls(measured.dead)
+  cuts
+}
+
+fn join_all(disc: Disc, found: Residues) -> Cuts {
   joined = crowds.join_crowds(disc, found)
   var cuts = take joined.0, groups = take joined.1
 

@@ -2,7 +2,7 @@ import graph { UnionFind }
 import ./angles { Angles }
 import ./samples { Sample, WideSample }
 
-fn cuts_for(measured: Angles) -> Cuts { place_cuts(measured.disc, residues.find(measured)) }
+fn cuts_for(measured: Angles) -> Cuts { place_cuts(measured, residues.find(measured)) }
 
 // Follows the cuts as they were drawn, and knows nothing of the groups that chose them.
 fn is_every_group_settled(measured: Angles, cuts: Cuts) -> Bool {

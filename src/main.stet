@@ -41,7 +41,7 @@ fn run(options: Options) {
   measured =
     Bench.new(options.seed, options.noise, options.dust).measure(Disc { side: options.size })
   found = residues.find(measured)
-  cuts = joining.place_cuts(measured.disc, found)
+  cuts = joining.place_cuts(measured, found)
   map = options.map?.path()
   path = options.fringes?.path() else return print_report(
     options,
@@ -89,7 +89,7 @@ fn map_glass<E>(
   wait_for_turn: fn() fails E | io.Error,
 ) -> Text {
   glass = Surface.new(heights.unwrap(measured, found, cuts), refocus)
-  text = report.text(found.all.size, cuts.length(), glass)
+  text = report.text(found.all.size, cuts.length(measured.dead), glass)
   if map is some(path) {
     if measured.disc.side >= large_side { wait_for_turn() }
     pictures.save_map(glass, path, wait_for_turn)

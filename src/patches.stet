@@ -1,8 +1,9 @@
-// Chooses the largest patch, and lists its glass row by row.
+// Chooses the largest live patch, and lists its glass row by row.
 part proofs/patches
 
 import ./angles { Angles }
 import ./cuts { Cuts }
+import ./dead { Dead }
 import ./disc { Point, Span }
 import ./flood { Run, are_patches, is_forest, link_runs, root, root_at, turns_before }
 import ./residues { Residues }
@@ -50,9 +51,10 @@ pub spec fn turns_at(stretches: [Stretch], x: Int) -> i32? {
 // turn 0.
 pub simd fn largest(measured: Angles, found: Residues, cuts: Cuts) -> Patch {
   require cuts.disc == measured.disc
+  proved require cuts.has_walls(measured.dead)
   claim result.is_laid_out(measured)
   claim any pixel: Point {
-    is_in_largest(cuts, pixel) and result.is_patch_of(cuts, pixel)
+    is_in_largest(cuts, measured.dead, pixel) and result.is_patch_of(cuts, pixel)
   }
 
   side = measured.disc.side
@@ -60,7 +62,7 @@ pub simd fn largest(measured: Angles, found: Residues, cuts: Cuts) -> Patch {
   var runs = link_runs(measured, found, cuts, firsts)
   spec linked = runs
   (best, pixel) = find_largest(edit runs, firsts, measured, cuts)
-  proof most_is_largest(linked, cuts, pixel)
+  proof most_is_largest(linked, cuts, measured.dead, pixel)
   runs[best].turns = 0
   var patch = Patch { stretches: [], row_starts: [0] }, offset = i32(0)
   var bounds = List<u16>(), row = List<Stretch>()
@@ -105,8 +107,8 @@ pub spec fn has_column(stretches: [Stretch], x: Int) -> Bool {
   any stretch in stretches { stretch.start <= x < stretch.end }
 }
 
-// Returns the root of the largest patch, and for proofs, one of its pixels. Each run is pointed
-// straight at its root, whose own turns give way to the area.
+// Returns the root of the largest live patch, and for proofs, one of its pixels. Each run is
+// pointed straight at its root, whose own turns give way to the area.
 inline fn find_largest(
   edit runs: [Run],
   firsts: [Int],
@@ -149,7 +151,8 @@ inline fn find_largest(
       area = Int(runs[first].turns) + end - start
       runs[first].turns = i32(area)
       proof counts_run(before, runs, linked, cuts, index, y, start, end)
-      if area > best_area or (area == best_area and first < best) {
+      is_better = area > best_area or (area == best_area and first < best)
+      if is_better and not measured.dead.has(start, y) {
         (best, best_area, pixel) = (first, area, proof_only(Point { x: start, y }))
       }
     }
@@ -157,6 +160,7 @@ inline fn find_largest(
     proof skips_margin(runs, linked, cuts, first_run(cuts, y + 1), y, bounds[bounds.size - 1], side)
   }
 
+  if best_area == 0 { panic("some of the glass is live") }
   (best, pixel)
 }
 

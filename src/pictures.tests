@@ -4,7 +4,7 @@ import ./samples { WideSample }
 
 test "each pixel of both pictures is what the plain version paints" (wide: WideSample) {
   measured = wide.angles()
-  cuts = joining.place_cuts(measured.disc, residues.find(measured))
+  cuts = joining.place_cuts(measured, residues.find(measured))
   glass = Surface.new(samples.unwrap(measured, cuts), refocus: each(false, true))
   var map = List.filled(wide.side, u8(99)), fringes = List.filled(wide.side, u8(99))
   for y in 0..wide.side {

@@ -199,7 +199,7 @@ fn Light.angles(self) -> Angles {
 
 fn surface_of(measured: Angles, refocus: Bool = false) -> Surface {
   Surface.new(
-    samples.unwrap(measured, joining.place_cuts(measured.disc, residues.find(measured))),
+    samples.unwrap(measured, joining.place_cuts(measured, residues.find(measured))),
     refocus,
   )
 }

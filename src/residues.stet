@@ -1,7 +1,8 @@
-// Finds the loops of four pixels whose steps fail to cancel.
+// Finds the loops of four live pixels whose steps fail to cancel.
 import masks
 import parallel
 import ./angles { Angle, Angles }
+import ./dead { Dead }
 import ./disc { Point, Span }
 
 // The fields are narrow, since a third of all loops are residues in a picture of pure noise.
@@ -22,6 +23,10 @@ pub fn find(measured: Angles) -> Residues {
       find_in_row(measured, y, edit found)
     }
 
+    if not measured.dead.rows.is_empty() {
+      found.retain(residue => is_live_loop(measured.dead, residue.x, residue.y))
+    }
+
     found
   })
 
@@ -30,6 +35,10 @@ pub fn find(measured: Angles) -> Residues {
   for band in take bands { all.extend(band) }
   row_starts = List.filled_by(side + 1, y => all.partition_point(residue => residue.y < y))
   Residues { all, row_starts }
+}
+
+fn is_live_loop(dead: Dead, x: Int, y: Int) -> Bool {
+  not (dead.has(x - 1, y - 1) or dead.has(x, y - 1) or dead.has(x - 1, y) or dead.has(x, y))
 }
 
 simd fn find_in_row(measured: Angles, y: Int, edit found: List<Residue>) {

@@ -1,4 +1,4 @@
-import ./samples { Sample, WideSample, plain_step }
+import ./samples { Sample, Shadows, WideSample, plain_step }
 
 test "a smooth slope has no residues, however often it wraps" {
   expect find(samples.picture(20, (x, y) => 30_000 * x - 25_000 * y)).all.is_empty()
@@ -18,7 +18,7 @@ fn plain_find(measured: Angles) -> List<Residue> {
   for y in 1..measured.disc.side {
     for x in 1..measured.disc.side {
       pixels = [(x - 1, y - 1), (x, y - 1), (x, y), (x - 1, y)]
-      if not pixels.all(((column, row)) => measured.disc.has(column, row)) { continue }
+      if not pixels.all(((column, row)) => measured.get(column, row) is not none) { continue }
       ring = pixels.map(((column, row)) => measured.at(column, row))
       total = plain_step(ring[0], ring[1])
         + plain_step(ring[1], ring[2])
@@ -39,6 +39,11 @@ test "it finds the loops that a plain search does" (sample: Sample) {
 
 test "and so it does in rows that are long enough for vectors" (wide: WideSample) {
   expect find(wide.angles()).all == plain_find(wide.angles())
+}
+
+test "a loop with a dead pixel is no residue" (wide: WideSample, shadows: Shadows) {
+  measured = shadows.over(wide.angles())
+  expect find(measured).all == plain_find(measured)
 }
 
 test "the search for nearby residues misses none" (sample: Sample, x: u8, y: u8, far: u8) {

@@ -7,6 +7,7 @@ part proofs/routes
 
 import ./angles { Angles, step }
 import ./cuts { Cuts }
+import ./dead { Dead }
 import ./disc { Point }
 import ./heights { Heights }
 
@@ -97,10 +98,12 @@ pub spec fn patch_area(cuts: Cuts, pixel: Point) -> Int {
   })
 }
 
-// Whether a pixel is on the glass, and no patch is larger than its own.
-pub spec fn is_in_largest(cuts: Cuts, pixel: Point) -> Bool {
-  cuts.disc.has(pixel.x, pixel.y) and every other: Point {
-    if cuts.disc.has(other.x, other.y) { patch_area(cuts, other) <= patch_area(cuts, pixel) }
+// Whether a pixel is live glass, and no live patch is larger than its own.
+pub spec fn is_in_largest(cuts: Cuts, dead: Dead, pixel: Point) -> Bool {
+  cuts.disc.has(pixel.x, pixel.y) and not dead.has(pixel.x, pixel.y) and every other: Point {
+    if cuts.disc.has(other.x, other.y) and not dead.has(other.x, other.y) {
+      patch_area(cuts, other) <= patch_area(cuts, pixel)
+    }
   }
 }
 

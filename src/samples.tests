@@ -3,6 +3,7 @@ import math { tau }
 import random
 import ./angles { Angles, turn }
 import ./cuts { Cuts }
+import ./dead { Dead }
 import ./disc { Disc, Side }
 import ./heights { Heights }
 import ./residues
@@ -13,6 +14,45 @@ pub fn picture(side: Side, height_at: fn(Int, Int) -> Int) -> Angles {
 
   Angles.by_bands(disc, 1, (y, edit row) => {
     row.copy_from(rows[y][disc.row(y).start..disc.row(y).end])
+  })
+}
+
+// The same picture, but with these pixels dead.
+pub fn with_dead(measured: Angles, is_dead: fn(Int, Int) -> Bool) -> Angles {
+  disc = measured.disc
+  var pixels = List<u16>(), rows = List.filled(disc.side, List<u32>())
+  for y in 0..disc.side {
+    pixels.extend(measured.row(y))
+    for x in disc.row(y).start..disc.row(y).end {
+      if not is_dead(x, y) { continue }
+      rows[y].grow_to(x / 32 + 1, 0)
+      rows[y][x / 32] |= u32(1) << (x % 32)
+    }
+  }
+
+  Angles.new(disc, pixels, Dead { rows })
+}
+
+// Dead pixels that are scattered, and in a few discs, rings and bars. One pixel is always spared,
+// since the command refuses glass that's all dead.
+pub data Shadows { scattered: Percent, seed: u32 }
+
+pub fn Shadows.over(self, measured: Angles) -> Angles {
+  side = measured.disc.side
+  var rng = random.new(@seed)
+  rings = List.filled_by(rng.below(4), _ => {
+    (rng.below(side), rng.below(side), 1 + rng.below(side / 3 + 1), 1 + rng.below(side / 4 + 1))
+  })
+
+  bars = List.filled_by(rng.below(3), _ => (rng.below(side), rng.below(side), rng.below(3) - 1))
+  with_dead(measured, (x, y) => {
+    is_in_ring = rings.any(((column, row, radius, width)) => {
+      radius - width <= ((x - column).pow(2) + (y - row).pow(2)).isqrt() < radius
+    })
+
+    is_in_bar = bars.any(((column, row, slope)) => x >= column and y - row == slope * (x - column))
+    is_scattered = rng.below(1_000_000) < @scattered.pow(3)
+    (is_in_ring or is_in_bar or is_scattered) and (x, y) != (side / 2, side - 1)
   })
 }
 

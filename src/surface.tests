@@ -9,7 +9,7 @@ type Slope = Int where -25_000 <= it <= 25_000
 
 fn surface_of(measured: Angles, refocus: Bool = false) -> Surface {
   Surface.new(
-    samples.unwrap(measured, joining.place_cuts(measured.disc, residues.find(measured))),
+    samples.unwrap(measured, joining.place_cuts(measured, residues.find(measured))),
     refocus,
   )
 }

@@ -69,7 +69,7 @@ fn is_sound(name: Str, measured: Angles) -> Bool {
     return false
   }
 
-  corner = find_unsettled(found.all, joining.place_cuts(measured.disc, found)) else return true
+  corner = find_unsettled(found.all, joining.place_cuts(measured, found)) else return true
   Console.print("{name}: the group at {corner} isn't settled")
   false
 }

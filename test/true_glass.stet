@@ -59,7 +59,7 @@ fn Truth.at(self, u: F64, v: F64) -> F64 {
 fn advise(bench: Bench, side: Int) -> (Chart, List<Spot>)? {
   measured = bench.measure(Disc { side })
   found = residues.find(measured)
-  glass = Surface.new(heights.unwrap(measured, found, joining.place_cuts(measured.disc, found)))
+  glass = Surface.new(heights.unwrap(measured, found, joining.place_cuts(measured, found)))
   if not report.text(0, 0, glass).contains("Polish here first:") { return none }
   map = Chart.new(glass)
   (map, advice.high_spots(Trust.new(glass, map).firm))

@@ -150,7 +150,7 @@ proof fn area_is_patch(linked: [Run], cuts: Cuts, pixel: Point) {
   }
 }
 
-proof fn most_is_largest(linked: [Run], cuts: Cuts, pixel: Point) {
+proof fn most_is_largest(linked: [Run], cuts: Cuts, dead: Dead, pixel: Point) {
   spec side = cuts.disc.side
 
   require are_patches(linked, cuts), is_forest(linked), linked.size == first_run(cuts, side)
@@ -162,7 +162,7 @@ proof fn most_is_largest(linked: [Run], cuts: Cuts, pixel: Point) {
     }
   }
 
-  claim is_in_largest(cuts, pixel)
+  claim is_in_largest(cuts, dead, pixel)
 
   area_is_patch(linked, cuts, pixel)
   prove every other: Point {
