@@ -20,9 +20,9 @@ pub inline fn join_roots(edit parents: [u32], first: Int, a: Int, b: Int) -> Int
   min(a, b)
 }
 
-// The members are the residues, by their indexes, and then the rim. A group's net charge is kept at
-// its root.
-pub type Groups { parents: List<u32>, charges: List<i32>, rim_root: Int }
+// The members are the residues, by their indexes, then the rim, and then any dead patches. A
+// group's net charge is kept at its root.
+pub type Groups { parents: List<u32>, charges: List<i32>, pub readonly rim: Int, rim_root: Int }
 
 // `parents` has one for each member, even the rim.
 pub fn Groups.new(found: Residues, take parents: List<u32>) -> Groups {
@@ -35,10 +35,14 @@ pub fn Groups.new(found: Residues, take parents: List<u32>) -> Groups {
     charges[root] += residue.charge
   }
 
-  Groups { parents, charges, rim_root: found.all.size }
+  Groups { parents, charges, rim: found.all.size, rim_root: found.all.size }
 }
 
-pub inline fn Groups.rim(self) -> Int { @charges.size - 1 }
+// Adds a member that's in a group of its own.
+pub fn Groups.add(edit self, charge: i32) {
+  @parents.push(u32(@parents.size))
+  @charges.push(charge)
+}
 
 pub inline fn Groups.root(edit self, member: Int) -> Int { root_in(edit @parents, 0, member) }
 

@@ -65,6 +65,20 @@ test "and so it is across several words and bands" (wide: WideSample) {
   compare_with_plain(wide.angles())
 }
 
+test "every route round dead pixels agrees, and only the largest live patch is known" (
+  sample: Sample,
+  shadows: Shadows,
+) {
+  compare_with_plain(shadows.over(sample.angles()))
+}
+
+test "and so it is with dead pixels across several words and bands" (
+  wide: WideSample,
+  shadows: Shadows,
+) {
+  compare_with_plain(shadows.over(wide.angles()))
+}
+
 test "clean fringes round dead pixels need no cut" (side: samples.WideSide, shadows: Shadows) {
   measured = shadows.over(samples.picture(side, (x, y) => 21_000 * x - 13_000 * y))
   found = residues.find(measured)

@@ -1,29 +1,33 @@
 // Chooses the branch cuts. Residues are joined into groups until each group's charges cancel or it
 // reaches the rim. After that, no route can circle a net charge without crossing a cut.
+// A dead patch is joined as a residue is, if the steps round it don't cancel.
 import ./angles { Angles }
 import ./crowds { crowd_reach }
 import ./cuts { Cuts }
 import ./disc { Disc, Point }
 import ./groups { Groups }
-import ./residues { Residues }
+import ./residues { Residue, Residues }
+import ./shores { Shores }
 
 pub fn place_cuts(measured: Angles, found: Residues) -> Cuts {
   claim result.has_walls(measured.dead)
 
-  var cuts = join_all(measured.disc, found)
+  var cuts = join_all(measured, found)
   cuts.add_walls(measured.dead)
   cuts
 }
 
-fn join_all(disc: Disc, found: Residues) -> Cuts {
-  joined = crowds.join_crowds(disc, found)
-  var cuts = take joined.0, groups = take joined.1
+fn join_all(measured: Angles, found: Residues) -> Cuts {
+  joined = crowds.join_crowds(measured.disc, found)
+  var cuts = take joined.0, groups = take joined.1, shores = Shores.find(measured)
+  if not shores.patches.is_empty() { add_patches(edit groups, edit cuts, found, edit shores) }
+  sites = Sites { disc: measured.disc, found, shores }
 
   // All groups search together, and look further only when none of them has anything in reach. So
   // no group takes a long cut to a partner that has a short one to somebody else.
   var reach = crowd_reach
   loop {
-    match extend_groups(edit groups, edit cuts, found, reach) {
+    match extend_groups(edit groups, edit cuts, sites, reach) {
       :all_settled => return cuts
       :some_grew => {}
       :nothing_in_reach => reach += 1 + reach / 4
@@ -31,22 +35,98 @@ fn join_all(disc: Disc, found: Residues) -> Cuts {
   }
 }
 
+// All that a cut can end at.
+data Sites { disc: Disc, found: read Residues, shores: Shores }
+
+inline fn member_for(groups: Groups, patch: Int) -> Int { groups.rim + 1 + patch }
+
+// Dead patches crowd together with residues where the fringes are only noise, and they're joined in
+// the same way, to seal that off. One that's left by itself with no charge needs no cut.
+fn add_patches(edit groups: Groups, edit cuts: Cuts, found: Residues, edit shores: Shores) {
+  for number, patch in shores.patches {
+    groups.add(patch.charge)
+    if patch.is_on_rim { groups.join(member_for(groups, number), groups.rim) }
+  }
+
+  var is_needed = shores.patches.map(patch => patch.charge != 0 or patch.is_on_rim)
+  for index in 0..found.all.size {
+    join_near(edit groups, edit cuts, edit is_needed, shores, index, found.all[index..index + 1])
+  }
+
+  for number, patch in shores.patches {
+    if patch.charge != 0 {
+      join_near(
+        edit groups,
+        edit cuts,
+        edit is_needed,
+        shores,
+        member_for(groups, number),
+        patch.shore,
+      )
+    }
+  }
+
+  shores.retain(is_needed)
+}
+
+// Gives a member the shortest cut from its corners to each patch that's as close as a crowd's.
+fn join_near(
+  edit groups: Groups,
+  edit cuts: Cuts,
+  edit is_needed: [Bool],
+  shores: Shores,
+  member: Int,
+  corners: [Residue],
+) {
+  var shortest = Map<u32, (Point, Target)>()
+  for from in corners {
+    shores.corners.each_near(from.corner(), crowd_reach, (index, distance) => {
+      patch = shores.owners[index]
+      other = member_for(groups, patch)
+      has_had_turn = other <= member and shores.patches[patch].charge != 0
+      if has_had_turn or (shortest.get(patch) is some((_, best)) and best.distance <= distance) {
+        return
+      }
+
+      shortest[patch] = (
+        from.corner(),
+        Target { member: other, corner: shores.corners.all[index].corner(), distance },
+      )
+    })
+  }
+
+  for patch, (from, target) in shortest {
+    cuts.draw(from, target.corner)
+    groups.join(member, target.member)
+    is_needed[patch] = true
+  }
+}
+
 type Progress = all_settled | some_grew | nothing_in_reach
 
 // Gives each member of an unsettled group one cut, if there's anything within its reach.
-fn extend_groups(edit groups: Groups, edit cuts: Cuts, found: Residues, reach: Int) -> Progress {
+fn extend_groups(edit groups: Groups, edit cuts: Cuts, sites: Sites, reach: Int) -> Progress {
   var progress = Progress.all_settled, streak = Streak { end: 0, is_alone: false }
-  for index, residue in found.all {
+  for index, residue in sites.found.all {
     if groups.is_settled(index) { continue }
     if progress is :all_settled { progress = :nothing_in_reach }
-    if index >= streak.end {
-      streak = streak_from(edit groups, cuts.disc, found, index, reach)
-    }
+    if index >= streak.end { streak = streak_from(edit groups, sites, index, reach) }
 
     if streak.is_alone { continue }
-    if nearest_outsider(edit groups, cuts.disc, found, index, reach) is some(target) {
+    if nearest_outsider(edit groups, sites, index, residue.corner(), reach) is some(target) {
       cuts.draw(residue.corner(), target.corner)
       groups.join(index, target.member)
+      progress = :some_grew
+    }
+  }
+
+  for number, patch in sites.shores.patches {
+    member = member_for(groups, number)
+    if groups.is_settled(member) { continue }
+    if progress is :all_settled { progress = :nothing_in_reach }
+    if shortest_cut(edit groups, sites, member, patch.shore, reach) is some((from, target)) {
+      cuts.draw(from, target.corner)
+      groups.join(member, target.member)
       progress = :some_grew
     }
   }
@@ -61,7 +141,8 @@ data Streak { end: Int, is_alone: Bool }
 
 const streak_width = 32
 
-fn streak_from(edit groups: Groups, disc: Disc, found: Residues, index: Int, reach: Int) -> Streak {
+fn streak_from(edit groups: Groups, sites: Sites, index: Int, reach: Int) -> Streak {
+  Sites { disc, found, shores } = sites
   first = found.all[index].corner()
   root = groups.root(index)
   var end = index + 1
@@ -77,13 +158,18 @@ fn streak_from(edit groups: Groups, disc: Disc, found: Residues, index: Int, rea
     return Streak { end, is_alone: false }
   }
 
-  // Any residues that are as close as a crowd's have been joined already.
+  // Any residues or patches that are as close as a crowd's have been joined already.
   if reach <= crowd_reach { return Streak { end, is_alone: true } }
   rows = found.rows_near(first.y, reach)
   for y in rows.start..rows.end {
     near = found.in_columns(y, first.x - reach, last.x + reach)
     for other in near.start..near.end {
       if groups.root(other) != root { return Streak { end, is_alone: false } }
+    }
+
+    shore = shores.corners.in_columns(y, first.x - reach, last.x + reach)
+    for patch in shores.owners[shore.start..shore.end] {
+      if groups.root(member_for(groups, patch)) != root { return Streak { end, is_alone: false } }
     }
   }
 
@@ -92,24 +178,58 @@ fn streak_from(edit groups: Groups, disc: Disc, found: Residues, index: Int, rea
 
 data Target { member: Int, corner: Point, distance: Int }
 
-// The nearest residue of another group, or the rim if that's nearer still.
+// The nearest residue or shore of another group, or the rim if that's nearer still.
 fn nearest_outsider(
   edit groups: Groups,
-  disc: Disc,
-  found: Residues,
-  index: Int,
+  sites: Sites,
+  member: Int,
+  from: Point,
   reach: Int,
 ) -> Target? {
-  from = found.all[index].corner()
+  Sites { disc, found, shores } = sites
   (corner, rim_distance) = nearest_rim(disc, from)
-  var nearest = Target { member: groups.rim(), corner, distance: rim_distance }
+  var nearest = Target { member: groups.rim, corner, distance: rim_distance }
   found.each_near(from, min(reach, rim_distance), (other, distance) => {
-    if distance <= nearest.distance and not groups.are_joined(index, other) {
+    if distance <= nearest.distance and not groups.are_joined(member, other) {
       nearest = Target { member: other, corner: found.all[other].corner(), distance }
     }
   })
 
+  if not shores.owners.is_empty() {
+    shores.corners.each_near(from, min(reach, nearest.distance), (index, distance) => {
+      other = member_for(groups, shores.owners[index])
+      if distance <= nearest.distance and not groups.are_joined(member, other) {
+        nearest = Target { member: other, corner: shores.corners.all[index].corner(), distance }
+      }
+    })
+  }
+
   if nearest.distance <= reach { nearest } else { none }
+}
+
+// The shortest cut within reach from any corner of a shore, and where it starts. Each look goes
+// twice as far as a cut could, so that it can rule out the corners round it too.
+fn shortest_cut(
+  edit groups: Groups,
+  sites: Sites,
+  member: Int,
+  shore: [Residue],
+  reach: Int,
+) -> (Point, Target)? {
+  var best: (Point, Target)? = none, limit = reach
+  var lookout = Point { x: 0, y: 0 }, clear = 0  // Nothing is nearer to the lookout than `clear`.
+  for corner in shore {
+    from = corner.corner()
+    if (from.x - lookout.x).abs() + (from.y - lookout.y).abs() + limit < clear { continue }
+    nearest = nearest_outsider(edit groups, sites, member, from, 2 * limit)
+    (lookout, clear) = (from, nearest?.distance else (2 * limit + 1))
+    if nearest is some(target) and target.distance <= limit {
+      best = (from, target)
+      limit = target.distance - 1
+    }
+  }
+
+  best
 }
 
 // The disc is convex, so the way out that severs the fewest steps is along a row or a column.

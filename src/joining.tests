@@ -1,6 +1,6 @@
 import graph { UnionFind }
 import ./angles { Angles }
-import ./samples { Sample, WideSample }
+import ./samples { Sample, Shadows, WideSample, plain_step }
 
 fn cuts_for(measured: Angles) -> Cuts { place_cuts(measured, residues.find(measured)) }
 
@@ -131,4 +131,96 @@ test "the cuts are the plain version's" (sample: Sample) {
 test "and so they are across several bands" (wide: WideSample) {
   measured = wide.angles()
   expect cuts_for(measured) == plain_cuts(measured.disc, residues.find(measured))
+}
+
+// What the steps between live pixels add to the loop round a corner. Over a group's corners, that
+// comes to the steps round the whole group.
+fn live_steps_round(measured: Angles, x: Int, y: Int) -> Int {
+  [
+    (x - 1, y - 1, x, y - 1, 1),
+    (x, y - 1, x, y, 1),
+    (x - 1, y, x, y, -1),
+    (x - 1, y - 1, x - 1, y, -1),
+  ].sum(((from_x, from_y, to_x, to_y, sign)) => {
+    from = measured.get(from_x, from_y) else return 0
+    sign * plain_step(from, measured.get(to_x, to_y) else return 0)
+  })
+}
+
+// Corners are in one group if a cut joins them, or a dead pixel has them both.
+test "every group of residues and dead patches balances or reaches the rim" (
+  wide: WideSample,
+  shadows: Shadows,
+) {
+  measured = shadows.over(wide.angles())
+  (cuts, width) = (cuts_for(measured), wide.side + 1)
+  var corners = UnionFind.new()
+  for y in 0..wide.side {
+    for x in 0..wide.side {
+      at = y * width + x
+      if cuts.is_above(x, y) { _ = corners.union(at, at + 1) }
+      if cuts.is_left_of(x, y) { _ = corners.union(at, at + width) }
+      if measured.get(x, y) is none {
+        for other in [at + 1, at + width, at + width + 1] { _ = corners.union(at, other) }
+      }
+    }
+  }
+
+  for i in 0..width {
+    for edge in [i, i * width, i * width + wide.side, wide.side * width + i] {
+      _ = corners.union(0, edge)
+    }
+  }
+
+  var totals = List.filled(width * width, 0)
+  for at in 0..totals.size {
+    totals[corners.find(at)] += live_steps_round(measured, at % width, at / width)
+  }
+
+  expect totals.all(total => total == 0)
+}
+
+// Each box of dead pixels is given as its left, top, right and bottom.
+fn length_with(centers: [(Int, Int, Int)], boxes: [(Int, Int, Int, Int)]) -> Int {
+  measured = samples.with_dead(samples.whirls(80, centers), (x, y) => {
+    boxes.any(((left, top, right, bottom)) => left <= x < right and top <= y < bottom)
+  })
+
+  cuts_for(measured).length(measured.dead)
+}
+
+// That's down from its bottom left corner, where the rim has curved in by a pixel.
+test "a dead patch that hides a whirl takes the shortest way to the rim" {
+  expect length_with([(40, 40, each(1, -1, 2))], [(30, 30, 48, 51)]) == 28
+}
+
+test "a dead patch whose whirls cancel needs no cut, even beside one that does" {
+  expect length_with([(35, 40, 1), (45, 40, -1)], [(30, 30, 48, 51)]) == 0
+  expect length_with([(40, 40, 1)], [(30, 30, 48, 51), (20, 30, 24, 34)]) == 28
+}
+
+test "dead pixels that only share a corner are one patch" {
+  expect length_with([(35, 35, 1), (45, 45, -1)], [(30, 30, 40, 40), (40, 40, 50, 50)]) == 0
+}
+
+test "a dead patch is joined to an opposite residue or patch, by one cut" {
+  gap = each(3, 9)
+  expect length_with([(35, 40, 1), (40 + gap, 40, -1)], [(30, 35, 40, 45)]) == gap
+  expect length_with(
+    [(35, 40, 1), (43 + gap, 40, -1)],
+    [(30, 35, 40, 45), (40 + gap, 35, 46 + gap, 45)],
+  ) == gap
+}
+
+test "a shadow that touches the rim counts as the rim" {
+  shadow = each((0, 38, 33, 42), (47, 38, 80, 42), (38, 0, 42, 33), (38, 47, 42, 80))
+  expect length_with([(40, 40, 1)], [shadow]) == 7
+}
+
+test "residues on either side of a hole are joined through it" {
+  expect length_with([(18, 40, 1), (63, 40, -1)], [(20, 30, 60, 50)]) == 2 + 3
+}
+
+test "a cut isn't counted where it crosses dead pixels" {
+  expect length_with([(30, 40, 1), (50, 40, -1)], [(37, 30, 43, 50)]) == 20 - 6
 }

@@ -33,6 +33,11 @@ pub fn find(measured: Angles) -> Residues {
   var all = List<Residue>()
   all.reserve(bands.sum(band => band.size))
   for band in take bands { all.extend(band) }
+  Residues.new(side, all)
+}
+
+// `all` has to be in reading order.
+pub fn Residues.new(side: Int, take all: List<Residue>) -> Residues {
   row_starts = List.filled_by(side + 1, y => all.partition_point(residue => residue.y < y))
   Residues { all, row_starts }
 }
@@ -86,6 +91,8 @@ inline fn charged_loops(above: [Angle], below: [Angle]) -> u64 {
 
 inline fn quarter_step(from: Angle, to: Angle) -> i16 { i16.wrap(to -% from) >> 2 }
 
+pub fn Residues.side(self) -> Int { @row_starts.size - 1 }
+
 // The indexes of a row's residues.
 pub inline fn Residues.in_row(self, y: Int) -> Span {
   Span { start: @row_starts[y], end: @row_starts[y + 1] }
@@ -98,6 +105,12 @@ pub inline fn Residues.in_columns(self, y: Int, left: Int, right: Int) -> Span {
   var end = start
   while end < row.end and @all[end].x <= right { end += 1 }
   Span { start, end }
+}
+
+pub fn Residues.index_of(self, x: Int, y: Int) -> Int? {
+  if not (0 <= y < @side()) { return none }
+  there = @in_columns(y, x, x)
+  if there.size() > 0 { there.start } else { none }
 }
 
 // The rows that are at most `reach` from row y.
