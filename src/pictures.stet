@@ -17,15 +17,17 @@ import ./vectors { bitmask_of_floats }
 
 const background: Color = 0xffffff
 const cut_color: Color = 0xff2020
+const dead_color: Color = 0x0000ff
 
 // Each shade of gray stands for this many angles.
 const angles_per_shade = 512
 
-// Each palette ends with the background.
+// Each palette ends with the background, unless it needs a color for dead pixels too.
 const map_background = u8(Band.all.size)
 const shades = turn / angles_per_shade
 const on_cut = u8(shades)
 const fringes_background = on_cut + 1
+const on_dead = fringes_background + 1
 
 // Each pixel has the color of its band.
 pub fn save_map<E>(glass: Surface, path: Path, wait_for_turn: fn() fails E | io.Error) {
@@ -241,8 +243,9 @@ inline fn index_of(band: Band) -> u8 { u8(Int(band)) }
 // The fringes as the measured angles give them. A cut has no width, so the pixel that's below it or
 // to its right shows it.
 pub fn save_fringes(measured: Angles, cuts: Cuts, path: Path) {
-  palette =
+  var palette =
     List.filled_by(shades, shade => gray(shade * angles_per_shade)) + [cut_color, background]
+  if measured.dead.count() > 0 { palette.push(dead_color) }
   saving.save(
     path,
     Encoder.new(measured.disc.side, palette),
@@ -267,13 +270,15 @@ simd fn paint_fringes(measured: Angles, cuts: Cuts, y: Int, edit row: [u8]) {
 
   for i in at..angles.size { pixels[i] = u8(angles[i] / angles_per_shade) }
   for word in cuts.row(y) {
-    var marks = u64(word.left | word.top)
+    live = word.between_live(measured.dead, y)
+    var marks = u64(live.left | live.top)
     while marks != 0 {
       row[word.start + masks.first_set_bit(marks)] = on_cut
       marks = masks.clear_first_set_bit(marks)
     }
   }
 
+  measured.dead.each_in_row(y, x => { row[x] = on_dead })
   fill_outside(span, fringes_background, edit row)
 }
 

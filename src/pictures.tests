@@ -1,6 +1,6 @@
 import ./joining
 import ./residues
-import ./samples { WideSample }
+import ./samples { Shadows, WideSample }
 
 test "each pixel of both pictures is what the plain version paints" (wide: WideSample) {
   measured = wide.angles()
@@ -15,6 +15,31 @@ test "each pixel of both pictures is what the plain version paints" (wide: WideS
         is_cut = cuts.is_left_of(x, y) or cuts.is_above(x, y)
         expect Int(map[x]) == Int(Band.of(glass.at(x, y)))
         expect fringes[x] == if is_cut { 128 } else { measured.at(x, y) / 512 }
+      } else {
+        expect map[x] == 7 and fringes[x] == 129
+      }
+    }
+  }
+}
+
+test "a dead pixel is unknown in the map, and blue with no wall in the fringes" (
+  wide: WideSample,
+  shadows: Shadows,
+) {
+  measured = shadows.over(wide.angles())
+  cuts = joining.place_cuts(measured, residues.find(measured))
+  glass = Surface.new(samples.unwrap(measured, cuts))
+  var map = List.filled(wide.side, u8(99)), fringes = List.filled(wide.side, u8(99))
+  for y in 0..wide.side {
+    paint_map(glass, y, edit map)
+    paint_fringes(measured, cuts, y, edit fringes)
+    for x in 0..wide.side {
+      is_cut = (cuts.is_left_of(x, y) and not measured.dead.has(x - 1, y))
+        or (cuts.is_above(x, y) and not measured.dead.has(x, y - 1))
+      if measured.get(x, y) is some(angle) {
+        expect fringes[x] == if is_cut { 128 } else { angle / 512 }
+      } else if measured.disc.has(x, y) {
+        expect map[x] == 6 and fringes[x] == 130
       } else {
         expect map[x] == 7 and fringes[x] == 129
       }

@@ -212,6 +212,10 @@ test "and so it does once it's refocused" (light: Light) {
   expect_just_firm_heights(surface_of(light.angles(), refocus: true))
 }
 
+test "and so it does with dead pixels" (light: Light, shadows: samples.Shadows) {
+  expect_just_firm_heights(surface_of(shadows.over(light.angles())))
+}
+
 test "and so it does wherever a piece is a fringe out" (piece: Piece) {
   (measured, cuts) = piece.plant_in(Bench.new(piece.seed, 0, 0).measure(Disc { side }))
   expect_just_firm_heights(Surface.new(samples.unwrap(measured, cuts)))

@@ -7,6 +7,7 @@ import math { tau }
 import parallel
 import ./bands { tolerance }
 import ./chart { Cell, Chart }
+import ./disc { max_side }
 import ./fringes { nanometers_per_fringe }
 import ./groups { join_roots, root_in }
 import ./surface { Surface }
@@ -58,21 +59,28 @@ fn fitting_mean(glass: Surface, column: Int, row: Int) -> F64? {
   tally = glass.grid[row][column]
   if 2 * tally.count < tally.area { return none }
   mean = glass.mean_of(tally)
+  misfit = misfit_of(glass, column, row, mean, samples_across, samples_down)
+    else misfit_of(glass, column, row, mean, max_side, max_side)
+    else panic("a known pixel is live")
+  if misfit.abs() <= max_misfit { mean } else { none }
+}
 
+// How far the mean of a cell's sampled angles is from this height, or none if they're all dead.
+fn misfit_of(glass: Surface, column: Int, row: Int, mean: F64, across: Int, down: Int) -> F64? {
   // Angles are averaged as directions, in which whole turns make no difference.
   side = glass.disc().side
-  var sine = 0.0, cosine = 0.0
-  each_sample(side, row, rows, samples_down, y => {
-    each_sample(side, column, columns, samples_across, x => {
+  var sine = 0.0, cosine = 0.0, has_angle = false
+  each_sample(side, row, rows, down, y => {
+    each_sample(side, column, columns, across, x => {
       angle = glass.unwrapped.measured.get(x, y) else return
       fringes = (glass.above_fit(F64(angle), F64(x), F64(y)) - mean) / nanometers_per_fringe
       sine += (tau * fringes).sin()
       cosine += (tau * fringes).cos()
+      has_angle = true
     })
   })
 
-  misfit = sine.atan2(cosine) / tau * nanometers_per_fringe
-  if misfit.abs() <= max_misfit { mean } else { none }
+  if has_angle { sine.atan2(cosine) / tau * nanometers_per_fringe } else { none }
 }
 
 // Visits up to `most` pixels, spread evenly along one of the equal parts of a side.

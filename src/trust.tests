@@ -1,5 +1,7 @@
 import ./angles { turn }
 import ./cuts { Cuts }
+import ./joining
+import ./residues
 import ./samples
 
 // Each cell is 4 pixels wide and 8 tall. The heights are in nanometers, and the mirror is tilted.
@@ -39,4 +41,16 @@ test "a cell is in doubt if its mean doesn't fit its angles" {
   })
 
   expect trust.firm.cells[15][30] == :unknown and trust.doubts() == 1 and trust.adrift == 0
+}
+
+// Each cell is 8 pixels by 16, and its samples are in the odd rows and columns. The hill raises the
+// cell's mean by far more than it turns the mean of its angles.
+test "a cell whose samples are all dead is judged by its other angles" {
+  slope = each(0, 30_000)
+  hill = samples.picture(512, (x, y) => slope * max(4 - (x - 244).abs() - (y - 248).abs(), 0))
+  measured =
+    samples.with_dead(hill, (x, y) => x / 8 == 30 and y / 16 == 15 and x % 2 == 1 and y % 2 == 1)
+  glass =
+    Surface.new(samples.unwrap(measured, joining.place_cuts(measured, residues.find(measured))))
+  expect (fitting_mean(glass, 30, 15) is none) == (slope > 0)
 }
