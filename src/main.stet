@@ -8,16 +8,15 @@ import tasks
 import unix { Stderr }
 import ./angles { Angles }
 import ./cuts { Cuts }
-import ./disc { Disc, max_side }
-import ./fringes { Bench, min_side }
+import ./disc { Disc }
+import ./fringes { Bench }
 import ./heights
 import ./joining
+import ./photos { PictureSide }
 import ./pictures
 import ./report
 import ./residues { Residues }
 import ./surface { Surface }
-
-type PictureSide = Int where min_side <= it <= max_side, "must be from 128 to 32768"
 
 // Simulates the interference fringes of a flawed mirror, and shows where to polish it.
 data Options {
