@@ -1,6 +1,6 @@
-// polishmap [OPTIONS]
+// polishmap [OPTIONS] [A.pgm B.pgm C.pgm D.pgm]
 //
-// Simulates a mirror's fringes, unwraps them, and says where the glass is too high.
+// Reads or simulates a mirror's fringes, unwraps them, and says where the glass is too high.
 import cli
 import io
 import queue
@@ -12,33 +12,67 @@ import ./disc { Disc }
 import ./fringes { Bench }
 import ./heights
 import ./joining
-import ./photos { PictureSide }
+import ./pgm
+import ./photos { Circle, Faint, PictureSide }
 import ./pictures
 import ./report
 import ./residues { Residues }
 import ./surface { Surface }
 
-// Simulates the interference fringes of a flawed mirror, and shows where to polish it.
+// Shows where to polish a mirror, from four PGM frames of its fringes, each a quarter turn on from
+// the last. With no frames, it simulates a flawed mirror.
 data Options {
-  seed: Int = 1,             // which mirror to simulate
-  size: PictureSide = 2048,  // pixels across the mirror
-  noise: u16 = 15,           // the camera's noise, as a percentage of the fringes' strength
-  dust: u16 = 12,            // how many specks of dust hide the fringes
-  refocus: Bool,             // remove focus error, as well as tilt
-  map: cli.File?,            // save the full-size map here, as a PNG
-  fringes: cli.File?,        // save the fringes here, as a PNG with the cuts in red
+  frames: List<cli.File>,
+  circle: Circle?,     // the square that the mirror fills (default the largest centered one)
+  faint: Faint?,       // a pixel this weak is dead, as a percentage of the maximum gray (default 2)
+  seed: Int?,          // which mirror to simulate (default 1)
+  size: PictureSide?,  // pixels across the simulated mirror (default 2048)
+  noise: u16?,         // the simulated noise, as a percentage of the fringes' strength (default 15)
+  dust: u16?,          // how many specks of dust hide the simulated fringes (default 12)
+  refocus: Bool,       // remove focus error, as well as tilt
+  map: cli.File?,      // save the full-size map here, as a PNG
+  fringes: cli.File?,  // save the fringes here, as a PNG with the cuts in red
 }
 
-Options is cli.Cli
+Options is cli.Cli { frames as "FRAME", circle as "--circle LEFT,TOP,ACROSS" }
 
-// --map and --fringes lead to one file.
-type Collision {}
+// What can be wrong with a command line whose options are each right.
+table Misuse      | message: LogLine {
+  frame_count     | "it takes four frames, or none"
+  needs_frames    | "--circle and --faint need frames"
+  needs_no_frames | "--seed, --size, --noise and --dust can't be used with frames"
+  frame_replaced  | "a picture would replace a frame"
+  collision       | "--map and --fringes name the same file"
+}
+
+fn check(options: Options) {
+  if options.frames.is_empty() {
+    if options.circle is not none or options.faint is not none { fail Misuse.needs_frames }
+  } else if options.frames.size != 4 {
+    fail Misuse.frame_count
+  } else if (options.seed, options.size, options.noise, options.dust)
+      is not (none, none, none, none) {
+    fail Misuse.needs_no_frames
+  }
+
+  if do_names_collide(options) { fail Misuse.collision }
+  if is_a_frame(options.map, options.frames) or is_a_frame(options.fringes, options.frames) {
+    fail Misuse.frame_replaced
+  }
+}
+
+fn measure(options: Options) -> Angles {
+  if options.frames.is_empty() {
+    Bench.new(options.seed else 1, options.noise else 15, options.dust else 12)
+      .measure(Disc { side: options.size else 2048 })
+  } else {
+    photos.measure(options.frames.map(frame => frame.path()), options.circle, options.faint else 2)
+  }
+}
 
 fn run(options: Options) {
-  if do_names_collide(options) { fail Collision {} }
-
-  measured =
-    Bench.new(options.seed, options.noise, options.dust).measure(Disc { side: options.size })
+  check(options)
+  measured = measure(options)
   found = residues.find(measured)
   cuts = joining.place_cuts(measured, found)
   map = options.map?.path()
@@ -55,7 +89,7 @@ fn run(options: Options) {
         if not queue.wait_for_item(saved) { fail io.error(path, :canceled) }
 
         // Only now can the disk say whether a link, or a name in another case, leads to them.
-        if map is some(other) and io.is_same_file(other, path) { fail Collision {} }
+        if map is some(other) and io.is_same_file(other, path) { fail Misuse.collision }
       })) catch io.Error(e) {
         Outcome.failed(e)
       },
@@ -117,11 +151,23 @@ fn do_names_collide(options: Options) -> Bool {
   }
 }
 
+// If there's anything wrong with a name, reading or saving it says what.
+fn is_a_frame(picture: cli.File?, frames: [cli.File]) -> Bool {
+  file = picture else return false
+  frames.any(frame => io.is_same_file(file.path(), frame.path()) catch _ { false })
+}
+
 fn main() -> u8 {
   options = cli.read<Options>("polishmap") catch e { return cli.report(e) }
   run(options) catch e {
     return match e {
-      Collision(_) => cli.report(cli.invalid("polishmap", "--map and --fringes name the same file"))
+      Misuse(misuse) => cli.report(cli.invalid("polishmap", misuse.message))
+      photos.Refusal(refusal) => if refusal is :circle_outside {
+        cli.report(cli.invalid("polishmap", "{refusal}"))
+      } else {
+        io.report(1, "polishmap: {refusal}")
+      }
+      pgm.Damaged(frame) => io.report(1, "polishmap: {frame.name}: {frame.problem.message}")
       io.Error(reason) => io.report(1, "polishmap: {reason}")
     }
   }
