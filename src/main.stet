@@ -17,29 +17,32 @@ import ./photos { Circle, Faint, PictureSide }
 import ./pictures
 import ./report
 import ./residues { Residues }
-import ./surface { Surface }
+import ./surface { Surface, Wavelength, helium_neon }
 
 // Shows where to polish a mirror, from four PGM frames of its fringes, each a quarter turn on from
 // the last. With no frames, it simulates a flawed mirror.
 data Options {
   frames: List<cli.File>,
-  circle: Circle?,     // the square that the mirror fills (default the largest centered one)
-  faint: Faint?,       // a pixel this weak is dead, as a percentage of the maximum gray (default 2)
-  seed: Int?,          // which mirror to simulate (default 1)
+  circle: Circle?,  // the square that the mirror fills (default the largest centered one)
+  wavelength: Wavelength?,  // the laser's, in nanometers (default 632.8)
+  faint: Faint?,  // a pixel this weak is dead, as a percentage of the maximum gray (default 2)
+  seed: Int?,  // which mirror to simulate (default 1)
   size: PictureSide?,  // pixels across the simulated mirror (default 2048)
-  noise: u16?,         // the simulated noise, as a percentage of the fringes' strength (default 15)
-  dust: u16?,          // how many specks of dust hide the simulated fringes (default 12)
-  refocus: Bool,       // remove focus error, as well as tilt
-  map: cli.File?,      // save the full-size map here, as a PNG
+  noise: u16?,  // the simulated noise, as a percentage of the fringes' strength (default 15)
+  dust: u16?,  // how many specks of dust hide the simulated fringes (default 12)
+  refocus: Bool,  // remove focus error, as well as tilt
+  map: cli.File?,  // save the full-size map here, as a PNG
   fringes: cli.File?,  // save the fringes here, as a PNG with the cuts in red
 }
 
-Options is cli.Cli { frames as "FRAME", circle as "--circle LEFT,TOP,ACROSS" }
+Options is cli.Cli {
+  frames as "FRAME", circle as "--circle LEFT,TOP,ACROSS", wavelength as "--wavelength NM"
+}
 
 // What can be wrong with a command line whose options are each right.
 table Misuse      | message: LogLine {
   frame_count     | "it takes four frames, or none"
-  needs_frames    | "--circle and --faint need frames"
+  needs_frames    | "--circle, --wavelength and --faint need frames"
   needs_no_frames | "--seed, --size, --noise and --dust can't be used with frames"
   frame_replaced  | "a picture would replace a frame"
   collision       | "--map and --fringes name the same file"
@@ -47,7 +50,9 @@ table Misuse      | message: LogLine {
 
 fn check(options: Options) {
   if options.frames.is_empty() {
-    if options.circle is not none or options.faint is not none { fail Misuse.needs_frames }
+    if (options.circle, options.wavelength, options.faint) is not (none, none, none) {
+      fail Misuse.needs_frames
+    }
   } else if options.frames.size != 4 {
     fail Misuse.frame_count
   } else if (options.seed, options.size, options.noise, options.dust)
@@ -76,16 +81,14 @@ fn run(options: Options) {
   found = residues.find(measured)
   cuts = joining.place_cuts(measured, found)
   map = options.map?.path()
-  path = options.fringes?.path() else return print_report(
-    options,
-    map_glass(measured, found, cuts, options.refocus, map, () => {}),
-  )
+  path = options.fringes?.path()
+    else return print_report(options, map_glass(measured, found, cuts, options, map, () => {}))
 
   // The glass is mapped while the disk takes the fringes, but the map only appears after they have.
   // Its failure is held back until then, so that it doesn't cancel them.
   (outcome, _) = queue.Queue<Bool>.new(1).with_handle(
     saved => tasks.all(
-      () => Outcome.mapped(map_glass(measured, found, cuts, options.refocus, map, () => {
+      () => Outcome.mapped(map_glass(measured, found, cuts, options, map, () => {
         if not queue.wait_for_item(saved) { fail io.error(path, :canceled) }
 
         // Only now can the disk say whether a link, or a name in another case, leads to them.
@@ -117,11 +120,15 @@ fn map_glass<E>(
   measured: Angles,
   found: Residues,
   cuts: Cuts,
-  refocus: Bool,
+  options: Options,
   map: Path?,
   wait_for_turn: fn() fails E | io.Error,
 ) -> Text {
-  glass = Surface.new(heights.unwrap(measured, found, cuts), refocus)
+  glass = Surface.new(
+    heights.unwrap(measured, found, cuts),
+    options.refocus,
+    options.wavelength else helium_neon,
+  )
   text = report.text(found.all.size, cuts.length(measured.dead), glass)
   if map is some(path) {
     if measured.disc.side >= large_side { wait_for_turn() }

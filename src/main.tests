@@ -255,7 +255,14 @@ fn expect_refusal(arguments: Str, exit_code: Int, message: Str) {
 
 test "four frames make a report" with scenarios {
   with_frames(() => {
-    result = run_command(each("a b c d", "a b --circle 2,0,128 c d --faint 38"))
+    result = run_command(
+      each(
+        "a b c d",
+        "a b --circle 2,0,128 c d --faint 38",
+        "a b c d --wavelength 400",
+        "a b c d --wavelength 1100.0",
+      )
+    )
     expect result.exit_code == 0 and result.stderr == ""
     expect result.stdout.ends_with(
       "Tilt      8.0 fringes removed\n\nNone of the known glass is too high.\n"
@@ -266,10 +273,21 @@ test "four frames make a report" with scenarios {
 test "a wrong command line for frames touches nothing" with scenarios {
   with_frames(() => {
     for frames in ["a", "a b c", "a b c d a"] { expect_refusal(frames, 2, "four frames") }
-    for option in ["--circle 0,0,128", "--faint 2"] { expect_refusal(option, 2, "need frames") }
+    for option in ["--circle 0,0,128", "--wavelength 632.8", "--faint 2"] {
+      expect_refusal(option, 2, "need frames")
+    }
+
     for option in [
-      "--seed 1", "--size 2048", "--noise 15", "--dust 12", "--faint 51", "--faint -1",
+      "--seed 1",
+      "--size 2048",
+      "--noise 15",
+      "--dust 12",
+      "--faint 51",
+      "--faint -1",
       "--faint 1.5",
+      "--wavelength 399.9",
+      "--wavelength 1100.1",
+      "--wavelength nan",
     ] {
       expect_refusal("a b c d {option}", 2, option.cut(' ').0)
     }

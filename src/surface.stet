@@ -7,6 +7,11 @@ import ./heights { Heights }
 import ./tallies { Sums, Tally, is_grid_of }
 import ./totals { total }
 
+// The laser's, in nanometers.
+pub type Wavelength = F64 where 400.0 <= it <= 1100.0, "must be from 400 to 1100"
+
+pub const helium_neon: Wavelength = 2.0 * nanometers_per_fringe
+
 // In the units of a height, with slopes for each pixel.
 data Plane { at_origin: F64, across: F64, down: F64 }
 
@@ -14,6 +19,7 @@ pub type Surface {
   pub readonly unwrapped: Heights,
   tilt: Plane,
   focus: Focus?,
+  pub readonly fringe: F64,  // in nanometers
   pub readonly known_area: Int,
   pub readonly grid: List<List<Tally>>,
 }
@@ -23,7 +29,11 @@ pub type Surface {
 
 // Fits a plane to the known pixels by least squares, so that unknown ones have no say in it. To
 // refocus, it fits a plane and a bowl together.
-pub fn Surface.new(take unwrapped: Heights, refocus: Bool = false) -> Surface {
+pub fn Surface.new(
+  take unwrapped: Heights,
+  refocus: Bool = false,
+  wavelength: Wavelength = helium_neon,
+) -> Surface {
   claim identical(result.unwrapped, unwrapped)
   claim any sums: Sums {
     sums.are_of(unwrapped, 0, unwrapped.disc().side)
@@ -36,7 +46,14 @@ pub fn Surface.new(take unwrapped: Heights, refocus: Bool = false) -> Surface {
   (sums, tallied) = tallies.add_all(unwrapped)
   var grid = tallied
   focus = if refocus { some(Focus.fit(unwrapped, sums, edit grid)) } else { none }
-  Surface { unwrapped, tilt: best_tilt(sums, focus), focus, known_area: Int(sums.count), grid }
+  Surface {
+    unwrapped,
+    tilt: best_tilt(sums, focus),
+    focus,
+    fringe: wavelength / 2.0,
+    known_area: Int(sums.count),
+    grid,
+  }
 }
 
 pub inline fn Surface.disc(self) -> Disc { @unwrapped.disc() }
@@ -57,13 +74,15 @@ pub inline fn Surface.above_fit(self, height: F64, x: F64, y: F64) -> F64 {
 inline fn Surface.above_terms(self, height: F64, x: F64, y: F64, bowl: F64) -> F64 {
   plane = @tilt.at_origin + @tilt.across * x + @tilt.down * y
   fit = if @focus is some(focus) { plane + focus.depth * bowl } else { plane }
-  (height - fit) * (nanometers_per_fringe / F64(turn))
+  (height - fit) * (@fringe / F64(turn))
 }
 
-// Whether the fit is just a plane, and that and a height are small enough for `above_fit` to lose
-// next to nothing in rounding. That's 150,000 fringes, so any real mirror's are.
+// Whether levels.stet can estimate bands from this height on. It only knows a plane, and the usual
+// laser. The height and the plane also have to be small enough for `above_fit` to lose next to
+// nothing in rounding. That's 150,000 fringes, so any real mirror's are.
 pub inline fn Surface.is_modest(self, height: Int) -> Bool {
   @focus is none
+    and @fringe == nanometers_per_fringe
     and -10_000_000_000 <= height <= 10_000_000_000
     and @tilt.at_origin.abs() <= 1e10
     and @tilt.across.abs() <= 1e5
@@ -84,7 +103,7 @@ pub fn Surface.mean_of(self, cell: Tally) -> F64 {
 }
 
 // How much the plane rises from each pixel to the next in a row, in nanometers.
-pub fn Surface.tilt_across(self) -> F64 { @tilt.across * (nanometers_per_fringe / F64(turn)) }
+pub fn Surface.tilt_across(self) -> F64 { @tilt.across * (@fringe / F64(turn)) }
 
 // The tilt that was removed, in fringes across the whole disc.
 pub fn Surface.tilt_in_fringes(self) -> F64 {

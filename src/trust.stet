@@ -8,7 +8,6 @@ import parallel
 import ./bands { tolerance }
 import ./chart { Cell, Chart }
 import ./disc { max_side }
-import ./fringes { nanometers_per_fringe }
 import ./groups { join_roots, root_in }
 import ./surface { Surface }
 import ./tallies { columns, rows }
@@ -16,9 +15,9 @@ import ./tallies { columns, rows }
 // In nanometers. A cell's mean is out by this much if an eighteenth of it is a fringe out.
 const max_misfit = tolerance / 2.0
 
-// For a false cell to be this close to its neighbor, the real glass would have to be three times as
-// steep the other way.
-const max_step = nanometers_per_fringe / 4.0
+// In fringes. For a false cell to be this close to its neighbor, the real glass would have to be
+// three times as steep the other way.
+const max_step = 0.25
 
 // A cell's angles are sampled in this many columns and rows, or in all if it has fewer.
 const samples_across = 4
@@ -37,7 +36,7 @@ pub fn Trust.new(glass: Surface, map: Chart) -> Trust {
   }
 
   levels = parallel.filled_by(rows * columns, at => fitting_mean(glass, at % columns, at / columns))
-  bodies = join_gentle_steps(levels)
+  bodies = join_gentle_steps(levels, glass.fringe)
   var sizes = List.filled(bodies.size, 0)
   for at, body in bodies { sizes[body] += Int(levels[at] is not none) }
   largest = sizes.find_max_by(size => size) else panic("there are cells")
@@ -73,14 +72,14 @@ fn misfit_of(glass: Surface, column: Int, row: Int, mean: F64, across: Int, down
   each_sample(side, row, rows, down, y => {
     each_sample(side, column, columns, across, x => {
       angle = glass.unwrapped.measured.get(x, y) else return
-      fringes = (glass.above_fit(F64(angle), F64(x), F64(y)) - mean) / nanometers_per_fringe
+      fringes = (glass.above_fit(F64(angle), F64(x), F64(y)) - mean) / glass.fringe
       sine += (tau * fringes).sin()
       cosine += (tau * fringes).cos()
       has_angle = true
     })
   })
 
-  if has_angle { sine.atan2(cosine) / tau * nanometers_per_fringe } else { none }
+  if has_angle { sine.atan2(cosine) / tau * glass.fringe } else { none }
 }
 
 // Visits up to `most` pixels, spread evenly along one of the equal parts of a side.
@@ -92,12 +91,12 @@ fn each_sample(side: Int, part: Int, parts: Int, most: Int, visit: fn(Int)) {
 }
 
 // For each cell in reading order, the first one that gentle steps join it to.
-fn join_gentle_steps(levels: [F64?]) -> List<Int> {
+fn join_gentle_steps(levels: [F64?], fringe: F64) -> List<Int> {
   var parents = List.filled_by(levels.size, at => u32(at))
   for at, level in levels {
     here = level else continue
     for (other, exists) in [(at - 1, at % columns > 0), (at - columns, at >= columns)] {
-      if exists and levels[other] is some(there) and (here - there).abs() <= max_step {
+      if exists and levels[other] is some(there) and (here - there).abs() <= max_step * fringe {
         root = root_in(edit parents, 0, at)
         _ = join_roots(edit parents, 0, root, root_in(edit parents, 0, other))
       }

@@ -5,13 +5,13 @@ import ./residues
 import ./samples
 
 // Each cell is 4 pixels wide and 8 tall. The heights are in nanometers, and the mirror is tilted.
-fn trust_in(height_at: fn(Int, Int) -> F64) -> Trust {
+fn trust_in(height_at: fn(Int, Int) -> F64, wavelength: surface.Wavelength = 632.8) -> Trust {
   measured = samples.picture(256, (x, y) => {
-    units = height_at(x, y) / nanometers_per_fringe * F64(turn)
+    units = height_at(x, y) / (wavelength / 2.0) * F64(turn)
     500 * x - 300 * y + (units.to_int() else panic("it's finite"))
   })
 
-  glass = Surface.new(samples.unwrap(measured, Cuts.new(measured.disc)))
+  glass = Surface.new(samples.unwrap(measured, Cuts.new(measured.disc)), wavelength: wavelength)
   Trust.new(glass, Chart.new(glass))
 }
 
@@ -26,6 +26,14 @@ test "cells are adrift if they're over a quarter of a fringe from all the rest" 
   expect trust.adrift == expected and trust.doubts() == expected
 }
 
+test "that quarter of a fringe follows the wavelength" {
+  (wavelength, limit) = each((400.0, 50.0), (1100.0, 137.5))
+  height = limit + each(-1.0, 1.0)
+  trust =
+    trust_in((x, y) => if 120 <= x < 132 and 120 <= y < 136 { height } else { 0.0 }, wavelength)
+  expect trust.adrift == if height > limit { 6 } else { 0 }
+}
+
 test "a cliff casts no doubt if there's a gentle way round it" {
   trust =
     trust_in((x, y) => if 100 <= x < 140 and 120 <= y < 136 { 3.0 * F64(x - 100) } else { 0.0 })
@@ -37,7 +45,7 @@ test "a cliff casts no doubt if there's a gentle way round it" {
 test "a cell is in doubt if its mean doesn't fit its angles" {
   trust = trust_in((x, y) => {
     distance = (2 * x - 243).abs() / 2 + (y - 123).abs()
-    if distance <= 1 { 0.48 * nanometers_per_fringe * F64(2 - distance) } else { 0.0 }
+    if distance <= 1 { 0.48 * 316.4 * F64(2 - distance) } else { 0.0 }
   })
 
   expect trust.firm.cells[15][30] == :unknown and trust.doubts() == 1 and trust.adrift == 0
