@@ -107,13 +107,21 @@ type Progress = all_settled | some_grew | nothing_in_reach
 // Gives each member of an unsettled group one cut, if there's anything within its reach.
 fn extend_groups(edit groups: Groups, edit cuts: Cuts, sites: Sites, reach: Int) -> Progress {
   var progress = Progress.all_settled, streak = Streak { end: 0, is_alone: false }
+  var looks = Looks.new(sites.disc)
   for index, residue in sites.found.all {
     if groups.is_settled(index) { continue }
     if progress is :all_settled { progress = :nothing_in_reach }
-    if index >= streak.end { streak = streak_from(edit groups, sites, index, reach) }
 
-    if streak.is_alone { continue }
-    if nearest_outsider(edit groups, sites, index, residue.corner(), reach) is some(target) {
+    // A streak only saves much while the reach is no longer than it is.
+    nearest = if reach > streak_width {
+      looks.nearest(edit groups, sites, index, residue.corner(), reach)
+    } else {
+      if index >= streak.end { streak = streak_from(edit groups, sites, index, reach) }
+      if streak.is_alone { continue }
+      nearest_outsider(edit groups, sites, index, residue.corner(), reach)
+    }
+
+    if nearest is some(target) {
       cuts.draw(residue.corner(), target.corner)
       groups.join(index, target.member)
       progress = :some_grew
@@ -124,7 +132,7 @@ fn extend_groups(edit groups: Groups, edit cuts: Cuts, sites: Sites, reach: Int)
     member = member_for(groups, number)
     if groups.is_settled(member) { continue }
     if progress is :all_settled { progress = :nothing_in_reach }
-    if shortest_cut(edit groups, sites, member, patch.shore, reach) is some((from, target)) {
+    if looks.shortest_cut(edit groups, sites, member, patch.shore, reach) is some((from, target)) {
       cuts.draw(from, target.corner)
       groups.join(member, target.member)
       progress = :some_grew
@@ -207,9 +215,42 @@ fn nearest_outsider(
   if nearest.distance <= reach { nearest } else { none }
 }
 
-// The shortest cut within reach from any corner of a shore, and where it starts. Each look goes
-// twice as far as a cut could, so that it can rule out the corners round it too.
-fn shortest_cut(
+// Nothing outside this member's group is nearer to the corner than `clear`. That stays so, since
+// groups only grow.
+data Look { member: Int, corner: Point, clear: Int }
+
+// The latest look in each strip of columns. A look may have to pass over all of a large group, so
+// it goes twice as far as a cut could, and spares the corners round it from taking their own.
+type Looks { latest: List<Look?> }
+
+fn Looks.new(disc: Disc) -> Looks {
+  Looks { latest: List.filled(disc.side / streak_width + 1, none) }
+}
+
+// The same as `nearest_outsider`.
+fn Looks.nearest(
+  edit self,
+  edit groups: Groups,
+  sites: Sites,
+  member: Int,
+  from: Point,
+  reach: Int,
+) -> Target? {
+  edit latest = @latest[from.x / streak_width]
+  if latest is some(look)
+      and (from.x - look.corner.x).abs() + (from.y - look.corner.y).abs() + reach < look.clear
+      and groups.are_joined(member, look.member) {
+    return none
+  }
+
+  nearest = nearest_outsider(edit groups, sites, member, from, 2 * reach)
+  latest = Look { member, corner: from, clear: nearest?.distance else (2 * reach + 1) }
+  if nearest is some(target) and target.distance <= reach { target } else { none }
+}
+
+// The shortest cut within reach from any corner of a shore, and where it starts.
+fn Looks.shortest_cut(
+  edit self,
   edit groups: Groups,
   sites: Sites,
   member: Int,
@@ -217,16 +258,10 @@ fn shortest_cut(
   reach: Int,
 ) -> (Point, Target)? {
   var best: (Point, Target)? = none, limit = reach
-  var lookout = Point { x: 0, y: 0 }, clear = 0  // Nothing is nearer to the lookout than `clear`.
-  for corner in shore {
-    from = corner.corner()
-    if (from.x - lookout.x).abs() + (from.y - lookout.y).abs() + limit < clear { continue }
-    nearest = nearest_outsider(edit groups, sites, member, from, 2 * limit)
-    (lookout, clear) = (from, nearest?.distance else (2 * limit + 1))
-    if nearest is some(target) and target.distance <= limit {
-      best = (from, target)
-      limit = target.distance - 1
-    }
+  for from in shore {
+    target = @nearest(edit groups, sites, member, from.corner(), limit) else continue
+    best = (from.corner(), target)
+    limit = target.distance - 1
   }
 
   best

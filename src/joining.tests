@@ -1,4 +1,5 @@
 import graph { UnionFind }
+import random
 import ./angles { Angles }
 import ./samples { Sample, Shadows, WideSample, plain_step }
 
@@ -130,6 +131,21 @@ test "the cuts are the plain version's" (sample: Sample) {
 
 test "and so they are across several bands" (wide: WideSample) {
   measured = wide.angles()
+  expect cuts_for(measured) == plain_cuts(measured.disc, residues.find(measured))
+}
+
+test "and so they are when noise hides whirls that are far from anything" (seed: u32) {
+  var rng = random.new(seed)
+  centers = List.filled_by(
+    1 + rng.below(3),
+    _ => (50 + rng.below(100), 50 + rng.below(100), 2 * rng.below(2) - 1),
+  )
+  winding = samples.whirls(200, centers)
+  measured = samples.picture(200, (x, y) => {
+    is_hidden = centers.any(((column, row, _)) => (x - column).pow(2) + (y - row).pow(2) < 64)
+    if is_hidden { rng.below(angles.turn) } else { Int(winding.get(x, y) else 0) }
+  })
+
   expect cuts_for(measured) == plain_cuts(measured.disc, residues.find(measured))
 }
 

@@ -11,8 +11,7 @@ import ./groups { Groups }
 import ./residues { Residue, Residues }
 
 // Dead pixels that share a side or a corner. All those that reach the rim count as one patch, which
-// has no charge, since no route goes round it. Corners that are close together mostly follow each
-// other in `shore`.
+// has no charge, since no route goes round it.
 pub data DeadPatch { shore: List<Residue> = [], charge: i32 = 0, is_on_rim: Bool }
 
 // `owners` has the number of each corner's patch.
@@ -36,10 +35,6 @@ pub fn Shores.find(measured: Angles) -> Shores {
     edit patch = patches[owners[index]]
     patch.shore.push(corner)
     if not patch.is_on_rim { patch.charge += corner.charge }
-  }
-
-  for edit patch in patches {
-    patch.shore.sort_by(corner => (corner.y / 32, corner.x / 32))
   }
 
   Shores { corners, owners, patches }
