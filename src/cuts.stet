@@ -2,6 +2,8 @@
 //
 // A step between a live pixel and a dead one is a wall. It's stored as a cut, since it stops a
 // route in the same way, but it's never counted or shown.
+part proofs/cuts
+
 import ./dead { Dead }
 import ./disc { Disc, Point }
 
@@ -120,32 +122,59 @@ pub spec fn Cuts.has_walls(self, dead: Dead) -> Bool {
 
 pub fn Cuts.add_walls(edit self, dead: Dead) {
   claim @disc == old @disc and @has_walls(dead)
+  claim every y in 0..@disc.side { @adds_just_walls(old self, dead, y) }
 
-  // No other step changes.
-  claim every y in 0..@disc.side {
-    every x in 0..@disc.side {
-      @is_left_of(x, y) == ((old self).is_left_of(x, y) or dead.has(x, y) != dead.has(x - 1, y))
-        and @is_above(x, y) == ((old self).is_above(x, y) or dead.has(x, y) != dead.has(x, y - 1))
-    }
+  if dead.rows.is_empty() { return }
+  var rows = List<List<Word>>()
+  for y in 0..@disc.side {
+    invariant rows.size == y
+      and every i, row in rows { are_words_in_order(row) and @is_walled_as(row, dead, i) }
+
+    rows.push(@walled_row(dead, y))
   }
 
-  for y in 0..@disc.side {
-    if dead.word_count(y - 1) > 0 or dead.word_count(y) > 0 { @rows[y] = @walled_row(dead, y) }
+  spec before = self
+  @rows = rows
+  prove every y in 0..@disc.side { @adds_just_walls(before, dead, y) } by {
+    row_has_walls(before, self, dead, y)
+  }
+}
+
+// Whether a row's barred steps are just those that were cut before, and its walls.
+pub spec fn Cuts.adds_just_walls(self, before: Cuts, dead: Dead, y: Int) -> Bool {
+  @disc == before.disc and 0 <= y < @disc.side and every x in 0..@disc.side {
+    @is_left_of(x, y) == (before.is_left_of(x, y) or dead.has(x, y) != dead.has(x - 1, y))
+      and @is_above(x, y) == (before.is_above(x, y) or dead.has(x, y) != dead.has(x, y - 1))
   }
 }
 
 fn Cuts.walled_row(self, dead: Dead, y: Int) -> List<Word> {
   require 0 <= y < @disc.side
+  claim are_words_in_order(result) and @is_walled_as(result, dead, y)
 
   var words = List<Word>()
   for at in 0..@disc.side.ceil_div(word_width) {
-    var word = @word_at(at * word_width, y)
-    word.left |= dead.word(at, y) ^ dead.left_word(at, y)
-    word.top |= dead.word(at, y) ^ dead.word(at, y - 1)
+    invariant are_words_in_order(words) and @has_walled_words(words, dead, at, y)
+
+    word = @walled_word(dead, at, y)
     if word.left != 0 or word.top != 0 { words.push(word) }
   }
 
   words
+}
+
+fn Cuts.walled_word(self, dead: Dead, at: Int, y: Int) -> Word {
+  require 0 <= at < disc.max_side / word_width, 0 <= y < @disc.side
+  claim never panics
+  claim terminates
+  claim result.start == at * word_width
+
+  word = @word_at(at * word_width, y)
+  Word {
+    start: word.start,
+    left: word.left | (dead.word(at, y) ^ dead.left_word(at, y)),
+    top: word.top | (dead.word(at, y) ^ dead.word(at, y - 1)),
+  }
 }
 
 pub fn Cuts.draw(edit self, from: Point, to: Point) {

@@ -17,6 +17,10 @@ pub inline fn Dead.word(self, at: Int, y: Int) -> u32 {
 // The same, but for the pixel to the left of each.
 pub inline fn Dead.left_word(self, at: Int, y: Int) -> u32 {
   require at >= 0
+  claim every k in 0..32 {
+    has_bit(result, k)
+      == if k == 0 { has_bit(@word(at - 1, y), 31) } else { has_bit(@word(at, y), k - 1) }
+  }
 
   (@word(at, y) <<% 1) | (@word(at - 1, y) >> 31)
 }

@@ -9,7 +9,7 @@ import ./routes
 
 // No height is stored. It's the sum of the steps along its row, plus its stretch's whole turns.
 pub type Heights { pub readonly measured: read Angles, pub readonly known: Patch }
-  claim @known.is_laid_out(@measured)
+  claim @known.is_laid_out(@measured) and @known.is_live(@measured)
 
 pub inline fn Heights.disc(self) -> Disc { @measured.disc }
 

@@ -124,6 +124,8 @@ fn map_glass<E>(
   map: Path?,
   wait_for_turn: fn() fails E | io.Error,
 ) -> Text {
+  proved require cuts.has_walls(measured.dead)
+
   glass = Surface.new(
     heights.unwrap(measured, found, cuts),
     options.refocus,

@@ -29,6 +29,18 @@ pub spec fn Patch.is_laid_out(self, measured: Angles) -> Bool {
   }
 }
 
+// Whether no stretch has a dead pixel.
+pub spec fn Patch.is_live(self, measured: Angles) -> Bool {
+  opaque
+
+  @row_starts.size == measured.disc.side + 1 and every y in 0..measured.disc.side {
+    0 <= @row_starts[y] <= @row_starts[y + 1] <= @stretches.size
+      and every x in 0..measured.disc.side {
+        if has_column(@row(y), x) { not measured.dead.has(x, y) }
+      }
+  }
+}
+
 pub spec fn are_in_order(stretches: [Stretch], glass: Span) -> Bool {
   every j in 0..stretches.size {
     glass.start <= stretches[j].start < stretches[j].end <= glass.end
@@ -52,7 +64,7 @@ pub spec fn turns_at(stretches: [Stretch], x: Int) -> i32? {
 pub simd fn largest(measured: Angles, found: Residues, cuts: Cuts) -> Patch {
   require cuts.disc == measured.disc
   proved require cuts.has_walls(measured.dead)
-  claim result.is_laid_out(measured)
+  claim result.is_laid_out(measured) and result.is_live(measured)
   claim any pixel: Point {
     is_in_largest(cuts, measured.dead, pixel) and result.is_patch_of(cuts, pixel)
   }
@@ -91,6 +103,7 @@ pub simd fn largest(measured: Angles, found: Residues, cuts: Cuts) -> Patch {
   }
 
   proof lists_patch(patch, linked, measured, cuts, pixel)
+  proof lists_no_dead(patch, measured, cuts, pixel)
   patch
 }
 
@@ -119,10 +132,12 @@ inline fn find_largest(
   spec side = cuts.disc.side
   proved require cuts.disc == measured.disc, are_firsts(firsts, cuts)
   proved require runs.size == first_run(cuts, side), is_forest(runs)
+  proved require are_patches(runs, cuts), cuts.has_walls(measured.dead)
   claim every i, run in runs { run.parent == root(linked, i) }
   claim cuts.disc.has(result.1.x, result.1.y) and root_at(linked, cuts, result.1) == result.0
+  claim not measured.dead.has(result.1.x, result.1.y)
   claim every i in 0..runs.size {
-    if linked[i].parent == i {
+    if linked[i].parent == i and is_live_root(linked, cuts, measured.dead, i) {
       area_above(linked, cuts, i, side) <= area_above(linked, cuts, result.0, side)
     }
   }
@@ -130,15 +145,17 @@ inline fn find_largest(
   var best = 0, best_area = 0, bounds = List<u16>()
   var pixel: ProofOnly<Point> = proof_only(Point { x: 0, y: 0 })
   for y in 0..measured.disc.side {
-    invariant leads(runs, linked, best, best_area) and (y == 0 or best_area > 0)
+    invariant leads(runs, linked, cuts, measured.dead, best, best_area)
     invariant best_area == 0
-      or (cuts.disc.has(pixel.x, pixel.y) and root_at(linked, cuts, pixel) == best)
+      or (cuts.disc.has(pixel.x, pixel.y)
+        and not measured.dead.has(pixel.x, pixel.y)
+        and root_at(linked, cuts, pixel) == best)
 
     find_bounds(measured, cuts, y, edit bounds)
     proof skips_margin(runs, linked, cuts, first_run(cuts, y), y, 0, bounds[0])
     for i in 0..bounds.size - 1 {
       invariant is_counted(runs, linked, cuts, first_run(cuts, y) + i, bounds[i], y)
-      invariant leads(runs, linked, best, best_area) and (i == 0 or best_area > 0)
+      invariant leads(runs, linked, cuts, measured.dead, best, best_area)
 
       (index, start, end) = (firsts[y] + i, Int(bounds[i]), Int(bounds[i + 1]))
       spec before = runs
@@ -151,6 +168,7 @@ inline fn find_largest(
       area = Int(runs[first].turns) + end - start
       runs[first].turns = i32(area)
       proof counts_run(before, runs, linked, cuts, index, y, start, end)
+      proof shows_if_live(linked, cuts, measured.dead, Point { x: start, y })
       is_better = area > best_area or (area == best_area and first < best)
       if is_better and not measured.dead.has(start, y) {
         (best, best_area, pixel) = (first, area, proof_only(Point { x: start, y }))

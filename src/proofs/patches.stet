@@ -43,14 +43,40 @@ spec fn is_counted(runs: [Run], linked: [Run], cuts: Cuts, done: Int, x: Int, y:
     }
 }
 
-// Whether no root has a larger area so far than `best`.
-spec fn leads(runs: [Run], linked: [Run], best: Int, area: Int) -> Bool {
+spec fn is_live_root(linked: [Run], cuts: Cuts, dead: Dead, first: Int) -> Bool {
+  opaque
+
+  any pixel: Point {
+    cuts.disc.has(pixel.x, pixel.y)
+      and not dead.has(pixel.x, pixel.y)
+      and root_at(linked, cuts, pixel) == first
+  }
+}
+
+// A patch is all live or all dead, so any of its pixels shows which.
+proof fn shows_if_live(linked: [Run], cuts: Cuts, dead: Dead, pixel: Point) {
+  require are_patches(linked, cuts), cuts.has_walls(dead), cuts.disc.has(pixel.x, pixel.y)
+  claim is_live_root(linked, cuts, dead, root_at(linked, cuts, pixel))
+    == not dead.has(pixel.x, pixel.y)
+
+  prove every other: Point {
+    if cuts.disc.has(other.x, other.y)
+        and root_at(linked, cuts, other) == root_at(linked, cuts, pixel) {
+      dead.has(other.x, other.y) == dead.has(pixel.x, pixel.y)
+    }
+  } by {
+    routes.stays_live(cuts, dead, pixel, other)
+  }
+}
+
+// Whether no live root has a larger area so far than `best`.
+spec fn leads(runs: [Run], linked: [Run], cuts: Cuts, dead: Dead, best: Int, area: Int) -> Bool {
   runs.size == linked.size
     and area >= 0
     and (area == 0
       or (0 <= best < runs.size and linked[best].parent == best and runs[best].turns == area))
     and every i, run in runs {
-      if linked[i].parent == i { run.turns <= area }
+      if linked[i].parent == i and is_live_root(linked, cuts, dead, i) { run.turns <= area }
     }
 }
 
@@ -154,9 +180,9 @@ proof fn most_is_largest(linked: [Run], cuts: Cuts, dead: Dead, pixel: Point) {
   spec side = cuts.disc.side
 
   require are_patches(linked, cuts), is_forest(linked), linked.size == first_run(cuts, side)
-  require cuts.disc.has(pixel.x, pixel.y)
+  require cuts.disc.has(pixel.x, pixel.y), not dead.has(pixel.x, pixel.y)
   require every i in 0..linked.size {
-    if linked[i].parent == i {
+    if linked[i].parent == i and is_live_root(linked, cuts, dead, i) {
       area_above(linked, cuts, i, side)
         <= area_above(linked, cuts, root_at(linked, cuts, pixel), side)
     }
@@ -166,9 +192,13 @@ proof fn most_is_largest(linked: [Run], cuts: Cuts, dead: Dead, pixel: Point) {
 
   area_is_patch(linked, cuts, pixel)
   prove every other: Point {
-    if cuts.disc.has(other.x, other.y) { patch_area(cuts, other) <= patch_area(cuts, pixel) }
+    if cuts.disc.has(other.x, other.y) and not dead.has(other.x, other.y) {
+      patch_area(cuts, other) <= patch_area(cuts, pixel)
+    }
   } by {
     run_is_in_row(cuts, other.x, other.y)
+    area_is_patch(linked, cuts, other)
+    prove is_live_root(linked, cuts, dead, root_at(linked, cuts, other))
   }
 }
 
@@ -263,5 +293,19 @@ proof fn lists_patch(patch: Patch, linked: [Run], measured: Angles, cuts: Cuts, 
     }
   } by {
     root_is_patch(linked, cuts, pixel, x, y)
+  }
+}
+
+proof fn lists_no_dead(patch: Patch, measured: Angles, cuts: Cuts, pixel: Point) {
+  require cuts.disc == measured.disc, cuts.has_walls(measured.dead)
+  require patch.is_patch_of(cuts, pixel), not measured.dead.has(pixel.x, pixel.y)
+  claim patch.is_live(measured)
+
+  prove every y in 0..cuts.disc.side {
+    every x in 0..cuts.disc.side {
+      if has_column(patch.row(y), x) { not measured.dead.has(x, y) }
+    }
+  } by {
+    routes.stays_live(cuts, measured.dead, pixel, Point { x, y })
   }
 }

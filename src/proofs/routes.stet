@@ -1,4 +1,4 @@
-// Routes can be reversed and put end to end.
+// Routes can be reversed and put end to end, and walls keep them off the dead pixels.
 part of routes
 
 proof fn route_shows(cuts: Cuts, route: Route, from: Point, to: Point) {
@@ -53,5 +53,34 @@ pub proof fn joins_through(cuts: Cuts, from: Point, middle: Point, to: Point) {
 
       route_shows(cuts, Route { pixels: whole }, from, to)
     }
+  }
+}
+
+proof fn route_stays_live(cuts: Cuts, dead: Dead, pixels: [Point], at: Int) {
+  require cuts.has_walls(dead), 0 <= at < pixels.size
+  require every i in 1..pixels.size { is_open(cuts, pixels[i - 1], pixels[i]) }
+  decreases at
+  claim dead.has(pixels[at].x, pixels[at].y) == dead.has(pixels[0].x, pixels[0].y)
+
+  if at > 0 {
+    route_stays_live(cuts, dead, pixels, at - 1)
+    step_stays_live(cuts, dead, pixels[at - 1], pixels[at])
+  }
+}
+
+proof fn step_stays_live(cuts: Cuts, dead: Dead, from: Point, to: Point) {
+  require cuts.has_walls(dead), is_open(cuts, from, to)
+  claim dead.has(from.x, from.y) == dead.has(to.x, to.y)
+}
+
+// No route leads from a live pixel to a dead one, so none passes through one.
+pub proof fn stays_live(cuts: Cuts, dead: Dead, from: Point, to: Point) {
+  require cuts.has_walls(dead), are_joined(cuts, from, to)
+  claim dead.has(from.x, from.y) == dead.has(to.x, to.y)
+
+  prove every route: Route {
+    if route.joins(cuts, from, to) { dead.has(from.x, from.y) == dead.has(to.x, to.y) }
+  } by {
+    route_stays_live(cuts, dead, route.pixels, route.pixels.size - 1)
   }
 }
