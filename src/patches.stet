@@ -145,6 +145,7 @@ inline fn find_largest(
   var best = 0, best_area = 0, bounds = List<u16>()
   var pixel: ProofOnly<Point> = proof_only(Point { x: 0, y: 0 })
   for y in 0..measured.disc.side {
+    // Every patch is counted, but only a live one can take the lead.
     invariant leads(runs, linked, cuts, measured.dead, best, best_area)
     invariant best_area == 0
       or (cuts.disc.has(pixel.x, pixel.y)

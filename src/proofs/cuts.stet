@@ -30,13 +30,6 @@ proof fn word_has_walls(cuts: Cuts, dead: Dead, x: Int, y: Int) {
     == (cuts.is_above(x, y) or dead.has(x, y) != dead.has(x, y - 1))
 
   prove cuts.word_at(x / word_width * word_width, y) == cuts.word_at(x, y)
-  prove has_bit(dead.left_word(x / word_width, y), x % word_width) == dead.has(x - 1, y)
-}
-
-proof fn finds_walled_word(before: Cuts, after: Cuts, dead: Dead, x: Int, y: Int) {
-  require after.disc == before.disc, 0 <= x < after.disc.side, 0 <= y < after.disc.side
-  require before.is_walled_as(after.row(y), dead, y)
-  claim after.word_at(x, y) == before.walled_word(dead, x / word_width, y)
 }
 
 proof fn row_has_walls(before: Cuts, after: Cuts, dead: Dead, y: Int) {
@@ -48,7 +41,6 @@ proof fn row_has_walls(before: Cuts, after: Cuts, dead: Dead, y: Int) {
     after.is_left_of(x, y) == (before.is_left_of(x, y) or dead.has(x, y) != dead.has(x - 1, y))
       and after.is_above(x, y) == (before.is_above(x, y) or dead.has(x, y) != dead.has(x, y - 1))
   } by {
-    finds_walled_word(before, after, dead, x, y)
     word_has_walls(before, dead, x, y)
   }
 }

@@ -197,7 +197,6 @@ proof fn most_is_largest(linked: [Run], cuts: Cuts, dead: Dead, pixel: Point) {
     }
   } by {
     run_is_in_row(cuts, other.x, other.y)
-    area_is_patch(linked, cuts, other)
     prove is_live_root(linked, cuts, dead, root_at(linked, cuts, other))
   }
 }

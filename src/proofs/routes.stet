@@ -62,15 +62,7 @@ proof fn route_stays_live(cuts: Cuts, dead: Dead, pixels: [Point], at: Int) {
   decreases at
   claim dead.has(pixels[at].x, pixels[at].y) == dead.has(pixels[0].x, pixels[0].y)
 
-  if at > 0 {
-    route_stays_live(cuts, dead, pixels, at - 1)
-    step_stays_live(cuts, dead, pixels[at - 1], pixels[at])
-  }
-}
-
-proof fn step_stays_live(cuts: Cuts, dead: Dead, from: Point, to: Point) {
-  require cuts.has_walls(dead), is_open(cuts, from, to)
-  claim dead.has(from.x, from.y) == dead.has(to.x, to.y)
+  if at > 0 { route_stays_live(cuts, dead, pixels, at - 1) }
 }
 
 // No route leads from a live pixel to a dead one, so none passes through one.
