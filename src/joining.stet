@@ -61,7 +61,7 @@ fn add_patches(edit groups: Groups, edit cuts: Cuts, found: Residues, edit shore
         edit is_needed,
         shores,
         member_for(groups, number),
-        patch.shore,
+        shores.round(number),
       )
     }
   }
@@ -128,11 +128,12 @@ fn extend_groups(edit groups: Groups, edit cuts: Cuts, sites: Sites, reach: Int)
     }
   }
 
-  for number, patch in sites.shores.patches {
+  for number in 0..sites.shores.patches.size {
     member = member_for(groups, number)
     if groups.is_settled(member) { continue }
     if progress is :all_settled { progress = :nothing_in_reach }
-    if looks.shortest_cut(edit groups, sites, member, patch.shore, reach) is some((from, target)) {
+    if looks.shortest_cut(edit groups, sites, member, sites.shores.round(number), reach)
+        is some((from, target)) {
       cuts.draw(from, target.corner)
       groups.join(member, target.member)
       progress = :some_grew

@@ -91,6 +91,18 @@ inline fn charged_loops(above: [Angle], below: [Angle]) -> u64 {
 
 inline fn quarter_step(from: Angle, to: Angle) -> i16 { i16.wrap(to -% from) >> 2 }
 
+// `is_kept` is given each one's index.
+pub fn Residues.retain(edit self, is_kept: fn(Int) -> Bool) {
+  var count = 0
+  for index in 0..@all.size {
+    @all[count] = @all[index]
+    count += Int(is_kept(index))
+  }
+
+  @all.truncate(count)
+  self = Residues.new(@side(), replace(edit @all, []))
+}
+
 pub fn Residues.side(self) -> Int { @row_starts.size - 1 }
 
 // The indexes of a row's residues.

@@ -4,44 +4,46 @@
 // loops, which take it opposite ways. So the charges along a shore add up to just what the steps
 // round the patch leave over.
 import masks
-import parallel
 import ./angles { Angles }
 import ./dead { Dead }
-import ./groups { Groups }
+import ./groups { join_roots, root_in }
 import ./residues { Residue, Residues }
 
 // Dead pixels that share a side or a corner. All those that reach the rim count as one patch, which
 // has no charge, since no route goes round it.
-pub data DeadPatch { shore: List<Residue> = [], charge: i32 = 0, is_on_rim: Bool }
+pub data DeadPatch { first_corner: u32 = 0, charge: i32 = 0, is_on_rim: Bool }
 
-// `owners` has the number of each corner's patch.
-pub data Shores { corners: Residues, owners: List<u32>, patches: List<DeadPatch> }
+// For each corner, `owners` has the number of its patch, and `nexts` has the index of that patch's
+// next corner, or one past the end. Specks can put nearly every corner on a shore, so they're lean.
+pub data Shores { corners: Residues, owners: List<u32>, nexts: List<u32>, patches: List<DeadPatch> }
 
 pub fn Shores.find(measured: Angles) -> Shores {
   side = measured.disc.side
   var all = List<Residue>()
-  for row in parallel.filled_by(side - 1, y => in_row(measured, y + 1)) { all.extend(row) }
+  for y in 1..side { all.extend(in_row(measured, y)) }
   corners = Residues.new(side, all)
 
-  var groups = group_by_patch(corners, measured.dead)
-  var owners = List<u32>(), patches = List<DeadPatch>()
+  // A corner's parent comes before it, so each can be replaced by its patch's number in turn.
+  var owners = group_by_patch(corners, measured.dead), patches = List<DeadPatch>()
+  rim_root = root_in(edit owners, 0, corners.all.size)
+  owners.truncate(corners.all.size)
   for index, corner in corners.all {
-    first = groups.root(index)
-    owners.push(if first == index { u32(patches.size) } else { owners[first] })
-    if first == index {
-      patches.push(DeadPatch { is_on_rim: groups.are_joined(index, groups.rim) })
-    }
-
+    parent = owners[index]
+    owners[index] = if parent == index { u32(patches.size) } else { owners[parent] }
+    if parent == index { patches.push(DeadPatch { is_on_rim: index == rim_root }) }
     edit patch = patches[owners[index]]
-    patch.shore.push(corner)
     if not patch.is_on_rim { patch.charge += corner.charge }
   }
 
-  Shores { corners, owners, patches }
+  var shores = Shores { corners, owners, nexts: [], patches }
+  shores.link_corners()
+  shores
 }
 
-fn group_by_patch(corners: Residues, dead: Dead) -> Groups {
-  var groups = Groups.new(corners, List.filled_by(corners.all.size + 1, member => u32(member)))
+// The parents in a union-find of the corners, and then the rim.
+fn group_by_patch(corners: Residues, dead: Dead) -> List<u32> {
+  rim = corners.all.size
+  var parents = List.filled_by(rim + 1, member => u32(member))
   for index, corner in corners.all {
     (x, y) = (Int(corner.x), Int(corner.y))
 
@@ -49,30 +51,50 @@ fn group_by_patch(corners: Residues, dead: Dead) -> Groups {
     row = corners.in_row(y)
     for (column, next) in [(x - 1, index - 1), (x, index + 1)] {
       if dead.has(column, y - 1) or dead.has(column, y) {
-        groups.join(index, if row.start <= next < row.end { next } else { groups.rim })
+        join(edit parents, index, if row.start <= next < row.end { next } else { rim })
       }
     }
 
     // A wall that runs up or down leads straight to one of those.
     for (line, next) in [(y - 1, y - 1), (y, y + 1)] {
       if dead.has(x - 1, line) != dead.has(x, line) {
-        groups.join(index, corners.index_of(x, next) else groups.rim)
+        join(edit parents, index, corners.index_of(x, next) else rim)
       }
     }
   }
 
-  groups
+  parents
 }
 
-// Leaves just these patches' shores in `corners`, so that a search finds no others.
-pub fn Shores.retain(edit self, is_kept: [Bool]) {
-  var kept = List<Residue>()
-  for index, corner in @corners.all {
-    if is_kept[@owners[index]] { kept.push(corner) }
+fn join(edit parents: [u32], a: Int, b: Int) {
+  root = root_in(edit parents, 0, a)
+  _ = join_roots(edit parents, 0, root, root_in(edit parents, 0, b))
+}
+
+fn Shores.link_corners(edit self) {
+  @nexts.grow_to(@owners.size, 0)
+  for edit patch in @patches { patch.first_corner = u32(@owners.size) }
+  for index, owner in reverse @owners {
+    @nexts[index] = replace(edit @patches[owner].first_corner, u32(index))
+  }
+}
+
+// A patch's corners, in reading order.
+pub fn Shores.round(self, patch: Int) -> List<Residue> {
+  var shore = List<Residue>(), index = @patches[patch].first_corner
+  while index < @owners.size {
+    shore.push(@corners.all[index])
+    index = @nexts[index]
   }
 
-  @corners = Residues.new(@corners.side(), kept)
+  shore
+}
+
+// Leaves just these patches with any corners, so that a search finds no others.
+pub fn Shores.retain(edit self, is_kept: [Bool]) {
+  @corners.retain(index => is_kept[@owners[index]])
   @owners.retain(owner => is_kept[owner])
+  @link_corners()
 }
 
 // The corners along the top of a row that are on any shore, even those with no charge.

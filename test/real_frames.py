@@ -7,14 +7,14 @@ WAVE = bytes(round(128 + 100 * math.cos(math.tau * phase / 256)) for phase in ra
 SHIFTS = [WAVE[n:] + WAVE[:n] for n in range(256)]
 
 
-def frame(k, side, tilt=(4, 3), focus=0.7, hill=0.4, noise=0, whirl=0):
+def frame(k, side, tilt=(4, 3), focus=0.7, hill=0.4, noise=0, whirl=False, specks=False):
     """Yields a PGM. The shapes are in fringes, and the hole's noise is in grays."""
     yield f"P5 {side} {side} 255\n".encode()
     places = [(2 * x + 1 - side) / side for x in range(side)]
     across = bytes(round(256 * (tilt[0] * u + focus * u * u)) % 256 for u in places)
     rng = random.Random(k)
     murk = bytes(min(max(round(rng.gauss(100, noise)), 0), 255) for _ in range(256))
-    for v in places:
+    for y, v in enumerate(places):
         phases = bytearray(across)
         if hill and abs(v + 0.3) < 0.25:
             for x in range(side * 5 // 8, side * 7 // 8):
@@ -26,6 +26,8 @@ def frame(k, side, tilt=(4, 3), focus=0.7, hill=0.4, noise=0, whirl=0):
         row = phases.translate(SHIFTS[(round(256 * (tilt[1] * v + focus * v * v)) + 64 * k) % 256])
         half = int(side / 2 * math.sqrt(max(0.09 - v * v, 0)))
         row[side // 2 - half : side // 2 + half] = rng.randbytes(2 * half).translate(murk)
+        if specks and y % 2 == 0:
+            row[::2] = bytes(side // 2)
         yield row
 
 
@@ -99,6 +101,12 @@ def main():
     # A noisy hole that doesn't balance has a long way to look for the rim.
     report = run(2260, noise=30, whirl=True, seconds_allowed=40)
     assert count(report, "Residues") > 50_000 and count(report, "Unknown") < 400_000, report
+
+    # A million dead specks put every corner on a shore.
+    report = run(2260, specks=True)
+    assert count(report, "Unknown") > 1_000_000 and count(report, "Cuts") == 0, report
+    peak = resource.getrusage(resource.RUSAGE_CHILDREN).ru_maxrss * 1024
+    assert peak < 20 * 2260 * 2260, f"it took {peak} bytes"
 
 
 if __name__ == "__main__":
