@@ -39,6 +39,6 @@ These hold for simulated fringes, and for any frames.
 - If the fringes can't be saved, the map isn't either. If only the map can't be, the fringes still are.
 - A picture isn't refused for sharing a stream with the report. The report follows the PNG when standard output has another name, such as `/proc/self/fd/1` or a link, and when one picture goes to `/dev/stdout` and the other to `/dev/stderr`.
 - A comment in a frame counts as the line break that ends it, and a plain frame may have comments among its grays. Only blanks and comments may follow the last gray, except that a raw file may hold more raw pictures, which aren't read.
-- Only the first fault found is reported. The command line is checked first, then the four headers, then the circle, and then the grays, from the top down.
+- Only the first fault found is reported. The command line is checked first, then the four headers, then the circle, and then the grays.
 - If the report goes to standard error and can't be written there, the exit code is 1, as it is for standard output.
 - Ctrl-C needn't clean up. It can leave a hidden file beside a picture, and the old picture is unharmed.
