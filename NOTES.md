@@ -1,8 +1,7 @@
 # Notes
 
 ## Open questions about the spec
-- Should a gray over the maximum be refused even outside the circle? The owner asked that such a frame fail, but also that grays outside the circle never change the report. It's refused, since the file is damaged.
-- Should a frame be refused if it has more grays than its header says? It is, as malformed, since a wrong width would scramble the map.
+None.
 
 ## Rules that must always hold
 These hold for simulated fringes, and for any frames.
@@ -16,7 +15,7 @@ These hold for simulated fringes, and for any frames.
 7. The printed map never shows a height for a cell that isn't firm. It never hides one that is, unless more than a twentieth of its glass is sealed off.
 8. A picture that I pipe is exactly the picture that I'd have saved. The rule below on where the report goes has the two exceptions.
 9. A dead pixel never gets a height.
-10. The grays outside the circle, or of a pixel that stays dead, never change my report or pictures.
+10. The grays outside the circle, or of a pixel that stays dead, never change my report or pictures. The one exception is a gray over the maximum.
 11. With `--refocus`, adding tilt or focus to clean fringes leaves my heights as they were, but for rounding.
 12. A picture never replaces a frame.
 
@@ -38,6 +37,8 @@ These hold for simulated fringes, and for any frames.
 - `--map` and `--fringes` can't name the same file. If that only shows once the file exists, as with a link to it, the fringes are saved and the map is refused. Each replaces a file that's already there.
 - If the fringes can't be saved, the map isn't either. If only the map can't be, the fringes still are.
 - A picture isn't refused for sharing a stream with the report. The report follows the PNG when standard output has another name, such as `/proc/self/fd/1` or a link, and when one picture goes to `/dev/stdout` and the other to `/dev/stderr`.
+- A frame with a gray over its maximum is refused, even if that gray is outside the circle or its pixel is dead.
+- A frame with more grays than its header says is refused as malformed.
 - A comment in a frame counts as the line break that ends it, and a plain frame may have comments among its grays. Only blanks and comments may follow the last gray, except that a raw file may hold more raw pictures, which aren't read.
 - Only the first fault found is reported. The command line is checked first, then the four headers, then the circle, and then the grays.
 - If the report goes to standard error and can't be written there, the exit code is 1, as it is for standard output.
