@@ -1,14 +1,16 @@
 #!/bin/sh
-# Maps the owner's four frames. Each .txt in frames/ has a command line, and then its whole report.
+# Maps the owner's frames. Each .txt in or below frames/ has a command line for the four beside it,
+# and then its whole report.
 set -eu
 
 given="$(dirname "$0")/frames"
-cp "$given"/*.pgm .
-for case in "$given"/*.txt; do
-  arguments=$(head -n 1 "$case")
-  "$PROGRAM" $arguments > report
-  tail -n +2 "$case" | diff - report || { echo "$arguments gave another report"; exit 1; }
+for case in "$given"/*.txt "$given"/*/*.txt; do
+  cp "$(dirname "$case")"/*.pgm .
+  "$PROGRAM" $(head -n 1 "$case") > report
+  tail -n +2 "$case" | diff - report || { echo "$case gave another report"; exit 1; }
 done
+
+cp "$given"/*.pgm .
 
 refuses() {
   expected=$1 message=$2 status=0
