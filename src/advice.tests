@@ -50,3 +50,16 @@ test "the bottom is 6 o'clock from either side, and the center has no hour" {
     == "at 6 o'clock, 50% of the way out"
   expect Spot { u: 0.02, v: -0.03, nanometers: 50.0 }.place() == "at the center"
 }
+
+test "any cell's place is as far out as the glass that's nearest to its middle" {
+  for row in 0..rows {
+    for column in 0..columns {
+      spot = Spot { u: middle(column, columns), v: middle(row, rows), nanometers: 50.0 }
+      place = spot.place()
+      (_, some(distance)) = place.cut_text(" o'clock, ") else continue
+      said = distance.strip_suffix("% of the way out")?.to_float() else panic("it's a percentage")
+      out = 100.0 * spot.u.hypot(spot.v)
+      expect said <= 100.0 and (said.is_near(out, 0.5) or (said == 100.0 and out > 100.0))
+    }
+  }
+}
