@@ -18,6 +18,7 @@ These hold for simulated fringes, and for any frames.
 10. The grays outside the circle, or of a pixel that stays dead, never change my report or pictures. The one exception is a gray over the maximum.
 11. With `--refocus`, adding tilt or focus to clean fringes leaves my heights as they were, but for rounding.
 12. A picture never replaces a frame.
+13. I'm never told to polish a place that's beyond the rim.
 
 ## Other rules
 - Heights are measured from the plane that fits the known glass best, so focus error stays in the map. With `--refocus`, they're measured from the best a + bx + cy + d(x² + y²), where d is 0 if the known pixels can't settle it.
@@ -29,6 +30,7 @@ These hold for simulated fringes, and for any frames.
 - When cuts or dead pixels split the disc, the largest live patch is kept, and all the others are unknown. Of two that are equally large, the first in reading order is kept.
 - A character of the printed map is the mean of its cell's known pixels. It's blank if less than half of the cell is glass. Any other cell is known, unless more than a twentieth of its glass is sealed off or dead. It's `?` unless it's both known and firm, so a firm cell that's over a twentieth sealed is `?`. The PNG shows every sealed pixel.
 - The advice lists at most three spots, which are at least half a radius apart. There's none if most cells are unknown. A cell that's `?` only because it isn't firm counts as known for that, and when strays and high cells are counted.
+- A spot's place is the middle of its cell, but is never printed as more than 100% of the way out. That doesn't affect which spots are chosen.
 - A cell that's too high is a stray unless at least 8 of the 15 cells in the five columns and three rows round it are known, and at least half as high. The map still shows strays that are firm.
 - A cell fits its angles if at least half of it is known, and its mean height wraps to within 17.5 nm of its mean angle, in which dead pixels have no part. Such cells are joined to the ones beside, above and below them that are within a quarter of a fringe. The largest body of them is firm, and the others are adrift.
 - In choosing its spots, the advice treats any cell that isn't firm as unknown, and then lists no stray.

@@ -82,7 +82,8 @@ fn middle(index: Int, count: Int) -> F64 { F64(2 * index + 1 - count) / F64(coun
 
 // As on a clock whose 12 is at the top of the map.
 pub fn Spot.place(self) -> Text {
-  radius = @u.hypot(@v)
+  // A cell that's only partly glass can have its middle beyond the rim.
+  radius = min(@u.hypot(@v), 1.0)
   if radius < 0.1 { return "at the center" }
   hour = (@u.atan2(-@v) / tau * 12.0).round().to_int() else panic("a spot is on the map")
   "at {(hour - 1).floor_mod(12) + 1} o'clock, {(100.0 * radius).to_fixed(0)}% of the way out"
