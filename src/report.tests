@@ -1,4 +1,5 @@
 import math { tau }
+import random
 import ./angles { Angles, turn }
 import ./chart { Cell }
 import ./cuts { Cuts }
@@ -263,4 +264,49 @@ test "the tilt is still given if exactly half of the glass is unknown" {
   printed = text(0, 0, Surface.new(samples.unwrap(measured, cuts)))
   expect pixels(printed, "Glass") == 12_892 and pixels(printed, "Unknown") == 6447
   expect entry(printed, "Tilt") == "unknown"
+}
+
+// A tilted mirror with no noise. It has an edge and a hill, which may each be narrower than a cell,
+// and whose heights are in this range of nanometers.
+fn flawed_mirror(seed: u32, lowest: Int, highest: Int) -> Angles {
+  var rng = random.new(seed)
+  across = 128 + rng.below(129)
+  (edge, edge_width) = (F64(lowest + rng.below(highest - lowest)), 0.02 + 0.2 * rng.float())
+  (hill, hill_width) = (F64(lowest + rng.below(highest - lowest)), 0.02 + 0.1 * rng.float())
+  (hill_u, hill_v) = (rng.float() - 0.5, rng.float() - 0.5)
+  samples.picture(across, (x, y) => {
+    (u, v) = (F64(place(across, x)), F64(place(across, y)))
+    height = edge * max(1.0 - (1.0 - u.hypot(v)) / edge_width, 0.0)
+      + hill * max(1.0 - (u - hill_u).hypot(v - hill_v) / hill_width, 0.0)
+    500 * x - 300 * y + ((height / 316.4 * F64(turn)).to_int() else panic("it's finite"))
+  })
+}
+
+// With no cut and no unknown pixel, the owner has to get a whole map and true advice, so long as
+// every cell fits its angles.
+fn expect_full_advice(measured: Angles) {
+  expect residues.find(measured).all.is_empty()
+  glass = surface_of(measured)
+  var spots = List<advice.Spot>()
+  for row, line in Chart.new(glass).cells {
+    for column, cell in line {
+      :known(nanometers) = cell else continue
+      if plain_level(glass, row, column) is none { return }
+      spots.push(advice.Spot { u: F64(place(64, column)), v: F64(place(32, row)), nanometers })
+    }
+  }
+
+  printed = text(0, 0, glass)
+  expect not printed.lines()[..32].any(line => line.has('?'))
+  top = spots.max_by(spot => spot.nanometers) else panic("there are cells")
+  if top.nanometers > 35.0 {
+    height = top.nanometers.to_fixed(0).pad_start(3)
+    expect printed.contains("Polish here first:\n  {height} nm high {top.place()}\n")
+  } else {
+    expect printed.ends_with("None of the known glass is too high.\n")
+  }
+}
+
+test "in clean fringes the highest cell comes first, however narrow its hill" (seed: u32) {
+  expect_full_advice(flawed_mirror(seed, 30, 75))
 }
