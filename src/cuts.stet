@@ -108,6 +108,25 @@ pub simd fn Cuts.length(self, dead: Dead = Dead {}) -> Int {
   length
 }
 
+// For each column, whether a step that `length` counts has a pixel there, in the rows from `top` up
+// to `bottom`.
+pub fn Cuts.touched_columns(self, dead: Dead, top: Int, bottom: Int) -> List<Bool> {
+  require 0 <= top < bottom <= @disc.side
+
+  var lefts = List.filled(@disc.side / word_width + 1, u32(0)), tops = copy lefts
+  for y in top..min(bottom + 1, @disc.side) {
+    for word in @rows[y] {
+      live = word.between_live(dead, y)
+      tops[word.start / word_width] |= live.top
+      if y < bottom { lefts[word.start / word_width] |= live.left }
+    }
+  }
+
+  List.filled_by(@disc.side, x => is_set(tops, x) or is_set(lefts, x) or is_set(lefts, x + 1))
+}
+
+fn is_set(bits: [u32], x: Int) -> Bool { bits[x / word_width] & bit_for(x) != 0 }
+
 // Whether every step between a live pixel and a dead one is barred.
 pub spec fn Cuts.has_walls(self, dead: Dead) -> Bool {
   opaque
