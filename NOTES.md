@@ -1,7 +1,7 @@
 # Notes
 
 ## Open questions about the spec
-None.
+- Should a clean cell be believed even in a very small picture? It is, as the owner asked, but that can break rule 5. Under about 256 pixels across, a speck of dust can raise a few pixels and leave no cut, and it then passes for a narrow hill. `--seed 10907 --size 128` says to polish glass that's 35 nm low. A real bump would give the same angles, so the program can't tell them apart. Believing clean cells only from 256 across would avoid it, but would refuse the owner's own edges, which are 135 across.
 
 ## Rules that must always hold
 These hold for simulated fringes, and for any frames.
@@ -31,7 +31,8 @@ These hold for simulated fringes, and for any frames.
 - A character of the printed map is the mean of its cell's known pixels. It's blank if less than half of the cell is glass. Any other cell is known, unless more than a twentieth of its glass is sealed off or dead. It's `?` unless it's both known and firm, so a firm cell that's over a twentieth sealed is `?`. The PNG shows every sealed pixel.
 - The advice lists at most three spots, which are at least half a radius apart. There's none if most cells are unknown. A cell that's `?` only because it isn't firm counts as known for that, and when strays and high cells are counted.
 - A spot's place is the middle of its cell, but is never printed as more than 100% of the way out. That doesn't affect which spots are chosen.
-- A cell that's too high is a stray unless at least 8 of the 15 cells in the five columns and three rows round it are known, and at least half as high. The map still shows strays that are firm.
+- A cell is clean if no step that `Cuts` counts has either of its pixels in the five columns and three rows of cells centered on it.
+- A cell that's too high is a stray unless it's clean, or at least 8 of the 15 cells in the five columns and three rows round it are known, and at least half as high. The map still shows strays that are firm.
 - A cell fits its angles if at least half of it is known, and its mean height wraps to within 17.5 nm of its mean angle, in which dead pixels have no part. Such cells are joined to the ones beside, above and below them that are within a quarter of a fringe. The largest body of them is firm, and the others are adrift.
 - In choosing its spots, the advice treats any cell that isn't firm as unknown, and then lists no stray.
 - The map is too ragged for any advice if it has more than one stray for every 8 pixels across the mirror, if more than 16 cells are adrift, or if it has high cells and none can be listed.

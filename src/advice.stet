@@ -2,6 +2,7 @@
 import math { tau }
 import ./bands { tolerance }
 import ./chart { Chart }
+import ./clean { Clean }
 import ./tallies { columns, rows }
 
 const max_spots = 3
@@ -26,13 +27,19 @@ fn is_on_hill(map: Chart, row: Int, column: Int, nanometers: F64) -> Bool {
   2 * high > 5 * 3
 }
 
-// How many cells are too high, but aren't on a hill.
-pub fn count_strays(map: Chart) -> Int {
+// Whether a cell's height may be the noise's doing. A clean cell's is believed, however narrow its
+// hill.
+fn is_stray(map: Chart, clean: Clean, row: Int, column: Int, nanometers: F64) -> Bool {
+  not clean.cells[row][column] and not is_on_hill(map, row, column, nanometers)
+}
+
+// How many cells are too high, but are strays.
+pub fn count_strays(map: Chart, clean: Clean) -> Int {
   var count = 0
   for row, line in map.cells {
     for column, cell in line {
       if cell is :known(nanometers) and nanometers > tolerance {
-        count += Int(not is_on_hill(map, row, column, nanometers))
+        count += Int(is_stray(map, clean, row, column, nanometers))
       }
     }
   }
@@ -53,7 +60,7 @@ spec fn Spot.is_too_high_in(self, map: Chart) -> Bool {
 }
 
 // The highest comes first.
-pub fn high_spots(map: Chart) -> List<Spot> {
+pub fn high_spots(map: Chart, clean: Clean) -> List<Spot> {
   claim result.size <= 3 and every spot in result { spot.is_too_high_in(map) }
 
   var too_high = List<Spot>(), chosen = List<Spot>()
@@ -63,7 +70,7 @@ pub fn high_spots(map: Chart) -> List<Spot> {
     for column, cell in line {
       if cell is :known(nanometers)
           and nanometers > tolerance
-          and is_on_hill(map, row, column, nanometers) {
+          and not is_stray(map, clean, row, column, nanometers) {
         too_high.push(Spot { u: middle(column, columns), v: middle(row, rows), nanometers })
       }
     }

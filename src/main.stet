@@ -131,7 +131,7 @@ fn map_glass<E>(
     options.refocus,
     options.wavelength else helium_neon,
   )
-  text = report.text(found.all.size, cuts.length(measured.dead), glass)
+  text = report.text(found.all.size, cuts, glass)
   if map is some(path) {
     if measured.disc.side >= large_side { wait_for_turn() }
     pictures.save_map(glass, path, wait_for_turn)

@@ -2,17 +2,21 @@
 import ./advice
 import ./bands { Band, tolerance }
 import ./chart { Chart }
+import ./clean { Clean }
+import ./cuts { Cuts }
 import ./surface { Surface }
 import ./trust { Trust }
 
-pub fn text(residue_count: Int, cut_length: Int, glass: Surface) -> Text {
+pub fn text(residue_count: Int, cuts: Cuts, glass: Surface) -> Text {
+  dead = glass.unwrapped.measured.dead
   map = Chart.new(glass)
+  clean = Clean.new(cuts, dead)
   trust = Trust.new(glass, map)
   [
     trust.firm.drawing(),
     legend(),
-    summary(residue_count, cut_length, glass),
-    verdict(map, trust, glass.disc().side),
+    summary(residue_count, cuts.length(dead), glass),
+    verdict(map, trust, clean, glass.disc().side),
   ].join("\n")
 }
 
@@ -52,7 +56,7 @@ const max_adrift = 16
 
 // Unknown cells, high cells and strays are counted in `map`, which still has the cells that are in
 // doubt. Only the spots come from the firm ones.
-fn verdict(map: Chart, trust: Trust, side: Int) -> Text {
+fn verdict(map: Chart, trust: Trust, clean: Clean, side: Int) -> Text {
   // The plane that fits a small part of the mirror says little about the whole of it.
   known_cells = map.cells.sum(row => row.count(cell => cell is :known(_)))
   unknown_cells = map.cells.sum(row => row.count(cell => cell is :unknown))
@@ -60,10 +64,10 @@ fn verdict(map: Chart, trust: Trust, side: Int) -> Text {
     return "Most of the map is unknown. Don't polish until you have cleaner fringes.\n"
   }
 
-  spots = advice.high_spots(trust.firm)
+  spots = advice.high_spots(trust.firm, clean)
   has_high_cell =
     map.cells.any(row => row.any(cell => cell is :known(height) and height > tolerance))
-  if advice.count_strays(map) > side / pixels_across_per_stray
+  if advice.count_strays(map, clean) > side / pixels_across_per_stray
       or trust.adrift > max_adrift
       or (has_high_cell and spots.is_empty()) {
     return "The map is too ragged to trust. Don't polish until you have cleaner fringes.\n"

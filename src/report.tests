@@ -7,7 +7,7 @@ import ./disc { Disc, Point }
 import ./fringes { Bench, place }
 import ./joining
 import ./residues
-import ./samples
+import ./samples { none_clean }
 
 // A flat map with stray cells along one row, and perhaps a hill.
 fn chart_with(strays: Int, has_hill: Bool) -> Chart {
@@ -22,7 +22,7 @@ fn chart_with(strays: Int, has_hill: Bool) -> Chart {
 }
 
 fn firm_verdict(map: Chart, size: Int) -> Text {
-  verdict(map, Trust { firm: map, adrift: 0 }, size)
+  verdict(map, Trust { firm: map, adrift: 0 }, none_clean(), size)
 }
 
 test "a small picture gives no advice if it has many stray cells" {
@@ -34,14 +34,18 @@ test "a small picture gives no advice if it has many stray cells" {
 
 test "there's no advice if more than sixteen cells are adrift" {
   map = chart_with(0, true)
-  expect verdict(map, Trust { firm: map, adrift: 16 }, 128) == firm_verdict(map, 128)
-  expect verdict(map, Trust { firm: map, adrift: 17 }, 128)
+  expect verdict(map, Trust { firm: map, adrift: 16 }, none_clean(), 128) == firm_verdict(map, 128)
+  expect verdict(map, Trust { firm: map, adrift: 17 }, none_clean(), 128)
     .starts_with("The map is too ragged to trust.")
 }
 
 test "a hill that's in doubt is neither listed nor called good" {
-  expect verdict(chart_with(0, true), Trust { firm: chart_with(0, false), adrift: 0 }, 128)
-    .starts_with("The map is too ragged to trust.")
+  expect verdict(
+    chart_with(0, true),
+    Trust { firm: chart_with(0, false), adrift: 0 },
+    none_clean(),
+    128,
+  ).starts_with("The map is too ragged to trust.")
 }
 
 test "the glass is only called good if no known cell is too high" {
@@ -62,6 +66,12 @@ test "there's no advice once more cells are unknown than known" {
 data Piece { seed: u16, left: u8, top: u8, width: u8, height: u8, neck: u8, is_high: Bool }
 
 const side = 128
+
+fn cuts_for(measured: Angles) -> Cuts { joining.place_cuts(measured, residues.find(measured)) }
+
+fn report_of(measured: Angles, cuts: Cuts) -> Text {
+  text(0, cuts, Surface.new(samples.unwrap(measured, cuts)))
+}
 
 fn Piece.plant_in(self, clean: Angles) -> (Angles, Cuts) {
   (left, top) = (Int(@left) % (side - 1), 1 + Int(@top) % (side - 6))
@@ -113,8 +123,7 @@ test "wherever a piece is a fringe out, each spot to polish is really high" (pie
   clean = Bench.new(piece.seed, 0, 0).measure(Disc { side })
   truth = Chart.new(Surface.new(samples.unwrap(clean, Cuts.new(clean.disc))))
   (measured, cuts) = piece.plant_in(clean)
-  (_, some(spots)) = text(0, 0, Surface.new(samples.unwrap(measured, cuts)))
-      .cut_text("first:\n") else {
+  (_, some(spots)) = report_of(measured, cuts).cut_text("first:\n") else {
     // A small piece is no reason to give up.
     expect cuts.length() > 24
     return
@@ -172,8 +181,9 @@ fn plain_firm_cells(glass: Surface) -> Set<(Int, Int)> {
   largest
 }
 
-fn expect_just_firm_heights(glass: Surface) {
-  lines = text(0, 0, glass).lines().map(line => line.pad_end(64))
+fn expect_just_firm_heights(measured: Angles, cuts: Cuts, refocus: Bool = false) {
+  glass = Surface.new(samples.unwrap(measured, cuts), refocus)
+  lines = text(0, cuts, glass).lines().map(line => line.pad_end(64))
   firm = plain_firm_cells(glass)
   for row, line in Chart.new(glass).cells {
     for column, cell in line {
@@ -198,28 +208,28 @@ fn Light.angles(self) -> Angles {
   Bench.new(@seed, u16(@noise), @dust).measure(Disc { side: @side })
 }
 
-fn surface_of(measured: Angles, refocus: Bool = false) -> Surface {
-  Surface.new(
-    samples.unwrap(measured, joining.place_cuts(measured, residues.find(measured))),
-    refocus,
-  )
+fn surface_of(measured: Angles) -> Surface {
+  Surface.new(samples.unwrap(measured, cuts_for(measured)))
 }
 
 test "in any light, the printed map has heights for just the firm cells" (light: Light) {
-  expect_just_firm_heights(surface_of(light.angles()))
+  measured = light.angles()
+  expect_just_firm_heights(measured, cuts_for(measured))
 }
 
 test "and so it does once it's refocused" (light: Light) {
-  expect_just_firm_heights(surface_of(light.angles(), refocus: true))
+  measured = light.angles()
+  expect_just_firm_heights(measured, cuts_for(measured), refocus: true)
 }
 
 test "and so it does with dead pixels" (light: Light, shadows: samples.Shadows) {
-  expect_just_firm_heights(surface_of(shadows.over(light.angles())))
+  measured = shadows.over(light.angles())
+  expect_just_firm_heights(measured, cuts_for(measured))
 }
 
 test "and so it does wherever a piece is a fringe out" (piece: Piece) {
   (measured, cuts) = piece.plant_in(Bench.new(piece.seed, 0, 0).measure(Disc { side }))
-  expect_just_firm_heights(Surface.new(samples.unwrap(measured, cuts)))
+  expect_just_firm_heights(measured, cuts)
 }
 
 // What a line of the summary says after its name.
@@ -234,7 +244,8 @@ fn pixels(printed: Str, name: Str) -> Int {
 }
 
 test "there's a tilt just if half is known, and any advice has a true one" (light: Light) {
-  printed = text(0, 0, surface_of(light.angles()))
+  measured = light.angles()
+  printed = report_of(measured, cuts_for(measured))
   tilt = entry(printed, "Tilt")
   if 2 * pixels(printed, "Unknown") > pixels(printed, "Glass") {
     expect tilt == "unknown"
@@ -252,7 +263,7 @@ test "the tilt is still given if exactly half of the glass is unknown" {
   measured = samples.picture(side, (x, _) => x * turn / 16)
   var cuts = Cuts.new(measured.disc)
   cuts.draw(Point { x: 0, y: 64 }, Point { x: side, y: 64 })
-  expect text(0, 0, Surface.new(samples.unwrap(measured, cuts)))
+  expect report_of(measured, cuts)
     .contains("Unknown   6,446 pixels\nTilt      8.0 fringes removed\n")
 
   // One more pixel is sealed off in each half.
@@ -261,7 +272,7 @@ test "the tilt is still given if exactly half of the glass is unknown" {
     for i in 0..4 { cuts.draw(corners[i], corners[(i + 1) % 4]) }
   }
 
-  printed = text(0, 0, Surface.new(samples.unwrap(measured, cuts)))
+  printed = report_of(measured, cuts)
   expect pixels(printed, "Glass") == 12_892 and pixels(printed, "Unknown") == 6447
   expect entry(printed, "Tilt") == "unknown"
 }
@@ -296,7 +307,7 @@ fn expect_full_advice(measured: Angles) {
     }
   }
 
-  printed = text(0, 0, glass)
+  printed = report_of(measured, cuts_for(measured))
   expect not printed.lines()[..32].any(line => line.has('?'))
   top = spots.max_by(spot => spot.nanometers) else panic("there are cells")
   if top.nanometers > 35.0 {

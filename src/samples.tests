@@ -2,6 +2,7 @@
 import math { tau }
 import random
 import ./angles { Angles, turn }
+import ./clean { Clean }
 import ./cuts { Cuts }
 import ./dead { Dead }
 import ./disc { Disc, Side }
@@ -110,6 +111,9 @@ pub fn plain_step(from: u16, to: u16) -> Int {
   rise = Int(to) - Int(from)
   if rise >= 32_768 { rise - 65_536 } else if rise < -32_768 { rise + 65_536 } else { rise }
 }
+
+// As if there were cuts all over the mirror.
+pub fn none_clean() -> Clean { Clean { cells: List.filled(32, List.filled(64, false)) } }
 
 pub fn unwrap(measured: Angles, cuts: Cuts) -> Heights {
   from measured

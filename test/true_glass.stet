@@ -2,6 +2,7 @@
 import parallel
 import /src/advice { Spot }
 import /src/chart { Chart }
+import /src/clean { Clean }
 import /src/disc { Disc }
 import /src/fringes { Bench, place }
 import /src/heights
@@ -59,10 +60,12 @@ fn Truth.at(self, u: F64, v: F64) -> F64 {
 fn advise(bench: Bench, side: Int) -> (Chart, List<Spot>)? {
   measured = bench.measure(Disc { side })
   found = residues.find(measured)
-  glass = Surface.new(heights.unwrap(measured, found, joining.place_cuts(measured, found)))
-  if not report.text(0, 0, glass).contains("Polish here first:") { return none }
+  cuts = joining.place_cuts(measured, found)
+  glass = Surface.new(heights.unwrap(measured, found, cuts))
+  if not report.text(0, cuts, glass).contains("Polish here first:") { return none }
   map = Chart.new(glass)
-  (map, advice.high_spots(Trust.new(glass, map).firm))
+  clean = Clean.new(cuts, measured.dead)
+  (map, advice.high_spots(Trust.new(glass, map).firm, clean))
 }
 
 // A known cell that's higher than the last spot has to be near one that's listed.
