@@ -321,3 +321,7 @@ fn expect_full_advice(measured: Angles) {
 test "in clean fringes the highest cell comes first, however narrow its hill" (seed: u32) {
   expect_full_advice(flawed_mirror(seed, 30, 75))
 }
+
+test "and the map is whole, however steep a hill, a hole or the edge" (seed: u32) {
+  expect_full_advice(flawed_mirror(seed, -180, 180))
+}
