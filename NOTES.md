@@ -19,6 +19,8 @@ These hold for simulated fringes, and for any frames.
 11. With `--refocus`, adding tilt or focus to clean fringes leaves my heights as they were, but for rounding.
 12. A picture never replaces a frame.
 13. I'm never told to polish a place that's beyond the rim.
+14. If there's no cut and no unknown pixel, and every cell fits its angles, my map has no `?` and I'm never told to get cleaner fringes. The first spot is then the highest cell, if that's over 35 nm.
+15. Glass that noise has put a fringe out is kept out of my advice, as well as it would be if no cell were clean.
 
 ## Other rules
 - Heights are measured from the plane that fits the known glass best, so focus error stays in the map. With `--refocus`, they're measured from the best a + bx + cy + d(x² + y²), where d is 0 if the known pixels can't settle it.
@@ -33,7 +35,7 @@ These hold for simulated fringes, and for any frames.
 - A spot's place is the middle of its cell, but is never printed as more than 100% of the way out. That doesn't affect which spots are chosen.
 - A cell is clean if no step that `Cuts` counts has either of its pixels in the five columns and three rows of cells centered on it.
 - A cell that's too high is a stray unless it's clean, or at least 8 of the 15 cells in the five columns and three rows round it are known, and at least half as high. The map still shows strays that are firm.
-- A cell fits its angles if at least half of it is known, and its mean height wraps to within 17.5 nm of its mean angle, in which dead pixels have no part. Such cells are joined to the ones beside, above and below them that are within a quarter of a fringe. The largest body of them is firm, and the others are adrift.
+- A cell fits its angles if at least half of it is known, and its mean height wraps to within 17.5 nm of its mean angle, in which dead pixels have no part. Above 256 across, that angle is the mean of a sample, in at most 4 of the cell's columns and 8 of its rows. Such cells are joined to the ones beside, above and below them that are within a quarter of a fringe, or however steep the step if both are clean and have no unknown glass. The largest body of them is firm, and the others are adrift.
 - In choosing its spots, the advice treats any cell that isn't firm as unknown, and then lists no stray.
 - The map is too ragged for any advice if it has more than one stray for every 8 pixels across the mirror, if more than 16 cells are adrift, or if it has high cells and none can be listed.
 - A mirror has to be at least 128 pixels across, so that its fringes are never too fine for the pixels. Sizes under 512 are allowed, with the same limits on the advice. README.md has to say how far a height can be out.

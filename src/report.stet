@@ -11,7 +11,7 @@ pub fn text(residue_count: Int, cuts: Cuts, glass: Surface) -> Text {
   dead = glass.unwrapped.measured.dead
   map = Chart.new(glass)
   clean = Clean.new(cuts, dead)
-  trust = Trust.new(glass, map)
+  trust = Trust.new(glass, map, clean)
   [
     trust.firm.drawing(),
     legend(),

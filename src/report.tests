@@ -155,8 +155,21 @@ fn plain_level(glass: Surface, row: Int, column: Int) -> F64? {
   if (turns - turns.round()).abs() * 316.4 <= 17.5 { mean } else { none }
 }
 
+// Whether a cell has no unknown glass.
+fn is_all_known(glass: Surface, row: Int, column: Int) -> Bool {
+  across = glass.disc().side
+  for y in row * across / 32..(row + 1) * across / 32 {
+    for x in column * across / 64..(column + 1) * across / 64 {
+      if glass.disc().has(x, y) and glass.at(x, y) is none { return false }
+    }
+  }
+
+  true
+}
+
 // The rows and columns of the largest body, found by spreading out from each cell in turn.
-fn plain_firm_cells(glass: Surface) -> Set<(Int, Int)> {
+// clean.tests checks which cells are clean.
+fn plain_firm_cells(glass: Surface, clean: Clean) -> Set<(Int, Int)> {
   var levels =
     List.filled_by(32, row => List.filled_by(64, column => plain_level(glass, row, column)))
   var largest = Set<(Int, Int)>()
@@ -168,7 +181,10 @@ fn plain_firm_cells(glass: Surface) -> Set<(Int, Int)> {
       for (y, x) in [(row - 1, column), (row + 1, column), (row, column - 1), (row, column + 1)] {
         if not (0 <= y < 32 and 0 <= x < 64) { continue }
         there = levels[y][x] else continue
-        if (here - there).abs() <= 316.4 / 4.0 {
+        if (here - there).abs() <= 316.4 / 4.0
+            or [(row, column), (y, x)].all(
+              ((r, c)) => clean.cells[r][c] and is_all_known(glass, r, c)
+            ) {
           levels[y][x] = none
           waiting.push((y, x, there))
         }
@@ -184,7 +200,7 @@ fn plain_firm_cells(glass: Surface) -> Set<(Int, Int)> {
 fn expect_just_firm_heights(measured: Angles, cuts: Cuts, refocus: Bool = false) {
   glass = Surface.new(samples.unwrap(measured, cuts), refocus)
   lines = text(0, cuts, glass).lines().map(line => line.pad_end(64))
-  firm = plain_firm_cells(glass)
+  firm = plain_firm_cells(glass, Clean.new(cuts, measured.dead))
   for row, line in Chart.new(glass).cells {
     for column, cell in line {
       expect lines[row][column..column + 1] == match cell {
@@ -324,4 +340,12 @@ test "in clean fringes the highest cell comes first, however narrow its hill" (s
 
 test "and the map is whole, however steep a hill, a hole or the edge" (seed: u32) {
   expect_full_advice(flawed_mirror(seed, -180, 180))
+}
+
+test "where a steep flaw has cuts or dead pixels near it, the map has just the firm cells" (
+  seed: u32,
+  shadows: samples.Shadows,
+) {
+  measured = shadows.over(flawed_mirror(seed, -300, 300))
+  expect_just_firm_heights(measured, cuts_for(measured))
 }

@@ -7,6 +7,7 @@ import math { tau }
 import parallel
 import ./bands { tolerance }
 import ./chart { Cell, Chart }
+import ./clean { Clean }
 import ./disc { max_side }
 import ./groups { join_roots, root_in }
 import ./surface { Surface }
@@ -28,15 +29,17 @@ pub data Trust {
   adrift: Int,  // how many cells fit their angles, but aren't joined to the firm ones
 }
 
-// A cell is firm if it fits its angles, and is in the largest body of such cells that gentle steps
-// join. One that's shown as unknown can still join others, so that dust doesn't split the map.
-pub fn Trust.new(glass: Surface, map: Chart) -> Trust {
+// A cell is firm if it fits its angles, and is in the largest body of such cells that are joined by
+// gentle steps, or by any step between two that are intact. One that's shown as unknown can still
+// join others, so that dust doesn't split the map.
+pub fn Trust.new(glass: Surface, map: Chart, clean: Clean) -> Trust {
   claim every row, line in result.firm.cells {
     every column, cell in line { cell is :unknown or identical(cell, map.cells[row][column]) }
   }
 
   levels = parallel.filled_by(rows * columns, at => fitting_mean(glass, at % columns, at / columns))
-  bodies = join_gentle_steps(levels, glass.fringe)
+  intact = List.filled_by(rows * columns, at => is_intact(glass, clean, at % columns, at / columns))
+  bodies = join_cells(levels, intact, glass.fringe)
   var sizes = List.filled(bodies.size, 0)
   for at, body in bodies { sizes[body] += Int(levels[at] is not none) }
   largest = sizes.find_max_by(size => size) else panic("there are cells")
@@ -50,6 +53,13 @@ pub fn Trust.new(glass: Surface, map: Chart) -> Trust {
   }
 
   Trust { firm, adrift: sizes.sum() - sizes[largest] }
+}
+
+// Whether a cliff beside this cell can be believed. Dead pixels can hide a piece that's a fringe
+// out as well as cuts can, so being clean isn't enough.
+fn is_intact(glass: Surface, clean: Clean, column: Int, row: Int) -> Bool {
+  tally = glass.grid[row][column]
+  clean.cells[row][column] and tally.count == tally.glass
 }
 
 // The mean of a cell's known pixels, if they're at least half of it, and if that mean wraps back to
@@ -90,13 +100,15 @@ fn each_sample(side: Int, part: Int, parts: Int, most: Int, visit: fn(Int)) {
   for i in 0..count { visit(start + (2 * i + 1) * size / (2 * count)) }
 }
 
-// For each cell in reading order, the first one that gentle steps join it to.
-fn join_gentle_steps(levels: [F64?], fringe: F64) -> List<Int> {
+// For each cell in reading order, the first one that it's joined to.
+fn join_cells(levels: [F64?], intact: [Bool], fringe: F64) -> List<Int> {
   var parents = List.filled_by(levels.size, at => u32(at))
   for at, level in levels {
     here = level else continue
     for (other, exists) in [(at - 1, at % columns > 0), (at - columns, at >= columns)] {
-      if exists and levels[other] is some(there) and (here - there).abs() <= max_step * fringe {
+      if exists
+          and levels[other] is some(there)
+          and ((here - there).abs() <= max_step * fringe or (intact[at] and intact[other])) {
         root = root_in(edit parents, 0, at)
         _ = join_roots(edit parents, 0, root, root_in(edit parents, 0, other))
       }

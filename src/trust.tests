@@ -5,6 +5,7 @@ import ./residues
 import ./samples
 
 // Each cell is 4 pixels wide and 8 tall. The heights are in nanometers, and the mirror is tilted.
+// No cell counts as clean.
 fn trust_in(height_at: fn(Int, Int) -> F64, wavelength: surface.Wavelength = 632.8) -> Trust {
   measured = samples.picture(256, (x, y) => {
     units = height_at(x, y) / (wavelength / 2.0) * F64(turn)
@@ -12,7 +13,7 @@ fn trust_in(height_at: fn(Int, Int) -> F64, wavelength: surface.Wavelength = 632
   })
 
   glass = Surface.new(samples.unwrap(measured, Cuts.new(measured.disc)), wavelength: wavelength)
-  Trust.new(glass, Chart.new(glass))
+  Trust.new(glass, Chart.new(glass), samples.none_clean())
 }
 
 fn Trust.doubts(self) -> Int {
@@ -38,6 +39,18 @@ test "a cliff casts no doubt if there's a gentle way round it" {
   trust =
     trust_in((x, y) => if 100 <= x < 140 and 120 <= y < 136 { 3.0 * F64(x - 100) } else { 0.0 })
   expect trust.adrift == 0 and trust.doubts() == 0
+}
+
+test "a cliff is believed just between two clean cells that have no unknown glass" {
+  (spoiled, flaw) = (each(30, 31), each("none", "cut", "dead"))
+  tower = samples.picture(256, (x, y) => if x / 4 == 30 and y / 8 == 15 { turn / 3 } else { 0 })
+  measured = samples.with_dead(tower, (x, y) => flaw == "dead" and (x, y) == (4 * spoiled, 123))
+  glass =
+    Surface.new(samples.unwrap(measured, joining.place_cuts(measured, residues.find(measured))))
+  var clean = samples.none_clean()
+  for column in [30, 31] { clean.cells[15][column] = flaw != "cut" or column != spoiled }
+  trust = Trust.new(glass, Chart.new(glass), clean)
+  expect trust.adrift == Int(flaw != "none") and trust.doubts() == trust.adrift
 }
 
 // In one cell, two pixels are nearly a fringe high, and the six round them are half of that. They

@@ -65,7 +65,7 @@ fn advise(bench: Bench, side: Int) -> (Chart, List<Spot>)? {
   if not report.text(0, cuts, glass).contains("Polish here first:") { return none }
   map = Chart.new(glass)
   clean = Clean.new(cuts, measured.dead)
-  (map, advice.high_spots(Trust.new(glass, map).firm, clean))
+  (map, advice.high_spots(Trust.new(glass, map, clean).firm, clean))
 }
 
 // A known cell that's higher than the last spot has to be near one that's listed.
