@@ -104,6 +104,15 @@ fn Piece.plant_in(self, clean: Angles) -> (Angles, Cuts) {
   (measured, cuts)
 }
 
+// The same piece, but with a dead pixel in place of each cut step. That leaves its cells clean.
+fn with_dead_walls(measured: Angles, clean: Angles, cuts: Cuts) -> Angles {
+  samples.with_dead(measured, (x, y) => {
+    is_beside_neck = measured.get(x + 1, y) != clean.get(x + 1, y)
+    measured.get(x, y) == clean.get(x, y)
+      and (is_beside_neck or cuts.is_left_of(x, y) or cuts.is_above(x, y))
+  })
+}
+
 fn has_spot(map: Chart, place_said: Str, said: F64) -> Bool {
   for row, line in map.cells {
     for column, cell in line {
@@ -123,7 +132,14 @@ test "wherever a piece is a fringe out, each spot to polish is really high" (pie
   clean = Bench.new(piece.seed, 0, 0).measure(Disc { side })
   truth = Chart.new(Surface.new(samples.unwrap(clean, Cuts.new(clean.disc))))
   (measured, cuts) = piece.plant_in(clean)
-  (_, some(spots)) = report_of(measured, cuts).cut_text("first:\n") else {
+  walled = with_dead_walls(measured, clean, cuts)
+  printed = if each(false, true) {
+    report_of(walled, cuts_for(walled))
+  } else {
+    report_of(measured, cuts)
+  }
+
+  (_, some(spots)) = printed.cut_text("first:\n") else {
     // A small piece is no reason to give up.
     expect cuts.length() > 24
     return
