@@ -108,24 +108,88 @@ pub simd fn Cuts.length(self, dead: Dead = Dead {}) -> Int {
   length
 }
 
+// Whether a pixel is at either end of a cut step between two live pixels.
+pub spec fn Cuts.touches(self, dead: Dead, x: Int, y: Int) -> Bool {
+  @counts_left(dead, x, y)
+    or @counts_left(dead, x + 1, y)
+    or @counts_top(dead, x, y)
+    or @counts_top(dead, x, y + 1)
+}
+
+spec fn Cuts.counts_left(self, dead: Dead, x: Int, y: Int) -> Bool {
+  0 <= x <= @disc.side
+    and 0 <= y < @disc.side
+    and @is_left_of(x, y)
+    and not dead.has(x, y)
+    and not dead.has(x - 1, y)
+}
+
+spec fn Cuts.counts_top(self, dead: Dead, x: Int, y: Int) -> Bool {
+  0 <= x <= @disc.side
+    and 0 <= y < @disc.side
+    and @is_above(x, y)
+    and not dead.has(x, y)
+    and not dead.has(x, y - 1)
+}
+
 // For each column, whether a step that `length` counts has a pixel there, in the rows from `top` up
 // to `bottom`.
 pub fn Cuts.touched_columns(self, dead: Dead, top: Int, bottom: Int) -> List<Bool> {
   require 0 <= top < bottom <= @disc.side
+  claim result.size == @disc.side and every x in 0..@disc.side {
+    result[x] == any y in top..bottom { @touches(dead, x, y) }
+  }
 
   var lefts = List.filled(@disc.side / word_width + 1, u32(0)), tops = copy lefts
   for y in top..min(bottom + 1, @disc.side) {
-    for word in @rows[y] {
+    invariant lefts.size == @disc.side / word_width + 1 and tops.size == lefts.size
+    invariant every x in 0..=@disc.side {
+      has_column(tops, x) == any i in top..y { @counts_top(dead, x, i) }
+    }
+
+    invariant every x in 0..=@disc.side {
+      has_column(lefts, x) == any i in top..min(y, bottom) { @counts_left(dead, x, i) }
+    }
+
+    spec old_tops = tops
+    spec old_lefts = lefts
+    for at, word in @rows[y] {
+      invariant lefts.size == @disc.side / word_width + 1 and tops.size == lefts.size
+      invariant every i in 0..tops.size {
+        spec counted = @word_at(i * word_width, y).between_live(dead, y)
+        spec is_done = at > 0 and i * word_width <= @rows[y][at - 1].start
+        tops[i] == (if is_done { old_tops[i] | counted.top } else { old_tops[i] })
+          and lefts[i]
+            == (if is_done and y < bottom { old_lefts[i] | counted.left } else { old_lefts[i] })
+      }
+
       live = word.between_live(dead, y)
       tops[word.start / word_width] |= live.top
       if y < bottom { lefts[word.start / word_width] |= live.left }
     }
+
+    prove every x in 0..=@disc.side {
+      has_column(tops, x) == (has_column(old_tops, x) or @counts_top(dead, x, y))
+        and has_column(lefts, x)
+          == (has_column(old_lefts, x) or (y < bottom and @counts_left(dead, x, y)))
+    } by {
+      word_has_counted(self, dead, x, y)
+    }
   }
 
-  List.filled_by(@disc.side, x => is_set(tops, x) or is_set(lefts, x) or is_set(lefts, x + 1))
+  List.filled_by(
+    @disc.side,
+    x => has_column(tops, x) or has_column(lefts, x) or has_column(lefts, x + 1),
+  )
 }
 
-fn is_set(bits: [u32], x: Int) -> Bool { bits[x / word_width] & bit_for(x) != 0 }
+fn has_column(bits: [u32], x: Int) -> Bool {
+  require 0 <= x < bits.size * word_width
+  claim never panics
+  claim result == has_bit(bits[x / word_width], x % word_width)
+
+  bits[x / word_width] & bit_for(x) != 0
+}
 
 // Whether every step between a live pixel and a dead one is barred.
 pub spec fn Cuts.has_walls(self, dead: Dead) -> Bool {

@@ -44,3 +44,13 @@ proof fn row_has_walls(before: Cuts, after: Cuts, dead: Dead, y: Int) {
     word_has_walls(before, dead, x, y)
   }
 }
+
+proof fn word_has_counted(cuts: Cuts, dead: Dead, x: Int, y: Int) {
+  require 0 <= x <= cuts.disc.side, 0 <= y < cuts.disc.side
+
+  spec word = cuts.word_at(x / word_width * word_width, y).between_live(dead, y)
+  claim has_bit(word.left, x % word_width) == cuts.counts_left(dead, x, y)
+  claim has_bit(word.top, x % word_width) == cuts.counts_top(dead, x, y)
+
+  prove cuts.word_at(x / word_width * word_width, y) == cuts.word_at(x, y)
+}
