@@ -1,7 +1,7 @@
 // Picks out the highest spots, and says where they are in a grinder's terms.
 import math { tau }
 import ./bands { tolerance }
-import ./chart { Chart }
+import ./chart { Cell, Chart }
 import ./clean { Clean }
 import ./tallies { columns, rows }
 
@@ -35,6 +35,8 @@ fn is_stray(map: Chart, clean: Clean, row: Int, column: Int, nanometers: F64) ->
 
 // How many cells are too high, but are strays.
 pub fn count_strays(map: Chart, clean: Clean) -> Int {
+  claim if (every line in clean.cells { not line.has(false) }) { result == 0 }
+
   var count = 0
   for row, line in map.cells {
     for column, cell in line {
@@ -59,15 +61,42 @@ spec fn Spot.is_too_high_in(self, map: Chart) -> Bool {
   }
 }
 
+// The height of a cell that's clean, known and over 35 nm high.
+spec fn clean_height(cell: Cell, clean: Clean, row: Int, column: Int) -> F64? {
+  is_clean = clean.cells.get(row)?.get(column) == true
+  if is_clean and cell is :known(height) and height > 35.0 { height } else { none }
+}
+
+spec fn are_listed(line: [Cell], clean: Clean, row: Int, spots: [Spot]) -> Bool {
+  every column, cell in line {
+    if clean_height(cell, clean, row, column) is some(height) {
+      any spot in spots { spot.nanometers == height }
+    }
+  }
+}
+
 // The highest comes first.
 pub fn high_spots(map: Chart, clean: Clean) -> List<Spot> {
   claim result.size <= 3 and every spot in result { spot.is_too_high_in(map) }
 
+  // No clean cell is passed over for a lower one, or for none.
+  claim every row, line in map.cells {
+    every column, cell in line {
+      if clean_height(cell, clean, row, column) is some(height) {
+        result.size > 0 and result[0].nanometers >= height
+      }
+    }
+  }
+
   var too_high = List<Spot>(), chosen = List<Spot>()
   for row, line in map.cells {
     invariant every spot in too_high { spot.is_too_high_in(map) }
+    invariant every y in 0..row { are_listed(map.cells[y], clean, y, too_high) }
 
     for column, cell in line {
+      invariant every y in 0..row { are_listed(map.cells[y], clean, y, too_high) }
+      invariant are_listed(line[..column], clean, row, too_high)
+
       if cell is :known(nanometers)
           and nanometers > tolerance
           and not is_stray(map, clean, row, column, nanometers) {
@@ -77,7 +106,14 @@ pub fn high_spots(map: Chart, clean: Clean) -> List<Spot> {
   }
 
   too_high.sort_by(spot => -spot.nanometers)
-  for spot in too_high {
+  prove every spot in too_high { too_high[0].nanometers >= spot.nanometers }
+  for at, spot in too_high {
+    invariant if at == 0 {
+      chosen.is_empty()
+    } else {
+      chosen.size > 0 and identical(chosen[0], too_high[0])
+    }
+
     is_apart = chosen.all(other => (spot.u - other.u).hypot(spot.v - other.v) >= spot_spacing)
     if is_apart and chosen.size < max_spots { chosen.push(spot) }
   }
