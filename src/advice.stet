@@ -94,7 +94,6 @@ pub fn high_spots(map: Chart, clean: Clean) -> List<Spot> {
     invariant every y in 0..row { are_listed(map.cells[y], clean, y, too_high) }
 
     for column, cell in line {
-      invariant every y in 0..row { are_listed(map.cells[y], clean, y, too_high) }
       invariant are_listed(line[..column], clean, row, too_high)
 
       if cell is :known(nanometers)

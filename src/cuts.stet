@@ -142,7 +142,6 @@ pub fn Cuts.touched_columns(self, dead: Dead, top: Int, bottom: Int) -> List<Boo
 
   var lefts = List.filled(@disc.side / word_width + 1, u32(0)), tops = copy lefts
   for y in top..min(bottom + 1, @disc.side) {
-    invariant lefts.size == @disc.side / word_width + 1 and tops.size == lefts.size
     invariant every x in 0..=@disc.side {
       has_column(tops, x) == any i in top..y { @counts_top(dead, x, i) }
     }
@@ -154,7 +153,6 @@ pub fn Cuts.touched_columns(self, dead: Dead, top: Int, bottom: Int) -> List<Boo
     spec old_tops = tops
     spec old_lefts = lefts
     for at, word in @rows[y] {
-      invariant lefts.size == @disc.side / word_width + 1 and tops.size == lefts.size
       invariant every i in 0..tops.size {
         spec counted = @word_at(i * word_width, y).between_live(dead, y)
         spec is_done = at > 0 and i * word_width <= @rows[y][at - 1].start

@@ -51,6 +51,4 @@ proof fn word_has_counted(cuts: Cuts, dead: Dead, x: Int, y: Int) {
   spec word = cuts.word_at(x / word_width * word_width, y).between_live(dead, y)
   claim has_bit(word.left, x % word_width) == cuts.counts_left(dead, x, y)
   claim has_bit(word.top, x % word_width) == cuts.counts_top(dead, x, y)
-
-  prove cuts.word_at(x / word_width * word_width, y) == cuts.word_at(x, y)
 }
