@@ -7,7 +7,7 @@ WAVE = bytes(round(128 + 100 * math.cos(math.tau * phase / 256)) for phase in ra
 SHIFTS = [WAVE[n:] + WAVE[:n] for n in range(256)]
 
 
-def frame(k, side, tilt=(4, 3), focus=0.7, hill=0.4, noise=0, whirl=False, specks=False):
+def frame(k, side, tilt=(4, 3), focus=0.7, hill=0.4, edge=0, noise=0, whirl=False, specks=False):
     """Yields a PGM. The shapes are in fringes, and the hole's noise is in grays."""
     yield f"P5 {side} {side} 255\n".encode()
     places = [(2 * x + 1 - side) / side for x in range(side)]
@@ -20,6 +20,9 @@ def frame(k, side, tilt=(4, 3), focus=0.7, hill=0.4, noise=0, whirl=False, speck
             for x in range(side * 5 // 8, side * 7 // 8):
                 rest = max(1 - 16 * ((places[x] - 0.5) ** 2 + (v + 0.3) ** 2), 0)
                 phases[x] = (phases[x] + round(256 * hill * rest * rest)) % 256
+        if edge:
+            rises = (round(256 * edge * max(20 * math.hypot(u, v) - 19, 0)) for u in places)
+            phases = bytearray((phase + by) % 256 for phase, by in zip(phases, rises))
         if whirl:
             turned = (round(256 / math.tau * math.atan2(v, u)) for u in places)
             phases = bytearray((phase + by) % 256 for phase, by in zip(phases, turned))
@@ -97,6 +100,17 @@ def main():
         expect_the_hill(run(512, tilt=tilt, focus=focus))
     for noise in [4, 6, 7, 8, 10, 15, 30]:
         expect_the_hill(run(512, noise=noise))
+
+    # An edge is the outer twentieth of the radius. It's shown and advised on, even if there are cuts
+    # in the hole.
+    for side, edge, noise in [(400, 0.3, 0), (563, 0.6, 30), (720, -0.6, 0)]:
+        report = run(side, hill=0, edge=edge, noise=noise)
+        assert not any("?" in row[:16] + row[48:] for row in report.splitlines()[:32]), report
+        outs = [int(out) for out in re.findall(r"(\d+)% of the way out", report)]
+        if edge > 0:
+            assert len(outs) == 3 and all(95 < out <= 100 for out in outs), report
+        else:
+            assert report.endswith("None of the known glass is too high.\n"), report
 
     # A noisy hole that doesn't balance has a long way to look for the rim.
     report = run(2260, noise=30, whirl=True, seconds_allowed=40)
