@@ -1,7 +1,7 @@
 # Notes
 
 ## Open questions about the spec
-- Should a clean cell be believed even in a very small picture? It is, as the owner asked, but that can break rule 5. Under about 256 pixels across, a speck of dust can raise a few pixels and leave no cut, and it then passes for a narrow hill. `--seed 10907 --size 128` says to polish glass that's 35 nm low. A real bump would give the same angles, so the program can't tell them apart. Believing clean cells only from 256 across would avoid it, but would refuse the owner's own edges, which are 135 across.
+- Should a clean cell be believed even in a very small picture? It is, as the owner asked, but that can break rules 5 and 15. A speck of dust can raise a few pixels and leave no cut, and it then passes for a narrow hill. A real bump would give the same angles, so the program can't tell them apart. Of 280,000 simulated mirrors at 128 across, 66 had a spot on low glass, and 9 had one that was over half a fringe out. With no cell believed, none of them had either fault. Neither was seen from 192 across. Believing clean cells only from that size would refuse the owner's own edges, which are 135 across.
 
 ## Rules that must always hold
 These hold for simulated fringes, and for any frames.

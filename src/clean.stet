@@ -1,7 +1,7 @@
 // Which cells of the printed map have no cut near them.
 //
-// Noise that's bad enough to put glass a fringe out leaves cuts round it. Where there are none, a
-// narrow hill or a steep step is in the glass itself, as it often is at the edge.
+// Noise that's bad enough to put glass a fringe out nearly always leaves cuts round it. Where there
+// are none, a narrow hill or a steep step is taken to be real, as it often is at the edge.
 import parallel
 import ./cuts { Cuts }
 import ./dead { Dead }
