@@ -5,14 +5,14 @@ import ./png { Color }
 // light.
 pub const tolerance = 35.0
 
-pub table Band | symbol: Str | color: Color | color_name: Str | meaning: Str {
-  very_high    | "#"         | 0xc4281c     | "red"           | "over 105 nm high: polish most"
-  high         | "*"         | 0xf58231     | "orange"        | "70 to 105 nm high: polish"
-  bit_high     | "+"         | 0xfdd963     | "yellow"        | "35 to 70 nm high: polish lightly"
-  good         | "."         | 0xdcead8     | "pale green"    | "within 35 nm: leave alone"
-  low          | "-"         | 0x92c0de     | "light blue"    | "35 to 70 nm low: keep off"
-  very_low     | "="         | 0x3f76b5     | "dark blue"     | "over 70 nm low: keep off"
-  unknown      | "?"         | 0x000000     | "black"         | "unknown: measure again"
+pub table Band | symbol: Str | color: Color | color_name: Str | heights: Str        | action: Str {
+  very_high    | "#"         | 0xc4281c     | "red"           | "over 105 nm high"  | "polish most"
+  high         | "*"         | 0xf58231     | "orange"        | "70 to 105 nm high" | "polish"
+  bit_high     | "+"         | 0xfdd963     | "yellow"        | "35 to 70 nm high"  | "polish lightly"
+  good         | "."         | 0xdcead8     | "pale green"    | "within 35 nm"      | "leave alone"
+  low          | "-"         | 0x92c0de     | "light blue"    | "35 to 70 nm low"   | "keep off"
+  very_low     | "="         | 0x3f76b5     | "dark blue"     | "over 70 nm low"    | "keep off"
+  unknown      | "?"         | 0x000000     | "black"         | "unknown"           | "measure again"
 }
 
 pub inline fn Band.of(nanometers: F64?) -> Band {

@@ -127,7 +127,7 @@ test "a few pixels that are a fringe out don't make a spot to polish" with scena
 
 // So did this one, and its first two spots are true. The third is glass that's only 24 nm high,
 // under a speck that raises five pixels by less than half a fringe. A real bump would give the same
-// angles. NOTES.md asks the owner about it.
+// angles, so NOTES.md has this as an exception to its rules.
 test "a speck of dust that leaves no cut passes for a narrow hill" with scenarios {
   with_tool(() => {
     expect run_command("--seed 438 --size 128").stdout.ends_with("""

@@ -1,5 +1,5 @@
 // What the command prints.
-import ./advice
+import ./advice { Spot }
 import ./bands { Band, tolerance }
 import ./chart { Chart }
 import ./clean { Clean }
@@ -16,12 +16,16 @@ pub fn text(residue_count: Int, cuts: Cuts, glass: Surface) -> Text {
     trust.firm.drawing(),
     legend(),
     summary(residue_count, cuts.length(dead), glass),
-    verdict(map, trust, clean, glass.disc().side),
+    verdict(map, trust, clean, glass.disc().side).text(),
   ].join("\n")
 }
 
 fn legend() -> Text {
-  Band.all.map(band => "{band.symbol}  {band.color_name.pad_end(10)}  {band.meaning}\n").join("")
+  Band.all
+    .map(band => {
+      "{band.symbol}  {band.color_name.pad_end(10)}  {band.heights}: {band.action}\n"
+    })
+    .join("")
 }
 
 fn summary(residue_count: Int, cut_length: Int, glass: Surface) -> Text {
@@ -54,15 +58,15 @@ const pixels_across_per_stray = 8
 // cells are a hundredth of the mirror, and can move the plane by about 16 nm.
 const max_adrift = 16
 
+type Verdict = mostly_unknown | ragged | trusted(spots: List<Spot>)
+
 // Unknown cells, high cells and strays are counted in `map`, which still has the cells that are in
 // doubt. Only the spots come from the firm ones.
-fn verdict(map: Chart, trust: Trust, clean: Clean, side: Int) -> Text {
+fn verdict(map: Chart, trust: Trust, clean: Clean, side: Int) -> Verdict {
   // The plane that fits a small part of the mirror says little about the whole of it.
   known_cells = map.cells.sum(row => row.count(cell => cell is :known(_)))
   unknown_cells = map.cells.sum(row => row.count(cell => cell is :unknown))
-  if known_cells < unknown_cells {
-    return "Most of the map is unknown. Don't polish until you have cleaner fringes.\n"
-  }
+  if known_cells < unknown_cells { return :mostly_unknown }
 
   spots = advice.high_spots(trust.firm, clean)
   has_high_cell =
@@ -70,10 +74,21 @@ fn verdict(map: Chart, trust: Trust, clean: Clean, side: Int) -> Text {
   if advice.count_strays(map, clean) > side / pixels_across_per_stray
       or trust.adrift > max_adrift
       or (has_high_cell and spots.is_empty()) {
-    return "The map is too ragged to trust. Don't polish until you have cleaner fringes.\n"
+    return :ragged
   }
 
-  if spots.is_empty() { return "None of the known glass is too high.\n" }
-  lines = spots.map(spot => "  {spot.nanometers.to_fixed(0).pad_start(3)} nm high {spot.place()}\n")
-  "Polish here first:\n" + lines.join("")
+  :trusted(spots)
+}
+
+fn Verdict.text(self) -> Text {
+  match self {
+    :mostly_unknown => "Most of the map is unknown. Don't polish until you have cleaner fringes.\n"
+    :ragged => "The map is too ragged to trust. Don't polish until you have cleaner fringes.\n"
+    :trusted(spots) if spots.is_empty() => "None of the known glass is too high.\n"
+    :trusted(spots) => "Polish here first:\n" + spots.map(spot_line).join("")
+  }
+}
+
+fn spot_line(spot: Spot) -> Text {
+  "  {spot.nanometers.to_fixed(0).pad_start(3)} nm high {spot.place()}\n"
 }

@@ -22,7 +22,7 @@ fn chart_with(strays: Int, has_hill: Bool) -> Chart {
 }
 
 fn firm_verdict(map: Chart, size: Int) -> Text {
-  verdict(map, Trust { firm: map, adrift: 0 }, none_clean(), size)
+  verdict(map, Trust { firm: map, adrift: 0 }, none_clean(), size).text()
 }
 
 test "a small picture gives no advice if it has many stray cells" {
@@ -34,8 +34,10 @@ test "a small picture gives no advice if it has many stray cells" {
 
 test "there's no advice if more than sixteen cells are adrift" {
   map = chart_with(0, true)
-  expect verdict(map, Trust { firm: map, adrift: 16 }, none_clean(), 128) == firm_verdict(map, 128)
+  expect verdict(map, Trust { firm: map, adrift: 16 }, none_clean(), 128).text()
+    == firm_verdict(map, 128)
   expect verdict(map, Trust { firm: map, adrift: 17 }, none_clean(), 128)
+    .text()
     .starts_with("The map is too ragged to trust.")
 }
 
@@ -45,7 +47,9 @@ test "a hill that's in doubt is neither listed nor called good" {
     Trust { firm: chart_with(0, false), adrift: 0 },
     none_clean(),
     128,
-  ).starts_with("The map is too ragged to trust.")
+  )
+    .text()
+    .starts_with("The map is too ragged to trust.")
 }
 
 test "the glass is only called good if no known cell is too high" {
