@@ -16,7 +16,7 @@ import ./totals {
 pub const columns = 64
 pub const rows = 32
 
-// Sums over a cell's known pixels, where h is the height.
+// Sums over the known pixels of a cell or a zone, where h is the height.
 pub data Tally {
   area: Int = 0,
   glass: Int = 0,
@@ -24,7 +24,17 @@ pub data Tally {
   x: Int = 0,
   y: Int = 0,
   h: i128 = 0,
-  bowl: Int = 0,  // the total of `Disc.bowl_at`, which is only added up to refocus
+  bowl: Int = 0,  // the total of `Disc.bowl_at`, which a cell only has if it's refocused
+}
+
+pub inline fn Tally.add(edit self, other: Tally) {
+  @area += other.area
+  @glass += other.glass
+  @count += other.count
+  @x += other.x
+  @y += other.y
+  @h += other.h
+  @bowl += other.bowl
 }
 
 // Whether a tally has the totals of just this cell's pixels.

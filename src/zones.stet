@@ -1,0 +1,67 @@
+// The glass's mean height in rings, which is how a lap wears a turning mirror.
+import parallel
+import ./angles { add_up }
+import ./disc { Disc }
+import ./heights { Heights }
+import ./surface { Surface }
+import ./tallies { Tally, rows }
+
+pub const zone_count = 10
+
+// A zone is unknown if more than one in this many of its pixels are, as a cell of the map is.
+const unknown_share = 20
+
+// Each zone's height in nanometers, from the center out, or none if it's unknown.
+pub fn mean_heights(glass: Surface) -> List<F64?> {
+  parts = parallel.filled_by(rows, row => add_grid_row(glass.unwrapped, row))
+  List.filled_by(zone_count, zone => {
+    var whole = Tally {}
+    for part in parts { whole.add(part[zone]) }
+    mean_height(glass, whole)
+  })
+}
+
+fn mean_height(glass: Surface, tally: Tally) -> F64? {
+  claim (result is not none) == (tally.count > 0 and 20 * tally.count >= 19 * tally.glass)
+  claim if result is some(height) { identical(height, glass.mean_of(tally)) }
+
+  if tally.count <= 0 or (tally.glass - tally.count) * unknown_share > tally.glass { return none }
+  glass.mean_of(tally)
+}
+
+// A pixel on a boundary is in the outer zone. No pixel's center is exactly on the rim.
+inline fn zone_at(disc: Disc, x: Int, y: Int) -> Int {
+  require disc.has(x, y)
+
+  // This is the square of the pixel's distance from the center, in twentieths of a pixel.
+  spec squared = (20 * x + 10 - 10 * disc.side).pow(2) + (20 * y + 10 - 10 * disc.side).pow(2)
+  claim 0 <= result < 10
+  claim (result * disc.side).pow(2) <= squared < ((result + 1) * disc.side).pow(2)
+
+  (zone_count * zone_count * disc.bowl_at(x, y)).isqrt() / disc.side
+}
+
+// Each zone's sums, over one row of the printed map's cells.
+fn add_grid_row(unwrapped: Heights, row: Int) -> List<Tally> {
+  disc = unwrapped.disc()
+  side = disc.side
+  var sums = List.filled(zone_count, Tally {})
+  var zones = List.filled(side, 0), rises = List.filled(side, i32(0))
+  for y in row * side / rows..(row + 1) * side / rows {
+    glass = unwrapped.measured.span(y)
+    for x in glass.start..glass.end {
+      zones[x] = zone_at(disc, x, y)
+      sums[zones[x]].glass += 1
+    }
+
+    add_up(unwrapped.measured.row(y), edit rises[glass.start..glass.end])
+    for stretch in unwrapped.known.row(y) {
+      lift = unwrapped.lift(stretch, y)
+      for x in Int(stretch.start)..Int(stretch.end) {
+        sums[zones[x]].add(Tally { count: 1, x, y, h: lift + rises[x], bowl: disc.bowl_at(x, y) })
+      }
+    }
+  }
+
+  sums
+}

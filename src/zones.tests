@@ -1,0 +1,89 @@
+import ./angles { Angles, turn }
+import ./fringes { Bench }
+import ./joining
+import ./residues
+import ./samples { Shadows, WideSample }
+import ./surface { Wavelength }
+
+fn surface_of(measured: Angles, refocus: Bool = false, wavelength: Wavelength = 632.8) -> Surface {
+  cuts = joining.place_cuts(measured, residues.find(measured))
+  Surface.new(samples.unwrap(measured, cuts), refocus, wavelength)
+}
+
+// How many of the nine boundaries a pixel's center has reached. Boundary k is k twentieths of the
+// side from the center.
+fn plain_zone(side: Int, x: Int, y: Int) -> Int {
+  (across, down) = (20 * x + 10 - 10 * side, 20 * y + 10 - 10 * side)
+  [1, 2, 3, 4, 5, 6, 7, 8, 9].count(k => across * across + down * down >= (k * side).pow(2))
+}
+
+// The zones as NOTES.md puts them, a pixel at a time.
+fn plain_heights(glass: Surface) -> List<F64?> {
+  side = glass.disc().side
+  var areas = [0; 10], known = List.filled(10, List<F64>())
+  for y in 0..side {
+    for x in 0..side {
+      if not glass.disc().has(x, y) { continue }
+      zone = plain_zone(side, x, y)
+      areas[zone] += 1
+      if glass.at(x, y) is some(height) { known[zone].push(height) }
+    }
+  }
+
+  List.filled_by(10, zone => {
+    count = known[zone].size
+    if 20 * count >= 19 * areas[zone] { some(known[zone].sum() / F64(count)) } else { none }
+  })
+}
+
+fn expect_alike(found: [F64?], expected: [F64?]) {
+  expect found.size == 10
+  for zone, height in found {
+    expect (height is none) == (expected[zone] is none)
+    if (height, expected[zone]) is (some(a), some(b)) { expect a.is_near(b, 1e-6) }
+  }
+}
+
+test "a pixel that's exactly on a boundary is in the outer zone" {
+  // The center is pixel 67 of 135, and the fourth boundary is 27 pixels from it.
+  disc = Disc { side: 135 }
+  expect [0, 40, 41, 67, 93, 94, 134].map(x => zone_at(disc, x, 67)) == [9, 4, 3, 0, 3, 4, 9]
+}
+
+test "a zone's height is the mean of its known pixels" (
+  sample: WideSample,
+  shadows: Shadows,
+  refocus: Bool,
+  wavelength: Wavelength,
+) {
+  measured = if each(false, true) { shadows.over(sample.angles()) } else { sample.angles() }
+  glass = surface_of(measured, refocus, wavelength)
+  expect_alike(mean_heights(glass), plain_heights(glass))
+}
+
+test "a zone is unknown once more than a twentieth of it is" {
+  // The first zone has 140 pixels.
+  dead_count = each(7, 8)
+  flat = samples.picture(132, (x, _) => x * turn / 16)
+  glass = surface_of(samples.with_dead(flat, (x, y) => y == 67 and 63 <= x < 63 + dead_count))
+  expect mean_heights(glass).map(height => height is none)
+    == List.filled_by(10, zone => zone == 0 and dead_count == 8)
+}
+
+type Slope = Int where -20_000 <= it <= 20_000
+
+test "adding tilt to clean fringes changes no zone" (
+  seed: u16,
+  across: Slope,
+  down: Slope,
+  lift: u16,
+  refocus: Bool,
+) {
+  side = 128 + Int(seed) % 16
+  still = Bench.new(seed, 0, 0).measure(Disc { side })
+  tilted =
+    samples.picture(side, (x, y) => Int(still.get(x, y) else 0) + lift + across * x + down * y)
+  before = mean_heights(surface_of(still, refocus))
+  expect not before.has(none)
+  expect_alike(mean_heights(surface_of(tilted, refocus)), before)
+}
