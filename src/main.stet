@@ -31,6 +31,7 @@ data Options {
   noise: u16?,  // the simulated noise, as a percentage of the fringes' strength (default 15)
   dust: u16?,  // how many specks of dust hide the simulated fringes (default 12)
   refocus: Bool,  // remove focus error, as well as tilt
+  zones: Bool,  // end the report with the mean height of ten rings, from the center out
   map: cli.File?,  // save the full-size map here, as a PNG
   fringes: cli.File?,  // save the fringes here, as a PNG with the cuts in red
 }
@@ -131,7 +132,7 @@ fn map_glass<E>(
     options.refocus,
     options.wavelength else helium_neon,
   )
-  text = report.text(found.all.size, cuts, glass)
+  text = report.text(found.all.size, cuts, glass, options.zones)
   if map is some(path) {
     if measured.disc.side >= large_side { wait_for_turn() }
     pictures.save_map(glass, path, wait_for_turn)

@@ -352,3 +352,31 @@ test "a bad frame is named, and no picture is touched" with scenarios {
 test "frames with no fringes touch no picture" with scenarios {
   with_frames(() => expect_refusal(each("a a a a", "a b c d --faint 50"), 1, "no fringes"))
 }
+
+test "--zones takes no value, and is in the help" with scenarios {
+  with_frames(() => {
+    expect_refusal("--zones=5", 2, "value")
+    expect run_command("--help").stdout.contains("--zones")
+  })
+}
+
+test "asking for zones changes nothing else in the report, or in the pictures" with scenarios {
+  options = each(
+    "a b c d",
+    "a b c d --refocus --wavelength 532 --circle 1,0,128",
+    "--size 200",
+    "--size 128 --refocus --dust 100",
+    "--size 128 --noise 80",
+    "--size 128 --noise 10000",
+  )
+  with_frames(() => {
+    plain = run_command("{options} --map 1.png --fringes 2.png")
+    zoned = run_command("--zones {options} --map 3.png --fringes 4.png")
+    expect plain.exit_code == 0 and zoned.exit_code == 0 and zoned.stderr == ""
+    (before, some(rest)) =
+      zoned.stdout.cut_text("\nZones, from the center out:\n") else panic("there are no zones")
+    expect before == plain.stdout and rest.count("\n") == 10
+    expect read_file_bytes("1.png") is some(map) and read_file_bytes("3.png") == map
+    expect read_file_bytes("2.png") is some(fringes) and read_file_bytes("4.png") == fringes
+  })
+}

@@ -6,18 +6,21 @@ import ./clean { Clean }
 import ./cuts { Cuts }
 import ./surface { Surface }
 import ./trust { Trust }
+import ./zones { zone_count }
 
-pub fn text(residue_count: Int, cuts: Cuts, glass: Surface) -> Text {
+pub fn text(residue_count: Int, cuts: Cuts, glass: Surface, has_zones: Bool = false) -> Text {
   dead = glass.unwrapped.measured.dead
   map = Chart.new(glass)
   clean = Clean.new(cuts, dead)
   trust = Trust.new(glass, map, clean)
-  [
+  var sections: List<Text> = [
     trust.firm.drawing(),
     legend(),
     summary(residue_count, cuts.length(dead), glass),
     verdict(map, trust, clean, glass.disc().side).text(),
-  ].join("\n")
+  ]
+  if has_zones { sections.push(zone_table(zones.mean_heights(glass))) }
+  sections.join("\n")
 }
 
 fn legend() -> Text {
@@ -91,4 +94,20 @@ fn Verdict.text(self) -> Text {
 
 fn spot_line(spot: Spot) -> Text {
   "  {spot.nanometers.to_fixed(0).pad_start(3)} nm high {spot.place()}\n"
+}
+
+fn zone_table(heights: [F64?]) -> Text {
+  var lines = "Zones, from the center out:\n"
+  for zone, height in heights {
+    range = "{100 * zone / zone_count}-{100 * (zone + 1) / zone_count}%"
+    lines.add("{range.pad_start(9)} {zone_height(height).pad_start(8)}  {Band.of(height).action}\n")
+  }
+
+  lines
+}
+
+fn zone_height(nanometers: F64?) -> Text {
+  height = nanometers else return "unknown"
+  whole = height.round().to_int() else panic("a zone's height is finite")  // An Int has no -0.
+  "{whole} nm"
 }

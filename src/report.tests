@@ -369,3 +369,21 @@ test "where a steep flaw has cuts or dead pixels near it, the map has just the f
   measured = shadows.over(flawed_mirror(seed, -300, 300))
   expect_just_firm_heights(measured, cuts_for(measured))
 }
+
+test "a zone's words are chosen before rounding, and its height takes the room that it needs" {
+  heights: List<F64?> = [-0.4, -0.5, 0.5, 35.0, 35.4, 70.1, 105.3, -35.2, -12_345.6, none]
+  expect zone_table(heights) == """
+    Zones, from the center out:
+        0-10%     0 nm  leave alone
+       10-20%    -1 nm  leave alone
+       20-30%     1 nm  leave alone
+       30-40%    35 nm  leave alone
+       40-50%    35 nm  polish lightly
+       50-60%    70 nm  polish
+       60-70%   105 nm  polish most
+       70-80%   -35 nm  keep off
+       80-90% -12346 nm  keep off
+      90-100%  unknown  measure again
+
+    """
+}
