@@ -380,3 +380,12 @@ test "asking for zones changes nothing else in the report, or in the pictures" w
     expect read_file_bytes("2.png") is some(fringes) and read_file_bytes("4.png") == fringes
   })
 }
+
+test "a report that says not to polish has no zone's height" with scenarios {
+  options = each("--seed 426 --size 128 --noise 80", "--size 128 --noise 10000")
+  with_tool(() => {
+    printed = run_command("{options} --zones").stdout
+    expect printed.contains("Don't polish")
+    expect printed.count("%  unknown  measure again\n") == 10
+  })
+}

@@ -5,7 +5,7 @@ import ./chart { Chart }
 import ./clean { Clean }
 import ./cuts { Cuts }
 import ./surface { Surface }
-import ./trust { Trust }
+import ./trust { Trust, doubted_cells }
 import ./zones { zone_count }
 
 pub fn text(residue_count: Int, cuts: Cuts, glass: Surface, has_zones: Bool = false) -> Text {
@@ -13,13 +13,18 @@ pub fn text(residue_count: Int, cuts: Cuts, glass: Surface, has_zones: Bool = fa
   map = Chart.new(glass)
   clean = Clean.new(cuts, dead)
   trust = Trust.new(glass, map, clean)
+  cut_length = cuts.length(dead)
+  outcome = verdict(map, trust, clean, glass.disc().side)
   var sections: List<Text> = [
     trust.firm.drawing(),
     legend(),
-    summary(residue_count, cuts.length(dead), glass),
-    verdict(map, trust, clean, glass.disc().side).text(),
+    summary(residue_count, cut_length, glass),
+    outcome.text(),
   ]
-  if has_zones { sections.push(zone_table(zones.mean_heights(glass))) }
+  if has_zones {
+    sections.push(zone_table(zone_heights(glass, map, clean, cut_length, outcome)))
+  }
+
   sections.join("\n")
 }
 
@@ -96,17 +101,36 @@ fn spot_line(spot: Spot) -> Text {
   "  {spot.nanometers.to_fixed(0).pad_start(3)} nm high {spot.place()}\n"
 }
 
+// The zones mustn't say to polish glass that the verdict distrusts. But with no cut and no unknown
+// pixel, nothing can be a fringe out, and the mirror was only refused for being steep.
+fn zone_heights(
+  glass: Surface,
+  map: Chart,
+  clean: Clean,
+  cut_length: Int,
+  outcome: Verdict,
+) -> List<F64?> {
+  claim if outcome is not :trusted(_)
+      and (cut_length > 0 or glass.known_area < glass.disc().area()) {
+    every height in result { height is none }
+  }
+
+  is_whole = cut_length == 0 and glass.known_area == glass.disc().area()
+  if outcome is not :trusted(_) and not is_whole { return List.filled(zone_count, none) }
+  zones.mean_heights(glass, doubted_cells(glass, map, clean))
+}
+
 fn zone_table(heights: [F64?]) -> Text {
   var lines = "Zones, from the center out:\n"
   for zone, height in heights {
     range = "{100 * zone / zone_count}-{100 * (zone + 1) / zone_count}%"
-    lines.add("{range.pad_start(9)} {zone_height(height).pad_start(8)}  {Band.of(height).action}\n")
+    lines.add("{range.pad_start(9)} {height_text(height).pad_start(8)}  {Band.of(height).action}\n")
   }
 
   lines
 }
 
-fn zone_height(nanometers: F64?) -> Text {
+fn height_text(nanometers: F64?) -> Text {
   height = nanometers else return "unknown"
   whole = height.round().to_int() else panic("a zone's height is finite")  // An Int has no -0.
   "{whole} nm"

@@ -387,3 +387,79 @@ test "a zone's words are chosen before rounding, and its height takes the room t
 
     """
 }
+
+// The zones' heights as they're printed, or none for each that's unknown.
+fn printed_zones(measured: Angles, cuts: Cuts) -> List<Int?> {
+  printed = text(0, cuts, Surface.new(samples.unwrap(measured, cuts)), has_zones: true)
+  printed.lines().last_items(10).map(line => line[10..].trim().cut(' ').0.to_int())
+}
+
+// A zone may be 16 nm out for its own glass, and as much again for the plane.
+fn expect_true_zones(piece: Piece, has_dead_walls: Bool) {
+  clean = Bench.new(piece.seed, 0, 0).measure(Disc { side })
+  truth = printed_zones(clean, cuts_for(clean))
+  (measured, cuts) = piece.plant_in(clean)
+  walled = with_dead_walls(measured, clean, cuts)
+  shown = if has_dead_walls {
+    printed_zones(walled, cuts_for(walled))
+  } else {
+    printed_zones(measured, cuts)
+  }
+
+  for zone, height in shown {
+    if height is some(said) {
+      expect truth[zone] is some(real) and (said - real).abs() <= 32
+    }
+  }
+
+  // A small piece is no reason to give up.
+  if cuts.length() <= 24 { expect shown.count(height => height is none) <= 2 }
+}
+
+test "wherever a piece is a fringe out, each zone that has a height is true" (piece: Piece) {
+  expect_true_zones(piece, each(false, true))
+}
+
+test "a piece at the center that's too small to stop the advice still spoils its zone" {
+  piece = Piece { seed: 1, left: 60, top: 59, width: 7, height: 5, neck: 3, is_high: true }
+  (measured, cuts) = piece.plant_in(Bench.new(1, 0, 0).measure(Disc { side }))
+  expect report_of(measured, cuts).contains("Polish here first:")
+  expect printed_zones(measured, cuts).map(height => height is none)
+    == List.filled_by(10, zone => zone == 0)
+  expect_true_zones(piece, each(false, true))
+}
+
+test "if the report says not to polish, no zone says otherwise" (light: Light) {
+  measured = light.angles()
+  cuts = cuts_for(measured)
+  if report_of(measured, cuts).contains("Don't polish") {
+    expect printed_zones(measured, cuts).all(height => height is none)
+  }
+}
+
+test "with no cut and no unknown pixel, every zone has its height" (seed: u32) {
+  measured = flawed_mirror(seed, -180, 180)
+  expect not printed_zones(measured, cuts_for(measured)).has(none)
+}
+
+// The ridge's cells don't fit their angles, so the glass above it is adrift.
+test "and so it has if the mirror is too steep for any spot" {
+  measured = samples.picture(side, (_, y) => 31_000 * max(4 - (y - 41).abs(), 0))
+  cuts = cuts_for(measured)
+  expect report_of(measured, cuts).contains("too ragged")
+  expect not printed_zones(measured, cuts).has(none)
+}
+
+// The edge rises by 450 nm in its last four pixels.
+test "a dead pixel elsewhere doesn't hide an edge whose cells are too steep to fit their angles" {
+  whole = samples.picture(side, (x, y) => {
+    into_edge = max((F64(x) - 63.5).hypot(F64(y) - 63.5) - 60.0, 0.0) / 4.0
+    (into_edge * 450.0 / 316.4 * F64(turn)).to_int() else panic("it's finite")
+  })
+
+  measured = samples.with_dead(whole, (x, y) => (x, y) == (40, 40))
+  cuts = cuts_for(measured)
+  expect report_of(measured, cuts).count("?") > 50
+  shown = printed_zones(measured, cuts)
+  expect shown[9] is not none and shown == printed_zones(whole, cuts_for(whole))
+}

@@ -39,20 +39,40 @@ pub fn Trust.new(glass: Surface, map: Chart, clean: Clean) -> Trust {
 
   levels = parallel.filled_by(rows * columns, at => fitting_mean(glass, at % columns, at / columns))
   intact = List.filled_by(rows * columns, at => is_intact(glass, clean, at % columns, at / columns))
-  bodies = join_cells(levels, intact, glass.fringe)
-  var sizes = List.filled(bodies.size, 0)
-  for at, body in bodies { sizes[body] += Int(levels[at] is not none) }
-  largest = sizes.find_max_by(size => size) else panic("there are cells")
+  is_firm = largest_body(levels, intact, glass.fringe)
 
   var firm = map
   for row, edit line in firm.cells {
     for column, edit cell in line {
-      at = row * columns + column
-      if cell is :known(_) and (levels[at] is none or bodies[at] != largest) { cell = :unknown }
+      if cell is :known(_) and not is_firm[row * columns + column] { cell = :unknown }
     }
   }
 
-  Trust { firm, adrift: sizes.sum() - sizes[largest] }
+  Trust { firm, adrift: levels.count(level => level is not none) - is_firm.sum(one => Int(one)) }
+}
+
+// For each cell in reading order, whether its glass may be a fringe out. It may be in any cell that
+// isn't firm or blank. But here an intact cell needn't fit its angles, since only a steep one
+// doesn't, and that does a zone's mean no harm.
+pub fn doubted_cells(glass: Surface, map: Chart, clean: Clean) -> List<Bool> {
+  cells = map.cells.flat_map(line => line)
+  intact = List.filled_by(rows * columns, at => is_intact(glass, clean, at % columns, at / columns))
+  levels = parallel.filled_by(rows * columns, at => {
+    if intact[at] and cells[at] is :known(mean) { return some(mean) }
+    fitting_mean(glass, at % columns, at / columns)
+  })
+
+  is_believed = largest_body(levels, intact, glass.fringe)
+  List.filled_by(rows * columns, at => cells[at] is not :off_glass and not is_believed[at])
+}
+
+// For each cell in reading order, whether it's in the largest body of those that have levels.
+fn largest_body(levels: [F64?], intact: [Bool], fringe: F64) -> List<Bool> {
+  bodies = join_cells(levels, intact, fringe)
+  var sizes = List.filled(bodies.size, 0)
+  for at, body in bodies { sizes[body] += Int(levels[at] is not none) }
+  largest = sizes.find_max_by(size => size) else panic("there are cells")
+  List.filled_by(levels.size, at => levels[at] is not none and bodies[at] == largest)
 }
 
 // Whether a cliff beside this cell can be believed. Dead pixels can hide a piece that's a fringe

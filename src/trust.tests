@@ -75,3 +75,17 @@ test "a cell whose samples are all dead is judged by its other angles" {
     Surface.new(samples.unwrap(measured, joining.place_cuts(measured, residues.find(measured))))
   expect (fitting_mean(glass, 30, 15) is none) == (slope > 0)
 }
+
+test "for the zones, a steep cell is in doubt unless it's clean and has no unknown glass" {
+  flaw = each("none", "cut", "dead")
+  tower =
+    samples.picture(256, (x, y) => 30_000 * max(2 - (2 * x - 243).abs() / 2 - (y - 123).abs(), 0))
+  measured = samples.with_dead(tower, (x, y) => flaw == "dead" and (x, y) == (120, 127))
+  glass =
+    Surface.new(samples.unwrap(measured, joining.place_cuts(measured, residues.find(measured))))
+  var clean = Clean { cells: List.filled(32, List.filled(64, true)) }
+  clean.cells[15][30] = flaw != "cut"
+  expect fitting_mean(glass, 30, 15) is none
+  expect doubted_cells(glass, Chart.new(glass), clean)
+    == List.filled_by(32 * 64, at => at == 15 * 64 + 30 and flaw != "none")
+}

@@ -4,29 +4,43 @@ import ./angles { add_up }
 import ./disc { Disc }
 import ./heights { Heights }
 import ./surface { Surface }
-import ./tallies { Tally, rows }
+import ./tallies { Tally, columns, rows }
 
 pub const zone_count = 10
 
-// A zone is unknown if more than one in this many of its pixels are, as a cell of the map is.
-const unknown_share = 20
+// A zone is unknown if more than one in this many of its pixels are unknown or in doubt. If that
+// many were a fringe out, they'd move its mean by 16 nm, which is about what a firm cell allows.
+const unsure_share = 20
 
-// Each zone's height in nanometers, from the center out, or none if it's unknown.
-pub fn mean_heights(glass: Surface) -> List<F64?> {
-  parts = parallel.filled_by(rows, row => add_grid_row(glass.unwrapped, row))
+// `sure` counts the known pixels that aren't in doubt.
+data Zone { tally: Tally = Tally {}, sure: Int = 0 }
+
+// Each zone's height in nanometers, from the center out, or none if it's unknown. `doubted` has an
+// entry for each cell of the printed map, in reading order.
+pub fn mean_heights(glass: Surface, doubted: [Bool]) -> List<F64?> {
+  require doubted.size == rows * columns
+
+  parts = parallel.filled_by(rows, row => {
+    add_grid_row(glass.unwrapped, row, doubted[row * columns..][..columns])
+  })
+
   List.filled_by(zone_count, zone => {
-    var whole = Tally {}
-    for part in parts { whole.add(part[zone]) }
-    mean_height(glass, whole)
+    var whole = Zone {}
+    for part in parts {
+      whole.tally.add(part[zone].tally)
+      whole.sure += part[zone].sure
+    }
+
+    whole.mean_height(glass)
   })
 }
 
-fn mean_height(glass: Surface, tally: Tally) -> F64? {
-  claim (result is not none) == (tally.count > 0 and 20 * tally.count >= 19 * tally.glass)
-  claim if result is some(height) { identical(height, glass.mean_of(tally)) }
+fn Zone.mean_height(self, glass: Surface) -> F64? {
+  claim (result is not none) == (@tally.count > 0 and 20 * @sure >= 19 * @tally.glass)
+  claim if result is some(height) { identical(height, glass.mean_of(@tally)) }
 
-  if tally.count <= 0 or (tally.glass - tally.count) * unknown_share > tally.glass { return none }
-  glass.mean_of(tally)
+  if @tally.count <= 0 or (@tally.glass - @sure) * unsure_share > @tally.glass { return none }
+  glass.mean_of(@tally)
 }
 
 // A pixel on a boundary is in the outer zone. No pixel's center is exactly on the rim.
@@ -42,23 +56,30 @@ inline fn zone_at(disc: Disc, x: Int, y: Int) -> Int {
 }
 
 // Each zone's sums, over one row of the printed map's cells.
-fn add_grid_row(unwrapped: Heights, row: Int) -> List<Tally> {
+fn add_grid_row(unwrapped: Heights, row: Int, doubted: [Bool]) -> List<Zone> {
   disc = unwrapped.disc()
   side = disc.side
-  var sums = List.filled(zone_count, Tally {})
+  var is_sure = List.filled(side, true)
+  for at in 0..columns {
+    is_sure[at * side / columns..(at + 1) * side / columns].fill(not doubted[at])
+  }
+
+  var sums = List.filled(zone_count, Zone {})
   var zones = List.filled(side, 0), rises = List.filled(side, i32(0))
   for y in row * side / rows..(row + 1) * side / rows {
     glass = unwrapped.measured.span(y)
     for x in glass.start..glass.end {
       zones[x] = zone_at(disc, x, y)
-      sums[zones[x]].glass += 1
+      sums[zones[x]].tally.glass += 1
     }
 
     add_up(unwrapped.measured.row(y), edit rises[glass.start..glass.end])
     for stretch in unwrapped.known.row(y) {
       lift = unwrapped.lift(stretch, y)
       for x in Int(stretch.start)..Int(stretch.end) {
-        sums[zones[x]].add(Tally { count: 1, x, y, h: lift + rises[x], bowl: disc.bowl_at(x, y) })
+        edit zone = sums[zones[x]]
+        zone.tally.add(Tally { count: 1, x, y, h: lift + rises[x], bowl: disc.bowl_at(x, y) })
+        zone.sure += Int(is_sure[x])
       }
     }
   }

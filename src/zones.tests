@@ -1,9 +1,12 @@
+import random
 import ./angles { Angles, turn }
 import ./fringes { Bench }
 import ./joining
 import ./residues
 import ./samples { Shadows, WideSample }
 import ./surface { Wavelength }
+
+const no_doubts = List.filled(32 * 64, false)
 
 fn surface_of(measured: Angles, refocus: Bool = false, wavelength: Wavelength = 632.8) -> Surface {
   cuts = joining.place_cuts(measured, residues.find(measured))
@@ -18,21 +21,25 @@ fn plain_zone(side: Int, x: Int, y: Int) -> Int {
 }
 
 // The zones as NOTES.md puts them, a pixel at a time.
-fn plain_heights(glass: Surface) -> List<F64?> {
+fn plain_heights(glass: Surface, doubted: [Bool]) -> List<F64?> {
   side = glass.disc().side
-  var areas = [0; 10], known = List.filled(10, List<F64>())
-  for y in 0..side {
-    for x in 0..side {
-      if not glass.disc().has(x, y) { continue }
-      zone = plain_zone(side, x, y)
-      areas[zone] += 1
-      if glass.at(x, y) is some(height) { known[zone].push(height) }
+  var areas = [0; 10], unsure = [0; 10], known = List.filled(10, List<F64>())
+  for at, is_doubted in doubted {
+    (row, column) = (at / 64, at % 64)
+    for y in row * side / 32..(row + 1) * side / 32 {
+      for x in column * side / 64..(column + 1) * side / 64 {
+        if not glass.disc().has(x, y) { continue }
+        (zone, height) = (plain_zone(side, x, y), glass.at(x, y))
+        areas[zone] += 1
+        if is_doubted or height is none { unsure[zone] += 1 }
+        if height is some(nanometers) { known[zone].push(nanometers) }
+      }
     }
   }
 
   List.filled_by(10, zone => {
-    count = known[zone].size
-    if 20 * count >= 19 * areas[zone] { some(known[zone].sum() / F64(count)) } else { none }
+    if 20 * unsure[zone] > areas[zone] { return none }
+    some(known[zone].sum() / F64(known[zone].size))
   })
 }
 
@@ -58,7 +65,10 @@ test "a zone's height is the mean of its known pixels" (
 ) {
   measured = if each(false, true) { shadows.over(sample.angles()) } else { sample.angles() }
   glass = surface_of(measured, refocus, wavelength)
-  expect_alike(mean_heights(glass), plain_heights(glass))
+  var rng = random.new(shadows.seed)
+  per_thousand = rng.below(60)
+  doubted = List.filled_by(32 * 64, _ => rng.below(1000) < per_thousand)
+  expect_alike(mean_heights(glass, doubted), plain_heights(glass, doubted))
 }
 
 test "a zone is unknown once more than a twentieth of it is" {
@@ -66,7 +76,7 @@ test "a zone is unknown once more than a twentieth of it is" {
   dead_count = each(7, 8)
   flat = samples.picture(132, (x, _) => x * turn / 16)
   glass = surface_of(samples.with_dead(flat, (x, y) => y == 67 and 63 <= x < 63 + dead_count))
-  expect mean_heights(glass).map(height => height is none)
+  expect mean_heights(glass, no_doubts).map(height => height is none)
     == List.filled_by(10, zone => zone == 0 and dead_count == 8)
 }
 
@@ -83,7 +93,7 @@ test "adding tilt to clean fringes changes no zone" (
   still = Bench.new(seed, 0, 0).measure(Disc { side })
   tilted =
     samples.picture(side, (x, y) => Int(still.get(x, y) else 0) + lift + across * x + down * y)
-  before = mean_heights(surface_of(still, refocus))
+  before = mean_heights(surface_of(still, refocus), no_doubts)
   expect not before.has(none)
-  expect_alike(mean_heights(surface_of(tilted, refocus)), before)
+  expect_alike(mean_heights(surface_of(tilted, refocus), no_doubts), before)
 }
