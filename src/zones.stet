@@ -43,16 +43,46 @@ fn Zone.mean_height(self, glass: Surface) -> F64? {
   glass.mean_of(@tally)
 }
 
-// A pixel on a boundary is in the outer zone. No pixel's center is exactly on the rim.
+// A pixel on a boundary is in the outer zone.
 inline fn zone_at(disc: Disc, x: Int, y: Int) -> Int {
   require disc.has(x, y)
 
-  // This is the square of the pixel's distance from the center, in twentieths of a pixel.
-  spec squared = (20 * x + 10 - 10 * disc.side).pow(2) + (20 * y + 10 - 10 * disc.side).pow(2)
+  // In twentieths of a pixel, so that a zone is `side` wide.
+  spec across = 20 * x + 10 - 10 * disc.side
+  spec down = 20 * y + 10 - 10 * disc.side
+  spec inner = result * disc.side
+  spec outer = (result + 1) * disc.side
   claim 0 <= result < 10
-  claim (result * disc.side).pow(2) <= squared < ((result + 1) * disc.side).pow(2)
+  claim inner * inner <= across * across + down * down < outer * outer
 
-  (zone_count * zone_count * disc.bowl_at(x, y)).isqrt() / disc.side
+  proof is_off_the_rim(disc, x, y)
+  prove 100 * disc.bowl_at(x, y) == across * across + down * down
+  distance = (zone_count * zone_count * disc.bowl_at(x, y)).isqrt()
+  prove distance < 10 * disc.side
+  zone = distance / disc.side
+  proof squares_keep_order(zone * disc.side, distance)
+  proof squares_keep_order(distance + 1, (zone + 1) * disc.side)
+  zone
+}
+
+proof fn squares_keep_order(low: Int, high: Int) {
+  require 0 <= low <= high
+  claim low * low <= high * high
+}
+
+// No pixel's center is exactly on the rim, since the two squares differ in their remainders by 4.
+proof fn is_off_the_rim(disc: Disc, x: Int, y: Int) {
+  require disc.has(x, y)
+  claim disc.bowl_at(x, y) < disc.side * disc.side
+
+  spec half = disc.side / 2
+  if disc.side % 2 == 0 {
+    prove disc.bowl_at(x, y) == 4 * ((x - half) * (x - half + 1) + (y - half) * (y - half + 1)) + 2
+    prove disc.side * disc.side == 4 * (half * half)
+  } else {
+    prove disc.bowl_at(x, y) == 4 * ((x - half) * (x - half) + (y - half) * (y - half))
+    prove disc.side * disc.side == 4 * (half * half + half) + 1
+  }
 }
 
 // Each zone's sums, over one row of the printed map's cells.
