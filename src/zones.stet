@@ -56,11 +56,8 @@ inline fn zone_at(disc: Disc, x: Int, y: Int) -> Int {
   claim inner * inner <= across * across + down * down < outer * outer
 
   proof is_off_the_rim(disc, x, y)
-  prove 100 * disc.bowl_at(x, y) == across * across + down * down
   distance = (zone_count * zone_count * disc.bowl_at(x, y)).isqrt()
-  prove distance < 10 * disc.side
   zone = distance / disc.side
-  proof squares_keep_order(zone * disc.side, distance)
   proof squares_keep_order(distance + 1, (zone + 1) * disc.side)
   zone
 }
