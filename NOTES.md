@@ -44,7 +44,7 @@ Rules 5 and 15 have one exception, which the owner chose. A clean cell is believ
 - The map is too ragged for any advice if it has more than one stray for every 8 pixels across the mirror, if more than 16 cells are adrift, or if it has high cells and none can be listed.
 - There are ten zones, each a tenth of the radius wide. A pixel is in the zone that holds its center, or in the outer one if that's exactly on a boundary.
 - A zone's height is the mean of its known pixels, measured as the map's heights are. It's printed to the nearest nanometer, with a half going away from zero, and never as `-0`. Its words are the legend's, chosen before rounding.
-- A zone is unknown if more than a twentieth of its glass is sealed off, dead or in doubt. Glass is in doubt if its cell isn't firm or blank, except that here a clean cell with no unknown glass needn't fit its angles. A zone that isn't unknown still has its doubted pixels in its mean.
+- A zone is unknown if more than a twentieth of its glass is sealed off, dead or in doubt. Glass is in doubt if its cell is at least half known but isn't firm, except that here a clean cell with no unknown glass needn't fit its angles. A zone that isn't unknown still has its doubted pixels in its mean.
 - If the report says not to polish, every zone is unknown, unless there's no cut and no unknown pixel. Such a mirror was only refused for being steep, and it gets its zones.
 - A mirror has to be at least 128 pixels across, so that its fringes are never too fine for the pixels. Sizes under 512 are allowed, with the same limits on the advice. README.md has to say how far a height can be out.
 - `--map` and `--fringes` can't name the same file. If that only shows once the file exists, as with a link to it, the fringes are saved and the map is refused. Each replaces a file that's already there.

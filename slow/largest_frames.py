@@ -5,11 +5,12 @@ import pathlib, resource, sys
 
 sys.dont_write_bytecode = True
 sys.path.append(str(pathlib.Path(__file__).resolve().parent.parent / "test"))
-from real_frames import count, expect_the_hill, run
+from real_frames import count, expect_the_hill, expect_the_zones, run
 
-report = run(32768, "--map", "/dev/null", seconds_allowed=600)
+report = run(32768, "--zones", "--map", "/dev/null", seconds_allowed=600)
 assert count(report, "Glass") == 843_315_148 and count(report, "Cuts") == 0, report
 assert "Tilt      10.0 fringes removed\nFocus     0.7 fringes removed\n" in report, report
 expect_the_hill(report)
+expect_the_zones(report)
 peak = resource.getrusage(resource.RUSAGE_CHILDREN).ru_maxrss * 1024
 assert peak < 3 * 843_315_148, f"it took {peak} bytes"

@@ -463,3 +463,14 @@ test "a dead pixel elsewhere doesn't hide an edge whose cells are too steep to f
   shown = printed_zones(measured, cuts)
   expect shown[9] is not none and shown == printed_zones(whole, cuts_for(whole))
 }
+
+test "a central hole only hides the zones that it's in" {
+  flat = samples.picture(200, (x, _) => x * turn / 16)
+  hidden = each(1..6)
+  measured = samples.with_dead(flat, (x, y) => {
+    (2 * x - 199).pow(2) + (2 * y - 199).pow(2) < (20 * hidden).pow(2)
+  })
+
+  expect printed_zones(measured, cuts_for(measured))
+    == List.filled_by(10, zone => if zone < hidden { none } else { some(0) })
+}

@@ -51,9 +51,10 @@ pub fn Trust.new(glass: Surface, map: Chart, clean: Clean) -> Trust {
   Trust { firm, adrift: levels.count(level => level is not none) - is_firm.sum(one => Int(one)) }
 }
 
-// For each cell in reading order, whether its glass may be a fringe out. It may be in any cell that
-// isn't firm or blank. But here an intact cell needn't fit its angles, since only a steep one
-// doesn't, and that does a zone's mean no harm.
+// For each cell in reading order, whether its known glass may be a fringe out. It may be in any
+// cell that isn't firm, with two exceptions. An intact cell needn't fit its angles, since only a
+// steep one doesn't, and that does a zone's mean no harm. And a cell that's less than half known
+// can't be judged, but to doubt it would hide the zones beside the rim and a central hole.
 pub fn doubted_cells(glass: Surface, map: Chart, clean: Clean) -> List<Bool> {
   cells = map.cells.flat_map(line => line)
   intact = List.filled_by(rows * columns, at => is_intact(glass, clean, at % columns, at / columns))
@@ -63,7 +64,10 @@ pub fn doubted_cells(glass: Surface, map: Chart, clean: Clean) -> List<Bool> {
   })
 
   is_believed = largest_body(levels, intact, glass.fringe)
-  List.filled_by(rows * columns, at => cells[at] is not :off_glass and not is_believed[at])
+  List.filled_by(rows * columns, at => {
+    tally = glass.grid[at / columns][at % columns]
+    2 * tally.count >= tally.area and not is_believed[at]
+  })
 }
 
 // For each cell in reading order, whether it's in the largest body of those that have levels.

@@ -5,19 +5,40 @@ import os, re, resource, subprocess, time
 SIDE = 2260
 
 
-def run(*options, side=SIDE, seconds_allowed=10):
+def report_of(*options, side=SIDE, seconds_allowed=10):
     start = time.monotonic()
     command = [os.environ["PROGRAM"], "--size", str(side), *options]
     report = subprocess.run(command, check=True, capture_output=True, text=True).stdout
     seconds = time.monotonic() - start
     assert seconds < seconds_allowed, f"{options} took {seconds:.1f} s"
+    return report
+
+
+def run(*options, **limits):
+    report = report_of(*options, **limits)
     counts = re.findall(r"^(Glass|Residues|Unknown) +([\d,]+)", report, re.MULTILINE)
     return {name: int(count.replace(",", "")) for name, count in counts}
+
+
+def zones(*options, **limits):
+    report = report_of("--zones", *options, **limits)
+    return [int(height) for height in re.findall(r"% +(-?\d+) nm", report)]
 
 
 counts = run("--map", "map.png", "--fringes", "fringes.png")
 assert counts["Glass"] > 4_000_000 and counts["Residues"] > 5000, counts
 assert 0 < counts["Unknown"] < counts["Glass"] / 100, counts
+
+# Through noise and dust, the zones are those of a small, clean picture.
+TRUE_ZONES = zones("--noise", "0", "--dust", "0", side=512)
+assert len(TRUE_ZONES) == 10
+
+
+def expect_true_zones(found):
+    assert len(found) == 10 and all(abs(a - b) <= 1 for a, b in zip(found, TRUE_ZONES)), found
+
+
+expect_true_zones(zones())
 
 # The angles take 2 bytes for each pixel of glass. The rest is room for the runtime, and for Python,
 # whose own size counts too.
@@ -31,3 +52,4 @@ assert counts["Residues"] > 1_000_000 and counts["Unknown"] > 0.99 * counts["Gla
 # The largest mirror has the same counts as it had before the program was tuned.
 counts = run(side=32768, seconds_allowed=120)
 assert counts == {"Glass": 843_315_148, "Residues": 1_486_174, "Unknown": 4_427_975}, counts
+expect_true_zones(zones(side=32768, seconds_allowed=120))

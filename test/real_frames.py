@@ -6,6 +6,9 @@ import collections, math, os, random, re, resource, subprocess, threading, zlib
 WAVE = bytes(round(128 + 100 * math.cos(math.tau * phase / 256)) for phase in range(256))
 SHIFTS = [WAVE[n:] + WAVE[:n] for n in range(256)]
 
+# The mean heights of the usual mirror's outer seven zones, once it's refocused, from its formula.
+ZONES = [-6, -1, 4, 3, -1, -1, 0]
+
 
 def frame(k, side, tilt=(4, 3), focus=0.7, hill=0.4, edge=0, noise=0, whirl=False, specks=False):
     """Yields a PGM. The shapes are in fringes, and the hole's noise is in grays."""
@@ -64,6 +67,19 @@ def expect_the_hill(report):
     assert 114 <= int(height) <= 117 and place == "at 2 o'clock, 59% of the way out", report
 
 
+def zones(report):
+    """Each zone's height, or None if it's unknown."""
+    heights = re.findall(r"^ +\d+-\d+% +(\S+)", report, re.MULTILINE)
+    return [None if height == "unknown" else int(height) for height in heights]
+
+
+def expect_the_zones(report):
+    """The hole is the first three. The hill is from 33% to 83% of the way out."""
+    found = zones(report)
+    assert found[:3] == [None] * 3, report
+    assert all(abs(a - b) <= 1 for a, b in zip(found[3:], ZONES, strict=True)), report
+
+
 def colors(name, side):
     with open(name, "rb") as file:
         data = file.read()
@@ -97,9 +113,13 @@ def main():
 
     # The advice doesn't depend on how the mirror stands, or on how much of the hole noise revives.
     for tilt, focus in [((0, 0), 0), ((-30, 11), -9), ((2, -20), 15)]:
-        expect_the_hill(run(512, tilt=tilt, focus=focus))
+        report = run(512, "--zones", tilt=tilt, focus=focus)
+        expect_the_hill(report)
+        expect_the_zones(report)
     for noise in [4, 6, 7, 8, 10, 15, 30]:
-        expect_the_hill(run(512, noise=noise))
+        report = run(512, "--zones", noise=noise)
+        expect_the_hill(report)
+        expect_the_zones(report)
 
     # An edge is the outer twentieth of the radius. It's shown and advised on, even if there are cuts
     # in the hole.
