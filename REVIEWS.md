@@ -68,3 +68,61 @@ for k, name in enumerate("abcd"):
     with open(name + ".pgm", "wb") as file:
         file.write(b"P5 %d %d 255\n" % (side, side) + bytes(gray(u, v) for v in at for u in at))
 ```
+
+## 2027-01-07, second review, at cbad997
+I found two more bugs, both with frames. The last review's are still open. I looked where it didn't, and tried:
+- 8,500 sets of frames of a perfect mirror, up to 2260 across, with strong tilt, flickering light, blurred noise and laser speckle, and with holes, stalks, clips and a dim rim. None panicked, and the slowest took 6 s. With steady light, no speckle and unblurred noise, none got false advice.
+- 4,000 more with a central hole, in which one frame is up to 20 grays brighter than the others.
+- Turned-down edges, and tilts up to the finest fringes that the pixels can hold.
+- Every size from 128 to 1100, with clean fringes. No map had a `?`, and tilt moved no zone by more than 1 nm. Sixteen-bit frames with an off-center `--circle` gave the same report and pictures.
+- Options among the frames, frames from standard input and pipes, odd paths, closed streams, one to four cores, and the most dust and noise at up to 8192 across. Nothing went wrong.
+
+`frames` and `run` are as in the review above.
+
+### Bug 3. With a central hole and one brighter frame, I'm told to polish all of a perfect mirror
+**Input.** A perfect mirror with a central hole, and 40 fringes of tilt. The light flickers, so the first frame is 12 grays brighter, which is 9%. In the script, change `128 +` to `128 + 12 * (k == 0) +`, and then:
+
+    frames 512 2 "3.5*u-20.5*v" "r<0.3"
+    run --zones
+
+**Right answer.** "None of the known glass is too high", and zones of 0 nm, or else a warning, by rules 5 and 15. The program does give that answer without the flicker, or without the hole.
+
+**What it did.** It shows the hole as `?`, and all of the real glass as `#` or `*`. Only 2% of the glass is counted as unknown, and there's no warning:
+
+    Polish here first:
+      152 nm high at 1 o'clock, 97% of the way out
+      149 nm high at 12 o'clock, 98% of the way out
+      147 nm high at 2 o'clock, 97% of the way out
+    ...
+       40-50%   122 nm  polish most
+    ...
+      90-100%   122 nm  polish most
+
+With `--refocus`, the first spot is 421 nm high. Unlike in bug 1, no real glass is missing from the fit.
+
+It doesn't need much tilt. With 14 in place of 12, `frames 512 1 0 "r<0.3"` has five fringes. It lists a spot of 433 nm inside the hole, and gives `0-10%   298 nm  polish most`, though README.md says that a central hole's zones are always unknown.
+
+In the sweep, a frame that was up to 8 grays brighter did no harm. At 14 to 20 grays, with 5 to 40 fringes, about two in five runs said to polish. So did three runs with steady light and blurred camera noise in the hole. `--faint 3` cures the first example, and README.md does say to raise it if the fringes' PNG shows a speckled hole. But nothing in the report tells me to look.
+
+### Bug 4. A steep turned-down edge makes one side of a level mirror look high
+**Input.** A mirror that's level but for its outer twentieth, which rolls off by five fringes. The fringes in its last few pixels are too fine for the camera.
+
+    frames 512 2 "-5*max(0,20*r-19)**2" False
+    run
+
+**Right answer.** The mirror is the same all the way round, so no side is higher than another. All of its level glass is 52 nm above the fit, as the program says at 1024 across. Rules 5 and 15 call for that, or for a warning.
+
+**What it did.** It shows the edge as `?`, with 0.5% of the glass unknown. But the level glass slopes from `.` at the top of the map to `#` at the bottom, and there's no warning:
+
+    Polish here first:
+      131 nm high at 6 o'clock, 92% of the way out
+      121 nm high at 5 o'clock, 92% of the way out
+      116 nm high at 7 o'clock, 91% of the way out
+
+With `-2.5` for the `-5`, no glass is over 26 nm high, so there's nothing to polish. At 256 across, it still lists spots of 70, 62 and 58 nm. README.md says to set `--circle` inside the bevel, but only warns that such an edge can be refused.
+
+### For the owner to decide
+These go on from the list above.
+
+6. **A few dead pixels can hide a tall hill, and the report then sounds like an all-clear.** Try `frames 512 2 "0.6*exp(-((u-.5)**2+v*v)/.02)" "hypot(u-.5,v)<0.25 and sin(9e4*u*v+7e3*u)>0.95"`. The hill is 168 nm high, and nine tenths of its pixels have heights. Its cells are `?`, as the rules say, but the report ends with "None of the known glass is too high." Should it say that some glass that was measured is high?
+7. **Nothing warns that the fringes are nearly too fine.** `frames 256 0 "61*u+0.8*(u*u-v*v)" False` has about two pixels to a fringe. With `--zones`, its five inner zones are 43 nm and "polish lightly". With `60*u`, they're rightly 0 nm. Rules 5 and 17 set no limit on tilt. Should they?
