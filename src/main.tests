@@ -4,6 +4,7 @@ import server/scenarios { main_host, read_file_bytes, run_command, write_file }
 import ./advice
 import ./bands { Band }
 import ./fringes { place }
+import ./shots { Shot }
 
 fn with_tool(scene: fn()) { scenarios.run(main, autostart: false, scene) }
 
@@ -388,4 +389,27 @@ test "a report that says not to polish has no zone's height" with scenarios {
     expect printed.contains("Don't polish")
     expect printed.count("%  unknown  measure again\n") == 10
   })
+}
+
+// The report on these frames, with its zones.
+fn report_on(frames: [List<u8>], options: Str = "") -> Text {
+  var printed = ""
+  with_tool(() => {
+    for k, name in ["a", "b", "c", "d"] { write_file(name, frames[k]) }
+    result = run_command("a b c d --zones {options}".trim())
+    expect result.exit_code == 0 and result.stderr == ""
+    printed = result.stdout
+  })
+
+  printed
+}
+
+test "perfect fringes of a mirror that's far out of focus get advice" with scenarios {
+  printed = report_on(Shot { side: 512, noise: 0.0 }.frames((_, _, r) => 12.0 * r * r))
+  expect printed.contains("Polish here first:\n  1828 nm high at ")
+}
+
+test "an edge that rises three fringes is the first spot, at its full height" with scenarios {
+  edge = Shot { side: 256, noise: 0.0 }.frames((_, _, r) => 3.0 * max(10.0 * r - 9.0, 0.0).powi(2))
+  expect report_on(edge).contains("Polish here first:\n  727 nm high at ")
 }
