@@ -110,8 +110,7 @@ fn zone_heights(
   cut_length: Int,
   outcome: Verdict,
 ) -> List<F64?> {
-  claim if outcome is not :trusted(_)
-      and (cut_length > 0 or glass.known_area < glass.disc().area()) {
+  claim if outcome is not :trusted(_) {
     every height in result { height is none }
   }
 

@@ -329,8 +329,7 @@ fn flawed_mirror(seed: u32, lowest: Int, highest: Int) -> Angles {
   })
 }
 
-// With no cut and no unknown pixel, the owner has to get a whole map and true advice, so long as
-// every cell fits its angles.
+// With no cut and no unknown pixel, the owner has to get a whole map and true advice.
 fn expect_full_advice(measured: Angles) {
   expect residues.find(measured).all.is_empty()
   glass = surface_of(measured)
@@ -338,7 +337,6 @@ fn expect_full_advice(measured: Angles) {
   for row, line in Chart.new(glass).cells {
     for column, cell in line {
       :known(nanometers) = cell else continue
-      if plain_level(glass, row, column) is none { return }
       spots.push(advice.Spot { u: F64(place(64, column)), v: F64(place(32, row)), nanometers })
     }
   }
@@ -360,6 +358,14 @@ test "in clean fringes the highest cell comes first, however narrow its hill" (s
 
 test "and the map is whole, however steep a hill, a hole or the edge" (seed: u32) {
   expect_full_advice(flawed_mirror(seed, -180, 180))
+}
+
+// A shape across plus a shape down has no residue, whatever their steps are.
+test "and however rough the glass is, at any size" (seed: u32) {
+  var rng = random.new(seed)
+  (across, roughness) = (128 + rng.below(300), 1 + rng.below(turn / 2))
+  shapes = List.filled_by(2, _ => List.filled_by(across, _ => rng.below(2 * roughness)))
+  expect_full_advice(samples.picture(across, (x, y) => shapes[0][x] + shapes[1][y]))
 }
 
 test "where a steep flaw has cuts or dead pixels near it, the map has just the firm cells" (
