@@ -1,7 +1,7 @@
 # Notes
 
 ## Open questions about the spec
-- What should `--zones` say of glass that's unknown or in doubt? The ticket doesn't say, and a plain mean would break rules 4, 5 and 15. So a zone is `unknown  measure again` if more than a twentieth of it can't be relied on, which is the share that a cell of the map allows. All ten are if noise or shadows make the report say not to polish. The cost is that a central hole also hides the zone that its edge is in, and a wide shadow can hide them all. Would the mean of what's left be more use there?
+None.
 
 ## Rules that must always hold
 These hold for simulated fringes, and for any frames.
@@ -19,10 +19,11 @@ These hold for simulated fringes, and for any frames.
 11. With `--refocus`, adding tilt or focus to clean fringes leaves my heights as they were, but for rounding.
 12. A picture never replaces a frame.
 13. I'm never told to polish a place that's beyond the rim.
-14. If there's no cut and no unknown pixel, and every cell fits its angles, my map has no `?` and I'm never told to get cleaner fringes. The first spot is then the highest cell, if that's over 35 nm.
+14. If there's no cut and no unknown pixel, my map has no `?`, and I get no warning. The first spot is then the highest cell, if that's over 35 nm.
 15. Glass that noise has put a fringe out is kept out of my advice, as well as it would be if no cell were clean.
 16. Asking for zones changes nothing else in my report, or in my pictures.
 17. Adding tilt to clean fringes leaves my zones as they were, but for rounding.
+18. If I'm told not to polish, no zone has a height.
 
 Rules 5 and 15 have one exception, which the owner chose. A clean cell is believed at every size, since the angles can't tell a speck from a bump. So in a very small picture, a speck of dust that leaves no cut can pass for a narrow hill. README.md has to warn of that.
 
@@ -39,13 +40,12 @@ Rules 5 and 15 have one exception, which the owner chose. A clean cell is believ
 - A spot's place is the middle of its cell, but is never printed as more than 100% of the way out. That doesn't affect which spots are chosen.
 - A cell is clean if no step that `Cuts` counts has either of its pixels in the five columns and three rows of cells centered on it.
 - A cell that's too high is a stray unless it's clean, or at least 8 of the 15 cells in the five columns and three rows round it are known, and at least half as high. The map still shows strays that are firm.
-- A cell fits its angles if at least half of it is known, and its mean height wraps to within 17.5 nm of its mean angle, in which dead pixels have no part. Above 256 across, that angle is the mean of a sample, in at most 4 of the cell's columns and 8 of its rows. Such cells are joined to the ones beside, above and below them that are within a quarter of a fringe, or however steep the step if both are clean and have no unknown glass. The largest body of them is firm, and the others are adrift.
+- A cell fits its angles if at least half of it is known, and its mean height wraps to within 17.5 nm of its mean angle, in which dead pixels have no part. Above 256 across, that angle is the mean of a sample, in at most 4 of the cell's columns and 8 of its rows. A clean cell with no unknown glass, that's at least half glass, counts as fitting them if the mirror is at least 256 across or has no cut. Such cells are joined to the ones beside, above and below them that are within a quarter of a fringe, or however steep the step if both are clean and have no unknown glass. The largest body of them is firm, and the others are adrift.
 - In choosing its spots, the advice treats any cell that isn't firm as unknown, and then lists no stray.
 - The map is too ragged for any advice if it has more than one stray for every 8 pixels across the mirror, if more than 16 cells are adrift, or if it has high cells and none can be listed.
 - There are ten zones, each a tenth of the radius wide. A pixel is in the zone that holds its center, or in the outer one if that's exactly on a boundary.
 - A zone's height is the mean of its known pixels, measured as the map's heights are. It's printed to the nearest nanometer, with a half going away from zero, and never as `-0`. Its words are the legend's, chosen before rounding.
-- A zone is unknown if more than a twentieth of its glass is sealed off, dead or in doubt. Glass is in doubt if its cell is at least half known but isn't firm, except that here a clean cell with no unknown glass needn't fit its angles. A zone that isn't unknown still has its doubted pixels in its mean.
-- If the report says not to polish, every zone is unknown, unless there's no cut and no unknown pixel. Such a mirror was only refused for being steep, and it gets its zones.
+- A zone is unknown if more than a twentieth of its glass is sealed off, dead or in doubt. Glass is in doubt if its cell is at least half known but isn't firm, except that here a clean cell with no unknown glass needn't fit its angles at any size. A zone that isn't unknown still has its doubted pixels in its mean.
 - A mirror has to be at least 128 pixels across, so that its fringes are never too fine for the pixels. Sizes under 512 are allowed, with the same limits on the advice. README.md has to say how far a height can be out.
 - `--map` and `--fringes` can't name the same file. If that only shows once the file exists, as with a link to it, the fringes are saved and the map is refused. Each replaces a file that's already there.
 - If the fringes can't be saved, the map isn't either. If only the map can't be, the fringes still are.

@@ -37,6 +37,9 @@ pub fn Clean.new(cuts: Cuts, dead: Dead) -> Clean {
   }
 }
 
+// Whether the mirror has no counted cut at all.
+pub fn Clean.is_everywhere(self) -> Bool { not @cells.any(line => line.has(false)) }
+
 fn touched_cells(cuts: Cuts, dead: Dead, row: Int) -> List<Bool> {
   require 0 <= row < rows
   claim result.size == columns

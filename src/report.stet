@@ -13,16 +13,15 @@ pub fn text(residue_count: Int, cuts: Cuts, glass: Surface, has_zones: Bool = fa
   map = Chart.new(glass)
   clean = Clean.new(cuts, dead)
   trust = Trust.new(glass, map, clean)
-  cut_length = cuts.length(dead)
   outcome = verdict(map, trust, clean, glass.disc().side)
   var sections: List<Text> = [
     trust.firm.drawing(),
     legend(),
-    summary(residue_count, cut_length, glass),
+    summary(residue_count, cuts.length(dead), glass),
     outcome.text(),
   ]
   if has_zones {
-    sections.push(zone_table(zone_heights(glass, map, clean, cut_length, outcome)))
+    sections.push(zone_table(zone_heights(glass, map, clean, outcome)))
   }
 
   sections.join("\n")
@@ -101,21 +100,13 @@ fn spot_line(spot: Spot) -> Text {
   "  {spot.nanometers.to_fixed(0).pad_start(3)} nm high {spot.place()}\n"
 }
 
-// The zones mustn't say to polish glass that the verdict distrusts. But with no cut and no unknown
-// pixel, nothing can be a fringe out, and the mirror was only refused for being steep.
-fn zone_heights(
-  glass: Surface,
-  map: Chart,
-  clean: Clean,
-  cut_length: Int,
-  outcome: Verdict,
-) -> List<F64?> {
+// The zones mustn't say to polish glass that the verdict distrusts.
+fn zone_heights(glass: Surface, map: Chart, clean: Clean, outcome: Verdict) -> List<F64?> {
   claim if outcome is not :trusted(_) {
     every height in result { height is none }
   }
 
-  is_whole = cut_length == 0 and glass.known_area == glass.disc().area()
-  if outcome is not :trusted(_) and not is_whole { return List.filled(zone_count, none) }
+  if outcome is not :trusted(_) { return List.filled(zone_count, none) }
   zones.mean_heights(glass, doubted_cells(glass, map, clean))
 }
 

@@ -155,8 +155,8 @@ test "wherever a piece is a fringe out, each spot to polish is really high" (pie
   }
 }
 
-// The mean of a cell that fits its angles, as NOTES.md puts it, a pixel at a time.
-fn plain_level(glass: Surface, row: Int, column: Int) -> F64? {
+// The mean of a cell that fits its angles or needn't, as NOTES.md puts it, a pixel at a time.
+fn plain_level(glass: Surface, row: Int, column: Int, needs_fit: Bool) -> F64? {
   across = glass.disc().side
   var area = 0, known = List<F64>(), wrapped = List<F64>()
   for y in row * across / 32..(row + 1) * across / 32 {
@@ -172,7 +172,7 @@ fn plain_level(glass: Surface, row: Int, column: Int) -> F64? {
   mean = known.sum() / F64(known.size)
   mean_angle = wrapped.sum(angle => angle.sin()).atan2(wrapped.sum(angle => angle.cos()))
   turns = mean / 316.4 - mean_angle / tau
-  if (turns - turns.round()).abs() * 316.4 <= 17.5 { mean } else { none }
+  if not needs_fit or (turns - turns.round()).abs() * 316.4 <= 17.5 { mean } else { none }
 }
 
 // Whether a cell has no unknown glass.
@@ -189,9 +189,14 @@ fn is_all_known(glass: Surface, row: Int, column: Int) -> Bool {
 
 // The rows and columns of the largest body, found by spreading out from each cell in turn.
 // clean.tests checks which cells are clean.
-fn plain_firm_cells(glass: Surface, clean: Clean) -> Set<(Int, Int)> {
-  var levels =
-    List.filled_by(32, row => List.filled_by(64, column => plain_level(glass, row, column)))
+fn plain_firm_cells(glass: Surface, clean: Clean, has_cut: Bool) -> Set<(Int, Int)> {
+  var levels = List.filled_by(32, row => List.filled_by(64, column => {
+    is_excused = clean.cells[row][column]
+      and is_all_known(glass, row, column)
+      and (glass.disc().side >= 256 or not has_cut)
+    plain_level(glass, row, column, needs_fit: not is_excused)
+  }))
+
   var largest = Set<(Int, Int)>()
   for at in 0..32 * 64 {
     first = levels[at / 64][at % 64].take() else continue
@@ -220,7 +225,7 @@ fn plain_firm_cells(glass: Surface, clean: Clean) -> Set<(Int, Int)> {
 fn expect_just_firm_heights(measured: Angles, cuts: Cuts, refocus: Bool = false) {
   glass = Surface.new(samples.unwrap(measured, cuts), refocus)
   lines = text(0, cuts, glass).lines().map(line => line.pad_end(64))
-  firm = plain_firm_cells(glass, Clean.new(cuts, measured.dead))
+  firm = plain_firm_cells(glass, Clean.new(cuts, measured.dead), cuts.length(measured.dead) > 0)
   for row, line in Chart.new(glass).cells {
     for column, cell in line {
       expect lines[row][column..column + 1] == match cell {
@@ -448,26 +453,42 @@ test "with no cut and no unknown pixel, every zone has its height" (seed: u32) {
   expect not printed_zones(measured, cuts_for(measured)).has(none)
 }
 
-// The ridge's cells don't fit their angles, so the glass above it is adrift.
-test "and so it has if the mirror is too steep for any spot" {
+// The ridge's cells don't fit their angles.
+test "and so it has if a steep ridge runs right across the mirror" {
   measured = samples.picture(side, (_, y) => 31_000 * max(4 - (y - 41).abs(), 0))
   cuts = cuts_for(measured)
-  expect report_of(measured, cuts).contains("too ragged")
+  expect report_of(measured, cuts).contains("Polish here first:")
   expect not printed_zones(measured, cuts).has(none)
 }
 
-// The edge rises by 450 nm in its last four pixels.
-test "a dead pixel elsewhere doesn't hide an edge whose cells are too steep to fit their angles" {
-  whole = samples.picture(side, (x, y) => {
-    into_edge = max((F64(x) - 63.5).hypot(F64(y) - 63.5) - 60.0, 0.0) / 4.0
+// The edge rises by 450 nm in its last four pixels, so its cells don't fit their angles.
+fn steep_edge(across: Int) -> Angles {
+  middle = F64(across - 1) / 2.0
+  samples.picture(across, (x, y) => {
+    into_edge = max((F64(x) - middle).hypot(F64(y) - middle) - F64(across / 2 - 4), 0.0) / 4.0
     (into_edge * 450.0 / 316.4 * F64(turn)).to_int() else panic("it's finite")
   })
+}
 
+test "a dead pixel or a cut elsewhere doesn't hide a steep edge from the zones" {
+  has_cut = each(false, true)
+  whole = steep_edge(side)
   measured = samples.with_dead(whole, (x, y) => (x, y) == (40, 40))
-  cuts = cuts_for(measured)
-  expect report_of(measured, cuts).count("?") > 50
+  var cuts = cuts_for(measured)
+  if has_cut { cuts.draw(Point { x: 70, y: 70 }, Point { x: 71, y: 70 }) }
+  expect (report_of(measured, cuts).count("?") > 50) == has_cut
   shown = printed_zones(measured, cuts)
   expect shown[9] is not none and shown == printed_zones(whole, cuts_for(whole))
+}
+
+test "a cut elsewhere only hides it from the map if the mirror is under 256 across" {
+  (across, has_cut) = (each(255, 256), each(false, true))
+  measured = steep_edge(across)
+  var cuts = cuts_for(measured)
+  if has_cut { cuts.draw(Point { x: 70, y: 70 }, Point { x: 71, y: 70 }) }
+  expect report_of(measured, cuts).lines()[..32].any(line => line.has('?'))
+    == (across == 255 and has_cut)
+  expect_just_firm_heights(measured, cuts)
 }
 
 test "a central hole only hides the zones that it's in" {

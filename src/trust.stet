@@ -24,21 +24,26 @@ const max_step = 0.25
 const samples_across = 4
 const samples_down = 8
 
+// In a smaller picture that has cuts, a speck of dust can pass for a steep cell.
+const min_side_for_steep = 256
+
 pub data Trust {
   firm: Chart,  // the map, but with any cell that's in doubt unknown
-  adrift: Int,  // how many cells fit their angles, but aren't joined to the firm ones
+  adrift: Int,  // how many cells would be firm, if they were joined to the firm ones
 }
 
 // A cell is firm if it fits its angles, and is in the largest body of such cells that are joined by
 // gentle steps, or by any step between two that are intact. One that's shown as unknown can still
-// join others, so that dust doesn't split the map.
+// join others, so that dust doesn't split the map. A steep cell doesn't fit its angles, so one
+// that's intact needn't, if the picture is large enough or has no cut.
 pub fn Trust.new(glass: Surface, map: Chart, clean: Clean) -> Trust {
   claim every row, line in result.firm.cells {
     every column, cell in line { cell is :unknown or identical(cell, map.cells[row][column]) }
   }
 
-  levels = parallel.filled_by(rows * columns, at => fitting_mean(glass, at % columns, at / columns))
+  allows_steep = glass.disc().side >= min_side_for_steep or clean.is_everywhere()
   intact = List.filled_by(rows * columns, at => is_intact(glass, clean, at % columns, at / columns))
+  levels = levels_of(glass, map, intact, allows_steep)
   is_firm = largest_body(levels, intact, glass.fringe)
 
   var firm = map
@@ -52,21 +57,26 @@ pub fn Trust.new(glass: Surface, map: Chart, clean: Clean) -> Trust {
 }
 
 // For each cell in reading order, whether its known glass may be a fringe out. It may be in any
-// cell that isn't firm, with two exceptions. An intact cell needn't fit its angles, since only a
-// steep one doesn't, and that does a zone's mean no harm. And a cell that's less than half known
-// can't be judged, but to doubt it would hide the zones beside the rim and a central hole.
+// cell that isn't firm, with two exceptions. An intact cell needn't fit its angles at any size,
+// since only a steep one doesn't, and that does a zone's mean no harm. And a cell that's less than
+// half known can't be judged, but to doubt it would hide the zones beside the rim and a central
+// hole.
 pub fn doubted_cells(glass: Surface, map: Chart, clean: Clean) -> List<Bool> {
-  cells = map.cells.flat_map(line => line)
   intact = List.filled_by(rows * columns, at => is_intact(glass, clean, at % columns, at / columns))
-  levels = parallel.filled_by(rows * columns, at => {
-    if intact[at] and cells[at] is :known(mean) { return some(mean) }
-    fitting_mean(glass, at % columns, at / columns)
-  })
-
-  is_believed = largest_body(levels, intact, glass.fringe)
+  is_believed =
+    largest_body(levels_of(glass, map, intact, allows_steep: true), intact, glass.fringe)
   List.filled_by(rows * columns, at => {
     tally = glass.grid[at / columns][at % columns]
     2 * tally.count >= tally.area and not is_believed[at]
+  })
+}
+
+// For each cell in reading order, its mean if it fits its angles, or needn't.
+fn levels_of(glass: Surface, map: Chart, intact: [Bool], allows_steep: Bool) -> List<F64?> {
+  parallel.filled_by(rows * columns, at => {
+    (row, column) = (at / columns, at % columns)
+    if allows_steep and intact[at] and map.cells[row][column] is :known(mean) { return some(mean) }
+    fitting_mean(glass, column, row)
   })
 }
 
