@@ -413,3 +413,15 @@ test "an edge that rises three fringes is the first spot, at its full height" wi
   edge = Shot { side: 256, noise: 0.0 }.frames((_, _, r) => 3.0 * max(10.0 * r - 9.0, 0.0).powi(2))
   expect report_on(edge).contains("Polish here first:\n  727 nm high at ")
 }
+
+test "there's no advice if a wire's shadow cuts off much of the mirror" with scenarios {
+  frames = Shot { side: 512 }.frames((u, v, _) => {
+    if 0.14 < u < 0.15 { none } else { 0.8 * (u * u - v * v) }
+  })
+
+  printed = report_on(frames, each("", "--refocus"))
+  expect printed.contains(
+    "\n\nToo much of the outer glass is unknown. Don't polish until more of it shows.\n\n"
+  )
+  expect printed.count("%  unknown  measure again\n") == 10
+}

@@ -1,0 +1,49 @@
+a.pgm b.pgm c.pgm d.pgm --faint 5
+                       ??????????????????
+                  ????????============????????
+               ?????========================?????
+            ????-===============================????
+          ???.-------=======================------.???
+        ???......--------===============--------.....???
+      ???..........--------------------------..........???
+     ??+++............--------------------............+++??
+    ??*++++...............------------..............++++**??
+   ??***+++++......................................++++****??
+  ??#****+++++....................................++++****##??
+ ??###****+++++..................................++++****####??
+ ??###****++++++..............????..............+++++****####??
+??#####****+++++...........??????????..........+++++****######??
+??#####****++++++.........????????????.........+++++****######??
+??#####****++++++........??????????????.......++++++****######??
+??#####****+++++.........??????????????........+++++****######??
+??####*****+++++..........????????????.........+++++****######??
+??####****+++++............??????????..........+++++****######??
+ ??##****++++++..++++++.......????..............+++++****####??
+ ??#****++++++++++++++++++.......................+++++***####??
+  ??***+++++..++++*******++.......................+++++***##??
+   ??*++++....+++*********++....------.............++++****??
+    ??+++......+++*******++....----------............++++*??
+     ??..........+++++++++....--------------..........+++??
+      ???...................---========--------........???
+        ???..----.......----===============------....???
+          ???---==============================-----???
+            ????================================????
+               ?????========================?????
+                  ????????============????????
+                       ??????????????????
+
+#  red         over 105 nm high: polish most
+*  orange      70 to 105 nm high: polish
++  yellow      35 to 70 nm high: polish lightly
+.  pale green  within 35 nm: leave alone
+-  light blue  35 to 70 nm low: keep off
+=  dark blue   over 70 nm low: keep off
+?  black       unknown: measure again
+
+Glass     12,892 pixels
+Residues  0
+Cuts      0 steps
+Unknown   1,733 pixels
+Tilt      5.0 fringes removed
+
+Too much of the outer glass is unknown. Don't polish until more of it shows.
