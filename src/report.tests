@@ -501,3 +501,47 @@ test "a central hole only hides the zones that it's in" {
   expect printed_zones(measured, cuts_for(measured))
     == List.filled_by(10, zone => if zone < hidden { none } else { some(0) })
 }
+
+// How many pixels are at least half a radius out, and how many of those have no height.
+fn plain_outer_counts(glass: Surface) -> (Int, Int) {
+  across = glass.disc().side
+  var outer = 0, unknown = 0
+  for y in 0..across {
+    for x in 0..across {
+      (right, down) = (4 * x + 2 - 2 * across, 4 * y + 2 - 2 * across)
+      if glass.disc().has(x, y) and right * right + down * down >= across * across {
+        outer += 1
+        if glass.at(x, y) is none { unknown += 1 }
+      }
+    }
+  }
+
+  (outer, unknown)
+}
+
+fn expect_no_advice_without_the_outer_glass(measured: Angles) {
+  (outer, unknown) = plain_outer_counts(surface_of(measured))
+  printed = report_of(measured, cuts_for(measured))
+  if printed.ends_with("Don't polish until you have cleaner fringes.\n") { return }
+  expect printed.ends_with(
+    "\n\nToo much of the outer glass is unknown. Don't polish until more of it shows.\n"
+  ) == (8 * unknown > outer)
+}
+
+test "whatever hides over an eighth of the outer glass, there's no advice" (
+  light: Light,
+  shadows: samples.Shadows,
+) {
+  expect_no_advice_without_the_outer_glass(shadows.over(light.angles()))
+}
+
+// The glass that's beyond the wire is live, but cut off.
+test "and so it is wherever a wire lies across clean fringes" (seed: u32) {
+  var rng = random.new(seed)
+  (whole, heading) = (flawed_mirror(seed, -100, 100), tau * rng.float())
+  (across, offset) = (whole.disc.side, rng.float())
+  expect_no_advice_without_the_outer_glass(samples.with_dead(whole, (x, y) => {
+    out = F64(place(across, x)) * heading.cos() + F64(place(across, y)) * heading.sin()
+    offset < out < offset + 0.03
+  }))
+}
