@@ -24,6 +24,7 @@ These hold for simulated fringes, and for any frames.
 16. Asking for zones changes nothing else in my report, or in my pictures.
 17. Adding tilt to clean fringes leaves my zones as they were, but for rounding.
 18. If I'm told not to polish, no zone has a height.
+19. I get no advice when over an eighth of the outer glass is unknown.
 
 Rules 5 and 15 have one exception, which the owner chose. A clean cell is believed at every size, since the angles can't tell a speck from a bump. So in a very small picture, a speck of dust that leaves no cut can pass for a narrow hill. README.md has to warn of that.
 
@@ -43,6 +44,7 @@ Rules 5 and 15 have one exception, which the owner chose. A clean cell is believ
 - A cell fits its angles if at least half of it is known, and its mean height wraps to within 17.5 nm of its mean angle, in which dead pixels have no part. Above 256 across, that angle is the mean of a sample, in at most 4 of the cell's columns and 8 of its rows. A clean cell with no unknown glass, that's at least half glass, counts as fitting them if the mirror is at least 256 across or has no cut. Such cells are joined to the ones beside, above and below them that are within a quarter of a fringe, or however steep the step if both are clean and have no unknown glass. The largest body of them is firm, and the others are adrift.
 - In choosing its spots, the advice treats any cell that isn't firm as unknown, and then lists no stray.
 - The map is too ragged for any advice if it has more than one stray for every 8 pixels across the mirror, if more than 16 cells are adrift, or if it has high cells and none can be listed.
+- The outer glass is the pixels of the outer five zones. Only the dead and sealed ones count as unknown, and exactly an eighth is allowed. The warnings that most of the map is unknown, and that it's ragged, come before the one about the outer glass.
 - There are ten zones, each a tenth of the radius wide. A pixel is in the zone that holds its center, or in the outer one if that's exactly on a boundary.
 - A zone's height is the mean of its known pixels, measured as the map's heights are. It's printed to the nearest nanometer, with a half going away from zero, and never as `-0`. Its words are the legend's, chosen before rounding.
 - A zone is unknown if more than a twentieth of its glass is sealed off, dead or in doubt. Glass is in doubt if its cell is at least half known but isn't firm, except that here a clean cell with no unknown glass needn't fit its angles at any size. A zone that isn't unknown still has its doubted pixels in its mean.

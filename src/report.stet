@@ -6,14 +6,14 @@ import ./clean { Clean }
 import ./cuts { Cuts }
 import ./surface { Surface }
 import ./trust { Trust, doubted_cells }
-import ./zones { zone_count }
+import ./zones { Coverage, zone_count }
 
 pub fn text(residue_count: Int, cuts: Cuts, glass: Surface, has_zones: Bool = false) -> Text {
   dead = glass.unwrapped.measured.dead
   map = Chart.new(glass)
   clean = Clean.new(cuts, dead)
   trust = Trust.new(glass, map, clean)
-  outcome = verdict(map, trust, clean, glass.disc().side)
+  outcome = verdict(map, trust, clean, glass.disc().side, zones.outer_coverage(glass.unwrapped))
   var sections: List<Text> = [
     trust.firm.drawing(),
     legend(),
@@ -65,11 +65,17 @@ const pixels_across_per_stray = 8
 // cells are a hundredth of the mirror, and can move the plane by about 16 nm.
 const max_adrift = 16
 
-type Verdict = mostly_unknown | ragged | trusted(spots: List<Spot>)
+// The outer glass has the most say in the fit. If more than one in this many of its pixels are
+// unknown, the rest can't stand in for them.
+const outer_unknown_share = 8
+
+type Verdict = mostly_unknown | ragged | outer_unknown | trusted(spots: List<Spot>)
 
 // Unknown cells, high cells and strays are counted in `map`, which still has the cells that are in
 // doubt. Only the spots come from the firm ones.
-fn verdict(map: Chart, trust: Trust, clean: Clean, side: Int) -> Verdict {
+fn verdict(map: Chart, trust: Trust, clean: Clean, side: Int, outer: Coverage) -> Verdict {
+  claim if 8 * outer.unknown > outer.glass { result is not :trusted(_) }
+
   // The plane that fits a small part of the mirror says little about the whole of it.
   known_cells = map.cells.sum(row => row.count(cell => cell is :known(_)))
   unknown_cells = map.cells.sum(row => row.count(cell => cell is :unknown))
@@ -84,6 +90,8 @@ fn verdict(map: Chart, trust: Trust, clean: Clean, side: Int) -> Verdict {
     return :ragged
   }
 
+  if outer.unknown * outer_unknown_share > outer.glass { return :outer_unknown }
+
   :trusted(spots)
 }
 
@@ -91,6 +99,8 @@ fn Verdict.text(self) -> Text {
   match self {
     :mostly_unknown => "Most of the map is unknown. Don't polish until you have cleaner fringes.\n"
     :ragged => "The map is too ragged to trust. Don't polish until you have cleaner fringes.\n"
+    :outer_unknown =>
+      "Too much of the outer glass is unknown. Don't polish until more of it shows.\n"
     :trusted(spots) if spots.is_empty() => "None of the known glass is too high.\n"
     :trusted(spots) => "Polish here first:\n" + spots.map(spot_line).join("")
   }

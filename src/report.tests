@@ -21,8 +21,8 @@ fn chart_with(strays: Int, has_hill: Bool) -> Chart {
   Chart { cells }
 }
 
-fn firm_verdict(map: Chart, size: Int) -> Text {
-  verdict(map, Trust { firm: map, adrift: 0 }, none_clean(), size).text()
+fn firm_verdict(map: Chart, size: Int, outer: Coverage = Coverage {}) -> Text {
+  verdict(map, Trust { firm: map, adrift: 0 }, none_clean(), size, outer).text()
 }
 
 test "a small picture gives no advice if it has many stray cells" {
@@ -34,9 +34,9 @@ test "a small picture gives no advice if it has many stray cells" {
 
 test "there's no advice if more than sixteen cells are adrift" {
   map = chart_with(0, true)
-  expect verdict(map, Trust { firm: map, adrift: 16 }, none_clean(), 128).text()
+  expect verdict(map, Trust { firm: map, adrift: 16 }, none_clean(), 128, Coverage {}).text()
     == firm_verdict(map, 128)
-  expect verdict(map, Trust { firm: map, adrift: 17 }, none_clean(), 128)
+  expect verdict(map, Trust { firm: map, adrift: 17 }, none_clean(), 128, Coverage {})
     .text()
     .starts_with("The map is too ragged to trust.")
 }
@@ -47,6 +47,7 @@ test "a hill that's in doubt is neither listed nor called good" {
     Trust { firm: chart_with(0, false), adrift: 0 },
     none_clean(),
     128,
+    Coverage {},
   )
     .text()
     .starts_with("The map is too ragged to trust.")
@@ -63,6 +64,17 @@ test "there's no advice once more cells are unknown than known" {
   expect firm_verdict(map, 128).starts_with("Polish here first:")
   map.cells[0][0] = :off_glass
   expect firm_verdict(map, 128).starts_with("Most of the map is unknown.")
+}
+
+test "exactly an eighth of the outer glass may be unknown, and the other warnings come first" {
+  (allowed, too_much) =
+    (Coverage { glass: 800, unknown: 100 }, Coverage { glass: 799, unknown: 100 })
+  var map = chart_with(0, each(false, true))
+  expect firm_verdict(map, 128, allowed) == firm_verdict(map, 128)
+  expect firm_verdict(map, 128, too_much).starts_with("Too much of the outer glass is unknown.")
+  expect firm_verdict(chart_with(17, true), 128, too_much).starts_with("The map is too ragged")
+  for row in 0..32 { map.cells[row][30..].fill(:unknown) }
+  expect firm_verdict(map, 128, too_much).starts_with("Most of the map is unknown.")
 }
 
 // A box of glass that's cut off but for a neck, one pixel wide, in its top or bottom side. The neck
@@ -521,6 +533,7 @@ fn plain_outer_counts(glass: Surface) -> (Int, Int) {
 
 fn expect_no_advice_without_the_outer_glass(measured: Angles) {
   (outer, unknown) = plain_outer_counts(surface_of(measured))
+  expect zones.outer_coverage(surface_of(measured).unwrapped) == Coverage { glass: outer, unknown }
   printed = report_of(measured, cuts_for(measured))
   if printed.ends_with("Don't polish until you have cleaner fringes.\n") { return }
   expect printed.ends_with(

@@ -1,7 +1,7 @@
 // The glass's mean height in rings, which is how a lap wears a turning mirror.
 import parallel
 import ./angles { add_up }
-import ./disc { Disc }
+import ./disc { Disc, Span }
 import ./heights { Heights }
 import ./surface { Surface }
 import ./tallies { Tally, columns, rows }
@@ -80,6 +80,44 @@ proof fn is_off_the_rim(disc: Disc, x: Int, y: Int) {
     prove disc.bowl_at(x, y) == 4 * ((x - half) * (x - half) + (y - half) * (y - half))
     prove disc.side * disc.side == 4 * (half * half + half) + 1
   }
+}
+
+// Counts of pixels. An unknown one is dead or sealed off.
+pub data Coverage { glass: Int = 0, unknown: Int = 0 }
+
+// For the outer five zones together. Every report needs this, so it doesn't visit each pixel.
+pub fn outer_coverage(unwrapped: Heights) -> Coverage {
+  var glass = 0, known = 0
+  for y in 0..unwrapped.disc().side {
+    inner = inner_span(unwrapped.disc(), y)
+    glass += unwrapped.measured.span(y).size() - inner.size()
+    for stretch in unwrapped.known.row(y) {
+      (start, end) = (Int(stretch.start), Int(stretch.end))
+      known += end - start - max(min(end, inner.end) - max(start, inner.start), 0)
+    }
+  }
+
+  Coverage { glass, unknown: glass - known }
+}
+
+// The pixels of a row that are in the inner five zones.
+fn inner_span(disc: Disc, y: Int) -> Span {
+  require 0 <= y < disc.side
+  claim result.start <= result.end
+  claim every x in 0..disc.side {
+    (result.start <= x < result.end) == (4 * disc.bowl_at(x, y) < disc.side * disc.side)
+  }
+
+  down = 2 * y + 1 - disc.side
+  room = (disc.side * disc.side - 1) / 4 - down * down
+  if room < 0 { return Span { start: 0, end: 0 } }
+  start = (disc.side - room.isqrt()) / 2
+  prove every x in 0..disc.side {
+    spec across = 2 * x + 1 - disc.side
+    (across.abs() <= room.isqrt()) == (across * across <= room)
+  }
+
+  Span { start, end: disc.side - start }
 }
 
 // Each zone's sums, over one row of the printed map's cells.
