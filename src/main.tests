@@ -425,3 +425,39 @@ test "there's no advice if a wire's shadow cuts off much of the mirror" with sce
   )
   expect printed.count("%  unknown  measure again\n") == 10
 }
+
+// For a mirror that's the same all the way round, and only rises or only falls toward the rim.
+// `height_at` gives its fringes at a distance from the center.
+fn expect_truth_or_a_warning(printed: Str, height_at: fn(F64) -> F64) {
+  if printed.contains("Don't polish") { return }
+
+  // A thousand rings of equal area, in nanometers. The first is the center's.
+  rings = List.filled_by(1000, i => 316.4 * height_at(((F64(i) + 0.5) / 1000.0).sqrt()))
+  fit = rings.sum() / 1000.0
+  for zone, line in printed.lines().last_items(10) {
+    said = line[10..].trim().cut(' ').0.to_float() else continue
+    glass = rings[10 * zone * zone..10 * (zone + 1) * (zone + 1)]
+    expect said.is_near(glass.sum() / F64(glass.size) - fit, 35.0)
+  }
+
+  for line in printed.lines() {
+    (number, some(place_said)) = line.trim().cut_text(" nm high at ") else continue
+    said = number.to_float() else panic("it's a number")
+    percent = place_said.cut_text(", ").1?.cut('%').0.to_float() else 0.0
+
+    // A cell reaches this far from its middle.
+    ends = [-0.04, 0.04].map(by => 316.4 * height_at(min(percent / 100.0 + by, 1.0)) - fit)
+    expect min(ends[0], ends[1]) - 35.0 <= said <= max(ends[0], ends[1]) + 35.0
+  }
+}
+
+// An edge that rises by so many fringes over this much of the radius.
+fn edge_at(r: F64, rise: F64, width: F64) -> F64 {
+  rise * max(1.0 - (1.0 - r) / width, 0.0).powi(2)
+}
+
+test "a steep turned-down edge doesn't make one side of level glass look high" with scenarios {
+  (side, rise) = each((512, -5.0), (256, -2.5))
+  printed = report_on(Shot { side }.frames((_, _, r) => edge_at(r, rise, 0.05)))
+  expect_truth_or_a_warning(printed, r => edge_at(r, rise, 0.05))
+}
