@@ -1,5 +1,6 @@
 // These tests run the real main on a simulated machine.
 import math { tau }
+import random
 import server/scenarios { main_host, read_file_bytes, run_command, write_file }
 import ./advice
 import ./bands { Band }
@@ -460,4 +461,16 @@ test "a steep turned-down edge doesn't make one side of level glass look high" w
   (side, rise) = each((512, -5.0), (256, -2.5))
   printed = report_on(Shot { side }.frames((_, _, r) => edge_at(r, rise, 0.05)))
   expect_truth_or_a_warning(printed, r => edge_at(r, rise, 0.05))
+}
+
+// At the rim, the steps go from well under half a fringe to well over it.
+test "however steep the edge is, up or down, the advice is true or there's none" with scenarios {
+  seed = each(0..40)
+  var rng = random.new(seed)
+  (side, width) = (256 + rng.below(100), 0.03 + 0.07 * rng.float())
+  rise = (0.15 + 0.65 * rng.float()) * width * F64(side) / if seed % 4 == 0 { 4.0 } else { -4.0 }
+  shot = Shot { side, seed: u32(seed), tilt: (3.0 * rng.normal(), 3.0 * rng.normal()) }
+  printed = report_on(shot.frames((_, _, r) => edge_at(r, rise, width)))
+  expect_truth_or_a_warning(printed, r => edge_at(r, rise, width))
+  if printed.contains("\nCuts      0 steps\n") { expect not printed.contains("Don't polish") }
 }
