@@ -69,7 +69,12 @@ const max_adrift = 16
 // unknown, the rest can't stand in for them.
 const outer_unknown_share = 8
 
-type Verdict = mostly_unknown | ragged | outer_unknown | trusted(spots: List<Spot>)
+// Where an edge's fringes are too fine for the pixels, its heights are whole fringes out, and they
+// tilt the fit. This many cells are about a fifth of the outer zone. Noise that's bad enough to
+// break so many has nearly always made the map ragged.
+const max_broken_edge = 64
+
+type Verdict = mostly_unknown | ragged | outer_unknown | broken_edge | trusted(spots: List<Spot>)
 
 // Unknown cells, high cells and strays are counted in `map`, which still has the cells that are in
 // doubt. Only the spots come from the firm ones.
@@ -91,6 +96,7 @@ fn verdict(map: Chart, trust: Trust, clean: Clean, side: Int, outer: Coverage) -
   }
 
   if outer.unknown * outer_unknown_share > outer.glass { return :outer_unknown }
+  if trust.broken_edge > max_broken_edge { return :broken_edge }
 
   :trusted(spots)
 }
@@ -101,6 +107,8 @@ fn Verdict.text(self) -> Text {
     :ragged => "The map is too ragged to trust. Don't polish until you have cleaner fringes.\n"
     :outer_unknown =>
       "Too much of the outer glass is unknown. Don't polish until more of it shows.\n"
+    :broken_edge =>
+      "Too much of the edge is in doubt. Don't polish until its fringes are wider or cleaner.\n"
     :trusted(spots) if spots.is_empty() => "None of the known glass is too high.\n"
     :trusted(spots) => "Polish here first:\n" + spots.map(spot_line).join("")
   }

@@ -22,7 +22,7 @@ fn chart_with(strays: Int, has_hill: Bool) -> Chart {
 }
 
 fn firm_verdict(map: Chart, size: Int, outer: Coverage = Coverage {}) -> Text {
-  verdict(map, Trust { firm: map, adrift: 0 }, none_clean(), size, outer).text()
+  verdict(map, Trust { firm: map, adrift: 0, broken_edge: 0 }, none_clean(), size, outer).text()
 }
 
 test "a small picture gives no advice if it has many stray cells" {
@@ -34,9 +34,20 @@ test "a small picture gives no advice if it has many stray cells" {
 
 test "there's no advice if more than sixteen cells are adrift" {
   map = chart_with(0, true)
-  expect verdict(map, Trust { firm: map, adrift: 16 }, none_clean(), 128, Coverage {}).text()
-    == firm_verdict(map, 128)
-  expect verdict(map, Trust { firm: map, adrift: 17 }, none_clean(), 128, Coverage {})
+  expect verdict(
+    map,
+    Trust { firm: map, adrift: 16, broken_edge: 0 },
+    none_clean(),
+    128,
+    Coverage {},
+  ).text() == firm_verdict(map, 128)
+  expect verdict(
+    map,
+    Trust { firm: map, adrift: 17, broken_edge: 0 },
+    none_clean(),
+    128,
+    Coverage {},
+  )
     .text()
     .starts_with("The map is too ragged to trust.")
 }
@@ -44,7 +55,7 @@ test "there's no advice if more than sixteen cells are adrift" {
 test "a hill that's in doubt is neither listed nor called good" {
   expect verdict(
     chart_with(0, true),
-    Trust { firm: chart_with(0, false), adrift: 0 },
+    Trust { firm: chart_with(0, false), adrift: 0, broken_edge: 0 },
     none_clean(),
     128,
     Coverage {},
@@ -75,6 +86,14 @@ test "exactly an eighth of the outer glass may be unknown, and the other warning
   expect firm_verdict(chart_with(17, true), 128, too_much).starts_with("The map is too ragged")
   for row in 0..32 { map.cells[row][30..].fill(:unknown) }
   expect firm_verdict(map, 128, too_much).starts_with("Most of the map is unknown.")
+}
+
+test "there's no advice if more than 64 cells of the edge are broken" {
+  (map, broken_edge) = (chart_with(0, true), each(64, 65))
+  trust = Trust { firm: map, adrift: 0, broken_edge }
+  expect (verdict(map, trust, none_clean(), 128, Coverage {}) is :broken_edge)
+    == (broken_edge == 65)
+  expect verdict(map, trust, none_clean(), 128, Coverage { glass: 7, unknown: 1 }) is :outer_unknown
 }
 
 // A box of glass that's cut off but for a neck, one pixel wide, in its top or bottom side. The neck

@@ -5,6 +5,7 @@
 // is, there's a cliff between it and the cells that are right.
 import math { tau }
 import parallel
+import ./advice { middle }
 import ./bands { tolerance }
 import ./chart { Cell, Chart }
 import ./clean { Clean }
@@ -28,8 +29,9 @@ const samples_down = 8
 const min_side_for_steep = 256
 
 pub data Trust {
-  firm: Chart,  // the map, but with any cell that's in doubt unknown
-  adrift: Int,  // how many cells would be firm, if they were joined to the firm ones
+  firm: Chart,       // the map, but with any cell that's in doubt unknown
+  adrift: Int,       // how many cells would be firm, if they were joined to the firm ones
+  broken_edge: Int,  // how many cells of the outer zone are in doubt, and have a cut near them
 }
 
 // A cell is firm if it fits its angles, and is in the largest body of such cells that are joined by
@@ -53,7 +55,26 @@ pub fn Trust.new(glass: Surface, map: Chart, clean: Clean) -> Trust {
     }
   }
 
-  Trust { firm, adrift: levels.count(level => level is not none) - is_firm.sum(one => Int(one)) }
+  Trust {
+    firm,
+    adrift: levels.count(level => level is not none) - is_firm.sum(one => Int(one)),
+    broken_edge: count_broken_edge(glass, clean, is_firm),
+  }
+}
+
+// A cell that's less than half known isn't counted, so a dead or sealed bevel doesn't break an
+// edge.
+fn count_broken_edge(glass: Surface, clean: Clean, is_firm: [Bool]) -> Int {
+  var count = 0
+  for row, line in glass.grid {
+    for column, tally in line {
+      is_doubted = 2 * tally.count >= tally.area and not is_firm[row * columns + column]
+      is_outer = middle(column, columns).hypot(middle(row, rows)) >= 0.9
+      count += Int(is_doubted and is_outer and not clean.cells[row][column])
+    }
+  }
+
+  count
 }
 
 // For each cell in reading order, whether its known glass may be a fringe out. It may be in any

@@ -89,3 +89,16 @@ test "for the zones, a steep cell is in doubt unless it's clean and has no unkno
   expect doubted_cells(glass, Chart.new(glass), clean)
     == List.filled_by(32 * 64, at => at == 15 * 64 + 30 and flaw != "none")
 }
+
+// The middles of these two cells are 92% and 89% of the way out.
+test "a cell breaks the edge if it's in the outer zone, is in doubt, and has a cut near it" {
+  (column, is_clean, known_rows) = (each(2, 3), each(false, true), each(3, 4))
+  tower = samples.picture(256, (x, y) => if x / 4 == column and y / 8 == 15 { turn / 3 } else { 0 })
+  measured = samples.with_dead(tower, (x, y) => x / 4 == column and 120 + known_rows <= y < 128)
+  glass =
+    Surface.new(samples.unwrap(measured, joining.place_cuts(measured, residues.find(measured))))
+  var clean = samples.none_clean()
+  clean.cells[15][column] = is_clean
+  expect Trust.new(glass, Chart.new(glass), clean).broken_edge
+    == Int(column == 2 and not is_clean and known_rows == 4)
+}
