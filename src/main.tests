@@ -474,3 +474,21 @@ test "however steep the edge is, up or down, the advice is true or there's none"
   expect_truth_or_a_warning(printed, r => edge_at(r, rise, width))
   if printed.contains("\nCuts      0 steps\n") { expect not printed.contains("Don't polish") }
 }
+
+// The report on a perfect mirror with a hole of this radius.
+fn report_with_hole(shot: Shot, radius: F64, options: Str = "") -> Text {
+  report_on(shot.frames((_, _, r) => if r < radius { none } else { 0.0 }), options)
+}
+
+fn expect_nothing_to_polish(printed: Str) {
+  expect not printed.contains("Polish here first:")
+  expect not printed.lines().last_items(10).any(line => line.contains("polish"))
+}
+
+test "a hole and one brighter frame don't make a perfect mirror look high" with scenarios {
+  shot = each(
+    Shot { side: 512, tilt: (5.5, -19.0), flicker: [12.0, 0.0, 0.0, 0.0] },
+    Shot { side: 512, noise: 1.0, flicker: [14.0, 0.0, 0.0, 0.0] },
+  )
+  expect_nothing_to_polish(report_with_hole(shot, 0.3, each("", "--refocus")))
+}
