@@ -492,3 +492,38 @@ test "a hole and one brighter frame don't make a perfect mirror look high" with 
   )
   expect_nothing_to_polish(report_with_hole(shot, 0.3, each("", "--refocus")))
 }
+
+test "whichever frame flickers, by however much, a perfect mirror isn't polished" with scenarios {
+  seed = each(0..40)
+  var rng = random.new(seed)
+  (fringes, heading) = (2.5 + 17.5 * rng.float(), tau * rng.float())
+  var shot = Shot {
+    side: 256 + rng.below(100),
+    seed: u32(seed),
+    tilt: (fringes * heading.cos(), fringes * heading.sin()),
+    noise: 1.0 + 3.0 * rng.float(),
+  }
+
+  shot.flicker[rng.below(4)] = 60.0 * rng.float() - 30.0
+  expect_nothing_to_polish(report_with_hole(shot, 0.1 + 0.35 * rng.float()))
+}
+
+const all_clear = "\n\nNone of the known glass is too high.\n\n"
+
+test "a hole in steady light keeps its advice, however noisy it is" with scenarios {
+  shot = Shot { side: 256, noise: each(0.0, 2.0, 4.0, 6.0, 10.0, 20.0) }
+  expect report_with_hole(shot, 0.3).contains(all_clear)
+}
+
+test "and so does flicker, if there's no hole or --faint keeps it dead" with scenarios {
+  (radius, options) = each((0.0, ""), (0.01, ""), (0.3, "--faint 5"))
+  shot = Shot { side: 256, flicker: [14.0, 0.0, 0.0, 0.0] }
+  expect report_with_hole(shot, radius, options).contains(all_clear)
+}
+
+// With so little tilt, the hole's edge leaves no residue.
+test "with no cut and no unknown pixel, even a flickering hole gets no warning" with scenarios {
+  shot = Shot { side: 256, tilt: (0.1, 0.0), noise: 0.0, flicker: [14.0, 0.0, 0.0, 0.0] }
+  printed = report_with_hole(shot, 0.3)
+  expect printed.contains("Cuts      0 steps\nUnknown   0 pixels\n") and printed.contains(all_clear)
+}
