@@ -46,6 +46,7 @@ Rules 5 and 15 have one exception, which the owner chose. A clean cell is believ
 - The map is too ragged for any advice if it has more than one stray for every 8 pixels across the mirror, if more than 16 cells are adrift, or if it has high cells and none can be listed.
 - The outer glass is the pixels of the outer five zones. Only the dead and sealed ones count as unknown, and exactly an eighth is allowed. The warnings that most of the map is unknown, and that it's ragged, come before the one about the outer glass.
 - The edge is in doubt, and there's no advice, if more than 64 cells whose middles are in the outer zone are at least half known, but neither firm nor clean. That warning comes after the one about the outer glass.
+- The flicker is the mean of A + C − B − D over the live pixels, whatever its sign. There's no advice if a cell that's at least half known has live pixels whose root mean square strength is less than that, unless there's no cut and no unknown pixel. That warning comes last.
 - There are ten zones, each a tenth of the radius wide. A pixel is in the zone that holds its center, or in the outer one if that's exactly on a boundary.
 - A zone's height is the mean of its known pixels, measured as the map's heights are. It's printed to the nearest nanometer, with a half going away from zero, and never as `-0`. Its words are the legend's, chosen before rounding.
 - A zone is unknown if more than a twentieth of its glass is sealed off, dead or in doubt. Glass is in doubt if its cell is at least half known but isn't firm, except that here a clean cell with no unknown glass needn't fit its angles at any size. A zone that isn't unknown still has its doubted pixels in its mean.

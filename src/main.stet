@@ -9,6 +9,7 @@ import unix { Stderr }
 import ./angles { Angles }
 import ./cuts { Cuts }
 import ./disc { Disc }
+import ./flicker { Flicker }
 import ./fringes { Bench }
 import ./heights
 import ./joining
@@ -67,10 +68,10 @@ fn check(options: Options) {
   }
 }
 
-fn measure(options: Options) -> Angles {
+fn measure(options: Options) -> (Angles, Flicker) {
   if options.frames.is_empty() {
-    Bench.new(options.seed else 1, options.noise else 15, options.dust else 12)
-      .measure(Disc { side: options.size else 2048 })
+    bench = Bench.new(options.seed else 1, options.noise else 15, options.dust else 12)
+    (bench.measure(Disc { side: options.size else 2048 }), Flicker {})
   } else {
     photos.measure(options.frames.map(frame => frame.path()), options.circle, options.faint else 2)
   }
@@ -78,18 +79,20 @@ fn measure(options: Options) -> Angles {
 
 fn run(options: Options) {
   check(options)
-  measured = measure(options)
+  (measured, light) = measure(options)
   found = residues.find(measured)
   cuts = joining.place_cuts(measured, found)
   map = options.map?.path()
-  path = options.fringes?.path()
-    else return print_report(options, map_glass(measured, found, cuts, options, map, () => {}))
+  path = options.fringes?.path() else return print_report(
+    options,
+    map_glass(measured, light, found, cuts, options, map, () => {}),
+  )
 
   // The glass is mapped while the disk takes the fringes, but the map only appears after they have.
   // Its failure is held back until then, so that it doesn't cancel them.
   (outcome, _) = queue.Queue<Bool>.new(1).with_handle(
     saved => tasks.all(
-      () => Outcome.mapped(map_glass(measured, found, cuts, options, map, () => {
+      () => Outcome.mapped(map_glass(measured, light, found, cuts, options, map, () => {
         if not queue.wait_for_item(saved) { fail io.error(path, :canceled) }
 
         // Only now can the disk say whether a link, or a name in another case, leads to them.
@@ -119,6 +122,7 @@ const large_side = 4096
 // Saves the map if there's a path for it, and returns the report.
 fn map_glass<E>(
   measured: Angles,
+  light: Flicker,
   found: Residues,
   cuts: Cuts,
   options: Options,
@@ -132,7 +136,7 @@ fn map_glass<E>(
     options.refocus,
     options.wavelength else helium_neon,
   )
-  text = report.text(found.all.size, cuts, glass, options.zones)
+  text = report.text(found.all.size, cuts, glass, options.zones, light)
   if map is some(path) {
     if measured.disc.side >= large_side { wait_for_turn() }
     pictures.save_map(glass, path, wait_for_turn)

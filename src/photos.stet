@@ -5,8 +5,10 @@ import parallel
 import ./angles { Angle, Angles, turn }
 import ./dead { Dead }
 import ./disc { Disc, Span, max_side }
+import ./flicker { Flicker, Light }
 import ./fringes { min_side }
 import ./pgm { Picture, Shape }
+import ./tallies { columns }
 
 pub type PictureSide = Int where min_side <= it <= max_side, "must be from 128 to 32768"
 
@@ -64,7 +66,7 @@ pub Refusal is Shown {
   }
 }
 
-pub fn measure(paths: [Path], chosen: Circle?, faint: Faint) -> Angles {
+pub fn measure(paths: [Path], chosen: Circle?, faint: Faint) -> (Angles, Flicker) {
   require paths.size == 4
 
   var frames = paths.map(path => Picture.open(path))
@@ -76,18 +78,18 @@ pub fn measure(paths: [Path], chosen: Circle?, faint: Faint) -> Angles {
   circle = chosen else Circle.centered_in(shape) else fail Refusal.wrong_size(frames[0].name())
   if not circle.fits(shape) { fail Refusal.circle_outside }
 
-  measured = read_glass(edit frames, circle, faint)
+  (measured, light) = read_glass(edit frames, circle, faint)
   for edit frame in frames { frame.check_rest() }
   if measured.dead.count() == measured.disc.area() { fail Refusal.no_fringes }
-  measured
+  (measured, light)
 }
 
 const band_height = 32
 
-fn read_glass(edit frames: [Picture], circle: Circle, faint: Faint) -> Angles {
+fn read_glass(edit frames: [Picture], circle: Circle, faint: Faint) -> (Angles, Flicker) {
   disc = Disc { side: circle.across }
   max_gray = frames[0].shape.max_gray
-  var pixels = List<Angle>(), dead = Dead {}
+  var pixels = List<Angle>(), dead = Dead {}, light = Flicker {}
   var band = List.filled(band_height, List.filled(4, List.filled(disc.side, u16(0))))
   for top in 0..disc.side by band_height {
     count = min(band_height, disc.side - top)
@@ -103,34 +105,42 @@ fn read_glass(edit frames: [Picture], circle: Circle, faint: Faint) -> Angles {
     }
 
     rows = parallel.filled_by(count, i => reduce_row(band[i], disc.row(top + i), faint, max_gray))
-    for (row, dead_bits) in rows {
+    for i, (row, dead_bits, parts) in rows {
       pixels.extend(row)
       dead.rows.push(dead_bits)
+      light.add_row(disc.side, top + i, parts)
     }
   }
 
-  Angles.new(disc, pixels, dead)
+  (Angles.new(disc, pixels, dead), light)
 }
 
-// It's given each frame's grays by column, and returns the glass's angles and the row's dead bits.
+// It's given each frame's grays by column, and returns the glass's angles, the row's dead bits and
+// the light in each cell's part of it.
 fn reduce_row(
   grays: [List<u16>],
   glass: Span,
   faint: Faint,
   max_gray: u16,
-) -> (List<Angle>, List<u32>) {
+) -> (List<Angle>, List<u32>, List<Light>) {
   var row = List.filled(glass.size(), Angle(0)), dead_bits = List<u32>()
-  for x in glass.start..glass.end {
-    (cosine, sine) = (Int(grays[0][x]) - grays[2][x], Int(grays[3][x]) - grays[1][x])
-    if is_dead(cosine, sine, faint, max_gray) {
-      dead_bits.grow_to(x / 32 + 1, 0)
-      dead_bits[x / 32] |= u32(1) << (x % 32)
-    } else {
-      row[x - glass.start] = angle_of(cosine, sine)
+  var parts = List.filled(columns, Light {})
+  side = grays[0].size
+  for at, edit part in parts {
+    for x in max(at * side / columns, glass.start)..min((at + 1) * side / columns, glass.end) {
+      (a, b, c, d) = (Int(grays[0][x]), Int(grays[1][x]), Int(grays[2][x]), Int(grays[3][x]))
+      (cosine, sine) = (a - c, d - b)
+      if is_dead(cosine, sine, faint, max_gray) {
+        dead_bits.grow_to(x / 32 + 1, 0)
+        dead_bits[x / 32] |= u32(1) << (x % 32)
+      } else {
+        row[x - glass.start] = angle_of(cosine, sine)
+        part.add(Light { live: 1, power: cosine * cosine + sine * sine, imbalance: a + c - b - d })
+      }
     }
   }
 
-  (row, dead_bits)
+  (row, dead_bits, parts)
 }
 
 // Whether half of the vector's length is at most `faint` percent of the maximum. Both sides are

@@ -22,7 +22,7 @@ fn write_frames(shape: Shape, gray: fn(Int, Int, Int) -> Int) {
 }
 
 fn measure_frames(circle: Circle?, faint: Faint) -> Angles {
-  measure(["a", "b", "c", "d"], circle, faint)
+  measure(["a", "b", "c", "d"], circle, faint).0
 }
 
 test "an angle is the nearest to its direction" {
@@ -68,7 +68,34 @@ test "each pixel of glass has the angle of its own four grays, or is dead" (
   }
 }
 
-// All that's printed or drawn comes from the angles.
+test "a cell's light is that of just its own live pixels" (seed: u32, faint: Faint) {
+  var rng = random.new(seed)
+  side = 128 + rng.below(64)
+  grays = List.filled_by(4, _ => List.filled_by(side * side, _ => rng.below(256)))
+  write_frames(
+    Shape { width: side, height: side, max_gray: 255 },
+    (k, x, y) => grays[k][side * y + x],
+  )
+  (measured, light) = measure(["a", "b", "c", "d"], none, faint)
+  for row, line in light.cells {
+    for column, cell in line {
+      var live = List<List<Int>>()
+      for y in row * side / 32..(row + 1) * side / 32 {
+        for x in column * side / 64..(column + 1) * side / 64 {
+          if measured.get(x, y) is not none { live.push(grays.map(frame => frame[side * y + x])) }
+        }
+      }
+
+      expect cell == Light {
+        live: live.size,
+        power: live.sum(four => (four[0] - four[2]).pow(2) + (four[3] - four[1]).pow(2)),
+        imbalance: live.sum(four => four[0] - four[1] + four[2] - four[3]),
+      }
+    }
+  }
+}
+
+// All that's printed or drawn comes from the angles and the light.
 test "the grays outside the circle, or of a dead pixel, leave no trace" {
   both = [1, 2].map(seed => {
     var rng = random.new(seed)
@@ -77,10 +104,10 @@ test "the grays outside the circle, or of a dead pixel, leave no trace" {
       if x * y % 7 == 0 { 90 * seed + rng.below(7) } else { (9 * x + 64 * k) % 256 }
     })
 
-    measure_frames(none, 2)
+    measure(["a", "b", "c", "d"], none, 2)
   })
 
-  expect both[0] == both[1] and both[0].dead.count() > 3000
+  expect both[0] == both[1] and both[0].0.dead.count() > 3000
 }
 
 test "glass that's all dead is refused, but one live pixel is enough" {

@@ -4,16 +4,28 @@ import ./bands { Band, tolerance }
 import ./chart { Chart }
 import ./clean { Clean }
 import ./cuts { Cuts }
+import ./flicker { Flicker }
 import ./surface { Surface }
 import ./trust { Trust, doubted_cells }
 import ./zones { Coverage, zone_count }
 
-pub fn text(residue_count: Int, cuts: Cuts, glass: Surface, has_zones: Bool = false) -> Text {
+pub fn text(
+  residue_count: Int,
+  cuts: Cuts,
+  glass: Surface,
+  has_zones: Bool = false,
+  light: Flicker = Flicker {},
+) -> Text {
   dead = glass.unwrapped.measured.dead
   map = Chart.new(glass)
   clean = Clean.new(cuts, dead)
   trust = Trust.new(glass, map, clean)
-  outcome = verdict(map, trust, clean, glass.disc().side, zones.outer_coverage(glass.unwrapped))
+  outer = zones.outer_coverage(glass.unwrapped)
+
+  // The owner wants no warning at all for a mirror with no cut and no unknown pixel.
+  is_whole = clean.is_everywhere() and glass.known_area == glass.disc().area()
+  has_false_glass = not is_whole and light.passes_for_glass(glass.grid)
+  outcome = verdict(map, trust, clean, glass.disc().side, outer, has_false_glass)
   var sections: List<Text> = [
     trust.firm.drawing(),
     legend(),
@@ -74,11 +86,24 @@ const outer_unknown_share = 8
 // break so many has nearly always made the map ragged.
 const max_broken_edge = 64
 
-type Verdict = mostly_unknown | ragged | outer_unknown | broken_edge | trusted(spots: List<Spot>)
+type Verdict =
+  | mostly_unknown
+  | ragged
+  | outer_unknown
+  | broken_edge
+  | false_glass
+  | trusted(spots: List<Spot>)
 
 // Unknown cells, high cells and strays are counted in `map`, which still has the cells that are in
 // doubt. Only the spots come from the firm ones.
-fn verdict(map: Chart, trust: Trust, clean: Clean, side: Int, outer: Coverage) -> Verdict {
+fn verdict(
+  map: Chart,
+  trust: Trust,
+  clean: Clean,
+  side: Int,
+  outer: Coverage,
+  has_false_glass: Bool = false,
+) -> Verdict {
   claim if 8 * outer.unknown > outer.glass { result is not :trusted(_) }
 
   // The plane that fits a small part of the mirror says little about the whole of it.
@@ -97,6 +122,7 @@ fn verdict(map: Chart, trust: Trust, clean: Clean, side: Int, outer: Coverage) -
 
   if outer.unknown * outer_unknown_share > outer.glass { return :outer_unknown }
   if trust.broken_edge > max_broken_edge { return :broken_edge }
+  if has_false_glass { return :false_glass }
 
   :trusted(spots)
 }
@@ -109,6 +135,8 @@ fn Verdict.text(self) -> Text {
       "Too much of the outer glass is unknown. Don't polish until more of it shows.\n"
     :broken_edge =>
       "Too much of the edge is in doubt. Don't polish until its fringes are wider or cleaner.\n"
+    :false_glass =>
+      "The light flickers, so a hole may pass for glass. Don't polish until it's steady.\n"
     :trusted(spots) if spots.is_empty() => "None of the known glass is too high.\n"
     :trusted(spots) => "Polish here first:\n" + spots.map(spot_line).join("")
   }
