@@ -6,12 +6,27 @@ import collections, math, os, random, re, resource, subprocess, threading, zlib
 WAVE = bytes(round(128 + 100 * math.cos(math.tau * phase / 256)) for phase in range(256))
 SHIFTS = [WAVE[n:] + WAVE[:n] for n in range(256)]
 
+# SUMS[n] adds n to each phase. A whirl's phase changes at each of these ratios of u to |v|.
+SUMS = [bytes((phase + n) % 256 for phase in range(256)) for n in range(256)]
+SPOKES = [1 / math.tan(math.tau * (n + 0.5) / 256) for n in range(128)]
+
 # The mean heights of the usual mirror's outer seven zones, once it's refocused, from its formula.
 ZONES = [-6, -1, 4, 3, -1, -1, 0]
 
 
-def frame(k, side, tilt=(4, 3), focus=0.7, hill=0.4, edge=0, noise=0, whirl=False, specks=False):
-    """Yields a PGM. The shapes are in fringes, and the hole's noise is in grays."""
+def add_whirl(phases, v):
+    """Adds atan2(v, u) to a row, from the right, a stretch between two spokes at a time."""
+    side = end = len(phases)
+    for n, spoke in enumerate([*SPOKES, -math.inf]):
+        start = round(side * (1 + max(-1, min(spoke * abs(v or 1e-9), 1))) / 2)
+        phases[start:end] = phases[start:end].translate(SUMS[n if v >= 0 else -n])
+        end = start
+
+
+def frame(
+    k, side, tilt=(4, 3), focus=0.7, hill=0.4, edge=0, hole=0.3, noise=0, whirl=False, specks=False
+):
+    """Yields a PGM. The shapes are in fringes, the hole is in radii, and its noise is in grays."""
     yield f"P5 {side} {side} 255\n".encode()
     places = [(2 * x + 1 - side) / side for x in range(side)]
     across = bytes(round(256 * (tilt[0] * u + focus * u * u)) % 256 for u in places)
@@ -27,10 +42,9 @@ def frame(k, side, tilt=(4, 3), focus=0.7, hill=0.4, edge=0, noise=0, whirl=Fals
             rises = (round(256 * edge * max(20 * math.hypot(u, v) - 19, 0)) for u in places)
             phases = bytearray((phase + by) % 256 for phase, by in zip(phases, rises))
         if whirl:
-            turned = (round(256 / math.tau * math.atan2(v, u)) for u in places)
-            phases = bytearray((phase + by) % 256 for phase, by in zip(phases, turned))
+            add_whirl(phases, v)
         row = phases.translate(SHIFTS[(round(256 * (tilt[1] * v + focus * v * v)) + 64 * k) % 256])
-        half = int(side / 2 * math.sqrt(max(0.09 - v * v, 0)))
+        half = int(side / 2 * math.sqrt(max(hole * hole - v * v, 0)))
         row[side // 2 - half : side // 2 + half] = rng.randbytes(2 * half).translate(murk)
         if specks and y % 2 == 0:
             row[::2] = bytes(side // 2)

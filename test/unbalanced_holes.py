@@ -1,0 +1,23 @@
+#!/usr/bin/env python3
+# A hole whose steps don't cancel has a long way to look for the rim. That mustn't take much longer
+# than mapping the same mirror with a hole that balances.
+import resource, sys
+
+sys.dont_write_bytecode = True
+from real_frames import count, run
+
+
+def timed(side, **mirror):
+    before = resource.getrusage(resource.RUSAGE_CHILDREN).ru_utime
+    report = run(side, hill=0, seconds_allowed=120, **mirror)
+    return report, resource.getrusage(resource.RUSAGE_CHILDREN).ru_utime - before
+
+
+def expect_little_longer(side, **mirror):
+    (balanced, usual), (report, seconds) = (timed(side, whirl=whirl, **mirror) for whirl in [0, 1])
+    assert count(report, "Cuts") > count(balanced, "Cuts") + side / 8, report
+    assert seconds < 5 * usual + 0.5, f"{side}, {mirror}: {seconds:.1f} s, and not {usual:.1f} s"
+
+
+if __name__ == "__main__":
+    expect_little_longer(2260, hole=0.6, noise=6)
