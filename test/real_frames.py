@@ -24,7 +24,8 @@ def add_whirl(phases, v):
 
 
 def frame(
-    k, side, tilt=(4, 3), focus=0.7, hill=0.4, edge=0, hole=0.3, noise=0, whirl=False, specks=False
+    k, side, tilt=(4, 3), focus=0.7, hill=0.4, edge=0, hole=0.3, noise=0, whirl=False, specks=False,
+    dust=0,
 ):
     """Yields a PGM. The shapes are in fringes, the hole is in radii, and its noise is in grays."""
     yield f"P5 {side} {side} 255\n".encode()
@@ -32,6 +33,7 @@ def frame(
     across = bytes(round(256 * (tilt[0] * u + focus * u * u)) % 256 for u in places)
     rng = random.Random(k)
     murk = bytes(min(max(round(rng.gauss(100, noise)), 0), 255) for _ in range(256))
+    motes = random.Random(0).choices(range(side - 6), k=2 * dust)
     for y, v in enumerate(places):
         phases = bytearray(across)
         if hill and abs(v + 0.3) < 0.25:
@@ -46,6 +48,9 @@ def frame(
         row = phases.translate(SHIFTS[(round(256 * (tilt[1] * v + focus * v * v)) + 64 * k) % 256])
         half = int(side / 2 * math.sqrt(max(hole * hole - v * v, 0)))
         row[side // 2 - half : side // 2 + half] = rng.randbytes(2 * half).translate(murk)
+        for left, top in zip(motes[::2], motes[1::2]):
+            if top <= y < top + 6:
+                row[left : left + 6] = rng.randbytes(6)
         if specks and y % 2 == 0:
             row[::2] = bytes(side // 2)
         yield row
