@@ -2,6 +2,7 @@
 // reaches the rim. After that, no route can circle a net charge without crossing a cut.
 // A dead patch is joined as a residue is, if the steps round it don't cancel.
 import ./angles { Angles }
+import ./blocks { Blocks }
 import ./crowds { crowd_reach }
 import ./cuts { Cuts }
 import ./disc { Disc, Point }
@@ -112,8 +113,7 @@ fn extend_groups(edit groups: Groups, edit cuts: Cuts, sites: Sites, reach: Int)
     if groups.is_settled(index) { continue }
     if progress is :all_settled { progress = :nothing_in_reach }
 
-    // A streak only saves much while the reach is no longer than it is.
-    nearest = if reach > streak_width {
+    nearest = if reach > max_streak_reach {
       looks.nearest(edit groups, sites, index, residue.corner(), reach)
     } else {
       if index >= streak.end { streak = streak_from(edit groups, sites, index, reach) }
@@ -149,6 +149,9 @@ fn extend_groups(edit groups: Groups, edit cuts: Cuts, sites: Sites, reach: Int)
 data Streak { end: Int, is_alone: Bool }
 
 const streak_width = 32
+
+// A streak looks at all that's in reach, even in its own group, so it's slow for a longer reach.
+const max_streak_reach = 8
 
 fn streak_from(edit groups: Groups, sites: Sites, index: Int, reach: Int) -> Streak {
   Sites { disc, found, shores } = sites
@@ -216,16 +219,81 @@ fn nearest_outsider(
   if nearest.distance <= reach { nearest } else { none }
 }
 
+// The same, but it passes over the blocks that have only this member's group.
+fn nearest_by_blocks(
+  edit groups: Groups,
+  sites: Sites,
+  blocks: Blocks,
+  member: Int,
+  from: Point,
+  reach: Int,
+) -> Target? {
+  Sites { disc, found, shores } = sites
+  (corner, rim_distance) = nearest_rim(disc, from)
+  var nearest = Target { member: groups.rim, corner, distance: rim_distance }
+  var search = blocks.search(member, from)
+  while search.next_square(edit groups, min(reach, nearest.distance)) is some(square) {
+    (left, right) = (square.columns.start, square.columns.end - 1)
+    for y in square.rows.start..min(square.rows.end, disc.side) {
+      near = found.in_columns(y, left, right)
+      for other in near.start..near.end {
+        nearest.consider(edit groups, member, from, other, found.all[other].corner())
+      }
+
+      shore = shores.corners.in_columns(y, left, right)
+      for index in shore.start..shore.end {
+        other = member_for(groups, shores.owners[index])
+        nearest.consider(edit groups, member, from, other, shores.corners.all[index].corner())
+      }
+    }
+  }
+
+  if nearest.distance <= reach { nearest } else { none }
+}
+
+// Changes to this corner of another member, if that's a better target and is in another group.
+inline fn Target.consider(
+  edit self,
+  edit groups: Groups,
+  member: Int,
+  from: Point,
+  other: Int,
+  corner: Point,
+) {
+  distance = (corner.x - from.x).abs() + (corner.y - from.y).abs()
+  target = Target { member: other, corner, distance }
+  if target.rank(groups.rim) > @rank(groups.rim) and not groups.are_joined(member, other) {
+    self = target
+  }
+}
+
+// The nearest is best. Ties go as in `nearest_outsider`: to a shore before a residue, to that
+// before the rim, and then to the last in reading order.
+inline fn Target.rank(self, rim: Int) -> (Int, Bool, Bool, Int, Int) {
+  (-@distance, @member > rim, @member < rim, @corner.y, @corner.x)
+}
+
 // Nothing outside this member's group is nearer to the corner than `clear`. That stays so, since
 // groups only grow.
 data Look { member: Int, corner: Point, clear: Int }
 
-// The latest look in each strip of columns. A look may have to pass over all of a large group, so
-// it goes twice as far as a cut could, and spares the corners round it from taking their own.
-type Looks { latest: List<Look?> }
+// The latest look in each strip of columns. A look goes well beyond a cut's reach and its strip's
+// width, and so spares the corners round it from taking their own. The first look makes the blocks,
+// since most rounds have none.
+type Looks { latest: List<Look?>, blocks: Blocks? }
 
 fn Looks.new(disc: Disc) -> Looks {
-  Looks { latest: List.filled(disc.side / streak_width + 1, none) }
+  Looks { latest: List.filled(disc.side / streak_width + 1, none), blocks: none }
+}
+
+fn blocks_of(edit groups: Groups, sites: Sites) -> Blocks {
+  var blocks = Blocks.new(sites.disc.side)
+  for index, residue in sites.found.all { blocks.add(residue.corner(), groups.root(index)) }
+  for index, shore in sites.shores.corners.all {
+    blocks.add(shore.corner(), groups.root(member_for(groups, sites.shores.owners[index])))
+  }
+
+  blocks
 }
 
 // The same as `nearest_outsider`.
@@ -244,8 +312,11 @@ fn Looks.nearest(
     return none
   }
 
-  nearest = nearest_outsider(edit groups, sites, member, from, 2 * reach)
-  latest = Look { member, corner: from, clear: nearest?.distance else (2 * reach + 1) }
+  if @blocks is none { @blocks = blocks_of(edit groups, sites) }
+  blocks = @blocks else panic("they've just been made")
+  range = 2 * (reach + streak_width)
+  nearest = nearest_by_blocks(edit groups, sites, blocks, member, from, range)
+  latest = Look { member, corner: from, clear: nearest?.distance else (range + 1) }
   if nearest is some(target) and target.distance <= reach { target } else { none }
 }
 

@@ -240,3 +240,32 @@ test "residues on either side of a hole are joined through it" {
 test "a cut isn't counted where it crosses dead pixels" {
   expect length_with([(30, 40, 1), (50, 40, -1)], [(37, 30, 43, 50)]) == 20 - 6
 }
+
+// Groups go on growing after the blocks are made, as they do in a round.
+test "a search by blocks finds just what a search of every corner does" (
+  wide: WideSample,
+  shadows: Shadows,
+  reach: u8,
+) {
+  measured = shadows.over(wide.angles())
+  found = residues.find(measured)
+  var (cuts, groups) = crowds.join_crowds(measured.disc, found)
+  var shores = Shores.find(measured), rng = random.new(wide.seed)
+  add_patches(edit groups, edit cuts, found, edit shores)
+  sites = Sites { disc: measured.disc, found, shores }
+  blocks = blocks_of(edit groups, sites)
+  for _ in 0..40 {
+    member = rng.below(groups.rim + 1 + shores.patches.size)
+    if member == groups.rim { continue }
+    corners = if member < groups.rim {
+      copy found.all[member..member + 1]
+    } else {
+      shores.round(member - groups.rim - 1)
+    }
+
+    from = rng.choice(corners)?.corner() else continue
+    expected = nearest_outsider(edit groups, sites, member, from, reach)
+    expect nearest_by_blocks(edit groups, sites, blocks, member, from, reach) == expected
+    if expected is some(target) { groups.join(member, target.member) }
+  }
+}
