@@ -1,7 +1,7 @@
 # Notes
 
 ## Open questions about the spec
-None.
+- Should the warning about flicker be given even with no cut and no unknown pixel? Rule 14 says no, so it isn't. But a flickering hole with little tilt and little noise leaves neither, and it can then get false advice, against rule 5.
 
 ## Rules that must always hold
 These hold for simulated fringes, and for any frames.
@@ -26,7 +26,10 @@ These hold for simulated fringes, and for any frames.
 18. If I'm told not to polish, no zone has a height.
 19. I get no advice when over an eighth of the outer glass is unknown.
 
-Rules 5 and 15 have one exception, which the owner chose. A clean cell is believed at every size, since the angles can't tell a speck from a bump. So in a very small picture, a speck of dust that leaves no cut can pass for a narrow hill. README.md has to warn of that.
+Rules 5 and 15 have these exceptions, which the owner chose. README.md has to warn of each.
+- A clean cell is believed at every size, since the angles can't tell a speck from a bump. So in a very small picture, a speck of dust that leaves no cut can pass for a narrow hill.
+- The warnings about flicker and a steep edge are simple rules, and needn't catch every such mirror.
+- A wrong circle, a repeated frame, fringes of about two pixels and a hole whose steps don't cancel can all mislead, and a `?` can hide a hill.
 
 ## Other rules
 - Heights are measured from the plane that fits the known glass best, so focus error stays in the map. With `--refocus`, they're measured from the best a + bx + cy + d(x² + y²), where d is 0 if the known pixels can't settle it.

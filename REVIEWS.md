@@ -1,4 +1,5 @@
 # Reviews
+Bugs 1 to 4 have been mended, and the owner has decided the questions. README.md gives the limits that remain.
 
 ## 2027-01-07, at dd08083
 I found two bugs, both with frames. I read the code that takes input, places the cuts and prints the report, and tried:
