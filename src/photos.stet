@@ -124,9 +124,10 @@ fn reduce_row(
   max_gray: u16,
 ) -> (List<Angle>, List<u32>, List<Light>) {
   var row = List.filled(glass.size(), Angle(0)), dead_bits = List<u32>()
-  var parts = List.filled(columns, Light {})
+  var parts = List<Light>()
   side = grays[0].size
-  for at, edit part in parts {
+  for at in 0..columns {
+    var part = Light {}
     for x in max(at * side / columns, glass.start)..min((at + 1) * side / columns, glass.end) {
       (a, b, c, d) = (Int(grays[0][x]), Int(grays[1][x]), Int(grays[2][x]), Int(grays[3][x]))
       (cosine, sine) = (a - c, d - b)
@@ -138,6 +139,8 @@ fn reduce_row(
         part.add(Light { live: 1, power: cosine * cosine + sine * sine, imbalance: a + c - b - d })
       }
     }
+
+    parts.push(part)
   }
 
   (row, dead_bits, parts)
