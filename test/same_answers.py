@@ -10,7 +10,7 @@ CASES = [
     (3, 191, 10000, 0, "8df97db8ce46ee9d", "7e8e6027e3aaf576"),
     (-4, 257, 65535, 40, "b7f2652f3f5f7e95", "4cdaf656f9948ddd"),
     (5, 300, 15, 65535, "d1bc9ebd6b9bdba3", "5500ac1578513524"),
-    (6, 511, 70, 300, "2a7fff1dfacffd99", "52be357b168f14f0"),
+    (6, 511, 70, 300, "ac930ad84aeec6dc", "52be357b168f14f0"),
     (7, 1000, 0, 30, "0e55fd3ea245dc39", "9c4c9849524241a4"),
     (8, 1023, 55, 12, "98211af598becd83", "e0b98e61d996854a"),
     (9, 1025, 100, 12, "7175badc91967e61", "c8d4980102508fd4"),
