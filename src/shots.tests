@@ -1,4 +1,4 @@
-// Camera frames of glass whose true shape is known, as the script in REVIEWS.md makes them.
+// Camera frames of glass whose true shape is known.
 import math { tau }
 import random
 import ./fringes { place }
