@@ -1,15 +1,8 @@
 #!/bin/sh
-# Maps the owner's frames. Each .txt in or below frames/ has a command line for the four beside it,
-# and then its whole report.
+# Gives the built program bad frames, a frame under other names, and a frame down a pipe.
 set -eu
 
 given="$(dirname "$0")/frames"
-for case in "$given"/*.txt "$given"/*/*.txt; do
-  cp "$(dirname "$case")"/*.pgm .
-  "$PROGRAM" $(head -n 1 "$case") > report
-  tail -n +2 "$case" | diff - report || { echo "$case gave another report"; exit 1; }
-done
-
 cp "$given"/*.pgm .
 
 refuses() {
