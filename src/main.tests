@@ -231,7 +231,7 @@ test "and so they are if the map's folder is really a file" with scenarios {
 test "one picture can't overwrite the other" with scenarios {
   with_tool(() => {
     result = run_command("--size 128 --map a.png --fringes ./a.png")
-    expect result.exit_code == 2 and result.stderr.contains("the same file")
+    expect result.exit_code == 2 and result.stdout == "" and result.stderr.contains("the same file")
     expect read_file_bytes("a.png") is none
   })
 }

@@ -16,11 +16,17 @@ refuses() {
 }
 
 printf 'P2\n128 128\n255\n1 2 3\n' > short.pgm
+printf 'P2\n2 2\n9\n1 2 3 4\n' > tiny.pgm
+printf 'P2\n2 2\n8\n1 2 3 4\n' > odd.pgm
 mkdir folder
 refuses 1 "no fringes" a.pgm a.pgm a.pgm a.pgm
 refuses 1 short.pgm short.pgm short.pgm short.pgm short.pgm
 refuses 1 folder a.pgm b.pgm folder d.pgm
 refuses 2 --circle a.pgm b.pgm c.pgm d.pgm --circle 14,0,128
+
+# Only the first fault is reported, though these frames are also too small.
+refuses 2 "four frames" tiny.pgm tiny.pgm tiny.pgm
+refuses 1 odd.pgm tiny.pgm tiny.pgm tiny.pgm odd.pgm
 
 # No name for a frame lets a picture replace it.
 ln -s b.pgm soft
