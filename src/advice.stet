@@ -3,7 +3,7 @@ import math { tau }
 import ./bands { tolerance }
 import ./chart { Cell, Chart }
 import ./clean { Clean }
-import ./tallies { columns, rows }
+import ./grid { columns, middle, rows }
 
 const max_spots = 3
 
@@ -119,9 +119,6 @@ pub fn high_spots(map: Chart, clean: Clean) -> List<Spot> {
 
   chosen
 }
-
-// Where the middle of a row or a column of cells is, from -1 to 1.
-pub fn middle(index: Int, count: Int) -> F64 { F64(2 * index + 1 - count) / F64(count) }
 
 // As on a clock whose 12 is at the top of the map.
 pub fn Spot.place(self) -> Text {

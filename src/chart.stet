@@ -1,8 +1,9 @@
 // A map that's small enough for a terminal. Each cell averages many pixels, which also takes out
 // most of the noise.
 import ./bands { Band }
+import ./grid { columns, rows }
 import ./surface { Surface }
-import ./tallies { Tally, columns, rows }
+import ./tallies { Tally }
 
 // A cell is unknown if more than one in this many of its pixels are sealed off. If any one pixel
 // were enough, a noisy mirror that's 99% known would be all question marks.

@@ -3,7 +3,6 @@ import ./disc { Point }
 import ./joining
 import ./residues
 import ./samples { WideSample }
-import ./tallies { rows }
 
 // A flat mirror with a box cut round these pixels. Each cell is 4 pixels wide and 8 tall.
 fn chart_with_sealed_box(left: Int, top: Int, right: Int, bottom: Int) -> Chart {

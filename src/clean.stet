@@ -5,7 +5,7 @@
 import parallel
 import ./cuts { Cuts }
 import ./dead { Dead }
-import ./tallies { columns, rows }
+import ./grid { columns, rows, xs_of, ys_of }
 
 pub data Clean { cells: List<List<Bool>> }
 
@@ -46,6 +46,10 @@ fn touched_cells(cuts: Cuts, dead: Dead, row: Int) -> List<Bool> {
     and every column in 0..columns { result[column] == is_touched(cuts, dead, column, row) }
 
   side = cuts.disc.side
-  touched = cuts.touched_columns(dead, row * side / rows, (row + 1) * side / rows)
-  List.filled_by(columns, at => touched[at * side / columns..(at + 1) * side / columns].has(true))
+  ys = ys_of(side, row)
+  touched = cuts.touched_columns(dead, ys.start, ys.end)
+  List.filled_by(columns, column => {
+    xs = xs_of(side, column)
+    touched[xs.start..xs.end].has(true)
+  })
 }

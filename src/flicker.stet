@@ -3,7 +3,9 @@
 // In steady light, a pixel's grays have A + C = B + D. If one frame is brighter, a hole or a shadow
 // comes alive, with the same angle all over. That leaves too few residues to seal it off, so only
 // its weakness tells it from glass.
-import ./tallies { Tally, columns, rows }
+import ./disc { Side }
+import ./grid { columns, row_at, rows }
+import ./tallies { Tally }
 
 // Sums over live pixels. `power` adds up (A - C)² + (D - B)², and `imbalance` A + C - B - D.
 pub data Light { live: Int = 0, power: Int = 0, imbalance: Int = 0 }
@@ -18,8 +20,8 @@ pub inline fn Light.add(edit self, other: Light) {
 pub data Flicker { cells: List<List<Light>> = List.filled(rows, List.filled(columns, Light {})) }
 
 // Adds the light in each cell's part of row y.
-pub fn Flicker.add_row(edit self, side: Int, y: Int, parts: [Light]) {
-  for column, edit cell in @cells[((y + 1) * rows - 1) / side] { cell.add(parts[column]) }
+pub fn Flicker.add_row(edit self, side: Side, y: Int, parts: [Light]) {
+  for column, edit cell in @cells[row_at(side, y)] { cell.add(parts[column]) }
 }
 
 // Whether a cell that's at least half known has fringes that are weaker than the flicker. Noise

@@ -2,8 +2,9 @@
 import big { Integer }
 import parallel
 import ./angles { add_up }
+import ./grid { columns, rows, xs_of, ys_of }
 import ./heights { Heights }
-import ./tallies { Sums, Tally, columns, rows }
+import ./tallies { Sums, Tally }
 
 // Sums over the known pixels, where h is the height and q is `Disc.bowl_at`.
 pub data BowlSums { q: i128 = 0, xq: i128 = 0, yq: i128 = 0, qq: i128 = 0, qh: i128 = 0 }
@@ -35,7 +36,8 @@ fn add_grid_row(unwrapped: Heights, row: Int) -> (BowlSums, List<Int>) {
   disc = unwrapped.disc()
   side = disc.side
   var sums = BowlSums {}, by_column = List.filled(side, 0), rises = List.filled(side, i32(0))
-  for y in row * side / rows..(row + 1) * side / rows {
+  ys = ys_of(side, row)
+  for y in ys.start..ys.end {
     glass = unwrapped.measured.span(y)
     add_up(unwrapped.measured.row(y), edit rises[glass.start..glass.end])
     for stretch in unwrapped.known.row(y) {
@@ -48,8 +50,11 @@ fn add_grid_row(unwrapped: Heights, row: Int) -> (BowlSums, List<Int>) {
     }
   }
 
-  cells =
-    List.filled_by(columns, at => by_column[at * side / columns..(at + 1) * side / columns].sum())
+  cells = List.filled_by(columns, column => {
+    xs = xs_of(side, column)
+    by_column[xs.start..xs.end].sum()
+  })
+
   (sums, cells)
 }
 

@@ -7,8 +7,8 @@ import ./dead { Dead }
 import ./disc { Disc, Span, max_side }
 import ./flicker { Flicker, Light }
 import ./fringes { min_side }
+import ./grid { columns, xs_of }
 import ./pgm { Picture, Shape }
-import ./tallies { columns }
 
 pub type PictureSide = Int where min_side <= it <= max_side, "must be from 128 to 32768"
 
@@ -126,9 +126,10 @@ fn reduce_row(
   var row = List.filled(glass.size(), Angle(0)), dead_bits = List<u32>()
   var parts = List<Light>()
   side = grays[0].size
-  for at in 0..columns {
+  for column in 0..columns {
+    xs = xs_of(side, column)
     var part = Light {}
-    for x in max(at * side / columns, glass.start)..min((at + 1) * side / columns, glass.end) {
+    for x in max(xs.start, glass.start)..min(xs.end, glass.end) {
       (a, b, c, d) = (Int(grays[0][x]), Int(grays[1][x]), Int(grays[2][x]), Int(grays[3][x]))
       (cosine, sine) = (a - c, d - b)
       if is_dead(cosine, sine, faint, max_gray) {

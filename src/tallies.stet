@@ -4,17 +4,13 @@ part proofs/tallies
 
 import parallel
 import ./angles { add_up, rise_at, turn }
-import ./disc { max_side }
+import ./disc { Span, max_side }
+import ./grid { columns, rows, xs_of, ys_of }
 import ./heights { Heights }
 import ./patches { turns_at }
 import ./totals {
   Term, column_factors, column_total, joins_down, no_rows, row_factors, term_at, total,
 }
-
-// The grid is the printed map's. A character is about twice as tall as it's wide, so the disc looks
-// round.
-pub const columns = 64
-pub const rows = 32
 
 // Sums over the known pixels of a cell or a zone, where h is the height.
 pub data Tally {
@@ -155,7 +151,7 @@ fn add_grid_row(unwrapped: Heights, row: Int) -> (Sums, List<Tally>) {
   claim is_row_of(result.1, unwrapped, row)
 
   side = unwrapped.disc().side
-  (top, bottom) = (row * side / rows, (row + 1) * side / rows)
+  Span { start: top, end: bottom } = ys_of(side, row)
   var by_column = Columns { changes: List.filled(side + 1, Change {}), rises: List.filled(side, 0) }
   var sums = Sums {}, rises = List.filled(side, i32(0))
   proof no_rows(unwrapped, :yy, side, top)
@@ -176,7 +172,7 @@ fn add_grid_row(unwrapped: Heights, row: Int) -> (Sums, List<Tally>) {
   for column in 0..columns {
     invariant cells.size == column and every i, cell in cells { cell.is_of(unwrapped, i, row) }
 
-    (left, right) = (column * side / columns, (column + 1) * side / columns)
+    Span { start: left, end: right } = xs_of(side, column)
     cells.push(
       by_column.add_cell(proof_only(unwrapped), left, right, top, bottom, edit here, edit sums)
     )

@@ -5,14 +5,13 @@
 // is, there's a cliff between it and the cells that are right.
 import math { tau }
 import parallel
-import ./advice { middle }
 import ./bands { tolerance }
 import ./chart { Cell, Chart }
 import ./clean { Clean }
-import ./disc { max_side }
+import ./disc { Span, max_side }
+import ./grid { columns, middle, rows, xs_of, ys_of }
 import ./groups { join_roots, root_in }
 import ./surface { Surface }
-import ./tallies { columns, rows }
 
 // In nanometers. A cell's mean is out by this much if an eighteenth of it is a fringe out.
 const max_misfit = tolerance / 2.0
@@ -134,8 +133,8 @@ fn misfit_of(glass: Surface, column: Int, row: Int, mean: F64, across: Int, down
   // Angles are averaged as directions, in which whole turns make no difference.
   side = glass.disc().side
   var sine = 0.0, cosine = 0.0, has_angle = false
-  each_sample(side, row, rows, down, y => {
-    each_sample(side, column, columns, across, x => {
+  each_sample(ys_of(side, row), down, y => {
+    each_sample(xs_of(side, column), across, x => {
       angle = glass.unwrapped.measured.get(x, y) else return
       fringes = (glass.above_fit(F64(angle), F64(x), F64(y)) - mean) / glass.fringe
       sine += (tau * fringes).sin()
@@ -147,12 +146,10 @@ fn misfit_of(glass: Surface, column: Int, row: Int, mean: F64, across: Int, down
   if has_angle { sine.atan2(cosine) / tau * glass.fringe } else { none }
 }
 
-// Visits up to `most` pixels, spread evenly along one of the equal parts of a side.
-fn each_sample(side: Int, part: Int, parts: Int, most: Int, visit: fn(Int)) {
-  start = part * side / parts
-  size = (part + 1) * side / parts - start
-  count = min(most, size)
-  for i in 0..count { visit(start + (2 * i + 1) * size / (2 * count)) }
+// Visits up to `most` pixels, spread evenly along a span.
+fn each_sample(span: Span, most: Int, visit: fn(Int)) {
+  count = min(most, span.size())
+  for i in 0..count { visit(span.start + (2 * i + 1) * span.size() / (2 * count)) }
 }
 
 // For each cell in reading order, the first one that it's joined to.

@@ -2,9 +2,10 @@
 import parallel
 import ./angles { add_up }
 import ./disc { Disc, Span }
+import ./grid { columns, rows, xs_of, ys_of }
 import ./heights { Heights }
 import ./surface { Surface }
-import ./tallies { Tally, columns, rows }
+import ./tallies { Tally }
 
 pub const zone_count = 10
 
@@ -125,13 +126,15 @@ fn add_grid_row(unwrapped: Heights, row: Int, doubted: [Bool]) -> List<Zone> {
   disc = unwrapped.disc()
   side = disc.side
   var is_sure = List.filled(side, true)
-  for at in 0..columns {
-    is_sure[at * side / columns..(at + 1) * side / columns].fill(not doubted[at])
+  for column in 0..columns {
+    xs = xs_of(side, column)
+    is_sure[xs.start..xs.end].fill(not doubted[column])
   }
 
   var sums = List.filled(zone_count, Zone {})
   var zones = List.filled(side, 0), rises = List.filled(side, i32(0))
-  for y in row * side / rows..(row + 1) * side / rows {
+  ys = ys_of(side, row)
+  for y in ys.start..ys.end {
     glass = unwrapped.measured.span(y)
     for x in glass.start..glass.end {
       zones[x] = zone_at(disc, x, y)
