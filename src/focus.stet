@@ -1,7 +1,6 @@
 // A mirror that stands out of focus seems to have a bowl added to it. This finds how deep that is.
 import big { Integer }
 import parallel
-import ./angles { add_up }
 import ./grid { columns, rows, xs_of, ys_of }
 import ./heights { Heights }
 import ./tallies { Sums, Tally }
@@ -32,22 +31,18 @@ pub fn Focus.fit(unwrapped: Heights, sums: Sums, edit grid: [List<Tally>]) -> Fo
   Focus { depth: best_depth(sums, bowl), sums: bowl }
 }
 
+// The sums over one row of the printed map's cells, and each of those cells' total of the bowl.
 fn add_grid_row(unwrapped: Heights, row: Int) -> (BowlSums, List<Int>) {
   disc = unwrapped.disc()
   side = disc.side
-  var sums = BowlSums {}, by_column = List.filled(side, 0), rises = List.filled(side, i32(0))
+  var sums = BowlSums {}, by_column = List.filled(side, 0)
   ys = ys_of(side, row)
   for y in ys.start..ys.end {
-    glass = unwrapped.measured.span(y)
-    add_up(unwrapped.measured.row(y), edit rises[glass.start..glass.end])
-    for stretch in unwrapped.known.row(y) {
-      lift = unwrapped.lift(stretch, y)
-      for x in Int(stretch.start)..Int(stretch.end) {
-        q = disc.bowl_at(x, y)
-        by_column[x] += q
-        sums.add(BowlSums { q, xq: x * q, yq: y * q, qq: q * q, qh: i128(q) * (lift + rises[x]) })
-      }
-    }
+    unwrapped.each_known(y, (x, height) => {
+      q = disc.bowl_at(x, y)
+      by_column[x] += q
+      sums.add(BowlSums { q, xq: x * q, yq: y * q, qq: q * q, qh: i128(q) * height })
+    })
   }
 
   cells = List.filled_by(columns, column => {

@@ -1,5 +1,5 @@
 // Unwraps the angles into heights, by a flood fill that never crosses a cut.
-import ./angles { Angles, rise_at, rise_to, turn }
+import ./angles { Angles, add_up, rise_at, rise_to, turn }
 import ./checking
 import ./cuts { Cuts }
 import ./disc { Disc, Point }
@@ -14,7 +14,7 @@ pub type Heights { pub readonly measured: read Angles, pub readonly known: Patch
 pub inline fn Heights.disc(self) -> Disc { @measured.disc }
 
 // The height at a pixel, or none if it's dead, sealed off or not on the glass. This is slow, so for
-// a whole row, add each stretch's `lift` to what `angles.add_up` gives.
+// a whole row, use `each_known`.
 pub fn Heights.at(self, x: Int, y: Int) -> Int? {
   require 0 <= y < @disc().side
   claim never panics
@@ -34,6 +34,17 @@ pub fn Heights.at(self, x: Int, y: Int) -> Int? {
 
   stretch = try @known.row(y).first_where(part => part.start <= x < part.end)
   @lift(stretch, y) + rise_to(@measured.row(y), x - @measured.span(y).start)
+}
+
+// Visits each known pixel of a row, with its column and its height.
+pub inline fn Heights.each_known(self, y: Int, visit: fn(Int, Int)) {
+  glass = @measured.span(y)
+  var rises = List.filled(glass.size(), i32(0))
+  add_up(@measured.row(y), edit rises)
+  for stretch in @known.row(y) {
+    lift = @lift(stretch, y)
+    for x in Int(stretch.start)..Int(stretch.end) { visit(x, lift + rises[x - glass.start]) }
+  }
 }
 
 // How high the row's first pixel would be, if the stretch went back that far.

@@ -1,6 +1,5 @@
 // The glass's mean height in rings, which is how a lap wears a turning mirror.
 import parallel
-import ./angles { add_up }
 import ./disc { Disc, Span }
 import ./grid { columns, rows, xs_of, ys_of }
 import ./heights { Heights }
@@ -131,8 +130,7 @@ fn add_grid_row(unwrapped: Heights, row: Int, doubted: [Bool]) -> List<Zone> {
     is_sure[xs.start..xs.end].fill(not doubted[column])
   }
 
-  var sums = List.filled(zone_count, Zone {})
-  var zones = List.filled(side, 0), rises = List.filled(side, i32(0))
+  var sums = List.filled(zone_count, Zone {}), zones = List.filled(side, 0)
   ys = ys_of(side, row)
   for y in ys.start..ys.end {
     glass = unwrapped.measured.span(y)
@@ -141,15 +139,11 @@ fn add_grid_row(unwrapped: Heights, row: Int, doubted: [Bool]) -> List<Zone> {
       sums[zones[x]].tally.glass += 1
     }
 
-    add_up(unwrapped.measured.row(y), edit rises[glass.start..glass.end])
-    for stretch in unwrapped.known.row(y) {
-      lift = unwrapped.lift(stretch, y)
-      for x in Int(stretch.start)..Int(stretch.end) {
-        edit zone = sums[zones[x]]
-        zone.tally.add(Tally { count: 1, x, y, h: lift + rises[x], bowl: disc.bowl_at(x, y) })
-        zone.sure += Int(is_sure[x])
-      }
-    }
+    unwrapped.each_known(y, (x, height) => {
+      edit zone = sums[zones[x]]
+      zone.tally.add(Tally { count: 1, x, y, h: height, bowl: disc.bowl_at(x, y) })
+      zone.sure += Int(is_sure[x])
+    })
   }
 
   sums
