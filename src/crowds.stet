@@ -4,7 +4,7 @@ import masks
 import parallel
 import ./cuts { Cuts, Word, each_edge }
 import ./disc { Disc, Point, Span }
-import ./groups { Groups, join_roots, root_in }
+import ./groups { Groups, join_members, join_roots, root_in }
 import ./residues { Residues }
 
 // Residues this close are joined even if both are balanced. They crowd together where the fringes
@@ -73,10 +73,7 @@ pub fn join_crowds(disc: Disc, found: Residues) -> (Cuts, Groups) {
   for band in take bands {
     Band { rows: band_rows, links } = take band
     rows.append(band_rows)
-    for (a, b) in links {
-      root_a = root_in(edit parents, 0, a)
-      _ = join_roots(edit parents, 0, root_a, root_in(edit parents, 0, b))
-    }
+    for (a, b) in links { join_members(edit parents, a, b) }
   }
 
   (Cuts.of_rows(disc, rows), Groups.new(found, parents))

@@ -1,5 +1,5 @@
-// Which residues have been joined, as a union-find. A group's root is its first member, so each
-// member's parent is itself or an earlier one.
+// A union-find, and the groups of residues that are kept in one. A group's root is its first
+// member, so each member's parent is itself or an earlier one.
 import ./residues { Residues }
 
 // `parents` has the members from `first` on, and none of their parents may be earlier than that.
@@ -18,6 +18,12 @@ pub inline fn root_in(edit parents: [u32], first: Int, member: Int) -> Int {
 pub inline fn join_roots(edit parents: [u32], first: Int, a: Int, b: Int) -> Int {
   parents[max(a, b) - first] = u32(min(a, b))
   min(a, b)
+}
+
+// Joins the groups of any two members. `parents` has to have all the members.
+pub inline fn join_members(edit parents: [u32], a: Int, b: Int) {
+  root = root_in(edit parents, 0, a)
+  _ = join_roots(edit parents, 0, root, root_in(edit parents, 0, b))
 }
 
 // The members are the residues, by their indexes, then the rim, and then any dead patches. A

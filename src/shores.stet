@@ -6,7 +6,7 @@
 import masks
 import ./angles { Angles }
 import ./dead { Dead }
-import ./groups { join_roots, root_in }
+import ./groups { join_members, root_in }
 import ./residues { Residue, Residues }
 
 // Dead pixels that share a side or a corner. All those that reach the rim count as one patch, which
@@ -51,24 +51,19 @@ fn group_by_patch(corners: Residues, dead: Dead) -> List<u32> {
     row = corners.in_row(y)
     for (column, next) in [(x - 1, index - 1), (x, index + 1)] {
       if dead.has(column, y - 1) or dead.has(column, y) {
-        join(edit parents, index, if row.start <= next < row.end { next } else { rim })
+        join_members(edit parents, index, if row.start <= next < row.end { next } else { rim })
       }
     }
 
     // A wall that runs up or down leads straight to one of those.
     for (line, next) in [(y - 1, y - 1), (y, y + 1)] {
       if dead.has(x - 1, line) != dead.has(x, line) {
-        join(edit parents, index, corners.index_of(x, next) else rim)
+        join_members(edit parents, index, corners.index_of(x, next) else rim)
       }
     }
   }
 
   parents
-}
-
-fn join(edit parents: [u32], a: Int, b: Int) {
-  root = root_in(edit parents, 0, a)
-  _ = join_roots(edit parents, 0, root, root_in(edit parents, 0, b))
 }
 
 fn Shores.link_corners(edit self) {

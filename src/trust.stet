@@ -10,7 +10,7 @@ import ./chart { Cell, Chart }
 import ./clean { Clean }
 import ./disc { Span, max_side }
 import ./grid { columns, middle, rows, xs_of, ys_of }
-import ./groups { join_roots, root_in }
+import ./groups { join_members, root_in }
 import ./surface { Surface }
 
 // In nanometers. A cell's mean is out by this much if an eighteenth of it is a fringe out.
@@ -161,8 +161,7 @@ fn join_cells(levels: [F64?], intact: [Bool], fringe: F64) -> List<Int> {
       if exists
           and levels[other] is some(there)
           and ((here - there).abs() <= max_step * fringe or (intact[at] and intact[other])) {
-        root = root_in(edit parents, 0, at)
-        _ = join_roots(edit parents, 0, root, root_in(edit parents, 0, other))
+        join_members(edit parents, at, other)
       }
     }
   }
