@@ -96,7 +96,7 @@ pub inline fn Word.between_live(self, dead: Dead, y: Int) -> Word {
 }
 
 // How many steps between two live pixels are cut.
-pub simd fn Cuts.length(self, dead: Dead = Dead {}) -> Int {
+pub simd fn Cuts.length(self, dead: Dead) -> Int {
   var length = 0
   for y, row in @rows {
     for word in row {

@@ -5,7 +5,7 @@ test "a straight cut severs just the steps that cross it" {
   cuts.draw(Point { x: 2, y: 3 }, Point { x: 4, y: 3 })
   cuts.draw(Point { x: 5, y: 8 }, Point { x: 5, y: 7 })
   expect cuts.is_above(2, 3) and cuts.is_above(3, 3) and cuts.is_left_of(5, 7)
-  expect cuts.length() == 3
+  expect cuts.length(Dead {}) == 3
 }
 
 test "a cut is as short as it can be, and has no gaps" (ends: [Coordinate; 4]) {
@@ -13,7 +13,7 @@ test "a cut is as short as it can be, and has no gaps" (ends: [Coordinate; 4]) {
   to = Point { x: ends[2], y: ends[3] }
   var cuts = Cuts.new(Disc { side: 12 })
   cuts.draw(from, to)
-  expect cuts.length() == (to.x - from.x).abs() + (to.y - from.y).abs()
+  expect cuts.length(Dead {}) == (to.x - from.x).abs() + (to.y - from.y).abs()
 
   // An odd number of cut edges meet only at a loose end.
   for y in 0..12 {

@@ -1,6 +1,7 @@
 import graph { UnionFind }
 import random
 import ./angles { Angles }
+import ./dead { Dead }
 import ./samples { Sample, Shadows, WideSample, plain_step }
 
 fn cuts_for(measured: Angles) -> Cuts { place_cuts(measured, residues.find(measured)) }
@@ -62,16 +63,16 @@ test "the tests' own check notices a residue that has no cut" {
 
 test "opposite residues are joined to each other" {
   cuts = cuts_for(samples.whirls(40, [(16, 20, 1), (23, 20, -1)]))
-  expect cuts.length() == 7 and cuts.is_above(16, 20) and cuts.is_above(22, 20)
+  expect cuts.length(Dead {}) == 7 and cuts.is_above(16, 20) and cuts.is_above(22, 20)
 }
 
 test "a lone residue takes the shortest way to the rim" {
   (x, y) = each((6, 20), (34, 20), (20, 6), (20, 34))
-  expect cuts_for(samples.whirls(40, [(x, y, 1)])).length() == 6
+  expect cuts_for(samples.whirls(40, [(x, y, 1)])).length(Dead {}) == 6
 }
 
 test "like residues are joined, and go on to the rim together" {
-  expect cuts_for(samples.whirls(40, [(20, 10, 1), (20, 15, 1)])).length() == 5 + 10
+  expect cuts_for(samples.whirls(40, [(20, 10, 1), (20, 15, 1)])).length(Dead {}) == 5 + 10
 }
 
 test "the first residue doesn't take a partner that has a closer one" {

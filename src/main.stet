@@ -19,6 +19,7 @@ import ./pictures
 import ./report
 import ./residues { Residues }
 import ./surface { Surface, Wavelength, helium_neon }
+import ./survey { Survey }
 
 // Shows where to polish a mirror, from four PGM frames of its fringes, each a quarter turn on from
 // the last. With no frames, it simulates a flawed mirror.
@@ -136,7 +137,7 @@ fn map_glass<E>(
     options.refocus,
     options.wavelength else helium_neon,
   )
-  text = report.text(found.all.size, cuts, glass, options.zones, light)
+  text = report.text(Survey.new(glass, found, cuts, light, options.zones))
   if map is some(path) {
     if measured.disc.side >= large_side { wait_for_turn() }
     pictures.save_map(glass, path, wait_for_turn)

@@ -1,99 +1,31 @@
 import math { tau }
 import random
 import ./angles { Angles, turn }
-import ./chart { Cell }
+import ./chart { Chart }
+import ./clean { Clean }
 import ./cuts { Cuts }
+import ./dead { Dead }
 import ./disc { Disc, Point }
+import ./flicker { Flicker }
 import ./fringes { Bench, place }
 import ./joining
 import ./residues
-import ./samples { none_clean }
+import ./samples
+import ./surface { Surface }
+import ./zones { Coverage }
 
-// A flat map with stray cells along one row, and perhaps a hill.
-fn chart_with(strays: Int, has_hill: Bool) -> Chart {
-  var cells = List.filled(32, List.filled(64, Cell.known(0.0)))
-  for i in 0..strays { cells[4][3 * i] = :known(300.0) }
-  if has_hill {
-    for row in 15..18 { cells[row][10..15].fill(:known(30.0)) }
-    cells[16][12] = :known(50.0)
-  }
-
-  Chart { cells }
-}
-
-fn firm_verdict(map: Chart, size: Int, outer: Coverage = Coverage {}) -> Text {
-  verdict(map, Trust { firm: map, adrift: 0, broken_edge: 0 }, none_clean(), size, outer).text()
-}
-
-test "a small picture gives no advice if it has many stray cells" {
-  expect firm_verdict(chart_with(16, true), 128)
+test "each verdict has its words" {
+  hill = Spot { u: -39.0 / 64.0, v: 1.0 / 32.0, nanometers: 50.0 }
+  expect advice_text(:trusted([hill]))
     == "Polish here first:\n   50 nm high at 9 o'clock, 61% of the way out\n"
-  expect firm_verdict(chart_with(17, true), 128).starts_with("The map is too ragged to trust.")
-  expect firm_verdict(chart_with(17, true), 136) == firm_verdict(chart_with(0, true), 128)
-}
-
-test "there's no advice if more than sixteen cells are adrift" {
-  map = chart_with(0, true)
-  expect verdict(
-    map,
-    Trust { firm: map, adrift: 16, broken_edge: 0 },
-    none_clean(),
-    128,
-    Coverage {},
-  ).text() == firm_verdict(map, 128)
-  expect verdict(
-    map,
-    Trust { firm: map, adrift: 17, broken_edge: 0 },
-    none_clean(),
-    128,
-    Coverage {},
-  )
-    .text()
-    .starts_with("The map is too ragged to trust.")
-}
-
-test "a hill that's in doubt is neither listed nor called good" {
-  expect verdict(
-    chart_with(0, true),
-    Trust { firm: chart_with(0, false), adrift: 0, broken_edge: 0 },
-    none_clean(),
-    128,
-    Coverage {},
-  )
-    .text()
-    .starts_with("The map is too ragged to trust.")
-}
-
-test "the glass is only called good if no known cell is too high" {
-  expect firm_verdict(chart_with(0, false), 128) == "None of the known glass is too high.\n"
-  expect firm_verdict(chart_with(1, false), 128).starts_with("The map is too ragged to trust.")
-}
-
-test "there's no advice once more cells are unknown than known" {
-  var map = chart_with(0, true)
-  for row in 0..32 { map.cells[row][32..].fill(:unknown) }
-  expect firm_verdict(map, 128).starts_with("Polish here first:")
-  map.cells[0][0] = :off_glass
-  expect firm_verdict(map, 128).starts_with("Most of the map is unknown.")
-}
-
-test "exactly an eighth of the outer glass may be unknown, and the other warnings come first" {
-  (allowed, too_much) =
-    (Coverage { glass: 800, unknown: 100 }, Coverage { glass: 799, unknown: 100 })
-  var map = chart_with(0, each(false, true))
-  expect firm_verdict(map, 128, allowed) == firm_verdict(map, 128)
-  expect firm_verdict(map, 128, too_much).starts_with("Too much of the outer glass is unknown.")
-  expect firm_verdict(chart_with(17, true), 128, too_much).starts_with("The map is too ragged")
-  for row in 0..32 { map.cells[row][30..].fill(:unknown) }
-  expect firm_verdict(map, 128, too_much).starts_with("Most of the map is unknown.")
-}
-
-test "there's no advice if more than 64 cells of the edge are broken" {
-  (map, broken_edge) = (chart_with(0, true), each(64, 65))
-  trust = Trust { firm: map, adrift: 0, broken_edge }
-  expect (verdict(map, trust, none_clean(), 128, Coverage {}) is :broken_edge)
-    == (broken_edge == 65)
-  expect verdict(map, trust, none_clean(), 128, Coverage { glass: 7, unknown: 1 }) is :outer_unknown
+  expect advice_text(:trusted([])) == "None of the known glass is too high.\n"
+  expect Warning.all.map(warning => advice_text(:refused(warning))) == [
+    "Most of the map is unknown. Don't polish until you have cleaner fringes.\n",
+    "The map is too ragged to trust. Don't polish until you have cleaner fringes.\n",
+    "Too much of the outer glass is unknown. Don't polish until more of it shows.\n",
+    "Too much of the edge is in doubt. Don't polish until its fringes are wider or cleaner.\n",
+    "The light flickers, so a hole may pass for glass. Don't polish until it's steady.\n",
+  ]
 }
 
 // A box of glass that's cut off but for a neck, one pixel wide, in its top or bottom side. The neck
@@ -104,8 +36,9 @@ const side = 128
 
 fn cuts_for(measured: Angles) -> Cuts { joining.place_cuts(measured, residues.find(measured)) }
 
-fn report_of(measured: Angles, cuts: Cuts) -> Text {
-  text(0, cuts, Surface.new(samples.unwrap(measured, cuts)))
+fn report_of(measured: Angles, cuts: Cuts, refocus: Bool = false, has_zones: Bool = false) -> Text {
+  glass = Surface.new(samples.unwrap(measured, cuts), refocus)
+  text(Survey.new(glass, residues.find(measured), cuts, Flicker {}, has_zones))
 }
 
 fn Piece.plant_in(self, clean: Angles) -> (Angles, Cuts) {
@@ -176,7 +109,7 @@ test "wherever a piece is a fringe out, each spot to polish is really high" (pie
 
   (_, some(spots)) = printed.cut_text("first:\n") else {
     // A small piece is no reason to give up.
-    expect cuts.length() > 24
+    expect cuts.length(Dead {}) > 24
     return
   }
 
@@ -255,7 +188,7 @@ fn plain_firm_cells(glass: Surface, clean: Clean, has_cut: Bool) -> Set<(Int, In
 
 fn expect_just_firm_heights(measured: Angles, cuts: Cuts, refocus: Bool = false) {
   glass = Surface.new(samples.unwrap(measured, cuts), refocus)
-  lines = text(0, cuts, glass).lines().map(line => line.pad_end(64))
+  lines = report_of(measured, cuts, refocus).lines().map(line => line.pad_end(64))
   firm = plain_firm_cells(glass, Clean.new(cuts, measured.dead), cuts.length(measured.dead) > 0)
   for row, line in Chart.new(glass).cells {
     for column, cell in line {
@@ -432,7 +365,7 @@ test "a zone's words are chosen before rounding, and its height takes the room t
 
 // The zones' heights as they're printed, or none for each that's unknown.
 fn printed_zones(measured: Angles, cuts: Cuts) -> List<Int?> {
-  printed = text(0, cuts, Surface.new(samples.unwrap(measured, cuts)), has_zones: true)
+  printed = report_of(measured, cuts, has_zones: true)
   printed.lines().last_items(10).map(line => line[10..].trim().cut(' ').0.to_int())
 }
 
@@ -455,7 +388,7 @@ fn expect_true_zones(piece: Piece, has_dead_walls: Bool) {
   }
 
   // A small piece is no reason to give up.
-  if cuts.length() <= 24 { expect shown.count(height => height is none) <= 2 }
+  if cuts.length(Dead {}) <= 24 { expect shown.count(height => height is none) <= 2 }
 }
 
 test "wherever a piece is a fringe out, each zone that has a height is true" (piece: Piece) {

@@ -2,16 +2,15 @@
 import parallel
 import /src/advice { Spot }
 import /src/chart { Chart }
-import /src/clean { Clean }
 import /src/disc { Disc }
+import /src/flicker { Flicker }
 import /src/fringes { Bench, place }
 import /src/heights
 import /src/joining
 import /src/mirror { Mirror }
-import /src/report
 import /src/residues
 import /src/surface { Surface }
-import /src/trust { Trust }
+import /src/survey { Survey }
 
 // `error` is how far a spot's height may be out, in nanometers. If there's a limit, every mirror
 // has to get advice. In worse light than that, the advice only has to keep off low glass.
@@ -56,16 +55,15 @@ fn Truth.at(self, u: F64, v: F64) -> F64 {
   F64(@glass.height_at(F32(u), F32(v))) - @lift - @across * u - @down * v
 }
 
-// The map and its spots, or none if the report gives no advice.
+// The map, with even its doubted cells, and the spots. It's none if there's no spot to polish.
 fn advise(bench: Bench, side: Int) -> (Chart, List<Spot>)? {
   measured = bench.measure(Disc { side })
   found = residues.find(measured)
   cuts = joining.place_cuts(measured, found)
   glass = Surface.new(heights.unwrap(measured, found, cuts))
-  if not report.text(0, cuts, glass).contains("Polish here first:") { return none }
-  map = Chart.new(glass)
-  clean = Clean.new(cuts, measured.dead)
-  (map, advice.high_spots(Trust.new(glass, map, clean).firm, clean))
+  survey = Survey.new(glass, found, cuts, Flicker {}, has_zones: false)
+  :trusted(spots) = survey.verdict else return none
+  if spots.is_empty() { none } else { (Chart.new(glass), spots) }
 }
 
 // A known cell that's higher than the last spot has to be near one that's listed.
