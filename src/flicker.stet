@@ -36,8 +36,7 @@ pub fn Flicker.passes_for_glass(self, grid: [List<Tally>]) -> Bool {
   grays = (F64(whole.imbalance) / F64(whole.live)).abs()
   for row, line in @cells {
     for column, cell in line {
-      tally = grid[row][column]
-      if 2 * tally.count >= tally.area and cell.strength() < grays { return true }
+      if grid[row][column].is_half_known() and cell.strength() < grays { return true }
     }
   }
 

@@ -5,7 +5,7 @@ import ./cuts { Cuts }
 import ./flicker { Flicker }
 import ./residues { Residues }
 import ./surface { Surface }
-import ./trust { Trust, doubted_cells }
+import ./trust { Trust }
 import ./verdict { Evidence, Verdict }
 import ./zones { zone_count }
 
@@ -42,7 +42,7 @@ pub fn Survey.new(
   map = Chart.new(glass)
   clean = Clean.new(cuts, dead)
   trust = Trust.new(glass, map, clean)
-  firm = trust.firm
+  firm = trust.firm_part(map)
   verdict = Verdict.of(Evidence {
     side: glass.disc().side,
     map,
@@ -50,8 +50,8 @@ pub fn Survey.new(
     clean,
     unknown_pixels: counts.unknown,
     outer: zones.outer_coverage(glass.unwrapped),
-    adrift: trust.adrift,
-    broken_edge: trust.broken_edge,
+    adrift: trust.count_adrift(),
+    broken_edge: trust.count_broken_edge(clean),
     has_weak_cell: flicker.passes_for_glass(glass.grid),
   })
 
@@ -61,16 +61,22 @@ pub fn Survey.new(
     tilt: glass.tilt_in_fringes(),
     focus: glass.focus_in_fringes(),
     verdict,
-    zones: if has_zones { some(zone_heights(glass, map, clean, verdict)) } else { none },
+    zones: if has_zones { some(zone_heights(glass, map, clean, trust, verdict)) } else { none },
   }
 }
 
 // The zones mustn't say to polish glass that the verdict distrusts.
-fn zone_heights(glass: Surface, map: Chart, clean: Clean, outcome: Verdict) -> List<F64?> {
+fn zone_heights(
+  glass: Surface,
+  map: Chart,
+  clean: Clean,
+  trust: Trust,
+  outcome: Verdict,
+) -> List<F64?> {
   claim if outcome is not :trusted(_) {
     every height in result { height is none }
   }
 
   if outcome is not :trusted(_) { return List.filled(zone_count, none) }
-  zones.mean_heights(glass, doubted_cells(glass, map, clean))
+  zones.mean_heights(glass, trust.for_zones(glass, map, clean).doubted())
 }

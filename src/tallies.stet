@@ -33,6 +33,10 @@ pub inline fn Tally.add(edit self, other: Tally) {
   @bowl += other.bowl
 }
 
+// Whether at least half of a cell's pixels are known. With fewer, there's too little to judge it
+// by.
+pub fn Tally.is_half_known(self) -> Bool { 2 * @count >= @area }
+
 // Whether a tally has the totals of just this cell's pixels.
 pub spec fn Tally.is_of(self, unwrapped: Heights, column: Int, row: Int) -> Bool {
   side = unwrapped.disc().side

@@ -6,12 +6,13 @@
 import math { tau }
 import parallel
 import ./bands { tolerance }
-import ./chart { Cell, Chart }
+import ./chart { Chart }
 import ./clean { Clean }
 import ./disc { Span, max_side }
 import ./grid { columns, middle, rows, xs_of, ys_of }
 import ./groups { join_members, root_in }
 import ./surface { Surface }
+import ./zones { outer_zone_start }
 
 // In nanometers. A cell's mean is out by this much if an eighteenth of it is a fringe out.
 const max_misfit = tolerance / 2.0
@@ -27,91 +28,95 @@ const samples_down = 8
 // In a smaller picture that has cuts, a speck of dust can pass for a steep cell.
 const min_side_for_steep = 256
 
-pub data Trust {
-  firm: Chart,       // the map, but with any cell that's in doubt unknown
-  adrift: Int,       // how many cells would be firm, if they were joined to the firm ones
-  broken_edge: Int,  // how many cells of the outer zone are in doubt, and have a cut near them
-}
-
 // A cell is firm if it fits its angles, and is in the largest body of such cells that are joined by
 // gentle steps, or by any step between two that are intact. One that's shown as unknown can still
-// join others, so that dust doesn't split the map. A steep cell doesn't fit its angles, so one
-// that's intact needn't, if the picture is large enough or has no cut.
+// join others, so that dust doesn't split the map.
+type Standing =
+  | unjudged  // less than half of it is known
+  | misfit    // its mean doesn't fit its angles
+  | adrift    // it would be firm, if it were joined to the firm ones
+  | firm
+
+// To doubt an unjudged cell would make a dead bevel break the edge, and would hide the zones beside
+// the rim and a central hole.
+fn Standing.is_doubted(self) -> Bool { self is :misfit | :adrift }
+
+// A steep cell doesn't fit its angles. With `allows_steep`, one that's intact needn't.
+pub type Trust { cells: List<List<Standing>>, allows_steep: Bool }
+
+// For the map and the advice, steep cells are allowed if the picture is large enough or has no cut.
 pub fn Trust.new(glass: Surface, map: Chart, clean: Clean) -> Trust {
-  claim every row, line in result.firm.cells {
+  judge(glass, map, clean, glass.disc().side >= min_side_for_steep or clean.is_everywhere())
+}
+
+// For the zones, they're always allowed, since a speck that passes for one does a mean no harm.
+pub fn Trust.for_zones(self, glass: Surface, map: Chart, clean: Clean) -> Trust {
+  if @allows_steep { self } else { judge(glass, map, clean, allows_steep: true) }
+}
+
+// The map, but with any cell that isn't firm unknown.
+pub fn Trust.firm_part(self, map: Chart) -> Chart {
+  claim every row, line in result.cells {
     every column, cell in line { cell is :unknown or identical(cell, map.cells[row][column]) }
   }
-
-  allows_steep = glass.disc().side >= min_side_for_steep or clean.is_everywhere()
-  intact = List.filled_by(rows * columns, at => is_intact(glass, clean, at % columns, at / columns))
-  levels = levels_of(glass, map, intact, allows_steep)
-  is_firm = largest_body(levels, intact, glass.fringe)
 
   var firm = map
   for row, edit line in firm.cells {
     for column, edit cell in line {
-      if cell is :known(_) and not is_firm[row * columns + column] { cell = :unknown }
+      if cell is :known(_) and @cells[row][column] is not :firm { cell = :unknown }
     }
   }
 
-  Trust {
-    firm,
-    adrift: levels.count(level => level is not none) - is_firm.sum(one => Int(one)),
-    broken_edge: count_broken_edge(glass, clean, is_firm),
-  }
+  firm
 }
 
-// A cell that's less than half known isn't counted, so a dead or sealed bevel doesn't break an
-// edge.
-fn count_broken_edge(glass: Surface, clean: Clean, is_firm: [Bool]) -> Int {
+// For each cell, whether its known glass may be a fringe out.
+pub fn Trust.doubted(self) -> List<List<Bool>> {
+  @cells.map(line => line.map(cell => cell.is_doubted()))
+}
+
+pub fn Trust.count_adrift(self) -> Int { @cells.sum(line => line.count(cell => cell is :adrift)) }
+
+// How many cells of the outer zone are in doubt, and have a cut near them.
+pub fn Trust.count_broken_edge(self, clean: Clean) -> Int {
   var count = 0
-  for row, line in glass.grid {
-    for column, tally in line {
-      is_doubted = 2 * tally.count >= tally.area and not is_firm[row * columns + column]
-      is_outer = middle(column, columns).hypot(middle(row, rows)) >= 0.9
-      count += Int(is_doubted and is_outer and not clean.cells[row][column])
+  for row, line in @cells {
+    for column, cell in line {
+      is_outer = middle(column, columns).hypot(middle(row, rows)) >= outer_zone_start
+      count += Int(cell.is_doubted() and is_outer and not clean.cells[row][column])
     }
   }
 
   count
 }
 
-// For each cell in reading order, whether its known glass may be a fringe out. It may be in any
-// cell that isn't firm, with two exceptions. An intact cell needn't fit its angles at any size,
-// since only a steep one doesn't, and that does a zone's mean no harm. And a cell that's less than
-// half known can't be judged, but to doubt it would hide the zones beside the rim and a central
-// hole.
-pub fn doubted_cells(glass: Surface, map: Chart, clean: Clean) -> List<Bool> {
-  intact = List.filled_by(rows * columns, at => is_intact(glass, clean, at % columns, at / columns))
-  is_believed =
-    largest_body(levels_of(glass, map, intact, allows_steep: true), intact, glass.fringe)
-  List.filled_by(rows * columns, at => {
-    tally = glass.grid[at / columns][at % columns]
-    2 * tally.count >= tally.area and not is_believed[at]
-  })
-}
+// What a cell shows by itself. `level` is its mean, if that fits its angles or needn't.
+data Reading { level: F64?, is_intact: Bool }
 
-// For each cell in reading order, its mean if it fits its angles, or needn't.
-fn levels_of(glass: Surface, map: Chart, intact: [Bool], allows_steep: Bool) -> List<F64?> {
-  parallel.filled_by(rows * columns, at => {
-    (row, column) = (at / columns, at % columns)
-    if allows_steep and intact[at] and map.cells[row][column] is :known(mean) { return some(mean) }
-    fitting_mean(glass, column, row)
-  })
-}
+fn judge(glass: Surface, map: Chart, clean: Clean, allows_steep: Bool) -> Trust {
+  readings = parallel.filled_by(rows, row => List.filled_by(columns, column => {
+    is_intact = is_cell_intact(glass, clean, column, row)
+    if allows_steep and is_intact and map.cells[row][column] is :known(mean) {
+      return Reading { level: mean, is_intact }
+    }
 
-// For each cell in reading order, whether it's in the largest body of those that have levels.
-fn largest_body(levels: [F64?], intact: [Bool], fringe: F64) -> List<Bool> {
-  bodies = join_cells(levels, intact, fringe)
-  var sizes = List.filled(bodies.size, 0)
-  for at, body in bodies { sizes[body] += Int(levels[at] is not none) }
-  largest = sizes.find_max_by(size => size) else panic("there are cells")
-  List.filled_by(levels.size, at => levels[at] is not none and bodies[at] == largest)
+    Reading { level: fitting_mean(glass, column, row), is_intact }
+  }))
+
+  bodies = join_cells(readings, glass.fringe)
+  largest = largest_body(bodies)
+  cells = List.filled_by(rows, row => List.filled_by(columns, column => {
+    if not glass.grid[row][column].is_half_known() { return Standing.unjudged }
+    body = bodies[row][column] else return Standing.misfit
+    if body == largest { Standing.firm } else { Standing.adrift }
+  }))
+
+  Trust { cells, allows_steep }
 }
 
 // Whether a cliff beside this cell can be believed. Dead pixels can hide a piece that's a fringe
 // out as well as cuts can, so being clean isn't enough.
-fn is_intact(glass: Surface, clean: Clean, column: Int, row: Int) -> Bool {
+fn is_cell_intact(glass: Surface, clean: Clean, column: Int, row: Int) -> Bool {
   tally = glass.grid[row][column]
   clean.cells[row][column] and tally.count == tally.glass
 }
@@ -120,7 +125,7 @@ fn is_intact(glass: Surface, clean: Clean, column: Int, row: Int) -> Bool {
 // the mean of its angles.
 fn fitting_mean(glass: Surface, column: Int, row: Int) -> F64? {
   tally = glass.grid[row][column]
-  if 2 * tally.count < tally.area { return none }
+  if not tally.is_half_known() { return none }
   mean = glass.mean_of(tally)
   misfit = misfit_of(glass, column, row, mean, samples_across, samples_down)
     else misfit_of(glass, column, row, mean, max_side, max_side)
@@ -152,19 +157,41 @@ fn each_sample(span: Span, most: Int, visit: fn(Int)) {
   for i in 0..count { visit(span.start + (2 * i + 1) * span.size() / (2 * count)) }
 }
 
-// For each cell in reading order, the first one that it's joined to.
-fn join_cells(levels: [F64?], intact: [Bool], fringe: F64) -> List<Int> {
-  var parents = List.filled_by(levels.size, at => u32(at))
-  for at, level in levels {
-    here = level else continue
-    for (other, exists) in [(at - 1, at % columns > 0), (at - columns, at >= columns)] {
-      if exists
-          and levels[other] is some(there)
-          and ((here - there).abs() <= max_step * fringe or (intact[at] and intact[other])) {
-        join_members(edit parents, at, other)
+// For each cell that has a level, the number of its body. That's its first cell's, in reading
+// order.
+fn join_cells(readings: [List<Reading>], fringe: F64) -> List<List<Int?>> {
+  var parents = List.filled_by(rows * columns, number => u32(number))
+  for row, line in readings {
+    for column, here in line {
+      if column > 0 and here.joins(line[column - 1], fringe) {
+        join_members(edit parents, number_of(column, row), number_of(column - 1, row))
+      }
+
+      if row > 0 and here.joins(readings[row - 1][column], fringe) {
+        join_members(edit parents, number_of(column, row), number_of(column, row - 1))
       }
     }
   }
 
-  List.filled_by(levels.size, at => root_in(edit parents, 0, at))
+  List.filled_by(rows, row => List.filled_by(columns, column => {
+    readings[row][column].level.map(_ => root_in(edit parents, 0, number_of(column, row)))
+  }))
+}
+
+fn number_of(column: Int, row: Int) -> Int { row * columns + column }
+
+fn Reading.joins(self, neighbor: Reading, fringe: F64) -> Bool {
+  (some(here), some(there)) = (@level, neighbor.level) else return false
+  (here - there).abs() <= max_step * fringe or (@is_intact and neighbor.is_intact)
+}
+
+fn largest_body(bodies: [List<Int?>]) -> Int {
+  var sizes = List.filled(rows * columns, 0)
+  for line in bodies {
+    for cell in line {
+      if cell is some(body) { sizes[body] += 1 }
+    }
+  }
+
+  sizes.find_max_by(size => size) else panic("there are cells")
 }

@@ -4,20 +4,29 @@ import ./joining
 import ./residues
 import ./samples
 
+// The part of the map that's firm, and how many cells are adrift.
+data Judged { firm: Chart, adrift: Int }
+
+fn Judged.of(glass: Surface, clean: Clean) -> Judged {
+  map = Chart.new(glass)
+  trust = Trust.new(glass, map, clean)
+  Judged { firm: trust.firm_part(map), adrift: trust.count_adrift() }
+}
+
+fn Judged.doubts(self) -> Int {
+  @firm.cells.sum(line => line.count(cell => cell is :unknown))
+}
+
 // Each cell is 4 pixels wide and 8 tall. The heights are in nanometers, and the mirror is tilted.
 // No cell counts as clean.
-fn trust_in(height_at: fn(Int, Int) -> F64, wavelength: surface.Wavelength = 632.8) -> Trust {
+fn trust_in(height_at: fn(Int, Int) -> F64, wavelength: surface.Wavelength = 632.8) -> Judged {
   measured = samples.picture(256, (x, y) => {
     units = height_at(x, y) / (wavelength / 2.0) * F64(turn)
     500 * x - 300 * y + (units.to_int() else panic("it's finite"))
   })
 
   glass = Surface.new(samples.unwrap(measured, Cuts.new(measured.disc)), wavelength: wavelength)
-  Trust.new(glass, Chart.new(glass), samples.none_clean())
-}
-
-fn Trust.doubts(self) -> Int {
-  @firm.cells.sum(line => line.count(cell => cell is :unknown))
+  Judged.of(glass, samples.none_clean())
 }
 
 test "cells are adrift if they're over a quarter of a fringe from all the rest" {
@@ -49,7 +58,7 @@ test "a cliff is believed just between two clean cells that have no unknown glas
     Surface.new(samples.unwrap(measured, joining.place_cuts(measured, residues.find(measured))))
   var clean = samples.none_clean()
   for column in [30, 31] { clean.cells[15][column] = flaw != "cut" or column != spoiled }
-  trust = Trust.new(glass, Chart.new(glass), clean)
+  trust = Judged.of(glass, clean)
   expect trust.adrift == Int(flaw != "none") and trust.doubts() == trust.adrift
 }
 
@@ -86,8 +95,11 @@ test "for the zones, a steep cell is in doubt unless it's clean and has no unkno
   var clean = Clean { cells: List.filled(32, List.filled(64, true)) }
   clean.cells[15][30] = flaw != "cut"
   expect fitting_mean(glass, 30, 15) is none
-  expect doubted_cells(glass, Chart.new(glass), clean)
-    == List.filled_by(32 * 64, at => at == 15 * 64 + 30 and flaw != "none")
+  map = Chart.new(glass)
+  expect Trust.new(glass, map, clean).for_zones(glass, map, clean).doubted()
+    == List.filled_by(32, row => List.filled_by(64, column => {
+      (column, row) == (30, 15) and flaw != "none"
+    }))
 }
 
 // The middles of these two cells are 92% and 89% of the way out.
@@ -99,6 +111,6 @@ test "a cell breaks the edge if it's in the outer zone, is in doubt, and has a c
     Surface.new(samples.unwrap(measured, joining.place_cuts(measured, residues.find(measured))))
   var clean = samples.none_clean()
   clean.cells[15][column] = is_clean
-  expect Trust.new(glass, Chart.new(glass), clean).broken_edge
+  expect Trust.new(glass, Chart.new(glass), clean).count_broken_edge(clean)
     == Int(column == 2 and not is_clean and known_rows == 4)
 }

@@ -8,6 +8,9 @@ import ./tallies { Tally }
 
 pub const zone_count = 10
 
+// In radii.
+pub const outer_zone_start = F64(zone_count - 1) / F64(zone_count)
+
 // A zone is unknown if more than one in this many of its pixels are unknown or in doubt. If that
 // many were a fringe out, they'd move its mean by 16 nm, which is about what a firm cell allows.
 const unsure_share = 20
@@ -15,15 +18,12 @@ const unsure_share = 20
 // `sure` counts the known pixels that aren't in doubt.
 data Zone { tally: Tally = Tally {}, sure: Int = 0 }
 
-// Each zone's height in nanometers, from the center out, or none if it's unknown. `doubted` has an
-// entry for each cell of the printed map, in reading order.
-pub fn mean_heights(glass: Surface, doubted: [Bool]) -> List<F64?> {
-  require doubted.size == rows * columns
+// Each zone's height in nanometers, from the center out, or none if it's unknown. `doubted` has the
+// rows of the printed map's cells.
+pub fn mean_heights(glass: Surface, doubted: [List<Bool>]) -> List<F64?> {
+  require doubted.size == rows
 
-  parts = parallel.filled_by(rows, row => {
-    add_grid_row(glass.unwrapped, row, doubted[row * columns..][..columns])
-  })
-
+  parts = parallel.filled_by(rows, row => add_grid_row(glass.unwrapped, row, doubted[row]))
   List.filled_by(zone_count, zone => {
     var whole = Zone {}
     for part in parts {

@@ -6,7 +6,7 @@ import ./residues
 import ./samples { Shadows, WideSample }
 import ./surface { Wavelength }
 
-const no_doubts = List.filled(32 * 64, false)
+const no_doubts = List.filled(32, List.filled(64, false))
 
 fn surface_of(measured: Angles, refocus: Bool = false, wavelength: Wavelength = 632.8) -> Surface {
   cuts = joining.place_cuts(measured, residues.find(measured))
@@ -21,17 +21,17 @@ fn plain_zone(side: Int, x: Int, y: Int) -> Int {
 }
 
 // The zones as NOTES.md puts them, a pixel at a time.
-fn plain_heights(glass: Surface, doubted: [Bool]) -> List<F64?> {
+fn plain_heights(glass: Surface, doubted: [List<Bool>]) -> List<F64?> {
   side = glass.disc().side
   var areas = [0; 10], unsure = [0; 10], known = List.filled(10, List<F64>())
-  for at, is_doubted in doubted {
+  for at in 0..32 * 64 {
     (row, column) = (at / 64, at % 64)
     for y in row * side / 32..(row + 1) * side / 32 {
       for x in column * side / 64..(column + 1) * side / 64 {
         if not glass.disc().has(x, y) { continue }
         (zone, height) = (plain_zone(side, x, y), glass.at(x, y))
         areas[zone] += 1
-        if is_doubted or height is none { unsure[zone] += 1 }
+        if doubted[row][column] or height is none { unsure[zone] += 1 }
         if height is some(nanometers) { known[zone].push(nanometers) }
       }
     }
@@ -67,7 +67,7 @@ test "a zone's height is the mean of its known pixels" (
   glass = surface_of(measured, refocus, wavelength)
   var rng = random.new(shadows.seed)
   per_thousand = rng.below(60)
-  doubted = List.filled_by(32 * 64, _ => rng.below(1000) < per_thousand)
+  doubted = List.filled_by(32, _ => List.filled_by(64, _ => rng.below(1000) < per_thousand))
   expect_alike(mean_heights(glass, doubted), plain_heights(glass, doubted))
 }
 
