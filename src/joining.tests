@@ -2,7 +2,9 @@ import graph { UnionFind }
 import random
 import ./angles { Angles }
 import ./dead { Dead }
+import ./disc { Disc }
 import ./samples { Sample, Shadows, WideSample, plain_step }
+import ./targets { nearest_rim }
 
 fn cuts_for(measured: Angles) -> Cuts { place_cuts(measured, residues.find(measured)) }
 
@@ -242,31 +244,12 @@ test "a cut isn't counted where it crosses dead pixels" {
   expect length_with([(30, 40, 1), (50, 40, -1)], [(37, 30, 43, 50)]) == 20 - 6
 }
 
-// Groups go on growing after the blocks are made, as they do in a round.
-test "a search by blocks finds just what a search of every corner does" (
-  wide: WideSample,
-  shadows: Shadows,
-  reach: u8,
-) {
-  measured = shadows.over(wide.angles())
-  found = residues.find(measured)
-  var (cuts, groups) = crowds.join_crowds(measured.disc, found)
-  var shores = Shores.find(measured), rng = random.new(wide.seed)
-  add_patches(edit groups, edit cuts, found, edit shores)
-  sites = Sites { disc: measured.disc, found, shores }
-  blocks = blocks_of(edit groups, sites)
-  for _ in 0..40 {
-    member = rng.below(groups.rim + 1 + shores.patches.size)
-    if member == groups.rim { continue }
-    corners = if member < groups.rim {
-      copy found.all[member..member + 1]
-    } else {
-      shores.round(member - groups.rim - 1)
-    }
+// The groups and sites that the first round of cuts starts with.
+pub fn before_the_rounds(measured: Angles, found: Residues) -> (Groups, Sites) {
+  from found
 
-    from = rng.choice(corners)?.corner() else continue
-    expected = nearest_outsider(edit groups, sites, member, from, reach)
-    expect nearest_by_blocks(edit groups, sites, blocks, member, from, reach) == expected
-    if expected is some(target) { groups.join(member, target.member) }
-  }
+  var (cuts, groups) = crowds.join_crowds(measured.disc, found)
+  var shores = Shores.find(measured)
+  add_patches(edit groups, edit cuts, found, edit shores)
+  (groups, Sites { disc: measured.disc, found, shores })
 }
