@@ -1,4 +1,4 @@
-// A quick estimate of the angles that frames.stet measures, which says when it might be wrong.
+// A quick estimate of the angles that camera.stet measures, which says when it might be wrong.
 //
 // The four frames come down to one vector, whose direction is the angle. It's the sum of the
 // fringes, which are two swings long and point along the true phase, and of two draws of noise.
@@ -8,7 +8,7 @@
 import masks
 import math { tau }
 import ./angles { turn }
-import ./frames { Exposures }
+import ./camera { Exposures }
 import ./limits { direction_error, fringe_error, noise_error, rounding, vector_roundings }
 import ./tiles { block, tile_area }
 import ./vectors { bitmask_of_floats, integer_rounder }

@@ -7,7 +7,7 @@ import ./disc { Disc, Side }
 import ./mirror { Area, Mirror, between, polar }
 import ./streams { Streams, lanes }
 import ./estimates { Estimator }
-import ./frames { Doubts, Exposures }
+import ./camera { Doubts, Exposures }
 import ./tiles { Strip, block, tile_area, tile_width }
 
 // Half the wavelength of a helium-neon laser, since the light crosses each error twice.

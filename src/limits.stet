@@ -27,7 +27,7 @@ pub table Part       | limit: F64 {
   estimate_phase     | 0.0001
 }
 
-// `frames.frame` has this many roundings of its light, and as many of its noise.
+// `camera.frame` has this many roundings of its light, and as many of its noise.
 pub const frame_roundings = 2.0
 
 // `estimates.vector_of` has this many roundings of its noise, and as many of its result.

@@ -5,7 +5,7 @@ import parallel
 import random { Rng }
 import /src/angles { Angle }
 import /src/estimates { Estimator, Phase }
-import /src/frames { Doubts, Exposures }
+import /src/camera { Doubts, Exposures }
 import /src/fringes
 import /src/limits { Part, max_fringes, rounding }
 import /src/streams
@@ -65,7 +65,7 @@ fn turning_error(i: Int) -> F64 {
 fn light_error(i: Int) -> F64 {
   var rng = random.stream(4, i)
   (phase, swing) = (any_fringes(edit rng), F32(rng.float().sqrt()))
-  (cosine, sine) = frames.light_of(phase, swing)
+  (cosine, sine) = camera.light_of(phase, swing)
   radians = F64(phase * F32(tau))
   across = F64(cosine) - F64(swing) * radians.cos()
   max(across.abs(), (F64(sine) - F64(swing) * radians.sin()).abs()) / rounding
@@ -94,7 +94,7 @@ fn error_of(part: Part, i: Int) -> F64 {
     :estimate_length => length_error(i)
     :estimate_turning => turning_error(i)
     :light => light_error(i)
-    :frames_direction => direction_error(i, (x, y) => frames.direction_of(x, y))
+    :frames_direction => direction_error(i, (x, y) => camera.direction_of(x, y))
     :estimate_direction => direction_error(i, (x, y) => estimates.direction_of(x, y))
     :estimate_phase => phase_error(i)
   }

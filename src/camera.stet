@@ -1,5 +1,6 @@
-// The camera. It takes four noisy frames of the fringes, a quarter turn apart, and reduces them to
-// one angle for each pixel. This is what defines the angles, which estimates.stet has to match.
+// The simulated camera. It takes four noisy frames of the fringes, a quarter turn apart, and
+// reduces them to one angle for each pixel. This is what defines the angles, which estimates.stet
+// has to match.
 import math { tau }
 import ./angles { Angle, turn }
 import ./limits { frame_roundings, rounding }
