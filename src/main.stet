@@ -14,7 +14,7 @@ import ./fringes { Bench }
 import ./heights
 import ./joining
 import ./pgm
-import ./photos { Circle, Faint, PictureSide }
+import ./frames { Circle, Faint, PictureSide }
 import ./pictures
 import ./report
 import ./residues { Residues }
@@ -74,7 +74,7 @@ fn measure(options: Options) -> (Angles, Flicker) {
     bench = Bench.new(options.seed else 1, options.noise else 15, options.dust else 12)
     (bench.measure(Disc { side: options.size else 2048 }), Flicker {})
   } else {
-    photos.measure(options.frames.map(frame => frame.path()), options.circle, options.faint else 2)
+    frames.measure(options.frames.map(frame => frame.path()), options.circle, options.faint else 2)
   }
 }
 
@@ -177,7 +177,7 @@ fn main() -> u8 {
   run(options) catch e {
     return match e {
       Misuse(misuse) => cli.report(cli.invalid("polishmap", misuse.message))
-      photos.Refusal(refusal) => if refusal is :circle_outside {
+      frames.Refusal(refusal) => if refusal is :circle_outside {
         cli.report(cli.invalid("polishmap", "{refusal}"))
       } else {
         io.report(1, "polishmap: {refusal}")

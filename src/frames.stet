@@ -1,5 +1,5 @@
-// Reduces four real frames, each a quarter turn on from the last, to an angle for each live pixel.
-// They're read side by side, a band of rows at a time, so none of them is ever held whole.
+// Reduces a user's four frames, each a quarter turn on from the last, to an angle for each live
+// pixel. They're read side by side, a band of rows at a time, so none of them is ever held whole.
 import math { tau }
 import parallel
 import ./angles { Angle, Angles, turn }
