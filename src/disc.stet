@@ -6,6 +6,13 @@ pub const max_side = 32_768
 
 pub type Side = Int where 1 <= it <= max_side
 
+// With fewer pixels across, a simulated flaw could change by half a fringe between neighbors, and
+// that can't be told from a change the other way. A real mirror's fringes can do so at any size.
+pub const min_picture_side = 128
+
+// The sizes that the command takes.
+pub type PictureSide = Int where min_picture_side <= it <= max_side, "must be from 128 to 32768"
+
 // A pixel, or else the corner at that pixel's top left, where it meets three others. A loop of
 // steps goes round a corner, and a cut runs from corner to corner.
 pub data Point { x: Int, y: Int }

@@ -4,13 +4,10 @@ import math { tau }
 import parallel
 import ./angles { Angle, Angles, turn }
 import ./dead { Dead }
-import ./disc { Disc, Span, max_side }
+import ./disc { Disc, PictureSide, Span }
 import ./flicker { Flicker, Light }
-import ./fringes { min_side }
 import ./grid { columns, xs_of }
 import ./pgm { Picture, Shape }
-
-pub type PictureSide = Int where min_side <= it <= max_side, "must be from 128 to 32768"
 
 // A percentage of the maximum gray.
 pub type Faint = Int where 0 <= it <= 50, "must be from 0 to 50"

@@ -4,18 +4,12 @@ import math { tau }
 import random { Rng }
 import ./angles { Angle, Angles, turn }
 import ./disc { Disc, Side }
+import ./laser { helium_neon_fringe }
 import ./mirror { Area, Mirror, between, polar }
 import ./streams { Streams, lanes }
 import ./estimates { Estimator }
 import ./camera { Doubts, Exposures }
 import ./tiles { Strip, block, tile_area, tile_width }
-
-// Half the wavelength of a helium-neon laser, since the light crosses each error twice.
-pub const nanometers_per_fringe = 316.4
-
-// With fewer pixels across, a steep flaw could change by half a fringe between neighbors, and that
-// can't be told from a change the other way.
-pub const min_side = 128
 
 // A speck of dust hides the fringes, and scatters light of its own.
 data Speck { u: F32, v: F32, radius: F32 }
@@ -58,7 +52,7 @@ inline fn Bench.phase_over(self, height: F32, u: F32, v: F32) -> F32 {
 // The same as dividing, to the last bit, but it leaves the processor's divider free. It multiplies
 // by the reciprocal, and then corrects that by the remainder.
 pub inline fn in_fringes(nanometers: F32) -> F32 {
-  divisor = F32(nanometers_per_fringe)
+  divisor = F32(helium_neon_fringe)
   rough = nanometers * (1.0 / divisor)
   rough.mul_add(-divisor, nanometers).mul_add(1.0 / divisor, rough)
 }

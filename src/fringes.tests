@@ -1,4 +1,5 @@
 import math { tau }
+import ./disc { min_picture_side }
 import ./limits
 import ./residues
 
@@ -15,10 +16,10 @@ test "with no noise, each angle is the true phase" {
 
 test "the smallest picture has enough pixels for any mirror's fringes" (seed: Int, line: u8) {
   bench = Bench.new(seed, 0, 0)
-  glass = Disc { side: min_side }.row(Int(line) % min_side)
-  v = place(min_side, Int(line) % min_side)
+  glass = Disc { side: min_picture_side }.row(Int(line) % min_picture_side)
+  v = place(min_picture_side, Int(line) % min_picture_side)
   for x in glass.start + 1..glass.end {
-    (before, u) = (place(min_side, x - 1), place(min_side, x))
+    (before, u) = (place(min_picture_side, x - 1), place(min_picture_side, x))
     expect (bench.phase_at(u, v) - bench.phase_at(before, v)).abs() < 0.3
     expect (bench.phase_at(v, u) - bench.phase_at(v, before)).abs() < 0.3
   }

@@ -7,11 +7,11 @@ part proofs/levels
 import ./angles { turn }
 import ./bands { Band, tolerance }
 import ./disc { Point, max_side }
-import ./fringes { nanometers_per_fringe }
+import ./laser { helium_neon_fringe }
 import ./surface { Surface }
 import ./vectors { integer_rounder }
 
-const levels_per_unit = nanometers_per_fringe / F64(turn) / tolerance
+const levels_per_unit = helium_neon_fringe / F64(turn) / tolerance
 
 // The levels along a stretch, if its heights were all the same as its first.
 pub type Ramp { first: F64, slope: F64, pub readonly size: Int }

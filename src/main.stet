@@ -8,17 +8,18 @@ import tasks
 import unix { Stderr }
 import ./angles { Angles }
 import ./cuts { Cuts }
-import ./disc { Disc }
+import ./disc { Disc, PictureSide }
 import ./flicker { Flicker }
+import ./frames { Circle, Faint }
 import ./fringes { Bench }
 import ./heights
 import ./joining
+import ./laser { Wavelength, helium_neon }
 import ./pgm
-import ./frames { Circle, Faint, PictureSide }
 import ./pictures
 import ./report
 import ./residues { Residues }
-import ./surface { Surface, Wavelength, helium_neon }
+import ./surface { Surface }
 import ./survey { Survey }
 
 // Shows where to polish a mirror, from four PGM frames of its fringes, each a quarter turn on from

@@ -2,15 +2,10 @@
 import ./angles { turn }
 import ./disc { Disc }
 import ./focus { Focus }
-import ./fringes { nanometers_per_fringe }
 import ./heights { Heights }
+import ./laser { Wavelength, fringe_of, helium_neon, helium_neon_fringe }
 import ./tallies { Sums, Tally, is_grid_of }
 import ./totals { total }
-
-// The laser's, in nanometers.
-pub type Wavelength = F64 where 400.0 <= it <= 1100.0, "must be from 400 to 1100"
-
-pub const helium_neon: Wavelength = 2.0 * nanometers_per_fringe
 
 // In the units of a height, with slopes for each pixel.
 data Plane { at_origin: F64, across: F64, down: F64 }
@@ -50,7 +45,7 @@ pub fn Surface.new(
     unwrapped,
     tilt: best_tilt(sums, focus),
     focus,
-    fringe: wavelength / 2.0,
+    fringe: fringe_of(wavelength),
     known_area: Int(sums.count),
     grid,
   }
@@ -82,7 +77,7 @@ inline fn Surface.above_terms(self, height: F64, x: F64, y: F64, bowl: F64) -> F
 // nothing in rounding. That's 150,000 fringes, so any real mirror's are.
 pub inline fn Surface.is_modest(self, height: Int) -> Bool {
   @focus is none
-    and @fringe == nanometers_per_fringe
+    and @fringe == helium_neon_fringe
     and -10_000_000_000 <= height <= 10_000_000_000
     and @tilt.at_origin.abs() <= 1e10
     and @tilt.across.abs() <= 1e5

@@ -1,6 +1,7 @@
 import ./angles { turn }
 import ./cuts { Cuts }
 import ./joining
+import ./laser { Wavelength }
 import ./residues
 import ./samples
 
@@ -19,7 +20,7 @@ fn Judged.doubts(self) -> Int {
 
 // Each cell is 4 pixels wide and 8 tall. The heights are in nanometers, and the mirror is tilted.
 // No cell counts as clean.
-fn trust_in(height_at: fn(Int, Int) -> F64, wavelength: surface.Wavelength = 632.8) -> Judged {
+fn trust_in(height_at: fn(Int, Int) -> F64, wavelength: Wavelength = 632.8) -> Judged {
   measured = samples.picture(256, (x, y) => {
     units = height_at(x, y) / (wavelength / 2.0) * F64(turn)
     500 * x - 300 * y + (units.to_int() else panic("it's finite"))

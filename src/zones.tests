@@ -2,9 +2,9 @@ import random
 import ./angles { Angles, turn }
 import ./fringes { Bench }
 import ./joining
+import ./laser { Wavelength }
 import ./residues
 import ./samples { Shadows, WideSample }
-import ./surface { Wavelength }
 
 const no_doubts = List.filled(32, List.filled(64, false))
 

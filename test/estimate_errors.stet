@@ -7,6 +7,7 @@ import /src/angles { Angle }
 import /src/estimates { Estimator, Phase }
 import /src/camera { Doubts, Exposures }
 import /src/fringes
+import /src/laser { helium_neon_fringe }
 import /src/limits { Part, max_fringes, rounding }
 import /src/streams
 import /src/tiles { tile_area }
@@ -104,7 +105,7 @@ fn error_of(part: Part, i: Int) -> F64 {
 // unless it's too small to change a frame.
 fn quotient_error(i: Int) -> F64 {
   height = F32.from_bits(F32(1).bits() + u32(i))
-  F64(fringes.in_fringes(height) - height / F32(fringes.nanometers_per_fringe)).abs()
+  F64(fringes.in_fringes(height) - height / F32(helium_neon_fringe)).abs()
 }
 
 // An estimate that rounds the wrong way is at least as far out as it is from a half. This is that
