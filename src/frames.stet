@@ -75,10 +75,10 @@ pub fn measure(paths: [Path], chosen: Circle?, faint: Faint) -> (Angles, Flicker
   circle = chosen else Circle.centered_in(shape) else fail Refusal.wrong_size(frames[0].name())
   if not circle.fits(shape) { fail Refusal.circle_outside }
 
-  (measured, light) = read_glass(edit frames, circle, faint)
+  (measured, flicker) = read_glass(edit frames, circle, faint)
   for edit frame in frames { frame.check_rest() }
   if measured.dead.count() == measured.disc.area() { fail Refusal.no_fringes }
-  (measured, light)
+  (measured, flicker)
 }
 
 const band_height = 32
@@ -86,7 +86,7 @@ const band_height = 32
 fn read_glass(edit frames: [Picture], circle: Circle, faint: Faint) -> (Angles, Flicker) {
   disc = Disc { side: circle.across }
   max_gray = frames[0].shape.max_gray
-  var pixels = List<Angle>(), dead = Dead {}, light = Flicker {}
+  var pixels = List<Angle>(), dead = Dead {}, flicker = Flicker {}
   var band = List.filled(band_height, List.filled(4, List.filled(disc.side, u16(0))))
   for top in 0..disc.side by band_height {
     count = min(band_height, disc.side - top)
@@ -105,11 +105,11 @@ fn read_glass(edit frames: [Picture], circle: Circle, faint: Faint) -> (Angles, 
     for i, (row, dead_bits, parts) in rows {
       pixels.extend(row)
       dead.rows.push(dead_bits)
-      light.add_row(disc.side, top + i, parts)
+      flicker.add_row(disc.side, top + i, parts)
     }
   }
 
-  (Angles.new(disc, pixels, dead), light)
+  (Angles.new(disc, pixels, dead), flicker)
 }
 
 // It's given each frame's grays by column, and returns the glass's angles, the row's dead bits and

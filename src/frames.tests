@@ -76,8 +76,8 @@ test "a cell's light is that of just its own live pixels" (seed: u32, faint: Fai
     Shape { width: side, height: side, max_gray: 255 },
     (k, x, y) => grays[k][side * y + x],
   )
-  (measured, light) = measure(["a", "b", "c", "d"], none, faint)
-  for row, line in light.cells {
+  (measured, flicker) = measure(["a", "b", "c", "d"], none, faint)
+  for row, line in flicker.cells {
     for column, cell in line {
       var live = List<List<Int>>()
       for y in row * side / 32..(row + 1) * side / 32 {

@@ -21,7 +21,7 @@ pub type Ramp { first: F64, slope: F64, pub readonly size: Int }
 pub spec fn Ramp.starts_at(self, glass: Surface, from: Point, height: Int) -> Bool {
   opaque
 
-  glass.is_modest(height)
+  glass.can_estimate_bands(height)
     and 0 <= from.x <= max_side
     and 0 <= from.y <= max_side
     and identical(@first, glass.above_fit(F64(height), F64(from.x), F64(from.y)) / tolerance)
@@ -29,7 +29,7 @@ pub spec fn Ramp.starts_at(self, glass: Surface, from: Point, height: Int) -> Bo
 }
 
 pub inline fn Ramp.new(glass: Surface, from: Point, height: Int, size: Int) -> Ramp {
-  proved require glass.is_modest(height), 0 < size <= max_side
+  proved require glass.can_estimate_bands(height), 0 < size <= max_side
   proved require 0 <= from.x <= max_side, 0 <= from.y <= max_side
   claim result.starts_at(glass, from, height) and result.size == size
 

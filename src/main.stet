@@ -81,20 +81,20 @@ fn measure(options: Options) -> (Angles, Flicker) {
 
 fn run(options: Options) {
   check(options)
-  (measured, light) = measure(options)
+  (measured, flicker) = measure(options)
   found = residues.find(measured)
   cuts = joining.place_cuts(measured, found)
   map = options.map?.path()
   path = options.fringes?.path() else return print_report(
     options,
-    map_glass(measured, light, found, cuts, options, map, () => {}),
+    map_glass(measured, flicker, found, cuts, options, map, () => {}),
   )
 
   // The glass is mapped while the disk takes the fringes, but the map only appears after they have.
   // Its failure is held back until then, so that it doesn't cancel them.
   (outcome, _) = queue.Queue<Bool>.new(1).with_handle(
     saved => tasks.all(
-      () => Outcome.mapped(map_glass(measured, light, found, cuts, options, map, () => {
+      () => Outcome.mapped(map_glass(measured, flicker, found, cuts, options, map, () => {
         if not queue.wait_for_item(saved) { fail io.error(path, :canceled) }
 
         // Only now can the disk say whether a link, or a name in another case, leads to them.
@@ -124,7 +124,7 @@ const large_side = 4096
 // Saves the map if there's a path for it, and returns the report.
 fn map_glass<E>(
   measured: Angles,
-  light: Flicker,
+  flicker: Flicker,
   found: Residues,
   cuts: Cuts,
   options: Options,
@@ -138,7 +138,7 @@ fn map_glass<E>(
     options.refocus,
     options.wavelength else helium_neon,
   )
-  text = report.text(Survey.new(glass, found, cuts, light, options.zones))
+  text = report.text(Survey.new(glass, found, cuts, flicker, options.zones))
   if map is some(path) {
     if measured.disc.side >= large_side { wait_for_turn() }
     pictures.save_map(glass, path, wait_for_turn)

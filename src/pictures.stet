@@ -139,7 +139,7 @@ simd fn paint_bands(
   claim result == rise_at(angles, angles.size - 1)
   claim every i in 0..angles.size { pixels[i] == band_along(glass, from, height, angles, i) }
 
-  if angles.size <= 64 or not glass.is_modest(height) {
+  if angles.size <= 64 or not glass.can_estimate_bands(height) {
     return paint_exactly(glass, from, height, angles, edit pixels)
   }
 

@@ -41,7 +41,7 @@ fn report_of(measured: Angles, cuts: Cuts, refocus: Bool = false, has_zones: Boo
   text(Survey.new(glass, residues.find(measured), cuts, Flicker {}, has_zones))
 }
 
-fn Piece.plant_in(self, clean: Angles) -> (Angles, Cuts) {
+fn Piece.plant_in(self, noiseless: Angles) -> (Angles, Cuts) {
   (left, top) = (Int(@left) % (side - 1), 1 + Int(@top) % (side - 6))
   right = min(left + 1 + Int(@width) % 48, side - 1)
   bottom = min(top + 3 + Int(@height) % 48, side - 2)
@@ -52,10 +52,10 @@ fn Piece.plant_in(self, clean: Angles) -> (Angles, Cuts) {
   gain = if @is_high == (open == top) { turn / 3 } else { -turn / 3 }
   measured = samples.picture(side, (x, y) => {
     thirds = if x == neck and open - 1 <= y <= open { y - open + 2 } else { 0 }
-    Int(clean.get(x, y) else 0) + thirds * gain
+    Int(noiseless.get(x, y) else 0) + thirds * gain
   })
 
-  var cuts = Cuts.new(clean.disc)
+  var cuts = Cuts.new(noiseless.disc)
   for x in [neck, neck + 1] {
     cuts.draw(Point { x, y: open - 1 }, Point { x, y: open + 1 })
   }
@@ -73,10 +73,10 @@ fn Piece.plant_in(self, clean: Angles) -> (Angles, Cuts) {
 }
 
 // The same piece, but with a dead pixel in place of each cut step. That leaves its cells clean.
-fn with_dead_walls(measured: Angles, clean: Angles, cuts: Cuts) -> Angles {
+fn with_dead_walls(measured: Angles, noiseless: Angles, cuts: Cuts) -> Angles {
   samples.with_dead(measured, (x, y) => {
-    is_beside_neck = measured.get(x + 1, y) != clean.get(x + 1, y)
-    measured.get(x, y) == clean.get(x, y)
+    is_beside_neck = measured.get(x + 1, y) != noiseless.get(x + 1, y)
+    measured.get(x, y) == noiseless.get(x, y)
       and (is_beside_neck or cuts.is_left_of(x, y) or cuts.is_above(x, y))
   })
 }
@@ -95,12 +95,12 @@ fn has_spot(map: Chart, place_said: Str, said: F64) -> Bool {
   false
 }
 
-// This waits for no rare noise. test/true_glass.stet shows that a clean picture's map is true.
+// This waits for no rare noise. test/true_glass.stet shows that a noiseless picture's map is true.
 test "wherever a piece is a fringe out, each spot to polish is really high" (piece: Piece) {
-  clean = Bench.new(piece.seed, 0, 0).measure(Disc { side })
-  truth = Chart.new(Surface.new(samples.unwrap(clean, Cuts.new(clean.disc))))
-  (measured, cuts) = piece.plant_in(clean)
-  walled = with_dead_walls(measured, clean, cuts)
+  noiseless = Bench.new(piece.seed, 0, 0).measure(Disc { side })
+  truth = Chart.new(Surface.new(samples.unwrap(noiseless, Cuts.new(noiseless.disc))))
+  (measured, cuts) = piece.plant_in(noiseless)
+  walled = with_dead_walls(measured, noiseless, cuts)
   printed = if each(false, true) {
     report_of(walled, cuts_for(walled))
   } else {
@@ -207,9 +207,10 @@ type FullySampledSide = Int where 128 <= it <= 256
 // The noise goes from none to where next to nothing is known.
 type Noise = Int where 0 <= it <= 160
 
-data Light { seed: u16, side: FullySampledSide, noise: Noise, dust: u8 }
+// A simulated mirror, and how well it's seen.
+data Simulation { seed: u16, side: FullySampledSide, noise: Noise, dust: u8 }
 
-fn Light.angles(self) -> Angles {
+fn Simulation.angles(self) -> Angles {
   Bench.new(@seed, u16(@noise), @dust).measure(Disc { side: @side })
 }
 
@@ -217,18 +218,18 @@ fn surface_of(measured: Angles) -> Surface {
   Surface.new(samples.unwrap(measured, cuts_for(measured)))
 }
 
-test "in any light, the printed map has heights for just the firm cells" (light: Light) {
-  measured = light.angles()
+test "in any light, the printed map has heights for just the firm cells" (simulation: Simulation) {
+  measured = simulation.angles()
   expect_just_firm_heights(measured, cuts_for(measured))
 }
 
-test "and so it does once it's refocused" (light: Light) {
-  measured = light.angles()
+test "and so it does once it's refocused" (simulation: Simulation) {
+  measured = simulation.angles()
   expect_just_firm_heights(measured, cuts_for(measured), refocus: true)
 }
 
-test "and so it does with dead pixels" (light: Light, shadows: samples.Shadows) {
-  measured = shadows.over(light.angles())
+test "and so it does with dead pixels" (simulation: Simulation, shadows: samples.Shadows) {
+  measured = shadows.over(simulation.angles())
   expect_just_firm_heights(measured, cuts_for(measured))
 }
 
@@ -248,8 +249,10 @@ fn pixels(printed: Str, name: Str) -> Int {
   entry(printed, name).trim_suffix(" pixels").replace(",", "").to_int() else panic("it's a count")
 }
 
-test "there's a tilt just if half is known, and any advice has a true one" (light: Light) {
-  measured = light.angles()
+test "there's a tilt just if half is known, and any advice has a true one" (
+  simulation: Simulation,
+) {
+  measured = simulation.angles()
   printed = report_of(measured, cuts_for(measured))
   tilt = entry(printed, "Tilt")
   if 2 * pixels(printed, "Unknown") > pixels(printed, "Glass") {
@@ -259,8 +262,8 @@ test "there's a tilt just if half is known, and any advice has a true one" (ligh
 
   said = tilt.strip_suffix(" fringes removed")?.to_float() else panic("it's a tilt")
   if not printed.contains("Don't polish") {
-    clean = Light { ..light, noise: 0, dust: 0 }.angles()
-    expect said.is_near(surface_of(clean).tilt_in_fringes(), 0.5)
+    noiseless = Simulation { ..simulation, noise: 0, dust: 0 }.angles()
+    expect said.is_near(surface_of(noiseless).tilt_in_fringes(), 0.5)
   }
 }
 
@@ -321,7 +324,7 @@ fn expect_full_advice(measured: Angles) {
   }
 }
 
-test "in clean fringes the highest cell comes first, however narrow its hill" (seed: u32) {
+test "in noiseless fringes the highest cell comes first, however narrow its hill" (seed: u32) {
   expect_full_advice(flawed_mirror(seed, 30, 75))
 }
 
@@ -371,10 +374,10 @@ fn printed_zones(measured: Angles, cuts: Cuts) -> List<Int?> {
 
 // A zone may be 16 nm out for its own glass, and as much again for the plane.
 fn expect_true_zones(piece: Piece, has_dead_walls: Bool) {
-  clean = Bench.new(piece.seed, 0, 0).measure(Disc { side })
-  truth = printed_zones(clean, cuts_for(clean))
-  (measured, cuts) = piece.plant_in(clean)
-  walled = with_dead_walls(measured, clean, cuts)
+  noiseless = Bench.new(piece.seed, 0, 0).measure(Disc { side })
+  truth = printed_zones(noiseless, cuts_for(noiseless))
+  (measured, cuts) = piece.plant_in(noiseless)
+  walled = with_dead_walls(measured, noiseless, cuts)
   shown = if has_dead_walls {
     printed_zones(walled, cuts_for(walled))
   } else {
@@ -404,8 +407,8 @@ test "a piece at the center that's too small to stop the advice still spoils its
   expect_true_zones(piece, each(false, true))
 }
 
-test "if the report says not to polish, no zone says otherwise" (light: Light) {
-  measured = light.angles()
+test "if the report says not to polish, no zone says otherwise" (simulation: Simulation) {
+  measured = simulation.angles()
   cuts = cuts_for(measured)
   if report_of(measured, cuts).contains("Don't polish") {
     expect printed_zones(measured, cuts).all(height => height is none)
@@ -494,14 +497,14 @@ fn expect_no_advice_without_the_outer_glass(measured: Angles) {
 }
 
 test "whatever hides over an eighth of the outer glass, there's no advice" (
-  light: Light,
+  simulation: Simulation,
   shadows: samples.Shadows,
 ) {
-  expect_no_advice_without_the_outer_glass(shadows.over(light.angles()))
+  expect_no_advice_without_the_outer_glass(shadows.over(simulation.angles()))
 }
 
 // The glass that's beyond the wire is live, but cut off.
-test "and so it is wherever a wire lies across clean fringes" (seed: u32) {
+test "and so it is wherever a wire lies across noiseless fringes" (seed: u32) {
   var rng = random.new(seed)
   (whole, heading) = (flawed_mirror(seed, -100, 100), tau * rng.float())
   (across, offset) = (whole.disc.side, rng.float())

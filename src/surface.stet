@@ -75,7 +75,7 @@ inline fn Surface.above_terms(self, height: F64, x: F64, y: F64, bowl: F64) -> F
 // Whether levels.stet can estimate bands from this height on. It only knows a plane, and the usual
 // laser. The height and the plane also have to be small enough for `above_fit` to lose next to
 // nothing in rounding. That's 150,000 fringes, so any real mirror's are.
-pub inline fn Surface.is_modest(self, height: Int) -> Bool {
+pub inline fn Surface.can_estimate_bands(self, height: Int) -> Bool {
   @focus is none
     and @fringe == helium_neon_fringe
     and -10_000_000_000 <= height <= 10_000_000_000
