@@ -1,22 +1,17 @@
 import ./cuts { Cuts }
-import ./disc { Point }
-import ./joining
-import ./residues
-import ./samples { WideSample }
+import ./samples { WideSample, surface_of, surface_with }
 
 // A flat mirror with a box cut round these pixels. Each cell is 4 pixels wide and 8 tall.
 fn chart_with_sealed_box(left: Int, top: Int, right: Int, bottom: Int) -> Chart {
   measured = samples.picture(256, (_, _) => 0)
   var walls = Cuts.new(measured.disc)
-  corners =
-    [(left, top), (right, top), (right, bottom), (left, bottom)].map(((x, y)) => Point { x, y })
-  for i in 0..4 { walls.draw(corners[i], corners[(i + 1) % 4]) }
-  Chart.new(Surface.new(samples.unwrap(measured, walls)))
+  samples.draw_box(edit walls, left, top, right, bottom)
+  Chart.new(surface_with(measured, walls))
 }
 
 test "a hill is drawn where it is" {
   measured = samples.picture(64, (x, y) => if 40 <= x < 43 and 10 <= y < 12 { 30_000 } else { 0 })
-  lines = Chart.new(Surface.new(samples.unwrap(measured, Cuts.new(measured.disc)))).drawing()
+  lines = Chart.new(surface_with(measured, Cuts.new(measured.disc))).drawing()
   expect lines.lines().size == 32 and lines.count("#") == 3
 
   // The cell at each end of this line is exactly half on the glass, which is enough to be drawn.
@@ -50,10 +45,7 @@ fn plain_cell(glass: Surface, column: Int, row: Int) -> Cell {
 
 test "each cell is the plain version's" (wide: WideSample) {
   measured = wide.angles()
-  glass = Surface.new(
-    samples.unwrap(measured, joining.place_cuts(measured, residues.find(measured))),
-    refocus: each(false, true),
-  )
+  glass = surface_of(measured, refocus: each(false, true))
   for row, line in Chart.new(glass).cells {
     for column, found in line {
       match (found, plain_cell(glass, column, row)) {

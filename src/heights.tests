@@ -4,7 +4,7 @@ import tasks
 import ./disc { Point }
 import ./joining
 import ./residues
-import ./samples { Sample, Shadows, WideSample, plain_step }
+import ./samples { Sample, Shadows, WideSample, cuts_for, plain_step }
 
 // The plain version goes a pixel at a time, and depth first, so it takes different routes from the
 // real one. It also tries every step that isn't cut, and expects all the routes to agree.
@@ -49,7 +49,7 @@ fn plain_unwrap(measured: Angles, cuts: Cuts) -> Map<Point, Int> {
 }
 
 fn compare_with_plain(measured: Angles) {
-  cuts = joining.place_cuts(measured, residues.find(measured))
+  cuts = cuts_for(measured)
   expected = plain_unwrap(measured, cuts)
   unwrapped = samples.unwrap(measured, cuts)
   for y in 0..measured.disc.side {
@@ -88,7 +88,7 @@ test "clean fringes round dead pixels need no cut" (side: samples.WideSide, shad
 
 test "one live pixel is kept, however much dead glass comes before it" {
   measured = samples.with_dead(samples.picture(12, (_, _) => 500), (x, y) => (x, y) != (7, 9))
-  unwrapped = samples.unwrap(measured, joining.place_cuts(measured, residues.find(measured)))
+  unwrapped = samples.unwrap(measured, cuts_for(measured))
   expect unwrapped.known.stretches.size == 1 and unwrapped.at(7, 9) == 500
 }
 
@@ -104,8 +104,7 @@ test "a steep slope comes back exactly" {
 test "a patch in the middle that's sealed off is unknown" {
   measured = samples.picture(12, (_, _) => 500)
   var cuts = Cuts.new(measured.disc)
-  corners = [(5, 5), (7, 5), (7, 7), (5, 7)].map(((x, y)) => Point { x, y })
-  for i in 0..4 { cuts.draw(corners[i], corners[(i + 1) % 4]) }
+  samples.draw_box(edit cuts, 5, 5, 7, 7)
   unwrapped = samples.unwrap(measured, cuts)
   expect List.filled_by(4, i => unwrapped.at(4 + i, 6)) == [500, none, none, 500]
 }
@@ -126,7 +125,7 @@ test "the inside of a patch of noise is sealed off, and the glass round it is ex
     if 14 <= x < 34 and 14 <= y < 34 { rng.below(turn) } else { 3000 * x }
   })
 
-  unwrapped = samples.unwrap(measured, joining.place_cuts(measured, residues.find(measured)))
+  unwrapped = samples.unwrap(measured, cuts_for(measured))
   left = unwrapped.at(0, 24) else panic("the rim is far from the noise")
   for y in 17..31 { expect unwrapped.at(40, y) == left + 40 * 3000 }
   for y in 19..29 {
@@ -172,7 +171,7 @@ test "the check notices any one pixel that's a turn out, or is wrongly unknown" 
 
 test "the quick check says what the plain one does" (sample: Sample, x: u8, y: u8, error: i8?) {
   measured = sample.angles()
-  cuts = joining.place_cuts(measured, residues.find(measured))
+  cuts = cuts_for(measured)
   var spoiled = samples.unwrap(measured, cuts)
   spoil(
     edit spoiled,

@@ -3,10 +3,8 @@ import random
 import ./angles { Angles }
 import ./dead { Dead }
 import ./disc { Disc }
-import ./samples { Sample, Shadows, WideSample, plain_step }
+import ./samples { Sample, Shadows, WideSample, cuts_for, plain_step }
 import ./targets { nearest_rim }
-
-fn cuts_for(measured: Angles) -> Cuts { place_cuts(measured, residues.find(measured)) }
 
 // Follows the cuts as they were drawn, and knows nothing of the groups that chose them.
 fn is_every_group_settled(measured: Angles, cuts: Cuts) -> Bool {

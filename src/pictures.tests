@@ -1,11 +1,9 @@
-import ./joining
-import ./residues
-import ./samples { Shadows, WideSample }
+import ./samples { Shadows, WideSample, cuts_for, surface_with }
 
 test "each pixel of both pictures is what the plain version paints" (wide: WideSample) {
   measured = wide.angles()
-  cuts = joining.place_cuts(measured, residues.find(measured))
-  glass = Surface.new(samples.unwrap(measured, cuts), refocus: each(false, true))
+  cuts = cuts_for(measured)
+  glass = surface_with(measured, cuts, refocus: each(false, true))
   var map = List.filled(wide.side, u8(99)), fringes = List.filled(wide.side, u8(99))
   for y in 0..wide.side {
     paint_map(glass, y, edit map)
@@ -27,8 +25,8 @@ test "a dead pixel is unknown in the map, and blue with no wall in the fringes" 
   shadows: Shadows,
 ) {
   measured = shadows.over(wide.angles())
-  cuts = joining.place_cuts(measured, residues.find(measured))
-  glass = Surface.new(samples.unwrap(measured, cuts))
+  cuts = cuts_for(measured)
+  glass = surface_with(measured, cuts)
   var map = List.filled(wide.side, u8(99)), fringes = List.filled(wide.side, u8(99))
   for y in 0..wide.side {
     paint_map(glass, y, edit map)
@@ -55,7 +53,7 @@ test "a height that's next to a boundary is in the right band" {
     9000 * x + if 50 <= x < 150 and 97 <= y < 103 { lift * [1, 0, -1, -1, 0, 1][y - 97] } else { 0 }
   })
 
-  glass = Surface.new(samples.unwrap(measured, Cuts.new(measured.disc)))
+  glass = surface_with(measured, Cuts.new(measured.disc))
   var map = List.filled(200, u8(99))
   for y in 97..103 {
     paint_map(glass, y, edit map)

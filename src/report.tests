@@ -8,9 +8,8 @@ import ./dead { Dead }
 import ./disc { Disc, Point }
 import ./flicker { Flicker }
 import ./fringes { Bench, place }
-import ./joining
 import ./residues
-import ./samples
+import ./samples { cuts_for, surface_of, surface_with }
 import ./surface { Surface }
 import ./zones { Coverage }
 
@@ -34,10 +33,8 @@ data Piece { seed: u16, left: u8, top: u8, width: u8, height: u8, neck: u8, is_h
 
 const side = 128
 
-fn cuts_for(measured: Angles) -> Cuts { joining.place_cuts(measured, residues.find(measured)) }
-
 fn report_of(measured: Angles, cuts: Cuts, refocus: Bool = false, has_zones: Bool = false) -> Text {
-  glass = Surface.new(samples.unwrap(measured, cuts), refocus)
+  glass = surface_with(measured, cuts, refocus)
   text(Survey.new(glass, residues.find(measured), cuts, Flicker {}, has_zones))
 }
 
@@ -98,7 +95,7 @@ fn has_spot(map: Chart, place_said: Str, said: F64) -> Bool {
 // This waits for no rare noise. test/true_glass.stet shows that a noiseless picture's map is true.
 test "wherever a piece is a fringe out, each spot to polish is really high" (piece: Piece) {
   noiseless = Bench.new(piece.seed, 0, 0).measure(Disc { side })
-  truth = Chart.new(Surface.new(samples.unwrap(noiseless, Cuts.new(noiseless.disc))))
+  truth = Chart.new(surface_with(noiseless, Cuts.new(noiseless.disc)))
   (measured, cuts) = piece.plant_in(noiseless)
   walled = with_dead_walls(measured, noiseless, cuts)
   printed = if each(false, true) {
@@ -187,7 +184,7 @@ fn plain_firm_cells(glass: Surface, clean: Clean, has_cut: Bool) -> Set<(Int, In
 }
 
 fn expect_just_firm_heights(measured: Angles, cuts: Cuts, refocus: Bool = false) {
-  glass = Surface.new(samples.unwrap(measured, cuts), refocus)
+  glass = surface_with(measured, cuts, refocus)
   lines = report_of(measured, cuts, refocus).lines().map(line => line.pad_end(64))
   firm = plain_firm_cells(glass, Clean.new(cuts, measured.dead), cuts.length(measured.dead) > 0)
   for row, line in Chart.new(glass).cells {
@@ -212,10 +209,6 @@ data Simulation { seed: u16, side: FullySampledSide, noise: Noise, dust: u8 }
 
 fn Simulation.angles(self) -> Angles {
   Bench.new(@seed, u16(@noise), @dust).measure(Disc { side: @side })
-}
-
-fn surface_of(measured: Angles) -> Surface {
-  Surface.new(samples.unwrap(measured, cuts_for(measured)))
 }
 
 test "in any light, the printed map has heights for just the firm cells" (simulation: Simulation) {
@@ -275,11 +268,7 @@ test "the tilt is still given if exactly half of the glass is unknown" {
     .contains("Unknown   6,446 pixels\nTilt      8.0 fringes removed\n")
 
   // One more pixel is sealed off in each half.
-  for top in [30, 90] {
-    corners = [(60, top), (61, top), (61, top + 1), (60, top + 1)].map(((x, y)) => Point { x, y })
-    for i in 0..4 { cuts.draw(corners[i], corners[(i + 1) % 4]) }
-  }
-
+  for top in [30, 90] { samples.draw_box(edit cuts, 60, top, 61, top + 1) }
   printed = report_of(measured, cuts)
   expect pixels(printed, "Glass") == 12_892 and pixels(printed, "Unknown") == 6447
   expect entry(printed, "Tilt") == "unknown"

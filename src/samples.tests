@@ -1,13 +1,16 @@
-// Small pictures of angles for the tests.
+// Small pictures of angles for the tests, and the steps that take one to its surface.
 import math { tau }
 import random
 import ./angles { Angles, turn }
 import ./clean { Clean }
 import ./cuts { Cuts }
 import ./dead { Dead }
-import ./disc { Disc, Side }
+import ./disc { Disc, Point, Side }
 import ./heights { Heights }
+import ./joining
+import ./laser { Wavelength }
 import ./residues
+import ./surface { Surface }
 
 pub fn picture(side: Side, height_at: fn(Int, Int) -> Int) -> Angles {
   disc = Disc { side }
@@ -115,8 +118,38 @@ pub fn plain_step(from: u16, to: u16) -> Int {
 // As if there were cuts all over the mirror.
 pub fn none_clean() -> Clean { Clean { cells: List.filled(32, List.filled(64, false)) } }
 
+// The cuts that the program would draw.
+pub fn cuts_for(measured: Angles) -> Cuts { joining.place_cuts(measured, residues.find(measured)) }
+
+// Seals off the pixels from `left` and `top` up to, but not including, `right` and `bottom`.
+pub fn draw_box(edit cuts: Cuts, left: Int, top: Int, right: Int, bottom: Int) {
+  corners =
+    [(left, top), (right, top), (right, bottom), (left, bottom)].map(((x, y)) => Point { x, y })
+  for i in 0..4 { cuts.draw(corners[i], corners[(i + 1) % 4]) }
+}
+
 pub fn unwrap(measured: Angles, cuts: Cuts) -> Heights {
   from measured
 
   heights.unwrap(measured, residues.find(measured), cuts)
+}
+
+pub fn surface_with(
+  measured: Angles,
+  cuts: Cuts,
+  refocus: Bool = false,
+  wavelength: Wavelength = 632.8,
+) -> Surface {
+  from measured
+
+  Surface.new(unwrap(measured, cuts), refocus, wavelength)
+}
+
+// With the program's own cuts.
+pub fn surface_of(
+  measured: Angles,
+  refocus: Bool = false,
+  wavelength: Wavelength = 632.8,
+) -> Surface {
+  surface_with(measured, cuts_for(measured), refocus, wavelength)
 }

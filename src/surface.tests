@@ -1,18 +1,8 @@
-import ./angles { Angles }
 import ./cuts { Cuts }
 import ./disc { Point }
-import ./joining
-import ./residues
-import ./samples { Sample }
+import ./samples { Sample, surface_of, surface_with }
 
 type Slope = Int where -25_000 <= it <= 25_000
-
-fn surface_of(measured: Angles, refocus: Bool = false) -> Surface {
-  Surface.new(
-    samples.unwrap(measured, joining.place_cuts(measured, residues.find(measured))),
-    refocus,
-  )
-}
 
 test "a bump is as high however the mirror is tilted" (across: Slope, down: Slope, lift: u16) {
   glass = surface_of(samples.picture(16, (x, y) => {
@@ -55,7 +45,7 @@ test "a patch that's only one row or one column can be leveled" {
     }
   }
 
-  glass = Surface.new(samples.unwrap(measured, walls))
+  glass = surface_with(measured, walls)
   expect glass.known_area == 5
   expect (if is_row { glass.at(4, 1) } else { glass.at(1, 4) }) is some(end) and end.abs() < 1e-9
 }
@@ -88,8 +78,8 @@ test "adding tilt and focus changes no refocused height" (
 
   var cuts = Cuts.new(still.disc)
   cuts.draw(Point { x: 0, y: 3 }, Point { x: 24, y: 9 })
-  before = Surface.new(samples.unwrap(still, cuts), refocus: true)
-  after = Surface.new(samples.unwrap(moved, cuts), refocus: true)
+  before = surface_with(still, cuts, refocus: true)
+  after = surface_with(moved, cuts, refocus: true)
   for y in 0..24 {
     for x in 0..24 {
       if before.at(x, y) is some(was) {
@@ -107,7 +97,7 @@ test "the tilt is the slope at the center, and the focus is the bowl's size at t
 
   var cuts = Cuts.new(measured.disc)
   cuts.draw(Point { x: 0, y: 20 }, Point { x: 64, y: 20 })
-  glass = Surface.new(samples.unwrap(measured, cuts), refocus: true)
+  glass = surface_with(measured, cuts, refocus: true)
   expect glass.tilt_in_fringes().is_near(5.0, 1e-9)
   expect glass.focus_in_fringes() is some(focus) and focus.is_near(1.5, 1e-9)
 }
@@ -118,7 +108,7 @@ test "pixels on one circle can't settle the focus, but three in a line can" {
   var walls = Cuts.new(measured.disc)
   for x in 0..8 by width { walls.draw(Point { x, y: 0 }, Point { x, y: 8 }) }
   for y in 0..8 by height { walls.draw(Point { x: 0, y }, Point { x: 8, y }) }
-  glass = Surface.new(samples.unwrap(measured, walls), refocus: true)
+  glass = surface_with(measured, walls, refocus: true)
   expect glass.known_area == width * height
   expect glass.focus_in_fringes() == if width * height == 3 { 1.0 } else { 0.0 }
 }

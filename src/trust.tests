@@ -1,9 +1,7 @@
 import ./angles { turn }
 import ./cuts { Cuts }
-import ./joining
 import ./laser { Wavelength }
-import ./residues
-import ./samples
+import ./samples { surface_of, surface_with }
 
 // The part of the map that's firm, and how many cells are adrift.
 data Judged { firm: Chart, adrift: Int }
@@ -26,7 +24,7 @@ fn trust_in(height_at: fn(Int, Int) -> F64, wavelength: Wavelength = 632.8) -> J
     500 * x - 300 * y + (units.to_int() else panic("it's finite"))
   })
 
-  glass = Surface.new(samples.unwrap(measured, Cuts.new(measured.disc)), wavelength: wavelength)
+  glass = surface_with(measured, Cuts.new(measured.disc), wavelength: wavelength)
   Judged.of(glass, samples.none_clean())
 }
 
@@ -55,8 +53,7 @@ test "a cliff is believed just between two clean cells that have no unknown glas
   (spoiled, flaw) = (each(30, 31), each("none", "cut", "dead"))
   tower = samples.picture(256, (x, y) => if x / 4 == 30 and y / 8 == 15 { turn / 3 } else { 0 })
   measured = samples.with_dead(tower, (x, y) => flaw == "dead" and (x, y) == (4 * spoiled, 123))
-  glass =
-    Surface.new(samples.unwrap(measured, joining.place_cuts(measured, residues.find(measured))))
+  glass = surface_of(measured)
   var clean = samples.none_clean()
   for column in [30, 31] { clean.cells[15][column] = flaw != "cut" or column != spoiled }
   trust = Judged.of(glass, clean)
@@ -81,8 +78,7 @@ test "a cell whose samples are all dead is judged by its other angles" {
   hill = samples.picture(512, (x, y) => slope * max(4 - (x - 244).abs() - (y - 248).abs(), 0))
   measured =
     samples.with_dead(hill, (x, y) => x / 8 == 30 and y / 16 == 15 and x % 2 == 1 and y % 2 == 1)
-  glass =
-    Surface.new(samples.unwrap(measured, joining.place_cuts(measured, residues.find(measured))))
+  glass = surface_of(measured)
   expect (fitting_mean(glass, 30, 15) is none) == (slope > 0)
 }
 
@@ -91,8 +87,7 @@ test "for the zones, a steep cell is in doubt unless it's clean and has no unkno
   tower =
     samples.picture(256, (x, y) => 30_000 * max(2 - (2 * x - 243).abs() / 2 - (y - 123).abs(), 0))
   measured = samples.with_dead(tower, (x, y) => flaw == "dead" and (x, y) == (120, 127))
-  glass =
-    Surface.new(samples.unwrap(measured, joining.place_cuts(measured, residues.find(measured))))
+  glass = surface_of(measured)
   var clean = Clean { cells: List.filled(32, List.filled(64, true)) }
   clean.cells[15][30] = flaw != "cut"
   expect fitting_mean(glass, 30, 15) is none
@@ -108,8 +103,7 @@ test "a cell breaks the edge if it's in the outer zone, is in doubt, and has a c
   (column, is_clean, known_rows) = (each(2, 3), each(false, true), each(3, 4))
   tower = samples.picture(256, (x, y) => if x / 4 == column and y / 8 == 15 { turn / 3 } else { 0 })
   measured = samples.with_dead(tower, (x, y) => x / 4 == column and 120 + known_rows <= y < 128)
-  glass =
-    Surface.new(samples.unwrap(measured, joining.place_cuts(measured, residues.find(measured))))
+  glass = surface_of(measured)
   var clean = samples.none_clean()
   clean.cells[15][column] = is_clean
   expect Trust.new(glass, Chart.new(glass), clean).count_broken_edge(clean)

@@ -1,17 +1,10 @@
 import random
 import ./angles { Angles, turn }
 import ./fringes { Bench }
-import ./joining
 import ./laser { Wavelength }
-import ./residues
-import ./samples { Shadows, WideSample }
+import ./samples { Shadows, WideSample, surface_of }
 
 const no_doubts = List.filled(32, List.filled(64, false))
-
-fn surface_of(measured: Angles, refocus: Bool = false, wavelength: Wavelength = 632.8) -> Surface {
-  cuts = joining.place_cuts(measured, residues.find(measured))
-  Surface.new(samples.unwrap(measured, cuts), refocus, wavelength)
-}
 
 // How many of the nine boundaries a pixel's center has reached. Boundary k is k twentieths of the
 // side from the center.
