@@ -2,9 +2,9 @@
 import math { tau }
 import random
 import server/scenarios { main_host, read_file_bytes, run_command, write_file }
-import ./advice
 import ./bands { Band }
 import ./fringes { place }
+import ./reading { count_unknown_cells, map_in, spots_in, zones_in }
 import ./shots { Shot }
 
 fn with_tool(scene: fn()) { scenarios.run(main, autostart: false, scene) }
@@ -16,7 +16,7 @@ test "clean fringes need no cuts, and leave nothing unknown" with scenarios {
     expect result.stdout.contains(
       "Glass     12,892 pixels\nResidues  0\nCuts      0 steps\nUnknown   0 pixels\n"
     )
-    expect not result.stdout.lines()[..32].any(line => line.has('?'))
+    expect count_unknown_cells(result.stdout) == 0
   })
 }
 
@@ -58,7 +58,7 @@ fn true_heights(seed: Int) -> List<(Int, Int, F32)> {
 test "through noise, dust and tilt, the map shows the glass that's really there" with scenarios {
   seed = each(1, 2, 3)
   with_tool(() => {
-    lines = run_command("--size 256 --seed {seed}").stdout.lines().map(line => line.pad_end(64))
+    lines = map_in(run_command("--size 256 --seed {seed}").stdout)
     var known = 0
     for (row, column, height) in true_heights(seed) {
       symbol = lines[row][column..column + 1]
@@ -80,7 +80,7 @@ test "the printed map doesn't say to polish a turned edge" with scenarios {
     (4204, "--size 128 --noise 0 --dust 100"),
   )
   with_tool(() => {
-    lines = run_command("--seed {seed} {options}").stdout.lines().map(line => line.pad_end(64))
+    lines = map_in(run_command("--seed {seed} {options}").stdout)
     for (row, column, height) in true_heights(seed) {
       if lines[row][column] is '#' | '*' { expect height > 0.0 }
     }
@@ -90,12 +90,8 @@ test "the printed map doesn't say to polish a turned edge" with scenarios {
 test "the first spot to polish is the mirror's highest" with scenarios {
   (row, column, height) = true_heights(1).max_by(cell => cell.2) else panic("there are cells")
   with_tool(() => {
-    (_, some(spots)) = run_command("--size 128 --noise 0 --dust 0").stdout.cut_text("first:\n")
-      else panic("there's no advice")
-    (number, _) = spots.trim().cut(' ')
-    expect number.to_f32() is some(said) and said.is_near(height, 3.0)
-    highest = advice.Spot { u: place(64, column), v: place(32, row), nanometers: height }
-    expect spots.lines()[0].ends_with(highest.place())
+    first = spots_in(run_command("--size 128 --noise 0 --dust 0").stdout)[0]
+    expect first.nanometers.is_near(height, 3.0) and first.is_at(column, row)
   })
 }
 
@@ -108,15 +104,12 @@ test "a false hill at the rim isn't a spot to polish" with scenarios {
 }
 
 // Each spot has to be glass that's really too high, and within `error` of what it's said to be.
-fn expect_true_advice(seed: Int, options: Str, error: F32) {
-  (_, some(spots)) = run_command("--seed {seed} {options}").stdout.cut_text("first:\n")
-    else panic("there's no advice")
-  for line in spots.lines() {
-    (number, some(place_said)) = line.trim().cut_text(" nm high ") else panic("it's a spot")
-    said = number.to_f32() else panic("it's a number")
+fn expect_true_advice(seed: Int, options: Str, error: F64) {
+  spots = spots_in(run_command("--seed {seed} {options}").stdout)
+  expect not spots.is_empty()
+  for spot in spots {
     expect true_heights(seed).any(((row, column, height)) => {
-      spot = advice.Spot { u: place(64, column), v: place(32, row), nanometers: height }
-      spot.place() == place_said and height > 35.0 and height.is_near(said, error)
+      spot.is_at(column, row) and height > 35.0 and F64(height).is_near(spot.nanometers, error)
     })
   }
 }
@@ -170,7 +163,7 @@ test "fringes that are only noise give no advice" with scenarios {
   with_tool(() => {
     printed = run_command("--size 128 --noise 10000").stdout
     expect printed.ends_with("Don't polish until you have cleaner fringes.\n")
-    expect printed.lines()[..32].sum(line => line.count("?")) > 1550
+    expect count_unknown_cells(printed) > 1550
   })
 }
 
@@ -435,20 +428,17 @@ fn expect_truth_or_a_warning(printed: Str, height_at: fn(F64) -> F64) {
   // A thousand rings of equal area, in nanometers. The first is the center's.
   rings = List.filled_by(1000, i => 316.4 * height_at(((F64(i) + 0.5) / 1000.0).sqrt()))
   fit = rings.sum() / 1000.0
-  for zone, line in printed.lines().last_items(10) {
-    said = line[10..].trim().cut(' ').0.to_float() else continue
+  for zone, height in zones_in(printed) {
+    said = F64(height else continue)
     glass = rings[10 * zone * zone..10 * (zone + 1) * (zone + 1)]
     expect said.is_near(glass.sum() / F64(glass.size) - fit, 35.0)
   }
 
-  for line in printed.lines() {
-    (number, some(place_said)) = line.trim().cut_text(" nm high at ") else continue
-    said = number.to_float() else panic("it's a number")
-    percent = place_said.cut_text(", ").1?.cut('%').0.to_float() else 0.0
-
+  for spot in spots_in(printed) {
     // A cell reaches this far from its middle.
-    ends = [-0.04, 0.04].map(by => 316.4 * height_at(min(percent / 100.0 + by, 1.0)) - fit)
-    expect min(ends[0], ends[1]) - 35.0 <= said <= max(ends[0], ends[1]) + 35.0
+    out = spot.percent_out() / 100.0
+    ends = [-0.04, 0.04].map(by => 316.4 * height_at(min(out + by, 1.0)) - fit)
+    expect min(ends[0], ends[1]) - 35.0 <= spot.nanometers <= max(ends[0], ends[1]) + 35.0
   }
 }
 

@@ -8,6 +8,7 @@ import ./dead { Dead }
 import ./disc { Disc, Point }
 import ./flicker { Flicker }
 import ./fringes { Bench, place }
+import ./reading { count_unknown_cells, entry, map_in, pixels, spots_in, zones_in }
 import ./residues
 import ./samples { cuts_for, surface_of, surface_with }
 import ./surface { Surface }
@@ -15,8 +16,12 @@ import ./zones { Coverage }
 
 test "each verdict has its words" {
   hill = Spot { u: -39.0 / 64.0, v: 1.0 / 32.0, nanometers: 50.0 }
-  expect advice_text(:trusted([hill]))
-    == "Polish here first:\n   50 nm high at 9 o'clock, 61% of the way out\n"
+  expect advice_text(:trusted([Spot { ..hill, nanometers: 1827.6 }, hill])) == """
+    Polish here first:
+      1828 nm high at 9 o'clock, 61% of the way out
+       50 nm high at 9 o'clock, 61% of the way out
+
+    """
   expect advice_text(:trusted([])) == "None of the known glass is too high.\n"
   expect Warning.all.map(warning => advice_text(:refused(warning))) == [
     "Most of the map is unknown. Don't polish until you have cleaner fringes.\n",
@@ -78,24 +83,22 @@ fn with_dead_walls(measured: Angles, noiseless: Angles, cuts: Cuts) -> Angles {
   })
 }
 
-fn has_spot(map: Chart, place_said: Str, said: F64) -> Bool {
-  for row, line in map.cells {
+// The column, row and height of each known cell.
+fn known_cells(glass: Surface) -> List<(Int, Int, F64)> {
+  var cells = List<(Int, Int, F64)>()
+  for row, line in Chart.new(glass).cells {
     for column, cell in line {
-      :known(nanometers) = cell else continue
-      spot = advice.Spot { u: F64(place(64, column)), v: F64(place(32, row)), nanometers }
-      if nanometers > 0.0 and nanometers.is_near(said, 35.0) and spot.place() == place_said {
-        return true
-      }
+      if cell is :known(nanometers) { cells.push((column, row, nanometers)) }
     }
   }
 
-  false
+  cells
 }
 
 // This waits for no rare noise. test/true_glass.stet shows that a noiseless picture's map is true.
 test "wherever a piece is a fringe out, each spot to polish is really high" (piece: Piece) {
   noiseless = Bench.new(piece.seed, 0, 0).measure(Disc { side })
-  truth = Chart.new(surface_with(noiseless, Cuts.new(noiseless.disc)))
+  truth = known_cells(surface_with(noiseless, Cuts.new(noiseless.disc)))
   (measured, cuts) = piece.plant_in(noiseless)
   walled = with_dead_walls(measured, noiseless, cuts)
   printed = if each(false, true) {
@@ -104,15 +107,12 @@ test "wherever a piece is a fringe out, each spot to polish is really high" (pie
     report_of(measured, cuts)
   }
 
-  (_, some(spots)) = printed.cut_text("first:\n") else {
-    // A small piece is no reason to give up.
-    expect cuts.length(Dead {}) > 24
-    return
-  }
-
-  for line in spots.lines() {
-    (number, some(place_said)) = line.trim().cut_text(" nm high ") else panic("it's a spot")
-    expect number.to_float() is some(said) and has_spot(truth, place_said, said)
+  // A small piece is no reason to give up.
+  if cuts.length(Dead {}) <= 24 { expect not spots_in(printed).is_empty() }
+  for spot in spots_in(printed) {
+    expect truth.any(((column, row, height)) => {
+      height > 0.0 and height.is_near(spot.nanometers, 35.0) and spot.is_at(column, row)
+    })
   }
 }
 
@@ -185,7 +185,7 @@ fn plain_firm_cells(glass: Surface, clean: Clean, has_cut: Bool) -> Set<(Int, In
 
 fn expect_just_firm_heights(measured: Angles, cuts: Cuts, refocus: Bool = false) {
   glass = surface_with(measured, cuts, refocus)
-  lines = report_of(measured, cuts, refocus).lines().map(line => line.pad_end(64))
+  lines = map_in(report_of(measured, cuts, refocus))
   firm = plain_firm_cells(glass, Clean.new(cuts, measured.dead), cuts.length(measured.dead) > 0)
   for row, line in Chart.new(glass).cells {
     for column, cell in line {
@@ -229,17 +229,6 @@ test "and so it does with dead pixels" (simulation: Simulation, shadows: samples
 test "and so it does wherever a piece is a fringe out" (piece: Piece) {
   (measured, cuts) = piece.plant_in(Bench.new(piece.seed, 0, 0).measure(Disc { side }))
   expect_just_firm_heights(measured, cuts)
-}
-
-// What a line of the summary says after its name.
-fn entry(printed: Str, name: Str) -> Text {
-  [value] = printed.lines().filter_map(line => line.strip_prefix(name.pad_end(10)))
-    else panic("just one line has that name")
-  value
-}
-
-fn pixels(printed: Str, name: Str) -> Int {
-  entry(printed, name).trim_suffix(" pixels").replace(",", "").to_int() else panic("it's a count")
 }
 
 test "there's a tilt just if half is known, and any advice has a true one" (
@@ -293,21 +282,13 @@ fn flawed_mirror(seed: u32, lowest: Int, highest: Int) -> Angles {
 // With no cut and no unknown pixel, the owner has to get a whole map and true advice.
 fn expect_full_advice(measured: Angles) {
   expect residues.find(measured).all.is_empty()
-  glass = surface_of(measured)
-  var spots = List<advice.Spot>()
-  for row, line in Chart.new(glass).cells {
-    for column, cell in line {
-      :known(nanometers) = cell else continue
-      spots.push(advice.Spot { u: F64(place(64, column)), v: F64(place(32, row)), nanometers })
-    }
-  }
-
   printed = report_of(measured, cuts_for(measured))
-  expect not printed.lines()[..32].any(line => line.has('?'))
-  top = spots.max_by(spot => spot.nanometers) else panic("there are cells")
-  if top.nanometers > 35.0 {
-    height = top.nanometers.to_fixed(0).pad_start(3)
-    expect printed.contains("Polish here first:\n  {height} nm high {top.place()}\n")
+  expect count_unknown_cells(printed) == 0
+  (column, row, top) =
+    known_cells(surface_of(measured)).max_by(cell => cell.2) else panic("there are cells")
+  if top > 35.0 {
+    first = spots_in(printed)[0]
+    expect first.nanometers.to_fixed(0) == top.to_fixed(0) and first.is_at(column, row)
   } else {
     expect printed.ends_with("None of the known glass is too high.\n")
   }
@@ -357,8 +338,7 @@ test "a zone's words are chosen before rounding, and its height takes the room t
 
 // The zones' heights as they're printed, or none for each that's unknown.
 fn printed_zones(measured: Angles, cuts: Cuts) -> List<Int?> {
-  printed = report_of(measured, cuts, has_zones: true)
-  printed.lines().last_items(10).map(line => line[10..].trim().cut(' ').0.to_int())
+  zones_in(report_of(measured, cuts, has_zones: true))
 }
 
 // A zone may be 16 nm out for its own glass, and as much again for the plane.
@@ -442,8 +422,7 @@ test "a cut elsewhere only hides it from the map if the mirror is under 256 acro
   measured = steep_edge(across)
   var cuts = cuts_for(measured)
   if has_cut { cuts.draw(Point { x: 70, y: 70 }, Point { x: 71, y: 70 }) }
-  expect report_of(measured, cuts).lines()[..32].any(line => line.has('?'))
-    == (across == 255 and has_cut)
+  expect (count_unknown_cells(report_of(measured, cuts)) > 0) == (across == 255 and has_cut)
   expect_just_firm_heights(measured, cuts)
 }
 
