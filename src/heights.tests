@@ -61,7 +61,7 @@ test "every route agrees, and only the largest patch is known" (sample: Sample) 
   compare_with_plain(sample.angles())
 }
 
-test "and so it is across several words and bands" (wide: WideSample) {
+test "every route agrees across several words and bands" (wide: WideSample) {
   compare_with_plain(wide.angles())
 }
 
@@ -72,7 +72,7 @@ test "every route round dead pixels agrees, and only the largest live patch is k
   compare_with_plain(shadows.over(sample.angles()))
 }
 
-test "and so it is with dead pixels across several words and bands" (
+test "every route round dead pixels agrees across several words and bands" (
   wide: WideSample,
   shadows: Shadows,
 ) {

@@ -47,7 +47,9 @@ test "every group balances or reaches the rim" (sample: Sample) {
   expect is_every_group_settled(measured, cuts_for(measured))
 }
 
-test "so does every group of whirls, however far apart" (places: List<(u8, u8, Bool)>) {
+test "every group of whirls balances or reaches the rim, however far apart" (
+  places: List<(u8, u8, Bool)>,
+) {
   centers = places.first_items(8).map(((x, y, is_positive)) => {
     (Int(x) * 7 % 32, Int(y) * 11 % 32, if is_positive { 1 } else { -1 })
   })
@@ -130,12 +132,12 @@ test "the cuts are the plain version's" (sample: Sample) {
   expect cuts_for(measured) == plain_cuts(measured.disc, residues.find(measured))
 }
 
-test "and so they are across several bands" (wide: WideSample) {
+test "the cuts are the plain version's across several bands" (wide: WideSample) {
   measured = wide.angles()
   expect cuts_for(measured) == plain_cuts(measured.disc, residues.find(measured))
 }
 
-test "and so they are when noise hides whirls that are far from anything" (seed: u32) {
+test "the cuts are the plain version's when noise hides whirls far from anything" (seed: u32) {
   var rng = random.new(seed)
   centers = List.filled_by(
     1 + rng.below(3),

@@ -25,7 +25,7 @@ test "a row's sums are what a byte at a time gives" (bytes: List<u8>) {
   expect RowSums.of(row) == plain_sums(row)
 }
 
-test "and so are those of the longest and brightest row" {
+test "the longest and brightest row's sums are what a byte at a time gives" {
   row = List.filled(disc.max_side + 1, u8(255))
   expect RowSums.of(row) == plain_sums(row)
 }

@@ -33,11 +33,13 @@ fn plain_find(measured: Angles) -> List<Residue> {
   expected
 }
 
-test "it finds the loops that a plain search does" (sample: Sample) {
+test "the residues are the loops that a plain search finds" (sample: Sample) {
   expect find(sample.angles()).all == plain_find(sample.angles())
 }
 
-test "and so it does in rows that are long enough for vectors" (wide: WideSample) {
+test "a plain search finds the same residues in rows that are long enough for vectors" (
+  wide: WideSample,
+) {
   expect find(wide.angles()).all == plain_find(wide.angles())
 }
 

@@ -35,7 +35,7 @@ test "cells are adrift if they're over a quarter of a fringe from all the rest" 
   expect trust.adrift == expected and trust.doubts() == expected
 }
 
-test "that quarter of a fringe follows the wavelength" {
+test "the step that sets cells adrift follows the wavelength" {
   (wavelength, limit) = each((400.0, 50.0), (1100.0, 137.5))
   height = limit + each(-1.0, 1.0)
   trust =
