@@ -5,7 +5,8 @@ import pathlib, resource, sys
 
 sys.dont_write_bytecode = True
 sys.path.append(str(pathlib.Path(__file__).resolve().parent.parent / "test"))
-from real_frames import count, expect_the_hill, expect_the_zones, run
+from drawn_frames import expect_the_hill, expect_the_zones, run
+from reading import count
 
 report = run(32768, "--zones", "--map", "/dev/null", seconds_allowed=600)
 assert count(report, "Glass") == 843_315_148 and count(report, "Cuts") == 0, report

@@ -1,6 +1,9 @@
 #!/usr/bin/env python3
 # Four million pixels of glass have to take seconds, and only a few image-sized buffers.
-import os, re, resource, subprocess, time
+import os, resource, subprocess, sys, time
+
+sys.dont_write_bytecode = True
+from reading import count, zones
 
 SIDE = 2260
 
@@ -16,13 +19,7 @@ def report_of(*options, side=SIDE, seconds_allowed=10):
 
 def run(*options, **limits):
     report = report_of(*options, **limits)
-    counts = re.findall(r"^(Glass|Residues|Unknown) +([\d,]+)", report, re.MULTILINE)
-    return {name: int(count.replace(",", "")) for name, count in counts}
-
-
-def zones(*options, **limits):
-    report = report_of("--zones", *options, **limits)
-    return [int(height) for height in re.findall(r"% +(-?\d+) nm", report)]
+    return {name: count(report, name) for name in ["Glass", "Residues", "Unknown"]}
 
 
 counts = run("--map", "map.png", "--fringes", "fringes.png")
@@ -30,15 +27,16 @@ assert counts["Glass"] > 4_000_000 and counts["Residues"] > 5000, counts
 assert 0 < counts["Unknown"] < counts["Glass"] / 100, counts
 
 # Through noise and dust, the zones are those of a small, clean picture.
-TRUE_ZONES = zones("--noise", "0", "--dust", "0", side=512)
-assert len(TRUE_ZONES) == 10
+TRUE_ZONES = zones(report_of("--zones", "--noise", "0", "--dust", "0", side=512))
+assert len(TRUE_ZONES) == 10 and None not in TRUE_ZONES
 
 
-def expect_true_zones(found):
+def expect_true_zones(**limits):
+    found = zones(report_of("--zones", **limits))
     assert len(found) == 10 and all(abs(a - b) <= 1 for a, b in zip(found, TRUE_ZONES)), found
 
 
-expect_true_zones(zones())
+expect_true_zones()
 
 # The angles take 2 bytes for each pixel of glass. The rest is room for the runtime, and for Python,
 # whose own size counts too.
@@ -52,4 +50,4 @@ assert counts["Residues"] > 1_000_000 and counts["Unknown"] > 0.99 * counts["Gla
 # The largest mirror has the same counts as it had before the program was tuned.
 counts = run(side=32768, seconds_allowed=120)
 assert counts == {"Glass": 843_315_148, "Residues": 1_486_174, "Unknown": 4_427_975}, counts
-expect_true_zones(zones(side=32768, seconds_allowed=120))
+expect_true_zones(side=32768, seconds_allowed=120)

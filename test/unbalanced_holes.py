@@ -4,7 +4,7 @@
 import resource, sys
 
 sys.dont_write_bytecode = True
-from real_frames import run
+from drawn_frames import run
 
 
 def timed(side, **mirror):
@@ -21,11 +21,10 @@ def expect_little_longer(side, **mirror):
     assert seconds < 5 * usual + 0.5, f"{side}, {mirror}: {seconds:.1f} s, and not {usual:.1f} s"
 
 
-if __name__ == "__main__":
-    expect_little_longer(2260, hole=0.6, noise=6)
-    expect_little_longer(8192, noise=6)
+expect_little_longer(2260, hole=0.6, noise=6)
+expect_little_longer(8192, noise=6)
 
-    # The hole goes from all dead to nearly all residues. Dust gives it others to join on its way.
-    for noise in [0, 3, 4, 5, 8, 12, 30]:
-        for dust in [0, 100]:
-            expect_little_longer(1200, hole=0.6, noise=noise, dust=dust)
+# The hole goes from all dead to nearly all residues. Dust gives it others to join on its way.
+for noise in [0, 3, 4, 5, 8, 12, 30]:
+    for dust in [0, 100]:
+        expect_little_longer(1200, hole=0.6, noise=noise, dust=dust)
