@@ -12,7 +12,7 @@ These hold for simulated fringes, and for any frames.
 6. I get no advice when over an eighth of the outer glass is unknown. Whenever I'm told not to polish, no zone has a height.
 7. If there's no cut and no unknown pixel, my map has no `?`, and I get no warning, even if the light flickers. The first spot is then the highest cell, if that's over 35 nm.
 8. The printed map never shows a height for a cell that isn't firm. It never hides one that is, unless more than a twentieth of its glass is dead or sealed off.
-9. Adding tilt to clean fringes leaves my zones as they were, but for rounding. With `--refocus`, adding tilt or focus leaves all my heights so.
+9. Adding tilt to noiseless fringes leaves my zones as they were, but for rounding. With `--refocus`, adding tilt or focus leaves all my heights so.
 10. The grays outside the circle, or of a pixel that stays dead, never change my report or pictures. The one exception is a gray over the maximum, which is refused wherever it is.
 11. Asking for zones changes nothing else in my report, or in my pictures.
 12. A picture that I pipe is exactly the picture that I'd have saved, unless the report shares its stream, as described under "Output".
