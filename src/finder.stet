@@ -170,8 +170,8 @@ inline fn consider(
   }
 }
 
-// The nearest is best. Ties go to a shore before a residue, to that
-// before the rim, and then to the last in reading order.
+// The nearest is best. Ties go to a shore before a residue, to that before the rim, and then to
+// the last in reading order.
 inline fn rank(target: Target, rim: Int) -> (Int, Bool, Bool, Int, Int) {
   Target { member, corner, distance } = target
   (-distance, member > rim, member < rim, corner.y, corner.x)

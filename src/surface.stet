@@ -3,7 +3,7 @@ import ./angles { turn }
 import ./disc { Disc }
 import ./focus { Focus }
 import ./heights { Heights }
-import ./laser { Wavelength, fringe_of, helium_neon, helium_neon_fringe }
+import ./laser { Wavelength, fringe_of, helium_neon_fringe }
 import ./tallies { Sums, Tally, is_grid_of }
 import ./totals { total }
 
@@ -24,11 +24,7 @@ pub type Surface {
 
 // Fits a plane to the known pixels by least squares, so that unknown ones have no say in it. To
 // refocus, it fits a plane and a bowl together.
-pub fn Surface.new(
-  take unwrapped: Heights,
-  refocus: Bool = false,
-  wavelength: Wavelength = helium_neon,
-) -> Surface {
+pub fn Surface.new(take unwrapped: Heights, refocus: Bool, wavelength: Wavelength) -> Surface {
   claim identical(result.unwrapped, unwrapped)
   claim any sums: Sums {
     sums.are_of(unwrapped, 0, unwrapped.disc().side)

@@ -71,12 +71,12 @@ fn zone_heights(
   map: Chart,
   clean: Clean,
   trust: Trust,
-  outcome: Verdict,
+  verdict: Verdict,
 ) -> List<F64?> {
-  claim if outcome is not :trusted(_) {
+  claim if verdict is not :trusted(_) {
     every height in result { height is none }
   }
 
-  if outcome is not :trusted(_) { return List.filled(zone_count, none) }
+  if verdict is not :trusted(_) { return List.filled(zone_count, none) }
   zones.mean_heights(glass, trust.for_zones(glass, map, clean).doubted())
 }

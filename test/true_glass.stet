@@ -7,6 +7,7 @@ import /src/flicker { Flicker }
 import /src/fringes { Bench, place }
 import /src/heights
 import /src/joining
+import /src/laser { helium_neon }
 import /src/mirror { Mirror }
 import /src/residues
 import /src/surface { Surface }
@@ -60,7 +61,8 @@ fn advise(bench: Bench, side: Int) -> (Chart, List<Spot>)? {
   measured = bench.measure(Disc { side })
   found = residues.find(measured)
   cuts = joining.place_cuts(measured, found)
-  glass = Surface.new(heights.unwrap(measured, found, cuts))
+  glass =
+    Surface.new(heights.unwrap(measured, found, cuts), refocus: false, wavelength: helium_neon)
   survey = Survey.new(glass, found, cuts, Flicker {}, has_zones: false)
   :trusted(spots) = survey.verdict else return none
   if spots.is_empty() { none } else { (Chart.new(glass), spots) }
